@@ -1,0 +1,89 @@
+// What the user tells a ladder: the remedies, what they cost, and their limits.
+
+// The name of the remedy that does nothing. Every ladder has it, so a policy can't list it.
+pub const waiting = "wait"
+
+pub data Policy {
+  remedies: List<Remedy>,
+  // How long a subject has to stay healthy to count as cured.
+  probation: Duration = 30m,
+  // How long a subject is given to recover by itself, when that's worth trying.
+  wait: Duration = 2m,
+  // What each minute that a subject is unhealthy costs, in the same unit as the remedies' costs.
+  downtime_cost: F64 = 1.0,
+  // The number of outcomes for a symptom after which an earlier one counts half as much. Outcomes
+  // that arrive within one probation of each other count as one here.
+  half_life: Int = 200,
+}
+
+pub data Remedy {
+  name: Text,
+  cost: F64,
+  // The remedies whose effects this one includes. It also covers whatever they cover.
+  covers: List<Text> = [],
+  // How long a subject is given to recover after this remedy has finished.
+  watch: Duration = 5m,
+  // The most subjects that may have this remedy in progress at the same time.
+  max_at_once: Int? = none,
+  rate_limits: List<RateLimit> = [],
+}
+
+// Allows at most `starts` starts across the fleet in any period of length `per`.
+pub data RateLimit { starts: Int, per: Duration }
+
+pub type PolicyError =
+  | reserved_name
+  | duplicate_name(Text)
+  | unknown_remedy(Text)
+  | bad_cost(Text)
+  | bad_watch(Text)
+  | bad_limit(Text)
+  | bad_probation
+  | bad_wait
+  | bad_downtime_cost
+  | bad_half_life
+
+pub PolicyError is Shown {
+  fn text(self) -> Text {
+    match self {
+      :reserved_name => "no remedy can be named \"{waiting}\", since waiting is built in"
+      :duplicate_name(name) => "two remedies are named \"{name}\""
+      :unknown_remedy(name) => "\"{name}\" is covered, but isn't one of the remedies"
+      :bad_cost(name) => "the cost of \"{name}\" must be finite and not negative"
+      :bad_watch(name) => "the watch of \"{name}\" can't be negative"
+      :bad_limit(name) => "the limits of \"{name}\" and their periods must be more than zero"
+      :bad_probation => "probation can't be negative"
+      :bad_wait => "wait can't be negative"
+      :bad_downtime_cost => "downtime_cost must be finite and not negative"
+      :bad_half_life => "half_life must be at least 1"
+    }
+  }
+}
+
+pub fn Policy.validate(self) fails PolicyError {
+  if @probation < 0s { fail :bad_probation }
+  if @wait < 0s { fail :bad_wait }
+  if not is_cost(@downtime_cost) { fail :bad_downtime_cost }
+  if @half_life < 1 { fail :bad_half_life }
+
+  for at, remedy in @remedies {
+    if remedy.name == waiting { fail :reserved_name }
+    if @remedies[..at].any(other => other.name == remedy.name) { fail :duplicate_name(remedy.name) }
+    if not is_cost(remedy.cost) { fail :bad_cost(remedy.name) }
+    if remedy.watch < 0s { fail :bad_watch(remedy.name) }
+    if not remedy.has_usable_limits() { fail :bad_limit(remedy.name) }
+    for name in remedy.covers {
+      if name != waiting and not @remedies.any(other => other.name == name) {
+        fail :unknown_remedy(name)
+      }
+    }
+  }
+}
+
+fn is_cost(amount: F64) -> Bool { amount.is_finite() and amount >= 0.0 }
+
+// A limit of zero would hold its subjects forever, and a period of zero would limit nothing.
+fn Remedy.has_usable_limits(self) -> Bool {
+  if @max_at_once is some(limit) and limit < 1 { return false }
+  @rate_limits.all(limit => limit.starts >= 1 and limit.per > 0s)
+}
