@@ -1,0 +1,55 @@
+// The remedies of a valid policy, with waiting among them, and which ones cover which.
+
+import graph
+
+import ./policy { Policy, PolicyError, Remedy, waiting }
+
+pub type Catalog {
+  pub readonly policy: Policy,
+  pub readonly remedies: List<Remedy>,
+  directly_covered: Map<Text, List<Text>>,
+}
+  claim every remedy in @remedies { lists_covers_of(@directly_covered, remedy) }
+
+spec fn lists_covers_of(covered: Map<Text, List<Text>>, remedy: Remedy) -> Bool {
+  covered.get(remedy.name) is some(names) and every weaker in remedy.covers { names.has(weaker) }
+}
+
+pub fn Catalog.new(policy: Policy) -> Catalog fails PolicyError {
+  claim if succeeds { identical(result.policy, policy) }
+  claim if succeeds {
+    identical(result.remedies, [doing_nothing(policy)] + policy.remedies)
+  }
+
+  policy.validate()
+  remedies = [doing_nothing(policy)] + policy.remedies
+  var directly_covered = Map<Text, List<Text>>()
+  for at, remedy in remedies {
+    invariant every earlier in remedies[..at] { lists_covers_of(directly_covered, earlier) }
+
+    edit covered = directly_covered.get_or_insert(remedy.name, [])
+    covered.extend(remedy.covers)
+
+    // A shorter watch doesn't show that the whole wait wouldn't be enough.
+    if remedy.watch >= policy.wait { covered.push(waiting) }
+  }
+
+  Catalog { policy, remedies, directly_covered }
+}
+
+fn doing_nothing(policy: Policy) -> Remedy {
+  Remedy { name: waiting, cost: 0.0, watch: policy.wait }
+}
+
+// Returns the remedies that have failed, and all that they cover, directly or through others.
+pub fn Catalog.ruled_out(self, failed: [Text]) -> Set<Text> {
+  claim every name in failed { result.has(name) }
+  claim every remedy in @remedies {
+    if result.has(remedy.name) {
+      every weaker in remedy.covers { result.has(weaker) }
+    }
+  }
+
+  // A remedy that failed under an earlier policy may be missing from this one.
+  graph.reachable(failed, name => @directly_covered.get(name) else [])
+}
