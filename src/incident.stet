@@ -1,0 +1,150 @@
+// One subject's way from a symptom to a cure. It knows nothing of other subjects, or of how a
+// remedy is chosen.
+
+import ./policy { waiting }
+
+// Tells the caller to apply a remedy, and then to report that it has finished.
+pub data Order {
+  subject: Text,
+  // Tells this order from all the others that the ladder has given.
+  id: Int,
+  symptom: Text,
+  remedy: Text,
+  // How long the subject is given to recover once the remedy has finished.
+  watch: Duration,
+  started_at: Moment,
+}
+
+// A remedy that has had its chance, with what there is to learn from it.
+pub data Attempt {
+  symptom: Text,
+  remedy: Text,
+  failed_before: List<Text>,
+  // From the start of the remedy until the subject recovered, or the watch ended.
+  downtime: Duration,
+}
+
+pub type Phase =
+  // The subject is unhealthy and nothing is being done, which is also how waiting is tried.
+  | idle(since: Moment)
+  | applying(order: Order, is_healthy: Bool)
+  | watching(order: Order, since: Moment)
+  // There's no attempt to credit if the subject recovered by itself after waiting was ruled out.
+  | probation(attempt: Attempt?, since: Moment)
+
+pub type Incident {
+  pub readonly opened_at: Moment,
+  // The one that was reported last.
+  pub readonly symptom: Text,
+  pub readonly failed: List<Text>,
+  pub readonly phase: Phase,
+}
+  // No failure is forgotten.
+  claim every method {
+    every remedy in old @failed { @failed.has(remedy) }
+  }
+  // Neither a report nor the passing of time starts or ends a remedy.
+  claim every method except [start, finish] { @order() == (old self).order() }
+
+pub fn Incident.new(symptom: Str, now: Moment) -> Incident {
+  Incident { opened_at: now, symptom, failed: [], phase: :idle(since: now) }
+}
+
+// Returns the order that's in progress, if there is one.
+pub fn Incident.order(self) -> Order? {
+  if @phase is :applying(order, _) { order } else { none }
+}
+
+pub fn Incident.start(edit self, take order: Order) {
+  proved require @phase is :idle(_)
+
+  @phase = :applying(order, is_healthy: false)
+}
+
+// Probation can't begin any sooner than this, since a remedy that's still running could be hiding
+// the symptom.
+pub fn Incident.finish(edit self, now: Moment) {
+  :applying(order, is_healthy) = @phase else return
+  @phase = if is_healthy {
+    :probation(attempt: @attempt_at(order, now), since: now)
+  } else {
+    :watching(order, since: now)
+  }
+}
+
+// Returns the attempt that failed, if this is a relapse.
+pub fn Incident.report_symptom(edit self, symptom: Str, now: Moment) -> Attempt? {
+  claim @phase is not :probation(_, _)
+  claim result == if old @phase is :probation(attempt, _) { attempt } else { none }
+  claim if result is some(attempt) { @failed.has(attempt.remedy) }
+
+  @symptom = symptom
+  match copy @phase {
+    :idle(_) | :watching(_, _) => {}
+    :applying(order, _) => @phase = :applying(order, is_healthy: false)
+    :probation(attempt, _) => {
+      @phase = :idle(since: now)
+      if attempt is some(relapsed) { @failed.push(relapsed.remedy) }
+      return attempt
+    }
+  }
+
+  none
+}
+
+// `may_wait` says that waiting hasn't been ruled out.
+pub fn Incident.report_recovery(edit self, may_wait: Bool, now: Moment) {
+  match @phase {
+    :idle(since) => {
+      attempt: Attempt? = if may_wait { @attempt_at_waiting(elapsed(since, now)) } else { none }
+      @phase = :probation(attempt, since: now)
+    }
+    :applying(order, _) => @phase = :applying(order, is_healthy: true)
+    :watching(order, _) => @phase = :probation(attempt: @attempt_at(order, now), since: now)
+    :probation(_, _) => {}
+  }
+}
+
+// Ends a watch that has run out, and returns the attempt that failed.
+pub fn Incident.expire_watch(edit self, now: Moment) -> Attempt? {
+  claim (result is not none)
+    == (old @phase is :watching(order, since) and now - since >= order.watch)
+  claim if result is some(attempt) { @failed.has(attempt.remedy) }
+
+  :watching(order, since) = @phase else return none
+  if now - since < order.watch { return none }
+  attempt = @attempt_at(order, since + order.watch)
+  @failed.push(attempt.remedy)
+  @phase = :idle(since: now)
+  attempt
+}
+
+// Gives up on waiting if the subject has been left alone for the whole wait, and returns the
+// attempt that failed. Call it only while waiting hasn't been ruled out.
+pub fn Incident.expire_wait(edit self, wait: Duration, now: Moment) -> Attempt? {
+  :idle(since) = @phase else return none
+  if now - since < wait { return none }
+  attempt = @attempt_at_waiting(wait)
+  @failed.push(waiting)
+  attempt
+}
+
+pub fn Incident.has_passed(self, probation: Duration, now: Moment) -> Bool {
+  @phase is :probation(_, since) and now - since >= probation
+}
+
+fn Incident.attempt_at(self, order: Order, end: Moment) -> Attempt {
+  Attempt {
+    symptom: order.symptom,
+    remedy: order.remedy,
+    failed_before: @failed,
+    downtime: elapsed(order.started_at, end),
+  }
+}
+
+fn Incident.attempt_at_waiting(self, downtime: Duration) -> Attempt {
+  Attempt { symptom: @symptom, remedy: waiting, failed_before: @failed, downtime }
+}
+
+// The caller's clock may have been set back in between.
+fn elapsed(start: Moment, end: Moment) -> Duration { max(end - start, 0s) }
