@@ -1,0 +1,110 @@
+// Keeps one remedy within its fleet-wide limits.
+
+import ./policy { RateLimit, Remedy }
+
+// Why a remedy can't be started yet.
+pub type Hold =
+  // It's in progress on as many subjects as it may be, until one of them finishes.
+  | at_capacity
+  | rate_limited(until: Moment)
+
+pub type Limiter {
+  pub readonly max_at_once: Int?,
+  pub readonly rate_limits: List<RateLimit>,
+  pub readonly in_progress: Int,
+  // The last `memory` starts, which is as far back as any rate limit looks.
+  pub readonly recent_starts: List<Moment>,
+  memory: Int,
+  // Every start that this limiter has allowed, in the order of the calls.
+  pub readonly all_starts: ProofOnly<List<Moment>>,
+}
+  claim every limit in @rate_limits {
+    1 <= limit.starts <= @memory and is_spaced(@all_starts, limit)
+  }
+  claim @recent_starts.size >= min(@memory, @all_starts.size)
+    and every back in 1..=min(@memory, @all_starts.size) {
+      @recent_starts[@recent_starts.size - back] == @all_starts[@all_starts.size - back]
+    }
+
+// Each start comes a whole period after the one that's `limit.starts` before it.
+pub spec fn is_spaced(starts: [Moment], limit: RateLimit) -> Bool {
+  limit.starts >= 1 and every at in limit.starts..starts.size {
+    starts[at] - starts[at - limit.starts] >= limit.per
+  }
+}
+
+pub fn Limiter.new(remedy: Remedy) -> Limiter {
+  require remedy.rate_limits.all(limit => limit.starts >= 1)
+
+  Limiter {
+    max_at_once: remedy.max_at_once,
+    rate_limits: remedy.rate_limits,
+    in_progress: 0,
+    recent_starts: [],
+    memory: remedy.rate_limits.max_by(limit => limit.starts)?.starts else 0,
+    all_starts: proof_only([]),
+  }
+}
+
+// Counts a start if every limit allows one. Otherwise it changes nothing, and says why not.
+pub fn Limiter.try_start(edit self, now: Moment) -> Hold? {
+  claim (result is none) == (old self).has_room(now)
+  claim if result is none {
+    @in_progress == old @in_progress + 1 and @all_starts == old @all_starts + [now]
+  } else {
+    identical(self, old self)
+  }
+
+  if @rate_limited_until(now) is some(until) { return :rate_limited(until) }
+  if @max_at_once is some(limit) and @in_progress >= limit { return :at_capacity }
+  @in_progress += 1
+  @all_starts = proof_only(@all_starts + [now])
+  @recent_starts.push(now)
+  if @recent_starts.size > @memory { _ = @recent_starts.remove(0) }
+  none
+}
+
+pub spec fn Limiter.has_room(self, now: Moment) -> Bool {
+  (if @max_at_once is some(limit) { @in_progress < limit } else { true })
+    and every limit in @rate_limits {
+      if @recent_starts.get(@recent_starts.size - limit.starts) is some(start) {
+        now - start >= limit.per
+      }
+    }
+}
+
+// Starts are forgotten by their number and not by their age, so a clock that jumps forward and back
+// can't make room for more.
+fn Limiter.rate_limited_until(self, now: Moment) -> Moment? {
+  var until: Moment? = none
+  for limit in @rate_limits {
+    start = @recent_starts.get(@recent_starts.size - limit.starts) else continue
+    if now - start < limit.per { until = max(until else now, start + limit.per) }
+  }
+
+  until
+}
+
+pub fn Limiter.finish(edit self) { @in_progress -= 1 }
+
+// No period, wherever it begins, has more starts than its limit allows, even if the times that the
+// limiter was given weren't in order.
+pub proof fn no_period_is_over_its_limit(limiter: Limiter, limit: RateLimit, from: Moment) {
+  require limiter.rate_limits.has(limit)
+  claim limiter.all_starts.count(start => start >= from and start - from < limit.per)
+    <= limit.starts
+
+  period_fits_in_last_starts(limiter.all_starts, limit, from)
+}
+
+// Each start in the period is either among the last `limit.starts`, or is followed by one of them
+// that is later still.
+proof fn period_fits_in_last_starts(starts: [Moment], limit: RateLimit, from: Moment) {
+  require is_spaced(starts, limit)
+  claim starts.count(start => start >= from and start - from < limit.per)
+    <= starts[max(0, starts.size - limit.starts)..].count(start => start >= from)
+
+  if starts.size > limit.starts {
+    period_fits_in_last_starts(starts[..starts.size - 1], limit, from)
+  }
+}

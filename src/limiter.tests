@@ -1,0 +1,44 @@
+fn at(offset: Duration) -> Moment { Moment.epoch() + offset }
+
+fn limited(take rate_limits: List<RateLimit>, max_at_once: Int? = none) -> Limiter {
+  Limiter.new(Remedy { name: "restart", cost: 1.0, max_at_once, rate_limits })
+}
+
+test "finishing makes room for one more" {
+  var limiter = limited([], max_at_once: 2)
+  expect limiter.try_start(at(0s)) is none and limiter.try_start(at(0s)) is none
+  expect limiter.try_start(at(24h)) == :at_capacity
+  limiter.finish()
+  expect limiter.try_start(at(24h)) is none
+  expect limiter.try_start(at(24h)) == :at_capacity
+}
+
+test "a hold lasts until the last rate limit has room, whatever has finished" {
+  var limiter = limited([RateLimit { starts: 2, per: 1h }, RateLimit { starts: 1, per: 1m }])
+  expect limiter.try_start(at(0s)) is none
+  limiter.finish()
+  expect limiter.try_start(at(1m - 1us)) == :rate_limited(until: at(1m))
+  expect limiter.try_start(at(1m)) is none
+  expect limiter.try_start(at(1m)) == :rate_limited(until: at(1h))
+  expect limiter.try_start(at(1h)) is none
+  expect limiter.recent_starts == [at(1m), at(1h)]
+}
+
+test "a clock that jumps forward and back makes no room" {
+  var limiter = limited([RateLimit { starts: 1, per: 1h }])
+  expect limiter.try_start(at(0s)) is none and limiter.try_start(at(24h)) is none
+  expect limiter.try_start(at(1m)) == :rate_limited(until: at(25h))
+}
+
+type Few = Int where 1 <= it <= 4
+type Gap = Int where 0 <= it <= 6
+
+test "a start is allowed exactly when the last period has room" (starts: Few, gaps: List<Gap>) {
+  var limiter = limited([RateLimit { starts, per: 10s }]), allowed = List<Moment>(), now = at(0s)
+  for gap in gaps {
+    now += gap * 1s
+    has_room = allowed.count(start => now - start < 10s) < starts
+    expect (limiter.try_start(now) is none) == has_room
+    if has_room { allowed.push(now) }
+  }
+}
