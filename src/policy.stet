@@ -11,8 +11,8 @@ pub data Policy {
   wait: Duration = 2m,
   // What each minute that a subject is unhealthy costs, in the same unit as the remedies' costs.
   downtime_cost: F64 = 1.0,
-  // The number of outcomes for a symptom after which an earlier one counts half as much. Outcomes
-  // that arrive within one probation of each other count as one here.
+  // The number of outcomes for a symptom after which an earlier one counts half as much. At most
+  // one outcome per probation counts toward this, so that one outage can't erase all that's known.
   half_life: Int = 200,
 }
 
