@@ -1,5 +1,6 @@
 // The remedies of a valid policy, with waiting among them, and which ones cover which.
 
+import bitset { BitSet }
 import graph
 
 import ./policy { Policy, PolicyError, Remedy, waiting }
@@ -7,6 +8,8 @@ import ./policy { Policy, PolicyError, Remedy, waiting }
 pub type Catalog {
   pub readonly policy: Policy,
   pub readonly remedies: List<Remedy>,
+  // For each remedy, the positions of all that its failure would rule out, including its own.
+  pub readonly effects: List<BitSet>,
   directly_covered: Map<Text, List<Text>>,
 }
   claim every remedy in @remedies { lists_covers_of(@directly_covered, remedy) }
@@ -34,7 +37,12 @@ pub fn Catalog.new(policy: Policy) -> Catalog fails PolicyError {
     if remedy.watch >= policy.wait { covered.push(waiting) }
   }
 
-  Catalog { policy, remedies, directly_covered }
+  effects = remedies.map(remedy => {
+    names = graph.reachable([remedy.name], name => directly_covered[name])
+    BitSet.of(names.filter_map(name => position_in(remedies, name)))
+  })
+
+  Catalog { policy, remedies, effects, directly_covered }
 }
 
 fn doing_nothing(policy: Policy) -> Remedy {
@@ -52,4 +60,20 @@ pub fn Catalog.ruled_out(self, failed: [Text]) -> Set<Text> {
 
   // A remedy that failed under an earlier policy may be missing from this one.
   graph.reachable(failed, name => @directly_covered.get(name) else [])
+}
+
+// Is like `ruled_out`, but gives positions in `remedies`, which are quicker to search over.
+pub fn Catalog.ruled_out_positions(self, failed: [Text]) -> BitSet {
+  var positions = BitSet.new()
+  for name in failed {
+    if @position(name) is some(at) { positions.add_all(@effects[at]) }
+  }
+
+  positions
+}
+
+pub fn Catalog.position(self, name: Str) -> Size? { position_in(@remedies, name) }
+
+fn position_in(remedies: [Remedy], name: Str) -> Size? {
+  remedies.find_where(remedy => remedy.name == name)
 }

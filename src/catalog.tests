@@ -1,7 +1,11 @@
 fn remedy(name: Str, take covers: List<Text> = []) -> Remedy { Remedy { name, cost: 1.0, covers } }
 
 fn ruled_out_by(failed: Str, take remedies: List<Remedy>) -> List<Text> {
-  Catalog.new(Policy { remedies, wait: 2m }).ruled_out([failed]).keys().sorted()
+  catalog = Catalog.new(Policy { remedies, wait: 2m })
+  names = catalog.ruled_out([failed]).keys().sorted()
+  positions = catalog.ruled_out_positions([failed]).list()
+  expect positions.map(at => catalog.remedies[at].name).sorted() == names
+  names
 }
 
 test "a failure rules out weaker remedies, through any number of steps, and no others" {
