@@ -14,6 +14,10 @@ pub data Policy {
   // The number of outcomes for a symptom after which an earlier one counts half as much. At most
   // one outcome per probation counts toward this, so that one outage can't erase all that's known.
   half_life: Int = 200,
+  // Finding the very cheapest plan means looking at every set of remedies that could be ruled out.
+  // If there are more of those than this, a quicker search is used, whose plan may cost more. The
+  // default is enough for any 12 remedies, and for far more if they cover one another.
+  search_limit: Size = 10_000,
 }
 
 pub data Remedy {
