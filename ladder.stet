@@ -1,10 +1,188 @@
 // Learns which repair to try first for each symptom, from what actually cured it.
+//
+// A ladder applies no remedies and reads no clock. The caller tells it what happened and when, asks
+// what to do, and does it.
 
 pub module
 
+import ./src/catalog { Catalog }
+import ./src/experience { Experience }
+import ./src/incident { Incident }
+import ./src/limiter { Limiter }
+import ./src/planner
 import ./src/policy
 
 pub type Policy = policy.Policy
 pub type Remedy = policy.Remedy
 pub type RateLimit = policy.RateLimit
 pub type PolicyError = policy.PolicyError
+pub type Order = incident.Order
+pub type Hold = limiter.Hold
+pub type Plan = planner.Plan
+pub type Step = planner.Step
+pub type Tally = experience.Tally
+
+// The name of the remedy that does nothing, which every ladder has.
+pub const waiting: Str = policy.waiting
+
+// What to do about a subject.
+pub type Advice =
+  // Apply this remedy now, and then call `finish`. An order is given just once.
+  | start(Order)
+  // An order that was given earlier hasn't been finished.
+  | in_progress(Order)
+  // Give this remedy, which may be `waiting`, time to work.
+  | watch(remedy: Text, until: Moment)
+  // This remedy is next, but a fleet-wide limit doesn't allow it yet.
+  | held(remedy: Text, hold: Hold)
+  // The subject has recovered, and counts as cured if that lasts.
+  | probation(until: Moment)
+  // Every remedy has failed or is covered by one that has.
+  | exhausted
+  | healthy
+
+pub type OrderError = not_in_progress | still_in_progress
+
+OrderError is Shown {
+  fn text(self) -> Text {
+    match self {
+      :not_in_progress => "that order isn't in progress"
+      :still_in_progress => "the subject has a remedy in progress"
+    }
+  }
+}
+
+pub type Ladder {
+  catalog: Catalog,
+  // One for each of the catalog's remedies, in the same order.
+  limiters: List<Limiter>,
+  // The key is the subject.
+  incidents: Map<Text, Incident>,
+  experience: Experience,
+  orders_given: Size,
+}
+
+pub fn Ladder.new(policy: Policy) -> Ladder fails PolicyError {
+  catalog = Catalog.new(policy)
+  limiters = catalog.remedies.map(Limiter.new)
+  Ladder { catalog, limiters, incidents: Map(), experience: Experience.new(), orders_given: 0 }
+}
+
+// Says that a subject is unhealthy. It opens an incident if there's none, and is a relapse if the
+// subject is on probation. It can be repeated at every health check.
+pub fn Ladder.report_symptom(edit self, subject: Str, symptom: Str, now: Moment) {
+  @close_if_cured(subject, now)
+  edit incident = @incidents.get_or_insert(subject, Incident.new(symptom, now))
+  if incident.report_symptom(symptom, now) is some(relapsed) {
+    @experience.add_failure(relapsed, now)
+  }
+}
+
+// Says that a subject has no symptoms at all. It can be repeated at every health check.
+pub fn Ladder.report_recovery(edit self, subject: Str, now: Moment) {
+  @close_if_cured(subject, now)
+  edit incident = @incidents.get(subject) else return
+  incident.report_recovery(may_wait(@catalog, incident), now)
+}
+
+// Returns what to do about a subject. If that's `:start`, the remedy is in progress from now on.
+pub fn Ladder.next(edit self, subject: Str, now: Moment) -> Advice {
+  @close_if_cured(subject, now)
+  @expire(subject, now)
+  @experience.catch_up(@catalog.policy, now)
+  @advise(subject, now)
+}
+
+// Says that an order's remedy has stopped running, whether or not it went well, and starts the
+// watch.
+pub fn Ladder.finish(edit self, subject: Str, order_id: Int, now: Moment) fails OrderError {
+  edit incident = @incidents.get(subject) else fail :not_in_progress
+  order = incident.order() else fail :not_in_progress
+  if order.id != order_id { fail :not_in_progress }
+  incident.finish(now)
+  if @catalog.position(order.remedy) is some(at) { @limiters[at].finish() }
+}
+
+// Drops a subject's incident without crediting or blaming its last remedy, as when a machine is
+// retired. Its next symptom starts from the bottom of the ladder.
+pub fn Ladder.forget(edit self, subject: Str) fails OrderError {
+  if @in_progress(subject) is not none { fail :still_in_progress }
+  @incidents.swap_remove(subject)
+}
+
+pub fn Ladder.in_progress(self, subject: Str) -> Order? { (try @incidents.get(subject)).order() }
+
+// Returns the cheapest sequence for a symptom, once the given remedies have failed. It starts
+// nothing.
+pub fn Ladder.plan(self, symptom: Str, failed: [Text] = []) -> Plan fails PolicyError {
+  for name in failed {
+    if @catalog.position(name) is none { fail :unknown_remedy(name) }
+  }
+
+  planner.plan(@catalog, @experience.evidence(symptom), failed)
+}
+
+// Returns how often a remedy has cured a symptom, and how often it has failed to.
+pub fn Ladder.tally(self, symptom: Str, remedy: Str) -> Tally { @experience.tally(symptom, remedy) }
+
+fn Ladder.close_if_cured(edit self, subject: Str, now: Moment) {
+  incident = @incidents.get(subject) else return
+  if not incident.has_passed(@catalog.policy.probation, now) { return }
+  if incident.phase is :probation(some(cure), _) {
+    @experience.add_cure(cure, @catalog.policy, now)
+  }
+
+  @incidents.swap_remove(subject)
+}
+
+// Reports don't call this, so a recovery that the caller notices a little late still counts.
+fn Ladder.expire(edit self, subject: Str, now: Moment) {
+  edit incident = @incidents.get(subject) else return
+  if incident.expire_watch(now) is some(failure) {
+    @experience.add_failure(failure, now)
+  } else if may_wait(@catalog, incident)
+      and incident.expire_wait(@catalog.policy.wait, now) is some(failure) {
+    @experience.add_failure(failure, now)
+  }
+}
+
+fn may_wait(catalog: Catalog, incident: Incident) -> Bool {
+  not catalog.ruled_out(incident.failed).has(waiting)
+}
+
+fn Ladder.advise(edit self, subject: Str, now: Moment) -> Advice {
+  incident = @incidents.get(subject) else return :healthy
+  match incident.phase {
+    :applying(order, _) => :in_progress(order)
+    :watching(order, since) => :watch(remedy: order.remedy, until: since + order.watch)
+    :probation(_, since) => :probation(until: since + @catalog.policy.probation)
+    :idle(since) => {
+      evidence = @experience.evidence(incident.symptom)
+      at = planner.first_step(@catalog, evidence, incident.failed) else return :exhausted
+      if @catalog.remedies[at].name == waiting {
+        return :watch(remedy: waiting, until: since + @catalog.policy.wait)
+      }
+
+      @start(subject, at, now)
+    }
+  }
+}
+
+fn Ladder.start(edit self, subject: Str, at: Size, now: Moment) -> Advice {
+  remedy = @catalog.remedies[at]
+  if @limiters[at].try_start(now) is some(hold) { return :held(remedy: remedy.name, hold) }
+
+  @orders_given += 1
+  edit incident = @incidents[subject]
+  order = Order {
+    subject,
+    id: @orders_given,
+    symptom: incident.symptom,
+    remedy: remedy.name,
+    watch: remedy.watch,
+    started_at: now,
+  }
+
+  incident.start(order)
+  :start(order)
+}

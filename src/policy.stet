@@ -52,7 +52,7 @@ pub PolicyError is Shown {
     match self {
       :reserved_name => "no remedy can be named \"{waiting}\", since waiting is built in"
       :duplicate_name(name) => "two remedies are named \"{name}\""
-      :unknown_remedy(name) => "\"{name}\" is covered, but isn't one of the remedies"
+      :unknown_remedy(name) => "\"{name}\" isn't one of the remedies"
       :bad_cost(name) => "the cost of \"{name}\" must be finite and not negative"
       :bad_watch(name) => "the watch of \"{name}\" can't be negative"
       :bad_limit(name) => "the limits of \"{name}\" and their periods must be more than zero"

@@ -40,4 +40,4 @@ test "limits and their periods are more than zero" {
   expect validate_remedies([remedy]) fails :bad_limit("restart")
 }
 
-expect "{PolicyError.unknown_remedy("typo")}" == `"typo" is covered, but isn't one of the remedies`
+expect "{PolicyError.unknown_remedy("typo")}" == `"typo" isn't one of the remedies`

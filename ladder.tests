@@ -1,0 +1,145 @@
+fn at(offset: Duration) -> Moment { Moment.epoch() + offset }
+
+// With no time to wait, a new incident goes straight to a remedy.
+fn machines(wait: Duration = 0s) -> Policy {
+  Policy {
+    wait,
+    probation: 30m,
+    remedies: [
+      Remedy { name: "restart", cost: 10.0, watch: 5m, max_at_once: 1 },
+      Remedy {
+        name: "reinstall",
+        cost: 100.0,
+        covers: ["restart"],
+        watch: 20m,
+        rate_limits: [RateLimit { starts: 1, per: 24h }],
+      },
+    ],
+  }
+}
+
+fn Ladder.expect_start(edit self, subject: Str, now: Moment) -> Order {
+  advice = @next(subject, now)
+  :start(order) = advice else panic("expected an order for {subject}, but got {advice}")
+  order
+}
+
+// Reports a symptom, applies the next remedy at once, and returns its name.
+fn Ladder.treat(edit self, subject: Str, now: Moment, symptom: Str = "slow") -> Text {
+  @report_symptom(subject, symptom, now)
+  order = @expect_start(subject, now)
+  @finish(subject, order.id, now)
+  order.remedy
+}
+
+test "an incident climbs from waiting to the last remedy, and then has nothing left" {
+  var ladder = Ladder.new(machines(wait: 2m))
+  expect ladder.next("a", at(0s)) == :healthy
+  ladder.report_symptom("a", "slow", at(0s))
+  expect ladder.next("a", at(1m)) == :watch(remedy: "wait", until: at(2m))
+  expect ladder.treat("a", at(2m)) == "restart"
+  expect ladder.next("a", at(6m)) == :watch(remedy: "restart", until: at(7m))
+  expect ladder.treat("a", at(7m)) == "reinstall"
+  expect ladder.next("a", at(27m)) == :exhausted and ladder.next("a", at(100h)) == :exhausted
+  expect ladder.tally("slow", each("wait", "restart", "reinstall")) == Tally { failures: 1 }
+}
+
+test "a remedy stays in progress until it's finished, whatever is reported" {
+  var ladder = Ladder.new(machines())
+  ladder.report_symptom("a", "slow", at(0s))
+  order = ladder.expect_start("a", at(0s))
+  expect order.remedy == "restart" and order.watch == 5m
+  ladder.report_recovery("a", at(1m))
+  expect ladder.next("a", at(9h)) == :in_progress(order)
+  ladder.report_symptom("a", "down", at(10h))
+  expect ladder.next("a", at(20h)) == :in_progress(order)
+  expect ladder.forget("a") fails :still_in_progress
+  expect ladder.tally("slow", "restart") == Tally {}
+}
+
+test "a repeated finish doesn't end a later order" {
+  var ladder = Ladder.new(machines())
+  expect ladder.finish("a", 1, at(0s)) fails :not_in_progress
+  ladder.report_symptom("a", "slow", at(0s))
+  first = ladder.expect_start("a", at(0s))
+  ladder.finish("a", first.id, at(0s))
+  expect ladder.finish("a", first.id, at(0s)) fails :not_in_progress
+  second = ladder.expect_start("a", at(5m))
+  expect ladder.finish("a", first.id, at(5m)) fails :not_in_progress
+  expect ladder.in_progress("a") == second
+}
+
+test "a cure is credited when its probation passes, and the next incident starts afresh" {
+  var ladder = Ladder.new(machines())
+  _ = ladder.treat("a", at(0s))
+  ladder.report_recovery("a", at(1m))
+  expect ladder.next("a", at(31m - 1us)) == :probation(until: at(31m))
+  expect ladder.tally("slow", "restart") == Tally {}
+  expect ladder.treat("a", at(31m)) == "restart"
+  expect ladder.tally("slow", "restart") == Tally { cures: 1 }
+}
+
+test "any symptom during probation is a relapse, which fails the remedy" {
+  var ladder = Ladder.new(machines())
+  _ = ladder.treat("a", at(0s))
+  ladder.report_recovery("a", at(1m))
+  expect ladder.treat("a", at(31m - 1us), each("slow", "down")) == "reinstall"
+  expect ladder.tally("slow", "restart") == Tally { failures: 1 }
+}
+
+test "a subject that recovers by itself is credited to waiting" {
+  var ladder = Ladder.new(machines(wait: 2m))
+  ladder.report_symptom("a", "slow", at(0s))
+  ladder.report_recovery("a", at(1m))
+  ladder.report_recovery("a", at(31m))
+  expect ladder.tally("slow", waiting) == Tally { cures: 1 }
+}
+
+test "a subject is held at a limit, and isn't given something costlier" {
+  var ladder = Ladder.new(machines())
+  for subject in ["a", "b"] { ladder.report_symptom(subject, "slow", at(0s)) }
+  order = ladder.expect_start("a", at(0s))
+  expect ladder.next("b", at(1h)) == :held(remedy: "restart", hold: :at_capacity)
+  ladder.finish("a", order.id, at(1h))
+  expect ladder.treat("b", at(1h)) == "restart"
+  expect ladder.treat("a", at(2h)) == "reinstall"
+  expect ladder.next("b", at(2h)) == :held(remedy: "reinstall", hold: :rate_limited(until: at(26h)))
+}
+
+test "a recovery after everything has failed is credited to nothing" {
+  var ladder = Ladder.new(machines())
+  _ = ladder.treat("a", at(0s))
+  _ = ladder.treat("a", at(5m))
+  expect ladder.next("a", at(25m)) == :exhausted
+  ladder.report_recovery("a", at(1h))
+  expect ladder.next("a", at(2h)) == :healthy
+  expect ladder.tally("slow", each("wait", "restart", "reinstall")).cures == 0
+}
+
+test "a forgotten incident is neither credited nor continued" {
+  var ladder = Ladder.new(machines())
+  _ = ladder.treat("a", at(0s))
+  ladder.report_recovery("a", at(1m))
+  ladder.forget("a")
+  expect ladder.treat("a", at(1h)) == "restart" and ladder.tally("slow", "restart") == Tally {}
+}
+
+test "a remedy that keeps relapsing is skipped for that symptom, and isn't a fallback" {
+  var ladder = Ladder.new(machines())
+  for day in 0..20 {
+    now = at(day * 48h)
+    if ladder.treat("a", now) == "restart" {
+      ladder.report_recovery("a", now + 1m)
+      expect ladder.treat("a", now + 2m) == "reinstall"
+    }
+
+    ladder.report_recovery("a", now + 3m)
+  }
+
+  expect ladder.plan("slow", ["wait"]).steps.map(step => step.remedy) == ["reinstall"]
+  expect ladder.treat("b", at(1000h), "down") == "restart"
+  expect ladder.treat("a", at(1000h)) == "reinstall"
+  expect ladder.next("a", at(1001h)) == :exhausted
+}
+
+expect Ladder.new(machines()).plan("slow", ["typo"]) fails :unknown_remedy("typo")
