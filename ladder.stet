@@ -90,7 +90,24 @@ pub fn Ladder.next(edit self, subject: Str, now: Moment) -> Advice {
   @close_if_cured(subject, now)
   @expire(subject, now)
   @experience.catch_up(@catalog.policy, now)
-  @advise(subject, now)
+  var rankings = Rankings()
+  @advise(subject, now, edit rankings)
+}
+
+// Does what `next` does for every subject that has an incident. The oldest incident comes first, so
+// it's the first to get any room under a limit. Call this regularly even if you use `next`, since
+// it also credits the cures of subjects that nobody asks about any more.
+pub fn Ladder.poll(edit self, now: Moment) -> List<(Text, Advice)> {
+  subjects = @incidents.keys().sorted_by(subject => @incidents[subject].opened_at)
+  for subject in subjects {
+    @close_if_cured(subject, now)
+    @expire(subject, now)
+  }
+
+  @experience.catch_up(@catalog.policy, now)
+  var rankings = Rankings(), advice = List<(Text, Advice)>()
+  for subject in subjects { advice.push((subject, @advise(subject, now, edit rankings))) }
+  advice
 }
 
 // Says that an order's remedy has stopped running, whether or not it went well, and starts the
@@ -150,15 +167,22 @@ fn may_wait(catalog: Catalog, incident: Incident) -> Bool {
   not catalog.ruled_out(incident.failed).has(waiting)
 }
 
-fn Ladder.advise(edit self, subject: Str, now: Moment) -> Advice {
+// The key is a symptom and the remedies that have failed. These go stale once anything is learned,
+// so they're kept for just one call.
+type Rankings = Map<(Text, List<Text>), planner.Ranking>
+
+fn Ladder.advise(edit self, subject: Str, now: Moment, edit rankings: Rankings) -> Advice {
   incident = @incidents.get(subject) else return :healthy
   match incident.phase {
     :applying(order, _) => :in_progress(order)
     :watching(order, since) => :watch(remedy: order.remedy, until: since + order.watch)
     :probation(_, since) => :probation(until: since + @catalog.policy.probation)
     :idle(since) => {
-      evidence = @experience.evidence(incident.symptom)
-      at = planner.first_step(@catalog, evidence, incident.failed) else return :exhausted
+      ranking = rankings.get_or_insert_by((incident.symptom, incident.failed), () => {
+        planner.rank(@catalog, @experience.evidence(incident.symptom), incident.failed)
+      })
+
+      at = ranking.first_step(@catalog, @catalog.ruled_out(incident.failed)) else return :exhausted
       if @catalog.remedies[at].name == waiting {
         return :watch(remedy: waiting, until: since + @catalog.policy.wait)
       }

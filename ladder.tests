@@ -142,4 +142,23 @@ test "a remedy that keeps relapsing is skipped for that symptom, and isn't a fal
   expect ladder.next("a", at(1001h)) == :exhausted
 }
 
+test "a poll gives room to the oldest incident" {
+  var ladder = Ladder.new(machines())
+  for minute, subject in ["d", "c", "b", "a"] {
+    ladder.report_symptom(subject, "slow", at(minute * 1m))
+  }
+
+  ladder.forget("d")
+  expect ladder.poll(at(1h)) is [("c", :start(_)), ("b", :held(_, _)), ("a", :held(_, _))]
+  expect ladder.poll(at(1h)) is [("c", :in_progress(_)), ("b", :held(_, _)), ("a", :held(_, _))]
+}
+
+test "a poll credits a cure, and mentions the subject one last time" {
+  var ladder = Ladder.new(machines())
+  _ = ladder.treat("a", at(0s))
+  ladder.report_recovery("a", at(1m))
+  expect ladder.poll(at(31m)) is [("a", :healthy)]
+  expect ladder.poll(at(31m)).is_empty() and ladder.tally("slow", "restart") == Tally { cures: 1 }
+}
+
 expect Ladder.new(machines()).plan("slow", ["typo"]) fails :unknown_remedy("typo")

@@ -22,7 +22,7 @@ pub fn plan(catalog: Catalog, evidence: [Evidence], failed: [Text]) -> Plan {
   var ruled_out = catalog.ruled_out_positions(failed)
   search = Search.new(catalog, evidence, ruled_out)
   var steps = List<Step>(), expected_cost = 0.0, still_unhealthy = 1.0
-  while search.best_of(search.options(ruled_out), ruled_out) is some(at) {
+  while search.best_option(ruled_out) is some(at) {
     remedy = catalog.remedies[at]
     chance = search.estimates.chance(at, ruled_out)
     steps.push(Step { remedy: remedy.name, chance, watch: remedy.watch })
@@ -34,19 +34,29 @@ pub fn plan(catalog: Catalog, evidence: [Evidence], failed: [Text]) -> Plan {
   Plan { steps, expected_cost, is_exact: not search.exact_costs.is_empty() }
 }
 
+// The expected cost of starting with each remedy in the catalog. Subjects in the same situation can
+// share one, which saves searching again.
+pub type Ranking { costs: List<F64> }
+
+pub fn rank(catalog: Catalog, evidence: [Evidence], failed: [Text]) -> Ranking {
+  ruled_out = catalog.ruled_out_positions(failed)
+  search = Search.new(catalog, evidence, ruled_out)
+  Ranking {
+    costs: List.filled_by(catalog.remedies.size, at => search.cost_starting_with(at, ruled_out)),
+  }
+}
+
 // Returns the position in the catalog of the plan's first step.
-pub fn first_step(catalog: Catalog, evidence: [Evidence], failed: [Text]) -> Size? {
-  claim is_sound_choice(catalog, catalog.ruled_out(failed), result)
+pub fn Ranking.first_step(self, catalog: Catalog, ruled_out: Set<Text>) -> Size? {
+  claim is_sound_choice(catalog, ruled_out, result)
 
   // The search only ranks these, so no mistake in it can bring back a remedy that's ruled out.
-  ruled_out_names = catalog.ruled_out(failed)
   var options = List<Size>()
   for at, remedy in catalog.remedies {
-    if not ruled_out_names.has(remedy.name) { options.push(at) }
+    if not ruled_out.has(remedy.name) { options.push(at) }
   }
 
-  ruled_out = catalog.ruled_out_positions(failed)
-  Search.new(catalog, evidence, ruled_out).best_of(options, ruled_out)
+  options.min_by(at => @costs[at])
 }
 
 // The choice isn't ruled out, and there is one unless everything is.
@@ -109,10 +119,8 @@ fn Search.after_failure(self, remedy: Size, take ruled_out: BitSet) -> BitSet {
 }
 
 // A tie goes to the remedy that's listed first.
-fn Search.best_of(self, options: [Size], ruled_out: BitSet) -> Size? {
-  claim if result is some(best) { options.has(best) } else { options.is_empty() }
-
-  options.min_by(at => @cost_starting_with(at, ruled_out))
+fn Search.best_option(self, ruled_out: BitSet) -> Size? {
+  @options(ruled_out).min_by(at => @cost_starting_with(at, ruled_out))
 }
 
 fn Search.cost_starting_with(self, remedy: Size, ruled_out: BitSet) -> F64 {

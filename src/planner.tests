@@ -20,6 +20,10 @@ fn machines(downtime_cost: F64 = 1.0) -> Catalog {
   })
 }
 
+fn first_step(catalog: Catalog, evidence: [Evidence], failed: [Text]) -> Size? {
+  rank(catalog, evidence, failed).first_step(catalog, catalog.ruled_out(failed))
+}
+
 fn Plan.names(self) -> List<Text> { @steps.map(step => step.remedy) }
 
 test "with no evidence, the plan climbs from waiting to the costliest remedy" {
