@@ -72,8 +72,12 @@ pub fn Ladder.new(policy: Policy) -> Ladder fails PolicyError {
 // subject is on probation. It can be repeated at every health check.
 pub fn Ladder.report_symptom(edit self, subject: Str, symptom: Str, now: Moment) {
   @close_if_cured(subject, now)
-  edit incident = @incidents.get_or_insert(subject, Incident.new(symptom, now))
-  if incident.report_symptom(symptom, now) is some(relapsed) {
+  if not @incidents.has(subject) {
+    is_exploring = @experience.add_incident(symptom, @catalog.policy)
+    @incidents[subject] = Incident.new(symptom, now, is_exploring)
+  }
+
+  if @incidents[subject].report_symptom(symptom, now) is some(relapsed) {
     @experience.add_failure(relapsed, now)
   }
 }
@@ -167,9 +171,14 @@ fn may_wait(catalog: Catalog, incident: Incident) -> Bool {
   not catalog.ruled_out(incident.failed).has(waiting)
 }
 
-// The key is a symptom and the remedies that have failed. These go stale once anything is learned,
+// The key is all that `rank` reads of an incident. These go stale once anything is learned,
 // so they're kept for just one call.
-type Rankings = Map<(Text, List<Text>), planner.Ranking>
+type Rankings = Map<(Text, List<Text>, Bool), planner.Ranking>
+
+fn Ladder.rank(self, incident: Incident) -> planner.Ranking {
+  if incident.is_exploring { return planner.rank_to_explore(@catalog) }
+  planner.rank(@catalog, @experience.evidence(incident.symptom), incident.failed)
+}
 
 fn Ladder.advise(edit self, subject: Str, now: Moment, edit rankings: Rankings) -> Advice {
   incident = @incidents.get(subject) else return :healthy
@@ -178,10 +187,8 @@ fn Ladder.advise(edit self, subject: Str, now: Moment, edit rankings: Rankings) 
     :watching(order, since) => :watch(remedy: order.remedy, until: since + order.watch)
     :probation(_, since) => :probation(until: since + @catalog.policy.probation)
     :idle(since) => {
-      ranking = rankings.get_or_insert_by((incident.symptom, incident.failed), () => {
-        planner.rank(@catalog, @experience.evidence(incident.symptom), incident.failed)
-      })
-
+      situation = (incident.symptom, incident.failed, incident.is_exploring)
+      ranking = rankings.get_or_insert_by(situation, () => @rank(incident))
       at = ranking.first_step(@catalog, @catalog.ruled_out(incident.failed)) else return :exhausted
       if @catalog.remedies[at].name == waiting {
         return :watch(remedy: waiting, until: since + @catalog.policy.wait)

@@ -142,6 +142,23 @@ test "a remedy that keeps relapsing is skipped for that symptom, and isn't a fal
   expect ladder.next("a", at(1001h)) == :exhausted
 }
 
+test "every so often, an incident tries a remedy that the plan leaves out" {
+  var ladder = Ladder.new(Policy {
+    wait: 0s,
+    explore_every: 3,
+    remedies: [
+      Remedy { name: "restart", cost: 10.0, covers: ["reconnect"] },
+      Remedy { name: "reconnect", cost: 9.0 },
+    ],
+  })
+
+  expect ladder.treat("other", at(0s), "down") == "restart"
+  for number in 1..=6 { ladder.report_symptom("{number}", "slow", at(number * 1s)) }
+  started = ladder.poll(at(1m))
+    .filter_map(((_, advice)) => if advice is :start(order) { some(order.remedy) } else { none })
+  expect started == ["restart", "restart", "reconnect", "restart", "restart", "reconnect"]
+}
+
 test "a poll gives room to the oldest incident" {
   var ladder = Ladder.new(machines())
   for minute, subject in ["d", "c", "b", "a"] {

@@ -25,6 +25,7 @@ data Failure { attempt: Attempt, at: Moment }
 pub type Experience {
   // The key is a symptom and a remedy.
   pub readonly tallies: Map<(Text, Text), Tally> = Map(),
+  incident_counts: Map<Text, Int> = Map(),
   histories: Map<Text, History> = Map(),
   // A cure takes a probation to be known, so a failure is kept out of the evidence for as long.
   // Otherwise, early in an outage, a good remedy would show only its failures.
@@ -39,6 +40,12 @@ pub fn Experience.tally(self, symptom: Str, remedy: Str) -> Tally {
 
 pub fn Experience.evidence(self, symptom: Str) -> [Evidence] {
   if @histories.get(symptom) is some(history) { history.evidence } else { [] }
+}
+
+// Counts a new incident, and returns whether it's the turn of this one to explore.
+pub fn Experience.add_incident(edit self, symptom: Str, policy: Policy) -> Bool {
+  @incident_counts.increment(symptom)
+  policy.explore_every is some(period) and @incident_counts[symptom] % period == 0
 }
 
 pub fn Experience.add_cure(edit self, attempt: Attempt, policy: Policy, now: Moment) {

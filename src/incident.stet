@@ -34,6 +34,8 @@ pub type Phase =
 
 pub type Incident {
   pub readonly opened_at: Moment,
+  // It tries the cheapest remedy first, whatever the plan says.
+  pub readonly is_exploring: Bool,
   // The one that was reported last.
   pub readonly symptom: Text,
   pub readonly failed: List<Text>,
@@ -46,8 +48,8 @@ pub type Incident {
   // Neither a report nor the passing of time starts or ends a remedy.
   claim every method except [start, finish] { @order() == (old self).order() }
 
-pub fn Incident.new(symptom: Str, now: Moment) -> Incident {
-  Incident { opened_at: now, symptom, failed: [], phase: :idle(since: now) }
+pub fn Incident.new(symptom: Str, now: Moment, is_exploring: Bool = false) -> Incident {
+  Incident { opened_at: now, is_exploring, symptom, failed: [], phase: :idle(since: now) }
 }
 
 // Returns the order that's in progress, if there is one.

@@ -34,10 +34,11 @@ pub fn plan(catalog: Catalog, evidence: [Evidence], failed: [Text]) -> Plan {
   Plan { steps, expected_cost, is_exact: not search.exact_costs.is_empty() }
 }
 
-// The expected cost of starting with each remedy in the catalog. Subjects in the same situation can
-// share one, which saves searching again.
+// A cost for each remedy in the catalog, by which to choose the next. Subjects in the same
+// situation can share one, which saves searching again.
 pub type Ranking { costs: List<F64> }
 
+// Ranks the remedies by the expected cost of the best plan that starts with each.
 pub fn rank(catalog: Catalog, evidence: [Evidence], failed: [Text]) -> Ranking {
   ruled_out = catalog.ruled_out_positions(failed)
   search = Search.new(catalog, evidence, ruled_out)
@@ -46,7 +47,12 @@ pub fn rank(catalog: Catalog, evidence: [Evidence], failed: [Text]) -> Ranking {
   }
 }
 
-// Returns the position in the catalog of the plan's first step.
+// Ranks the remedies by what one try of each costs, however unlikely it is to work.
+pub fn rank_to_explore(catalog: Catalog) -> Ranking {
+  Ranking { costs: catalog.remedies.map(remedy => remedy.cost) }
+}
+
+// Returns the position in the catalog of the best remedy that's left.
 pub fn Ranking.first_step(self, catalog: Catalog, ruled_out: Set<Text>) -> Size? {
   claim is_sound_choice(catalog, ruled_out, result)
 

@@ -14,6 +14,9 @@ pub data Policy {
   // The number of outcomes for a symptom after which an earlier one counts half as much. At most
   // one outcome per probation counts toward this, so that one outage can't erase all that's known.
   half_life: Int = 200,
+  // One in this many of a symptom's incidents ignores the plan, and tries the remedies from
+  // cheapest to costliest. With none, a good remedy that the plan leaves out may never be found.
+  explore_every: Int? = 20,
   // Finding the very cheapest plan means looking at every set of remedies that could be ruled out.
   // If there are more of those than this, a quicker search is used, whose plan may cost more. The
   // default is enough for any 12 remedies, and for far more if they cover one another.
@@ -46,6 +49,7 @@ pub type PolicyError =
   | bad_wait
   | bad_downtime_cost
   | bad_half_life
+  | bad_explore_every
 
 pub PolicyError is Shown {
   fn text(self) -> Text {
@@ -60,6 +64,7 @@ pub PolicyError is Shown {
       :bad_wait => "wait can't be negative"
       :bad_downtime_cost => "downtime_cost must be finite and not negative"
       :bad_half_life => "half_life must be at least 1"
+      :bad_explore_every => "explore_every must be at least 1"
     }
   }
 }
@@ -69,6 +74,7 @@ pub fn Policy.validate(self) fails PolicyError {
   if @wait < 0s { fail :bad_wait }
   if not is_cost(@downtime_cost) { fail :bad_downtime_cost }
   if @half_life < 1 { fail :bad_half_life }
+  if @explore_every is some(period) and period < 1 { fail :bad_explore_every }
 
   for at, remedy in @remedies {
     if remedy.name == waiting { fail :reserved_name }
