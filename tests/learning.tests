@@ -1,0 +1,137 @@
+// Lets a ladder loose on made-up faults, whose best sequence is known, and sees what it learns.
+
+import ladder { Ladder, Policy, Remedy }
+import random
+
+// `weight` says how common the fault is. A remedy that only hides it leads to a relapse.
+data Fault { weight: F64, cured_by: List<Text>, hidden_by: List<Text> = [] }
+
+type World { repairs: Ladder, rng: random.Rng, now: Moment }
+
+table cost_of(remedy: Str) -> F64 {
+  "reconnect" => 4.0
+  "restart"   => 10.0
+  "reinstall" => 60.0
+  else        => 300.0
+}
+
+fn World.new(seed: Int, base: Policy = Policy { remedies: [] }) -> World {
+  remedies: List<Remedy> = [
+    Remedy { name: "reconnect", cost: cost_of("reconnect"), max_at_once: 20 },
+    Remedy { name: "restart", cost: cost_of("restart"), covers: ["reconnect"] },
+    Remedy { name: "reinstall", cost: cost_of("reinstall"), covers: ["restart"] },
+    Remedy { name: "person", cost: cost_of("person"), covers: ["reinstall"] },
+  ]
+
+  World {
+    repairs: Ladder.new(Policy { ..base, remedies }),
+    rng: random.new(seed),
+    now: Moment.epoch(),
+  }
+}
+
+fn needing(weakest: Str, weight: F64) -> Fault {
+  names: List<Text> = ["wait", "reconnect", "restart", "reinstall", "person"]
+  Fault { weight, cured_by: copy names[names.find(weakest) else panic("no such remedy")..] }
+}
+
+// Plays out one incident, and returns what its remedies cost.
+fn World.suffer(edit self, fault: Fault) -> F64 {
+  var spent = 0.0
+  @repairs.report_symptom("a", "slow", @now)
+  loop {
+    match @repairs.next("a", @now) {
+      :start(order) => {
+        spent += cost_of(order.remedy)
+        @repairs.finish("a", order.id, @now)
+      }
+      :watch(remedy, until) => if fault.cured_by.has(remedy) or fault.hidden_by.has(remedy) {
+        @now += 1m
+        @repairs.report_recovery("a", @now)
+        if fault.hidden_by.has(remedy) { @repairs.report_symptom("a", "slow", @now) }
+      } else {
+        @now = until
+      }
+      :probation(until) => @now = until
+      :healthy => return spent
+      else => panic("a lone incident that a person can cure is never stuck")
+    }
+  }
+}
+
+fn World.mean_cost(edit self, faults: [Fault], incidents: Int) -> F64 {
+  var total = 0.0
+  for _ in 0..incidents {
+    total += @suffer(
+      faults[@rng.weighted(faults.map(fault => fault.weight)) else panic("no faults")]
+    )
+  }
+
+  total / F64(incidents)
+}
+
+fn World.sequence(self) -> List<Text> { @repairs.plan("slow").steps.map(step => step.remedy) }
+
+test "it learns to wait out a symptom that mostly passes, and how often it does" {
+  var world = World.new(each(1, 2, 3))
+  cost = world.mean_cost([needing("wait", 0.8), needing("restart", 0.2)], 500)
+  first = world.repairs.plan("slow").steps[0]
+  expect first.remedy == "wait" and (first.chance - 0.8).abs() < 0.05
+  expect cost < 2.0 * 1.2
+}
+
+test "it spends within a tenth of the best sequence, learning included" {
+  var world = World.new(each(1, 2, 3))
+  faults = [needing("reconnect", 0.1), needing("restart", 0.7), needing("reinstall", 0.2)]
+  expect world.mean_cost(faults, 1000) < (10.0 + 0.2 * 60.0) * 1.1
+}
+
+test "it isn't fooled by remedies that only hide the symptom" {
+  var world = World.new(1)
+  leak = Fault { ..needing("reinstall", 1.0), hidden_by: ["reconnect", "restart"] }
+  _ = world.mean_cost([leak], 30)
+  expect world.mean_cost([leak], 100) < 61.0
+}
+
+test "it finds out that a remedy which it had given up on now works" {
+  var world = World.new(1)
+  _ = world.mean_cost([needing("reinstall", 1.0)], 500)
+  expect world.mean_cost([needing("reinstall", 1.0)], 100) < 61.0
+  _ = world.mean_cost([needing("reconnect", 1.0)], 200)
+  expect world.mean_cost([needing("reconnect", 1.0)], 100) == 4.0
+}
+
+test "it gives up on a remedy that has stopped working" {
+  var world = World.new(1)
+  _ = world.mean_cost([needing("reconnect", 1.0)], 500)
+  _ = world.mean_cost([needing("restart", 1.0)], 400)
+  expect not world.sequence().has("reconnect")
+}
+
+// The failures are all known long before the first cure has passed its probation.
+test "early in an outage, it keeps to a remedy that's mostly working" {
+  var world = World.new(1, Policy { remedies: [], downtime_cost: 0.0 })
+  expect world.sequence().has("reconnect")
+  for number in 0..1000 { world.repairs.report_symptom("{number}", "slow", world.now) }
+  for _ in 0..120 {
+    world.now += 1m
+    for (subject, advice) in world.repairs.poll(world.now) {
+      :start(order) = advice else continue
+      world.repairs.finish(subject, order.id, world.now)
+      if order.remedy != "reconnect" or not subject.ends_with("0") {
+        world.repairs.report_recovery(subject, world.now)
+      }
+    }
+  }
+
+  expect world.repairs.tally("slow", "reconnect").cures == 900
+  expect world.repairs.tally("slow", "restart").cures == 100
+}
+
+// Restarting's own record can't show that its reconnect does all the work.
+test "it finds a cheaper remedy that its first plan left out" {
+  var world = World.new(each(1, 2, 3))
+  expect not world.sequence().has("reconnect")
+  _ = world.mean_cost([needing("reconnect", 0.6), needing("reinstall", 0.4)], 500)
+  expect world.sequence().has("reconnect") and not world.sequence().has("restart")
+}
