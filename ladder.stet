@@ -5,6 +5,8 @@
 
 pub module
 
+import bytes { Bytes }
+
 import ./src/catalog { Catalog }
 import ./src/experience { Experience }
 import ./src/incident { Incident }
@@ -52,6 +54,12 @@ OrderError is Shown {
   }
 }
 
+pub data UnreadableSave {}
+
+UnreadableSave is Shown {
+  fn text(self) -> Text { "these bytes aren't a saved ladder" }
+}
+
 pub type Ladder {
   catalog: Catalog,
   // One for each of the catalog's remedies, in the same order.
@@ -64,8 +72,42 @@ pub type Ladder {
 
 pub fn Ladder.new(policy: Policy) -> Ladder fails PolicyError {
   catalog = Catalog.new(policy)
-  limiters = catalog.remedies.map(Limiter.new)
+  limiters = catalog.remedies.map(remedy => Limiter.new(remedy))
   Ladder { catalog, limiters, incidents: Map(), experience: Experience.new(), orders_given: 0 }
+}
+
+// Remedies are saved by name, so that the policy can change in between.
+data Saved is Bytes {
+  incidents: Map<Text, Incident>,
+  experience: Experience,
+  recent_starts: Map<Text, List<Moment>>,
+  orders_given: Size,
+}
+
+// Returns everything but the policy, for `restore` to read.
+pub fn Ladder.save(self) -> List<u8> {
+  var recent_starts = Map<Text, List<Moment>>()
+  for at, remedy in @catalog.remedies { recent_starts[remedy.name] = @limiters[at].recent_starts }
+  bytes.encode(Saved {
+    incidents: @incidents,
+    experience: @experience,
+    recent_starts,
+    orders_given: @orders_given,
+  })
+}
+
+// Carries on from a saved ladder, under the same policy or a new one. Orders that were in progress
+// still are, and count toward the new limits.
+pub fn Ladder.restore(policy: Policy, saved: [u8]) -> Ladder fails PolicyError | UnreadableSave {
+  catalog = Catalog.new(policy)
+  state = bytes.try_decode<Saved>(saved) else fail UnreadableSave {}
+  Saved { incidents, experience, recent_starts, orders_given } = take state
+  limiters = catalog.remedies.map(remedy => {
+    in_progress = incidents.count((_, incident) => incident.is_applying(remedy.name))
+    Limiter.new(remedy, in_progress, recent_starts.get(remedy.name) else [])
+  })
+
+  Ladder { catalog, limiters, incidents, experience, orders_given }
 }
 
 // Says that a subject is unhealthy. It opens an incident if there's none, and is a relapse if the

@@ -179,3 +179,54 @@ test "a poll credits a cure, and mentions the subject one last time" {
 }
 
 expect Ladder.new(machines()).plan("slow", ["typo"]) fails :unknown_remedy("typo")
+
+// "a" is being reinstalled and "b" restarted, and "c" is on probation.
+fn busy_ladder() -> Ladder {
+  var ladder = Ladder.new(machines())
+  _ = ladder.treat("a", at(0s))
+  _ = ladder.treat("c", at(1h))
+  ladder.report_recovery("c", at(1h))
+  ladder.report_symptom("b", "slow", at(1h))
+  expect ladder.poll(at(1h)).count(((_, advice)) => advice is :start(_)) == 2
+  ladder
+}
+
+test "a restored ladder carries on as the original would" {
+  var original = busy_ladder()
+  var restored = Ladder.restore(machines(), original.save())
+  expect restored.poll(at(2h)) == original.poll(at(2h))
+  expect restored.plan("slow") == original.plan("slow") and restored.save() == original.save()
+}
+
+test "a new policy's limits count what was started under the old one" {
+  var reordered = machines()
+  reordered.remedies.reverse()
+  reordered.remedies[0].rate_limits[0].per = 48h
+  var ladder = Ladder.restore(reordered, busy_ladder().save())
+  ladder.report_symptom("d", "down", at(2h))
+  expect ladder.next("d", at(2h)) == :held(remedy: "restart", hold: :at_capacity)
+  ladder.finish("b", 4, at(2h))
+  expect ladder.next("b", at(3h)) == :held(remedy: "reinstall", hold: :rate_limited(until: at(49h)))
+}
+
+test "a remedy that's dropped from the policy stays in progress until it's finished" {
+  replaced = Policy { wait: 0s, remedies: [Remedy { name: "replace", cost: 1.0 }] }
+  var ladder = Ladder.restore(replaced, busy_ladder().save())
+  expect ladder.next("a", at(2h)) is :in_progress(_)
+  ladder.finish("a", 3, at(2h))
+  expect ladder.treat("a", at(3h)) == "replace"
+}
+
+test "a save that's cut short is refused" {
+  saved = busy_ladder().save()
+  for size in 0..saved.size {
+    expect Ladder.restore(machines(), saved[..size]) fails UnreadableSave {}
+  }
+}
+
+test "a damaged save causes no panic" (position: u16, byte: u8) {
+  var saved = busy_ladder().save()
+  saved[Int(position) % saved.size] = byte
+  var ladder = Ladder.restore(machines(), saved) catch UnreadableSave(_) { return }
+  expect ladder.poll(at(2h)).size == 3
+}

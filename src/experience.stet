@@ -1,5 +1,7 @@
 // Remembers how each remedy has done against each symptom.
 
+import bytes { Bytes }
+
 import ./incident { Attempt }
 import ./policy { Policy }
 
@@ -31,6 +33,8 @@ pub type Experience {
   // Otherwise, early in an outage, a good remedy would show only its failures.
   recent_failures: Deque<Failure> = Deque(),
 }
+
+pub Experience is Bytes
 
 pub fn Experience.new() -> Experience { Experience {} }
 

@@ -1,6 +1,8 @@
 // One subject's way from a symptom to a cure. It knows nothing of other subjects, or of how a
 // remedy is chosen.
 
+import bytes { Bytes }
+
 import ./policy { waiting }
 
 // Tells the caller to apply a remedy, and then to report that it has finished.
@@ -22,7 +24,7 @@ pub data Attempt {
   failed_before: List<Text>,
   // From the start of the remedy until the subject recovered, or the watch ended.
   downtime: Duration,
-}
+} where downtime >= 0s
 
 pub type Phase =
   // The subject is unhealthy and nothing is being done, which is also how waiting is tried.
@@ -48,6 +50,8 @@ pub type Incident {
   // Neither a report nor the passing of time starts or ends a remedy.
   claim every method except [start, finish] { @order() == (old self).order() }
 
+pub Incident is Bytes
+
 pub fn Incident.new(symptom: Str, now: Moment, is_exploring: Bool = false) -> Incident {
   Incident { opened_at: now, is_exploring, symptom, failed: [], phase: :idle(since: now) }
 }
@@ -55,6 +59,10 @@ pub fn Incident.new(symptom: Str, now: Moment, is_exploring: Bool = false) -> In
 // Returns the order that's in progress, if there is one.
 pub fn Incident.order(self) -> Order? {
   if @phase is :applying(order, _) { order } else { none }
+}
+
+pub fn Incident.is_applying(self, remedy: Str) -> Bool {
+  @phase is :applying(order, _) and order.remedy == remedy
 }
 
 pub fn Incident.start(edit self, take order: Order) {

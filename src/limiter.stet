@@ -33,14 +33,19 @@ pub spec fn is_spaced(starts: [Moment], limit: RateLimit) -> Bool {
   }
 }
 
-pub fn Limiter.new(remedy: Remedy) -> Limiter {
+// The last two parameters carry on from an earlier limiter, whose limits may have been different.
+pub fn Limiter.new(
+  remedy: Remedy,
+  in_progress: Int = 0,
+  take recent_starts: List<Moment> = [],
+) -> Limiter {
   require remedy.rate_limits.all(limit => limit.starts >= 1)
 
   Limiter {
     max_at_once: remedy.max_at_once,
     rate_limits: remedy.rate_limits,
-    in_progress: 0,
-    recent_starts: [],
+    in_progress,
+    recent_starts,
     memory: remedy.rate_limits.max_by(limit => limit.starts)?.starts else 0,
     all_starts: proof_only([]),
   }

@@ -166,7 +166,14 @@ fn Auditor.check_proposal(edit self, subject: Str, case: Case, advice: Advice, n
 type Subject = a | b | c
 type Symptom = slow | down
 type Minutes = Int where 0 <= it <= 3
-type Call = symptom(Subject, Symptom) | recovery(Subject) | next(Subject) | finish(Subject) | poll
+
+type Call =
+  | symptom(Subject, Symptom)
+  | recovery(Subject)
+  | next(Subject)
+  | finish(Subject)
+  | poll
+  | reload
 
 fn audit(calls: [(Minutes, Call)]) -> Auditor {
   var repairs = Ladder.new(fleet_policy()), auditor = Auditor {}, now = Moment.epoch()
@@ -188,6 +195,7 @@ fn audit(calls: [(Minutes, Call)]) -> Auditor {
       } else {
         expect repairs.finish(subject.name, 1, now) fails :not_in_progress
       }
+      :reload => repairs = Ladder.restore(fleet_policy(), repairs.save())
       :poll => {
         advice = repairs.poll(now)
         expect advice.map(each => each.0).sorted() == auditor.cases.keys().sorted()
@@ -215,12 +223,13 @@ test "the rules hold over a long run in which every remedy both cures and fails"
   var rng = random.new(each(1, 2, 3))
   calls = List.filled_by(3000, _ => {
     subject = Subject.all[rng.below(3)]
-    call: Call = match rng.below(9) {
+    call: Call = match rng.below(10) {
       0 => :symptom(subject, Symptom.all[rng.below(2)])
       1 => :recovery(subject)
       2..=3 => :next(subject)
       4..=6 => :finish(subject)
-      else => :poll
+      7..=8 => :poll
+      else => :reload
     }
 
     (Minutes(rng.below(3)), call)
