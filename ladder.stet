@@ -5,6 +5,8 @@
 
 pub module
 
+part rules
+
 import bytes { Bytes }
 
 import ./src/catalog { Catalog }
@@ -69,8 +71,17 @@ pub type Ladder {
   experience: Experience,
   orders_given: Size,
 }
+  claim limiters_match(@limiters, @catalog.remedies, @incidents)
+  claim every method { identical(@catalog, old @catalog) }
+  claim every method { stays_within_capacity(old self, self) }
+  claim every method except [finish] { keeps_orders(old self, self) }
+  claim every method except [next, poll, advise, start] {
+    every at, limiter in @limiters { limiter.all_starts == (old @limiters)[at].all_starts }
+  }
 
 pub fn Ladder.new(policy: Policy) -> Ladder fails PolicyError {
+  claim if succeeds { result.follows(policy) }
+
   catalog = Catalog.new(policy)
   limiters = catalog.remedies.map(remedy => Limiter.new(remedy))
   Ladder { catalog, limiters, incidents: Map(), experience: Experience.new(), orders_given: 0 }
@@ -99,6 +110,8 @@ pub fn Ladder.save(self) -> List<u8> {
 // Carries on from a saved ladder, under the same policy or a new one. Orders that were in progress
 // still are, and count toward the new limits.
 pub fn Ladder.restore(policy: Policy, saved: [u8]) -> Ladder fails PolicyError | UnreadableSave {
+  claim if succeeds { result.follows(policy) }
+
   catalog = Catalog.new(policy)
   state = bytes.try_decode<Saved>(saved) else fail UnreadableSave {}
   Saved { incidents, experience, recent_starts, orders_given } = take state
@@ -133,6 +146,12 @@ pub fn Ladder.report_recovery(edit self, subject: Str, now: Moment) {
 
 // Returns what to do about a subject. If that's `:start`, the remedy is in progress from now on.
 pub fn Ladder.next(edit self, subject: Str, now: Moment) -> Advice {
+  claim is_only_order(result, subject, old self, self)
+  claim every at, remedy in @catalog.remedies {
+    @limiters[at].all_starts
+      == (old @limiters)[at].all_starts + if result.starts(remedy.name) { [now] } else { [] }
+  }
+
   @close_if_cured(subject, now)
   @expire(subject, now)
   @experience.catch_up(@catalog.policy, now)
@@ -144,6 +163,17 @@ pub fn Ladder.next(edit self, subject: Str, now: Moment) -> Advice {
 // it's the first to get any room under a limit. Call this regularly even if you use `next`, since
 // it also credits the cures of subjects that nobody asks about any more.
 pub fn Ladder.poll(edit self, now: Moment) -> List<(Text, Advice)> {
+  claim every (subject, given) in result { is_only_order(given, subject, old self, self) }
+  claim every at in 0..result.size {
+    every earlier in 0..at { result[earlier].0 != result[at].0 }
+  }
+
+  claim every at, remedy in @catalog.remedies {
+    @limiters[at].all_starts
+      == (old @limiters)[at].all_starts
+        + result.filter(each => each.1.starts(remedy.name)).map(_ => now)
+  }
+
   subjects = @incidents.keys().sorted_by(subject => @incidents[subject].opened_at)
   for subject in subjects {
     @close_if_cured(subject, now)
@@ -159,6 +189,12 @@ pub fn Ladder.poll(edit self, now: Moment) -> List<(Text, Advice)> {
 // Says that an order's remedy has stopped running, whether or not it went well, and starts the
 // watch.
 pub fn Ladder.finish(edit self, subject: Str, order_id: Int, now: Moment) fails OrderError {
+  claim succeeds == ((old self).in_progress(subject) is some(current) and current.id == order_id)
+  claim if succeeds { @in_progress(subject) is none } else { identical(self, old self) }
+  claim every other: Text {
+    other == subject or @in_progress(other) == (old self).in_progress(other)
+  }
+
   edit incident = @incidents.get(subject) else fail :not_in_progress
   order = incident.order() else fail :not_in_progress
   if order.id != order_id { fail :not_in_progress }
@@ -223,6 +259,12 @@ fn Ladder.rank(self, incident: Incident) -> planner.Ranking {
 }
 
 fn Ladder.advise(edit self, subject: Str, now: Moment, edit rankings: Rankings) -> Advice {
+  claim is_only_order(result, subject, old self, self)
+  claim every at, remedy in @catalog.remedies {
+    @limiters[at].all_starts
+      == (old @limiters)[at].all_starts + if result.starts(remedy.name) { [now] } else { [] }
+  }
+
   incident = @incidents.get(subject) else return :healthy
   match incident.phase {
     :applying(order, _) => :in_progress(order)
@@ -242,6 +284,8 @@ fn Ladder.advise(edit self, subject: Str, now: Moment, edit rankings: Rankings) 
 }
 
 fn Ladder.start(edit self, subject: Str, at: Size, now: Moment) -> Advice {
+  proved require @incidents.get(subject) is some(open) and open.phase is :idle(_)
+
   remedy = @catalog.remedies[at]
   if @limiters[at].try_start(now) is some(hold) { return :held(remedy: remedy.name, hold) }
 

@@ -3,7 +3,7 @@
 import bitset { BitSet }
 import graph
 
-import ./policy { Policy, PolicyError, Remedy, waiting }
+import ./policy { Policy, PolicyError, Remedy, has_distinct_names, waiting }
 
 pub type Catalog {
   pub readonly policy: Policy,
@@ -12,6 +12,7 @@ pub type Catalog {
   pub readonly effects: List<BitSet>,
   directly_covered: Map<Text, List<Text>>,
 }
+  claim has_distinct_names(@remedies)
   claim every remedy in @remedies { lists_covers_of(@directly_covered, remedy) }
 
 spec fn lists_covers_of(covered: Map<Text, List<Text>>, remedy: Remedy) -> Bool {

@@ -69,7 +69,17 @@ pub PolicyError is Shown {
   }
 }
 
+pub spec fn has_distinct_names(remedies: [Remedy]) -> Bool {
+  every at, remedy in remedies {
+    every earlier in 0..at { remedies[earlier].name != remedy.name }
+  }
+}
+
 pub fn Policy.validate(self) fails PolicyError {
+  claim if succeeds {
+    has_distinct_names(@remedies) and every remedy in @remedies { remedy.name != waiting }
+  }
+
   if @probation < 0s { fail :bad_probation }
   if @wait < 0s { fail :bad_wait }
   if not is_cost(@downtime_cost) { fail :bad_downtime_cost }

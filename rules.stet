@@ -1,0 +1,57 @@
+// The terms in which a ladder's claims state its rules. None of this is compiled.
+
+part of ladder
+
+// The catalog is waiting, and then the policy's remedies.
+spec fn Ladder.follows(self, given: Policy) -> Bool {
+  identical(@catalog.policy, given)
+    and @catalog.remedies.size >= 1
+    and identical(@catalog.remedies[1..], given.remedies)
+}
+
+spec fn Ladder.count_in_progress(self, remedy: Str) -> Int {
+  @incidents.count((_, incident) => incident.is_applying(remedy))
+}
+
+// Each remedy's limiter has the policy's limits, and knows how many orders are in progress.
+spec fn limiters_match(
+  limiters: [Limiter],
+  remedies: [Remedy],
+  incidents: Map<Text, Incident>,
+) -> Bool {
+  limiters.size == remedies.size and every at, remedy in remedies {
+    limiters[at].max_at_once == remedy.max_at_once
+      and limiters[at].rate_limits == remedy.rate_limits
+      and limiters[at].in_progress
+        == incidents.count((_, incident) => incident.is_applying(remedy.name))
+  }
+}
+
+// Every order that was in progress still is.
+spec fn keeps_orders(before: Ladder, after: Ladder) -> Bool {
+  every subject: Text {
+    if before.in_progress(subject) is some(order) { after.in_progress(subject) == order }
+  }
+}
+
+// An order goes only to a subject that had none, and is in progress afterward.
+spec fn is_only_order(advice: Advice, subject: Str, before: Ladder, after: Ladder) -> Bool {
+  if advice is :start(order) {
+    order.subject == subject
+      and before.in_progress(subject) is none
+      and after.in_progress(subject) == order
+  }
+}
+
+// A count can be over its limit only if a restore lowered the limit, and then it can't grow.
+spec fn stays_within_capacity(before: Ladder, after: Ladder) -> Bool {
+  every remedy in before.catalog.remedies {
+    if remedy.max_at_once is some(limit) {
+      after.count_in_progress(remedy.name) <= max(limit, before.count_in_progress(remedy.name))
+    }
+  }
+}
+
+spec fn Advice.starts(self, remedy: Str) -> Bool {
+  self is :start(order) and order.remedy == remedy
+}
