@@ -75,6 +75,12 @@ pub type Ladder {
   claim every method { identical(@catalog, old @catalog) }
   claim every method { stays_within_capacity(old self, self) }
   claim every method except [finish] { keeps_orders(old self, self) }
+  claim every method except [report_recovery, finish] {
+    new_probations_begin_at(none, old self, self)
+  }
+  claim every method except [report_symptom, report_recovery, next, poll, settle, close_if_cured] {
+    credits_nothing(old self, self)
+  }
   claim every method except [next, poll, advise, start] {
     every at, limiter in @limiters { limiter.all_starts == (old @limiters)[at].all_starts }
   }
@@ -126,6 +132,17 @@ pub fn Ladder.restore(policy: Policy, saved: [u8]) -> Ladder fails PolicyError |
 // Says that a subject is unhealthy. It opens an incident if there's none, and is a relapse if the
 // subject is on probation. It can be repeated at every health check.
 pub fn Ladder.report_symptom(edit self, subject: Str, symptom: Str, now: Moment) {
+  claim credits_only_after_probation(old self, self, now)
+  claim @probation_start(subject) is none
+  claim if (old @incidents).get(subject) is some(open)
+      and open.phase is :probation(some(attempt), since)
+      and now - since < @catalog.policy.probation {
+    @tally(attempt.symptom, attempt.remedy).failures
+        == (old self).tally(attempt.symptom, attempt.remedy).failures + 1
+      and @incidents[subject].failed.has(attempt.remedy)
+      and credits_nothing(old self, self)
+  }
+
   @close_if_cured(subject, now)
   if not @incidents.has(subject) {
     is_exploring = @experience.add_incident(symptom, @catalog.policy)
@@ -139,6 +156,9 @@ pub fn Ladder.report_symptom(edit self, subject: Str, symptom: Str, now: Moment)
 
 // Says that a subject has no symptoms at all. It can be repeated at every health check.
 pub fn Ladder.report_recovery(edit self, subject: Str, now: Moment) {
+  claim credits_only_after_probation(old self, self, now)
+  claim new_probations_begin_at(now, old self, self)
+
   @close_if_cured(subject, now)
   edit incident = @incidents.get(subject) else return
   incident.report_recovery(may_wait(@catalog, incident), now)
@@ -146,15 +166,14 @@ pub fn Ladder.report_recovery(edit self, subject: Str, now: Moment) {
 
 // Returns what to do about a subject. If that's `:start`, the remedy is in progress from now on.
 pub fn Ladder.next(edit self, subject: Str, now: Moment) -> Advice {
+  claim credits_only_after_probation(old self, self, now)
   claim is_only_order(result, subject, old self, self)
   claim every at, remedy in @catalog.remedies {
     @limiters[at].all_starts
       == (old @limiters)[at].all_starts + if result.starts(remedy.name) { [now] } else { [] }
   }
 
-  @close_if_cured(subject, now)
-  @expire(subject, now)
-  @experience.catch_up(@catalog.policy, now)
+  @settle([subject], now)
   var rankings = Rankings()
   @advise(subject, now, edit rankings)
 }
@@ -163,6 +182,7 @@ pub fn Ladder.next(edit self, subject: Str, now: Moment) -> Advice {
 // it's the first to get any room under a limit. Call this regularly even if you use `next`, since
 // it also credits the cures of subjects that nobody asks about any more.
 pub fn Ladder.poll(edit self, now: Moment) -> List<(Text, Advice)> {
+  claim credits_only_after_probation(old self, self, now)
   claim every (subject, given) in result { is_only_order(given, subject, old self, self) }
   claim every at in 0..result.size {
     every earlier in 0..at { result[earlier].0 != result[at].0 }
@@ -175,12 +195,7 @@ pub fn Ladder.poll(edit self, now: Moment) -> List<(Text, Advice)> {
   }
 
   subjects = @incidents.keys().sorted_by(subject => @incidents[subject].opened_at)
-  for subject in subjects {
-    @close_if_cured(subject, now)
-    @expire(subject, now)
-  }
-
-  @experience.catch_up(@catalog.policy, now)
+  @settle(subjects, now)
   var rankings = Rankings(), advice = List<(Text, Advice)>()
   for subject in subjects { advice.push((subject, @advise(subject, now, edit rankings))) }
   advice
@@ -189,6 +204,7 @@ pub fn Ladder.poll(edit self, now: Moment) -> List<(Text, Advice)> {
 // Says that an order's remedy has stopped running, whether or not it went well, and starts the
 // watch.
 pub fn Ladder.finish(edit self, subject: Str, order_id: Int, now: Moment) fails OrderError {
+  claim new_probations_begin_at(now, old self, self)
   claim succeeds == ((old self).in_progress(subject) is some(current) and current.id == order_id)
   claim if succeeds { @in_progress(subject) is none } else { identical(self, old self) }
   claim every other: Text {
@@ -224,7 +240,35 @@ pub fn Ladder.plan(self, symptom: Str, failed: [Text] = []) -> Plan fails Policy
 // Returns how often a remedy has cured a symptom, and how often it has failed to.
 pub fn Ladder.tally(self, symptom: Str, remedy: Str) -> Tally { @experience.tally(symptom, remedy) }
 
+// Ends these subjects' probations and watches if their time is up, and learns what's ready to be
+// learned.
+fn Ladder.settle(edit self, subjects: [Text], now: Moment) {
+  claim credits_only_after_probation(old self, self, now)
+
+  for subject in subjects {
+    invariant credits_only_after_probation(old self, self, now)
+    invariant every other: Text {
+      if @probation_start(other) is not none {
+        @incidents.get(other) == (old @incidents).get(other)
+      }
+    }
+
+    @close_if_cured(subject, now)
+    @expire(subject, now)
+  }
+
+  @experience.catch_up(@catalog.policy, now)
+}
+
 fn Ladder.close_if_cured(edit self, subject: Str, now: Moment) {
+  claim credits_only_after_probation(old self, self, now)
+  claim if (old self).probation_start(subject) is some(since)
+      and now - since >= @catalog.policy.probation {
+    not @incidents.has(subject)
+  } else {
+    identical(self, old self)
+  }
+
   incident = @incidents.get(subject) else return
   if not incident.has_passed(@catalog.policy.probation, now) { return }
   if incident.phase is :probation(some(cure), _) {

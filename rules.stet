@@ -55,3 +55,45 @@ spec fn stays_within_capacity(before: Ladder, after: Ladder) -> Bool {
 spec fn Advice.starts(self, remedy: Str) -> Bool {
   self is :start(order) and order.remedy == remedy
 }
+
+// A remedy's cures go up only if a subject that it treated has been on probation for long enough.
+spec fn credits_only_after_probation(before: Ladder, after: Ladder, now: Moment) -> Bool {
+  every symptom: Text {
+    every remedy: Text {
+      after.tally(symptom, remedy).cures == before.tally(symptom, remedy).cures
+        or any subject: Text {
+          before.incidents.get(subject) is some(open)
+            and open.phase is :probation(some(attempt), since)
+            and attempt.symptom == symptom
+            and attempt.remedy == remedy
+            and now - since >= before.catalog.policy.probation
+        }
+    }
+  }
+}
+
+spec fn credits_nothing(before: Ladder, after: Ladder) -> Bool {
+  every symptom: Text {
+    every remedy: Text {
+      after.tally(symptom, remedy).cures == before.tally(symptom, remedy).cures
+    }
+  }
+}
+
+spec fn Ladder.probation_start(self, subject: Str) -> Moment? {
+  if @incidents.get(subject) is some(open) and open.phase is :probation(_, since) {
+    since
+  } else {
+    none
+  }
+}
+
+// A probation is never backdated. Any that's new began at `start`, so with none, there's no new
+// one.
+spec fn new_probations_begin_at(start: Moment?, before: Ladder, after: Ladder) -> Bool {
+  every subject: Text {
+    if after.probation_start(subject) is some(since) {
+      before.probation_start(subject) == since or start == since
+    }
+  }
+}

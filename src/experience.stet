@@ -64,6 +64,8 @@ pub fn Experience.add_failure(edit self, attempt: Attempt, now: Moment) {
 
 // Moves the failures that are a probation old into the evidence.
 pub fn Experience.catch_up(edit self, policy: Policy, now: Moment) {
+  claim identical(@tallies, old @tallies)
+
   while @recent_failures.first() is some(failure) and are_apart(failure.at, now, policy.probation) {
     decreases @recent_failures.size
 
