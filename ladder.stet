@@ -132,6 +132,7 @@ pub fn Ladder.restore(policy: Policy, saved: [u8]) -> Ladder fails PolicyError |
 // Says that a subject is unhealthy. It opens an incident if there's none, and is a relapse if the
 // subject is on probation. It can be repeated at every health check.
 pub fn Ladder.report_symptom(edit self, subject: Str, symptom: Str, now: Moment) {
+  claim remembers_failures(old self, self, now)
   claim credits_only_after_probation(old self, self, now)
   claim @probation_start(subject) is none
   claim if (old @incidents).get(subject) is some(open)
@@ -156,6 +157,7 @@ pub fn Ladder.report_symptom(edit self, subject: Str, symptom: Str, now: Moment)
 
 // Says that a subject has no symptoms at all. It can be repeated at every health check.
 pub fn Ladder.report_recovery(edit self, subject: Str, now: Moment) {
+  claim remembers_failures(old self, self, now)
   claim credits_only_after_probation(old self, self, now)
   claim new_probations_begin_at(now, old self, self)
 
@@ -166,6 +168,8 @@ pub fn Ladder.report_recovery(edit self, subject: Str, now: Moment) {
 
 // Returns what to do about a subject. If that's `:start`, the remedy is in progress from now on.
 pub fn Ladder.next(edit self, subject: Str, now: Moment) -> Advice {
+  claim respects_failures(result, subject, self)
+  claim remembers_failures(old self, self, now)
   claim credits_only_after_probation(old self, self, now)
   claim is_only_order(result, subject, old self, self)
   claim every at, remedy in @catalog.remedies {
@@ -182,6 +186,8 @@ pub fn Ladder.next(edit self, subject: Str, now: Moment) -> Advice {
 // it's the first to get any room under a limit. Call this regularly even if you use `next`, since
 // it also credits the cures of subjects that nobody asks about any more.
 pub fn Ladder.poll(edit self, now: Moment) -> List<(Text, Advice)> {
+  claim every (subject, given) in result { respects_failures(given, subject, self) }
+  claim remembers_failures(old self, self, now)
   claim credits_only_after_probation(old self, self, now)
   claim every (subject, given) in result { is_only_order(given, subject, old self, self) }
   claim every at in 0..result.size {
@@ -197,13 +203,19 @@ pub fn Ladder.poll(edit self, now: Moment) -> List<(Text, Advice)> {
   subjects = @incidents.keys().sorted_by(subject => @incidents[subject].opened_at)
   @settle(subjects, now)
   var rankings = Rankings(), advice = List<(Text, Advice)>()
-  for subject in subjects { advice.push((subject, @advise(subject, now, edit rankings))) }
+  for done, subject in subjects {
+    invariant advice.size == done and every at in 0..done { advice[at].0 == subjects[at] }
+
+    advice.push((subject, @advise(subject, now, edit rankings)))
+  }
+
   advice
 }
 
 // Says that an order's remedy has stopped running, whether or not it went well, and starts the
 // watch.
 pub fn Ladder.finish(edit self, subject: Str, order_id: Int, now: Moment) fails OrderError {
+  claim remembers_failures(old self, self, now)
   claim new_probations_begin_at(now, old self, self)
   claim succeeds == ((old self).in_progress(subject) is some(current) and current.id == order_id)
   claim if succeeds { @in_progress(subject) is none } else { identical(self, old self) }
@@ -243,6 +255,7 @@ pub fn Ladder.tally(self, symptom: Str, remedy: Str) -> Tally { @experience.tall
 // Ends these subjects' probations and watches if their time is up, and learns what's ready to be
 // learned.
 fn Ladder.settle(edit self, subjects: [Text], now: Moment) {
+  claim remembers_failures(old self, self, now)
   claim credits_only_after_probation(old self, self, now)
 
   for subject in subjects {
@@ -303,6 +316,7 @@ fn Ladder.rank(self, incident: Incident) -> planner.Ranking {
 }
 
 fn Ladder.advise(edit self, subject: Str, now: Moment, edit rankings: Rankings) -> Advice {
+  claim respects_failures(result, subject, self)
   claim is_only_order(result, subject, old self, self)
   claim every at, remedy in @catalog.remedies {
     @limiters[at].all_starts

@@ -97,3 +97,32 @@ spec fn new_probations_begin_at(start: Moment?, before: Ladder, after: Ladder) -
     }
   }
 }
+
+// No remedy is proposed that has failed or is covered by one that has.
+spec fn respects_failures(advice: Advice, subject: Str, ladder: Ladder) -> Bool {
+  open = ladder.incidents.get(subject) else return advice is :healthy
+  match advice {
+    :start(order) => not ladder.catalog.is_covered(order.remedy, open.failed)
+    :held(remedy, _) => not ladder.catalog.is_covered(remedy, open.failed)
+    :healthy => false
+    else => true
+  }
+}
+
+// An incident stays open and keeps its failures until it has passed probation, and a watch ends
+// only in a recovery or a failure.
+spec fn remembers_failures(before: Ladder, after: Ladder, now: Moment) -> Bool {
+  every subject: Text {
+    if before.incidents.get(subject) is some(was)
+        and not was.has_passed(before.catalog.policy.probation, now) {
+      after.incidents.get(subject) is some(open) and continues(was, open)
+    }
+  }
+}
+
+spec fn continues(was: Incident, open: Incident) -> Bool {
+  (every remedy in was.failed { open.failed.has(remedy) })
+    and if was.phase is :watching(order, _) {
+      open.phase == was.phase or open.phase is :probation(_, _) or open.failed.has(order.remedy)
+    }
+}

@@ -52,15 +52,61 @@ fn doing_nothing(policy: Policy) -> Remedy {
 
 // Returns the remedies that have failed, and all that they cover, directly or through others.
 pub fn Catalog.ruled_out(self, failed: [Text]) -> Set<Text> {
-  claim every name in failed { result.has(name) }
-  claim every remedy in @remedies {
-    if result.has(remedy.name) {
-      every weaker in remedy.covers { result.has(weaker) }
-    }
+  claim every name: Text {
+    if @is_covered(name, failed) { result.has(name) }
   }
 
   // A remedy that failed under an earlier policy may be missing from this one.
-  graph.reachable(failed, name => @directly_covered.get(name) else [])
+  names = graph.reachable(failed, name => @directly_covered.get(name) else [])
+  prove every name: Text {
+    every steps: Size {
+      if is_covered_within(steps, name, failed, @remedies) { names.has(name) }
+    }
+  } by {
+    closed_set_has_covered(steps, name, failed, @remedies, names)
+  }
+
+  names
+}
+
+// Says that a remedy has failed, or that a chain of `covers` leads to it from one that has.
+pub spec fn Catalog.is_covered(self, name: Str, failed: [Text]) -> Bool {
+  any steps: Size { is_covered_within(steps, name, failed, @remedies) }
+}
+
+spec fn is_covered_within(steps: Int, name: Str, failed: [Text], remedies: [Remedy]) -> Bool {
+  decreases max(steps, 0)
+
+  if steps <= 0 { return failed.has(name) }
+  any stronger in remedies {
+    stronger.covers.has(name) and is_covered_within(steps - 1, stronger.name, failed, remedies)
+  }
+}
+
+proof fn closed_set_has_covered(
+  steps: Int,
+  name: Str,
+  failed: [Text],
+  remedies: [Remedy],
+  names: Set<Text>,
+) {
+  require every failure in failed { names.has(failure) }
+  require every remedy in remedies {
+    if names.has(remedy.name) {
+      every weaker in remedy.covers { names.has(weaker) }
+    }
+  }
+
+  claim if is_covered_within(steps, name, failed, remedies) { names.has(name) }
+  decreases max(steps, 0)
+
+  if steps > 0 {
+    prove every stronger in remedies {
+      if is_covered_within(steps - 1, stronger.name, failed, remedies) { names.has(stronger.name) }
+    } by {
+      closed_set_has_covered(steps - 1, stronger.name, failed, remedies, names)
+    }
+  }
 }
 
 // Is like `ruled_out`, but gives positions in `remedies`, which are quicker to search over.
