@@ -3,8 +3,8 @@
 // Each remedy has an effect of its own, and also has the effects of all that it covers. It cures if
 // any of them works, and an effect that has failed in an incident won't work there again. Taking
 // the effects to be independent gives a chance for any situation, even one that has never come up.
-// Where a situation has come up, its own outcomes gradually take over, which catches effects that
-// aren't independent.
+// If a situation's own outcomes contradict that chance, they overrule it, which catches effects
+// that aren't independent.
 
 import bitset { BitSet }
 
@@ -12,8 +12,8 @@ import ./catalog { Catalog }
 import ./effects { Outcomes, fit_chances }
 import ./experience { Evidence, Sample, minutes }
 
-// A situation's own outcomes count as much as the independent effects once it has this many.
-const weight_of_effects = 10.0
+// How many standard deviations a chance may be from a situation's own outcomes.
+const plausible_deviations = 2.0
 
 // Its lists are indexed by position in the catalog.
 pub type Estimates { effects: List<BitSet>, effect_chances: List<F64>, records: List<Record> }
@@ -44,15 +44,30 @@ pub fn Estimates.chance(self, remedy: Size, ruled_out: BitSet) -> F64 {
     if not ruled_out.has(effect) { all_fail *= 1.0 - @effect_chances[effect] }
   }
 
-  var cures = (1.0 - all_fail) * weight_of_effects, attempts = weight_of_effects
+  var cures = 0.0, failures = 0.0
   for trial in @records[remedy].trials {
     if trial.ruled_out.key() == ruled_out.key() {
       cures += trial.cures.count
-      attempts += trial.cures.count + trial.failures.count
+      failures += trial.failures.count
     }
   }
 
-  cures / attempts
+  nearest_plausible(1.0 - all_fail, cures, failures)
+}
+
+// Moves a chance into the Wilson score interval of these outcomes. An average of the two would
+// favor whichever situation is the familiar one, and plans would keep useless steps just to reach
+// it.
+fn nearest_plausible(chance: F64, cures: F64, failures: F64) -> F64 {
+  attempts = cures + failures
+  if attempts == 0.0 { return chance }
+  padding = plausible_deviations * plausible_deviations
+  middle = cures + padding / 2.0
+  spread = plausible_deviations * (cures * failures / attempts + padding / 4.0).sqrt()
+  min(
+    max(chance, (middle - spread) / (attempts + padding)),
+    (middle + spread) / (attempts + padding),
+  )
 }
 
 // Returns how long a subject can expect to stay unhealthy while a remedy with this chance is tried.

@@ -36,6 +36,17 @@ test "remedies that seldom work are skipped" {
   expect plan(machines(), [seen("restart", 1.0, 500.0)], []).names() == ["reinstall"]
 }
 
+test "a useless remedy isn't kept just because a good one has always come after it" {
+  remedies: List<Remedy> = [
+    Remedy { name: "useless", cost: 2.0 },
+    Remedy { name: "good", cost: 60.0, covers: if each(true, false) { ["useless"] } else { [] } },
+    Remedy { name: "person", cost: 10_000.0, covers: ["good", "useless"] },
+  ]
+
+  evidence = [seen("useless", 0.0, 200.0), seen("good", 200.0, 0.0, after: ["useless"])]
+  expect plan(Catalog.new(Policy { remedies }), evidence, []).names()[0] == "good"
+}
+
 test "costly downtime is a reason to start higher up" {
   expect plan(machines(downtime_cost: 1000.0), [], []).names()[0] == "reinstall"
 }
