@@ -106,8 +106,8 @@ pub fn Ladder.save(self) -> List<u8> {
   var recent_starts = Map<Text, List<Moment>>()
   for at, remedy in @catalog.remedies { recent_starts[remedy.name] = @limiters[at].recent_starts }
   bytes.encode(Saved {
-    incidents: @incidents,
-    experience: @experience,
+    incidents: copy @incidents,
+    experience: copy @experience,
     recent_starts,
     orders_given: @orders_given,
   })
@@ -231,7 +231,7 @@ pub fn Ladder.finish(edit self, subject: Str, order_id: Int, now: Moment) fails 
 }
 
 // Drops a subject's incident without crediting or blaming its last remedy, as when a machine is
-// retired. Its next symptom starts from the bottom of the ladder.
+// retired. Its next symptom opens a new incident.
 pub fn Ladder.forget(edit self, subject: Str) fails OrderError {
   if @in_progress(subject) is not none { fail :still_in_progress }
   @incidents.swap_remove(subject)

@@ -1,0 +1,68 @@
+// Takes a large fleet through an outage, and plans over long lists of remedies. It prints the
+// times.
+
+import ladder { Ladder, Policy, RateLimit, Remedy }
+
+const fleet_size = 100_000
+const restarts_at_once = 20_000
+
+fn survive_outage() {
+  policy = Policy {
+    probation: 5m,
+    remedies: [
+      Remedy {
+        name: "reconnect",
+        cost: 1.0,
+        watch: 1m,
+        rate_limits: [RateLimit { starts: 50_000, per: 1m }],
+      },
+      Remedy { name: "restart", cost: 10.0, covers: ["reconnect"], max_at_once: restarts_at_once },
+      Remedy { name: "reinstall", cost: 100.0, covers: ["restart"] },
+    ],
+  }
+
+  var repairs = Ladder.new(policy), now = Moment.epoch()
+  for number in 0..fleet_size { repairs.report_symptom("machine-{number}", "down", now) }
+  for minute in 0..20 {
+    now += 1m
+    var restarts = 0
+    for (subject, advice) in repairs.poll(now) {
+      :start(order) = advice else continue
+      repairs.finish(subject, order.id, now)
+      if order.remedy == "restart" {
+        restarts += 1
+        repairs.report_recovery(subject, now)
+      }
+    }
+
+    if restarts > restarts_at_once { panic("too many restarts were in progress") }
+    if minute == 5 { repairs = Ladder.restore(policy, repairs.save()) }
+  }
+
+  if repairs.tally("down", "restart").cures != fleet_size { panic("some machines weren't cured") }
+}
+
+fn plan_over(count: Size, is_chain: Bool) {
+  remedies = List.filled_by(count, at => Remedy {
+    name: "r{at}",
+    cost: F64(at * at),
+    covers: if is_chain and at > 0 { ["r{at - 1}"] } else { [] },
+  })
+
+  plan = Ladder.new(Policy { remedies, wait: 1h }).plan("down")
+  if plan.is_exact != (is_chain or count <= 12) { panic("the wrong search was used") }
+}
+
+fn timed<E>(label: Str, work: fn() fails E) fails E {
+  started = Clock.monotonic()
+  work()
+  Console.print("{label}: {Clock.monotonic() - started}")
+}
+
+fn main() {
+  timed("an outage of {fleet_size} machines", survive_outage)
+  for count in [4, 12, 100] {
+    timed("{count} remedies in a chain", () => plan_over(count, is_chain: true))
+    timed("{count} unrelated remedies", () => plan_over(count, is_chain: false))
+  }
+}
