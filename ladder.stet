@@ -45,6 +45,21 @@ pub type Advice =
   | exhausted
   | healthy
 
+Advice is Shown {
+  fn text(self) -> Text {
+    match self {
+      :start(order) => "start {order.remedy}"
+      :in_progress(order) => "{order.remedy} is in progress"
+      :watch(remedy, until) => "watching {remedy} until {until}"
+      :held(remedy, :at_capacity) => "{remedy} is held until another one finishes"
+      :held(remedy, :rate_limited(until)) => "{remedy} is held until {until}"
+      :probation(until) => "on probation until {until}"
+      :exhausted => "nothing is left to try"
+      :healthy => "healthy"
+    }
+  }
+}
+
 pub type OrderError = not_in_progress | still_in_progress
 
 OrderError is Shown {

@@ -178,6 +178,11 @@ test "a poll credits a cure, and mentions the subject one last time" {
   expect ladder.poll(at(31m)).is_empty() and ladder.tally("slow", "restart") == Tally { cures: 1 }
 }
 
+test "advice can be logged" {
+  held: Advice = :held(remedy: "restart", hold: :rate_limited(until: at(1h)))
+  expect "{held}" == "restart is held until 1970-01-01T01:00:00.000Z"
+}
+
 expect Ladder.new(machines()).plan("slow", ["typo"]) fails :unknown_remedy("typo")
 
 // "a" is being reinstalled and "b" restarted, and "c" is on probation.
