@@ -9,6 +9,8 @@
   another remedy, since a limit on restarts would then turn an outage into a wave of reinstalls.
 - **Is a different symptom during probation a relapse?** Yes. An incident belongs to a subject, and
   not to a symptom. Otherwise a machine that alternates between two would be restarted forever.
+- **May an incident depart from the cheapest plan?** One in 20 does by default, and tries the cheapest
+  remedies first. Otherwise a remedy that the first plan leaves out may never be tried.
 - **Is the time to watch learned?** No, the user gives it for each remedy. A watch that shrank would
   never see the slow cures that could show it to be too short.
 
@@ -21,3 +23,22 @@
 4. No remedy is ever started beyond its fleet-wide limits.
 5. An unhealthy subject isn't given up on while there's a remedy left to try.
 6. The plan is the sequence with the lowest expected cost, going by what has cured that symptom.
+
+## Other rules
+- A remedy covers waiting if its watch is at least as long as the wait, or if it lists `"wait"`. Two
+  remedies may cover each other.
+- Any time that a subject is left alone counts as waiting, even while it's held at a limit. If it
+  recovers by itself once waiting is ruled out, nothing is credited.
+- A watch or a wait fails only when `next` or `poll` finds that it's over. A recovery that's reported
+  before then counts, even if it's late.
+- A recovery during a remedy starts probation when the remedy finishes. A symptom before then cancels
+  the recovery, and isn't a relapse.
+- A symptom at the very moment that probation ends opens a new incident. Silence during probation
+  counts as health.
+- A remedy is chosen for the symptom that was reported last, and is credited or blamed under that one.
+- A failure is tallied and rules its remedy out at once, but moves the chances only a probation later.
+- Calls take effect in the order that they're made, whatever their times. A start that's dated in the
+  future uses up its place under a rate limit until then.
+- A tie between plans goes to waiting, and then to the remedy that's listed first.
+- A ladder remembers only as many starts as its rate limits need. So a limit that a restore adds, or
+  gives more `starts`, may not count all the earlier ones.
