@@ -274,6 +274,7 @@ fn Ladder.settle(edit self, subjects: [Text], now: Moment) {
   claim credits_only_after_probation(old self, self, now)
 
   for subject in subjects {
+    // The second invariant lets each cure be traced to a probation from before this call.
     invariant credits_only_after_probation(old self, self, now)
     invariant every other: Text {
       if @probation_start(other) is not none {
