@@ -124,7 +124,8 @@ test "a forgotten incident is neither credited nor continued" {
   expect ladder.treat("a", at(1h)) == "restart" and ladder.tally("slow", "restart") == Tally {}
 }
 
-test "a remedy that keeps relapsing is skipped for that symptom, and isn't a fallback" {
+// For "slow", every restart has ended in a relapse.
+fn ladder_that_skips_restarts() -> Ladder {
   var ladder = Ladder.new(machines())
   for day in 0..20 {
     now = at(day * 48h)
@@ -136,10 +137,26 @@ test "a remedy that keeps relapsing is skipped for that symptom, and isn't a fal
     ladder.report_recovery("a", now + 3m)
   }
 
+  ladder
+}
+
+test "a remedy that keeps relapsing is skipped for that symptom, and isn't a fallback" {
+  var ladder = ladder_that_skips_restarts()
   expect ladder.plan("slow", ["wait"]).steps.map(step => step.remedy) == ["reinstall"]
   expect ladder.treat("b", at(1000h), "down") == "restart"
   expect ladder.treat("a", at(1000h)) == "reinstall"
   expect ladder.next("a", at(1001h)) == :exhausted
+}
+
+test "a poll chooses each subject's remedy for its own symptom" {
+  var ladder = ladder_that_skips_restarts()
+  for symptom in each(["slow", "down"], ["down", "slow"]) {
+    ladder.report_symptom("{symptom} machine", symptom, at(1000h))
+  }
+
+  _ = ladder.poll(at(1000h))
+  expect ladder.in_progress("slow machine")?.remedy == "reinstall"
+  expect ladder.in_progress("down machine")?.remedy == "restart"
 }
 
 test "every so often, an incident tries a remedy that the plan leaves out" {

@@ -1,5 +1,5 @@
 // Drives a ladder with generated calls for several subjects at once, while an auditor checks each
-// answer against the rules. The auditor knows only the calls and their answers.
+// answer against the rules. The auditor knows only the calls, their answers, and what `plan` shows.
 
 import ladder { Advice, Ladder, Order, Policy, RateLimit, Remedy, Tally }
 import random
@@ -11,6 +11,7 @@ fn fleet_policy() -> Policy {
     probation,
     wait: 2m,
     half_life: 3,
+    explore_every: 4,
     remedies: [
       Remedy { name: "reconnect", cost: 1.0, watch: 1m, max_at_once: 2 },
       Remedy {
@@ -35,6 +36,7 @@ table covers(stronger: Str, weaker: Str) -> Bool {
 
 data Case {
   symptom: Text,
+  is_exploring: Bool,
   // When the subject was last left alone, to be watched or to wait.
   left_at: Moment,
   healthy_since: Moment? = none,
@@ -48,6 +50,7 @@ fn Case.has_ruled_out(self, remedy: Str) -> Bool { @failed.any(failure => covers
 
 data Auditor {
   cases: Map<Text, Case> = Map(),
+  incident_counts: Map<Text, Int> = Map(),
   orders: List<Order> = [],
   cures: List<(Text, Text)> = [],
   failures: List<(Text, Text)> = [],
@@ -69,7 +72,13 @@ fn Auditor.blame(edit self, subject: Str) {
 
 fn Auditor.see_symptom(edit self, subject: Str, symptom: Str, now: Moment) {
   @close_if_cured(subject, now)
-  edit case = @cases.get_or_insert(subject, Case { symptom, left_at: now })
+  if not @cases.has(subject) {
+    @incident_counts.increment(symptom)
+    is_exploring = @incident_counts[symptom] % 4 == 0
+    @cases[subject] = Case { symptom, is_exploring, left_at: now }
+  }
+
+  edit case = @cases[subject]
   case.symptom = symptom
   if case.healthy_since.take() is not none and case.running is none {
     case.left_at = now
@@ -120,7 +129,16 @@ fn Auditor.has_room(self, remedy: Str, now: Moment) -> Bool {
   }
 }
 
-fn Auditor.check_advice(edit self, subject: Str, advice: Advice, now: Moment) {
+// Returns the remedy that's due: the first of the plan, or the cheapest if the case is exploring.
+fn Case.best_remedy(self, repairs: Ladder) -> Text? {
+  if not @is_exploring { return repairs.plan(@symptom, @failed).steps.first()?.remedy }
+  if not @has_ruled_out("wait") { return "wait" }
+  fleet_policy().remedies
+    .filter(remedy => not @has_ruled_out(remedy.name))
+    .min_by(remedy => remedy.cost)?.name
+}
+
+fn Auditor.check_advice(edit self, repairs: Ladder, subject: Str, advice: Advice, now: Moment) {
   @close_if_cured(subject, now)
   @blame_if_overdue(subject, now)
   case = copy @cases.get(subject) else {
@@ -135,7 +153,16 @@ fn Auditor.check_advice(edit self, subject: Str, advice: Advice, now: Moment) {
   } else if case.on_trial is some((_, remedy)) {
     expect advice == :watch(remedy, until: case.left_at + watch_of(remedy))
   } else {
+    expect proposed_remedy(advice) == case.best_remedy(repairs)
     @check_proposal(subject, case, advice, now)
+  }
+}
+
+fn proposed_remedy(advice: Advice) -> Text? {
+  match advice {
+    :start(order) => order.remedy
+    :held(remedy, _) | :watch(remedy, _) => remedy
+    else => none
   }
 }
 
@@ -188,7 +215,10 @@ fn audit(calls: [(Minutes, Call)]) -> Auditor {
         repairs.report_recovery(subject.name, now)
         auditor.see_recovery(subject.name, now)
       }
-      :next(subject) => auditor.check_advice(subject.name, repairs.next(subject.name, now), now)
+      :next(subject) => {
+        advice = repairs.next(subject.name, now)
+        auditor.check_advice(repairs, subject.name, advice, now)
+      }
       :finish(subject) => if auditor.cases.get(subject.name)?.running?.id is some(id) {
         repairs.finish(subject.name, id, now)
         auditor.see_finish(subject.name, now)
@@ -199,7 +229,7 @@ fn audit(calls: [(Minutes, Call)]) -> Auditor {
       :poll => {
         advice = repairs.poll(now)
         expect advice.map(each => each.0).sorted() == auditor.cases.keys().sorted()
-        for (subject, each) in advice { auditor.check_advice(subject, each, now) }
+        for (subject, each) in advice { auditor.check_advice(repairs, subject, each, now) }
       }
     }
 
