@@ -9,6 +9,9 @@
   another remedy, since a limit on restarts would then turn an outage into a wave of reinstalls.
 - **Is a different symptom during probation a relapse?** Yes. An incident belongs to a subject, and
   not to a symptom. Otherwise a machine that alternates between two would be restarted forever.
+- **What if a new policy drops a remedy that has failed, or what it covers?** What was ruled out
+  stays ruled out for that incident, and a remedy that's being tried keeps all that it has covered
+  since it was ordered. If the old covers were a mistake, `forget` gives the subject a fresh start.
 - **May an incident depart from the cheapest plan?** One in 20 does by default, and tries the cheapest
   remedies first. Otherwise a remedy that the first plan leaves out may never be tried.
 - **Is the time to watch learned?** No, the user gives it for each remedy. A watch that shrank would

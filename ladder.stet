@@ -9,7 +9,7 @@ part rules
 
 import bytes { Bytes }
 
-import ./src/catalog { Catalog }
+import ./src/catalog { Catalog, Covers }
 import ./src/experience { Experience }
 import ./src/incident { Incident }
 import ./src/limiter { Limiter }
@@ -114,6 +114,8 @@ data Saved is Bytes {
   experience: Experience,
   recent_starts: Map<Text, List<Moment>>,
   orders_given: Size,
+  // Those of the policy that the ladder had. The first version's saves have none.
+  covers: Covers = Map(),
 }
 
 // Returns everything but the policy, for `restore` to read.
@@ -125,17 +127,28 @@ pub fn Ladder.save(self) -> List<u8> {
     experience: copy @experience,
     recent_starts,
     orders_given: @orders_given,
+    covers: @catalog.directly_covered,
   })
 }
 
 // Carries on from a saved ladder, under the same policy or a new one. Orders that were in progress
-// still are, and count toward the new limits.
+// still are, and count toward the new limits. What an incident had ruled out stays ruled out.
 pub fn Ladder.restore(policy: Policy, saved: [u8]) -> Ladder fails PolicyError | UnreadableSave {
   claim if succeeds { result.follows(policy) }
 
   catalog = Catalog.new(policy)
   state = bytes.try_decode<Saved>(saved) else fail UnreadableSave {}
-  Saved { incidents, experience, recent_starts, orders_given } = take state
+  Saved { incidents: saved_incidents, experience, recent_starts, orders_given, covers } = take state
+  var incidents = saved_incidents
+  if covers != catalog.directly_covered {
+    for _, edit incident in incidents {
+      incident.remember_covered(
+        by_failed: catalog.no_longer_ruled_out(incident.failed, covers),
+        by_trial: catalog.no_longer_ruled_out(incident.at_stake(), covers),
+      )
+    }
+  }
+
   limiters = catalog.remedies.map(remedy => {
     in_progress = incidents.count((_, incident) => incident.is_applying(remedy.name))
     Limiter.new(remedy, in_progress, recent_starts.get(remedy.name) else [])

@@ -239,6 +239,66 @@ test "a remedy that's dropped from the policy stays in progress until it's finis
   expect ladder.treat("a", at(3h)) == "replace"
 }
 
+// "strong" is tried first, and covers "weak".
+fn strong_and_weak() -> Policy {
+  Policy {
+    wait: 0s,
+    remedies: [
+      Remedy { name: "strong", cost: 1.0, covers: ["weak"] },
+      Remedy { name: "weak", cost: 100.0 },
+    ],
+  }
+}
+
+// "strong" has been dropped, or no longer covers "weak".
+fn without_cover(is_dropped: Bool) -> Policy {
+  var changed = strong_and_weak()
+  changed.remedies[0].covers.clear()
+  if is_dropped { changed.remedies.remove(0) }
+  changed
+}
+
+test "what a failure ruled out stays ruled out under later policies, in that incident only" {
+  var ladder = Ladder.new(strong_and_weak())
+  expect ladder.treat("a", at(0s)) == "strong" and ladder.next("a", at(5m)) == :exhausted
+  for is_dropped in [each(true, false), true] {
+    ladder = Ladder.restore(without_cover(is_dropped), ladder.save())
+    expect ladder.next("a", at(6m)) == :exhausted
+  }
+
+  expect ladder.tally("slow", "weak") == Tally {}
+  ladder.report_recovery("a", at(7m))
+  expect ladder.treat("a", at(37m)) == "weak"
+}
+
+test "a remedy that fails after a restore rules out what it covered when it was ordered" {
+  changed = without_cover(is_dropped: each(true, false))
+  restored_at = each("applying", "watching", "probation")
+  var ladder = Ladder.new(strong_and_weak())
+  ladder.report_symptom("a", "slow", at(0s))
+  order = ladder.expect_start("a", at(0s))
+  if restored_at == "applying" { ladder = Ladder.restore(changed, ladder.save()) }
+  ladder.finish("a", order.id, at(0s))
+  if restored_at == "probation" { ladder.report_recovery("a", at(1m)) }
+  ladder = Ladder.restore(changed, ladder.save())
+  ladder.report_symptom("a", "slow", at(2m))
+  expect ladder.next("a", at(5m)) == :exhausted
+}
+
+test "a remedy that's ordered after a restore goes by the new policy's covers alone" {
+  var ladder = Ladder.new(strong_and_weak())
+  ladder.report_symptom("a", "slow", at(0s))
+  ladder = Ladder.restore(without_cover(is_dropped: false), ladder.save())
+  expect ladder.treat("a", at(0s)) == "strong" and ladder.treat("a", at(5m)) == "weak"
+}
+
+// The first version of the package saved this from `busy_ladder`.
+const first_version_save: [u8] = embed "tests/first_version.save"
+
+test "a save from the first version can still be restored" {
+  expect Ladder.restore(machines(), first_version_save).save() == busy_ladder().save()
+}
+
 test "a save that's cut short is refused" {
   saved = busy_ladder().save()
   for size in 0..saved.size {

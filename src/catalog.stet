@@ -5,17 +5,20 @@ import graph
 
 import ./policy { Policy, PolicyError, Remedy, has_distinct_names, waiting }
 
+// For each remedy, those that it covers directly.
+pub type Covers = Map<Text, List<Text>>
+
 pub type Catalog {
   pub readonly policy: Policy,
   pub readonly remedies: List<Remedy>,
   // For each remedy, the positions of all that its failure would rule out, including its own.
   pub readonly effects: List<BitSet>,
-  directly_covered: Map<Text, List<Text>>,
+  pub readonly directly_covered: Covers,
 }
   claim has_distinct_names(@remedies)
   claim every remedy in @remedies { lists_covers_of(@directly_covered, remedy) }
 
-spec fn lists_covers_of(covered: Map<Text, List<Text>>, remedy: Remedy) -> Bool {
+spec fn lists_covers_of(covered: Covers, remedy: Remedy) -> Bool {
   covered.get(remedy.name) is some(names) and every weaker in remedy.covers { names.has(weaker) }
 }
 
@@ -27,7 +30,7 @@ pub fn Catalog.new(policy: Policy) -> Catalog fails PolicyError {
 
   policy.validate()
   remedies = [doing_nothing(policy)] + policy.remedies
-  var directly_covered = Map<Text, List<Text>>()
+  var directly_covered = Covers()
   for at, remedy in remedies {
     invariant every earlier in remedies[..at] { lists_covers_of(directly_covered, earlier) }
 
@@ -56,8 +59,7 @@ pub fn Catalog.ruled_out(self, failed: [Text]) -> Set<Text> {
     if @is_covered(name, failed) { result.has(name) }
   }
 
-  // A remedy that failed under an earlier policy may be missing from this one.
-  names = graph.reachable(failed, name => @directly_covered.get(name) else [])
+  names = with_covered(failed, @directly_covered)
   prove every name: Text {
     every steps: Size {
       if is_covered_within(steps, name, failed, @remedies) { names.has(name) }
@@ -67,6 +69,16 @@ pub fn Catalog.ruled_out(self, failed: [Text]) -> Set<Text> {
   }
 
   names
+}
+
+// Returns what these failures ruled out under an earlier policy's covers, and don't under this one.
+pub fn Catalog.no_longer_ruled_out(self, failed: [Text], earlier: Covers) -> List<Text> {
+  with_covered(failed, earlier).difference(@ruled_out(failed)).keys()
+}
+
+fn with_covered(failed: [Text], covers: Covers) -> Set<Text> {
+  // A remedy that failed under an earlier policy may be missing from this one.
+  graph.reachable(failed, name => covers.get(name) else [])
 }
 
 // Says that a remedy has failed, or that a chain of `covers` leads to it from one that has.

@@ -40,8 +40,11 @@ pub type Incident {
   pub readonly is_exploring: Bool,
   // The one that was reported last.
   pub readonly symptom: Text,
+  // It also lists what they covered under an earlier policy, if a later one stopped saying so.
   pub readonly failed: List<Text>,
   pub readonly phase: Phase,
+  // The same for the remedy that's being tried. These join `failed` if that remedy does.
+  pub readonly once_covered: List<Text> = [],
 }
   // No failure is forgotten.
   claim every method {
@@ -63,6 +66,21 @@ pub fn Incident.order(self) -> Order? {
 
 pub fn Incident.is_applying(self, remedy: Str) -> Bool {
   @phase is :applying(order, _) and order.remedy == remedy
+}
+
+// Returns what will count as failed if the remedy that's being tried fails.
+pub fn Incident.at_stake(self) -> List<Text> {
+  match @phase {
+    :applying(order, _) | :watching(order, _) => [order.remedy] + @once_covered
+    :probation(some(attempt), _) => [attempt.remedy] + @once_covered
+    :idle(_) | :probation(none, _) => []
+  }
+}
+
+// Remembers what the failed remedies, and the one that's being tried, used to cover.
+pub fn Incident.remember_covered(edit self, by_failed: [Text], by_trial: [Text]) {
+  @failed.extend(by_failed)
+  @once_covered.extend(by_trial)
 }
 
 pub fn Incident.start(edit self, take order: Order) {
@@ -93,8 +111,7 @@ pub fn Incident.report_symptom(edit self, symptom: Str, now: Moment) -> Attempt?
     :idle(_) | :watching(_, _) => {}
     :applying(order, _) => @phase = :applying(order, is_healthy: false)
     :probation(attempt, _) => {
-      @phase = :idle(since: now)
-      if attempt is some(relapsed) { @failed.push(relapsed.remedy) }
+      @fail_trial(now)
       return attempt
     }
   }
@@ -124,8 +141,7 @@ pub fn Incident.expire_watch(edit self, now: Moment) -> Attempt? {
   :watching(order, since) = @phase else return none
   if now - since < order.watch { return none }
   attempt = @attempt_at(order, since + order.watch)
-  @failed.push(attempt.remedy)
-  @phase = :idle(since: now)
+  @fail_trial(now)
   attempt
 }
 
@@ -141,6 +157,14 @@ pub fn Incident.expire_wait(edit self, wait: Duration, now: Moment) -> Attempt? 
 
 pub fn Incident.has_passed(self, probation: Duration, now: Moment) -> Bool {
   @phase is :probation(_, since) and now - since >= probation
+}
+
+fn Incident.fail_trial(edit self, now: Moment) {
+  proved require @order() is none
+
+  @failed.append(@at_stake())
+  @once_covered.clear()
+  @phase = :idle(since: now)
 }
 
 fn Incident.attempt_at(self, order: Order, end: Moment) -> Attempt {
