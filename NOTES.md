@@ -43,5 +43,6 @@
 - Calls take effect in the order that they're made, whatever their times. A start that's dated in the
   future uses up its place under a rate limit until then.
 - A tie between plans goes to waiting, and then to the remedy that's listed first.
-- A ladder remembers only as many starts as its rate limits need. So a limit that a restore adds, or
-  gives more `starts`, may not count all the earlier ones.
+- A ladder remembers as many of a remedy's starts as the largest rate limit that it has ever had
+  allows, even while that limit or the remedy is out of the policy. So only a limit with more
+  `starts` than any before it can miss a start, and only one from before it was set.

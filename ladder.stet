@@ -12,7 +12,7 @@ import bytes { Bytes }
 import ./src/catalog { Catalog, Covers }
 import ./src/experience { Experience }
 import ./src/incident { Incident }
-import ./src/limiter { Limiter }
+import ./src/limiter { Limiter, StartLog }
 import ./src/planner
 import ./src/policy
 
@@ -81,6 +81,8 @@ pub type Ladder {
   catalog: Catalog,
   // One for each of the catalog's remedies, in the same order.
   limiters: List<Limiter>,
+  // The starts of the remedies that earlier policies had, in case one comes back.
+  dropped_logs: Map<Text, StartLog>,
   // The key is the subject.
   incidents: Map<Text, Incident>,
   experience: Experience,
@@ -105,7 +107,14 @@ pub fn Ladder.new(policy: Policy) -> Ladder fails PolicyError {
 
   catalog = Catalog.new(policy)
   limiters = catalog.remedies.map(remedy => Limiter.new(remedy))
-  Ladder { catalog, limiters, incidents: Map(), experience: Experience.new(), orders_given: 0 }
+  Ladder {
+    catalog,
+    limiters,
+    dropped_logs: Map(),
+    incidents: Map(),
+    experience: Experience.new(),
+    orders_given: 0,
+  }
 }
 
 // Remedies are saved by name, so that the policy can change in between.
@@ -114,21 +123,36 @@ data Saved is Bytes {
   experience: Experience,
   recent_starts: Map<Text, List<Moment>>,
   orders_given: Size,
-  // Those of the policy that the ladder had. The first version's saves have none.
+  // The first version's saves lack the fields from here on.
   covers: Covers = Map(),
+  start_memories: Map<Text, Int> = Map(),
+}
+
+fn Saved.start_log(self, remedy: Str) -> StartLog {
+  StartLog {
+    recent_starts: @recent_starts.get(remedy) else [],
+    memory: @start_memories.get(remedy) else 0,
+  }
+}
+
+fn Saved.add_start_log(edit self, remedy: Str, log: StartLog) {
+  @recent_starts[remedy] = log.recent_starts
+  @start_memories[remedy] = log.memory
 }
 
 // Returns everything but the policy, for `restore` to read.
 pub fn Ladder.save(self) -> List<u8> {
-  var recent_starts = Map<Text, List<Moment>>()
-  for at, remedy in @catalog.remedies { recent_starts[remedy.name] = @limiters[at].recent_starts }
-  bytes.encode(Saved {
+  var state = Saved {
     incidents: copy @incidents,
     experience: copy @experience,
-    recent_starts,
+    recent_starts: Map(),
     orders_given: @orders_given,
     covers: @catalog.directly_covered,
-  })
+  }
+
+  for remedy, log in @dropped_logs { state.add_start_log(remedy, log) }
+  for at, remedy in @catalog.remedies { state.add_start_log(remedy.name, @limiters[at].log) }
+  bytes.encode(state)
 }
 
 // Carries on from a saved ladder, under the same policy or a new one. Orders that were in progress
@@ -137,24 +161,28 @@ pub fn Ladder.restore(policy: Policy, saved: [u8]) -> Ladder fails PolicyError |
   claim if succeeds { result.follows(policy) }
 
   catalog = Catalog.new(policy)
-  state = bytes.try_decode<Saved>(saved) else fail UnreadableSave {}
-  Saved { incidents: saved_incidents, experience, recent_starts, orders_given, covers } = take state
-  var incidents = saved_incidents
-  if covers != catalog.directly_covered {
-    for _, edit incident in incidents {
+  var state = bytes.try_decode<Saved>(saved) else fail UnreadableSave {}
+  if state.covers != catalog.directly_covered {
+    for _, edit incident in state.incidents {
       incident.remember_covered(
-        by_failed: catalog.no_longer_ruled_out(incident.failed, covers),
-        by_trial: catalog.no_longer_ruled_out(incident.at_stake(), covers),
+        by_failed: catalog.no_longer_ruled_out(incident.failed, state.covers),
+        by_trial: catalog.no_longer_ruled_out(incident.at_stake(), state.covers),
       )
     }
   }
 
   limiters = catalog.remedies.map(remedy => {
-    in_progress = incidents.count((_, incident) => incident.is_applying(remedy.name))
-    Limiter.new(remedy, in_progress, recent_starts.get(remedy.name) else [])
+    in_progress = state.incidents.count((_, incident) => incident.is_applying(remedy.name))
+    Limiter.new(remedy, in_progress, state.start_log(remedy.name))
   })
 
-  Ladder { catalog, limiters, incidents, experience, orders_given }
+  var dropped_logs = Map<Text, StartLog>()
+  for remedy, _ in state.recent_starts {
+    if catalog.position(remedy) is none { dropped_logs[remedy] = state.start_log(remedy) }
+  }
+
+  Saved { incidents, experience, orders_given, .. } = take state
+  Ladder { catalog, limiters, dropped_logs, incidents, experience, orders_given }
 }
 
 // Says that a subject is unhealthy. It opens an incident if there's none, and is a relapse if the

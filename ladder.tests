@@ -292,6 +292,36 @@ test "a remedy that's ordered after a restore goes by the new policy's covers al
   expect ladder.treat("a", at(0s)) == "strong" and ladder.treat("a", at(5m)) == "weak"
 }
 
+fn restarts_per_hour(starts: Int?) -> Policy {
+  var restart = Remedy { name: "restart", cost: 1.0 }
+  if starts is some(most) {
+    restart.rate_limits.push(RateLimit { starts: most, per: 1h })
+  }
+
+  Policy { wait: 0s, remedies: [restart] }
+}
+
+test "a remedy that's dropped and brought back still counts its earlier starts" {
+  var ladder = Ladder.new(restarts_per_hour(1))
+  expect ladder.treat("a", at(0s)) == "restart"
+  for _ in 0..each(1, 2) {
+    ladder = Ladder.restore(Policy { remedies: [] }, ladder.save())
+  }
+
+  ladder = Ladder.restore(restarts_per_hour(1), ladder.save())
+  ladder.report_symptom("b", "slow", at(5s))
+  expect ladder.next("b", at(5s)) == :held(remedy: "restart", hold: :rate_limited(until: at(1h)))
+}
+
+test "a rate limit that's lifted and brought back counts the starts in between" {
+  var ladder = Ladder.new(restarts_per_hour(3))
+  ladder = Ladder.restore(restarts_per_hour(none), ladder.save())
+  for minute, subject in ["a", "b", "c", "d"] { _ = ladder.treat(subject, at(minute * 1m)) }
+  ladder = Ladder.restore(restarts_per_hour(3), ladder.save())
+  ladder.report_symptom("e", "slow", at(4m))
+  expect ladder.next("e", at(4m)) == :held(remedy: "restart", hold: :rate_limited(until: at(61m)))
+}
+
 // The first version of the package saved this from `busy_ladder`.
 const first_version_save: [u8] = embed "tests/first_version.save"
 

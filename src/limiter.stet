@@ -8,23 +8,29 @@ pub type Hold =
   | at_capacity
   | rate_limited(until: Moment)
 
+// The last `memory` starts of a remedy. That's as far back as any rate limit that it has ever had
+// looks, since a later policy may bring one back.
+pub data StartLog { recent_starts: List<Moment> = [], memory: Int = 0 }
+
 pub type Limiter {
   pub readonly max_at_once: Int?,
   pub readonly rate_limits: List<RateLimit>,
   pub readonly in_progress: Int,
-  // The last `memory` starts, which is as far back as any rate limit looks.
-  pub readonly recent_starts: List<Moment>,
-  memory: Int,
+  pub readonly log: StartLog,
   // Every start that this limiter has allowed, in the order of the calls.
   pub readonly all_starts: ProofOnly<List<Moment>>,
 }
   claim every limit in @rate_limits {
-    1 <= limit.starts <= @memory and is_spaced(@all_starts, limit)
+    1 <= limit.starts <= @log.memory and is_spaced(@all_starts, limit)
   }
-  claim @recent_starts.size >= min(@memory, @all_starts.size)
-    and every back in 1..=min(@memory, @all_starts.size) {
-      @recent_starts[@recent_starts.size - back] == @all_starts[@all_starts.size - back]
-    }
+  claim @log.ends_like(@all_starts)
+
+// The log has the last of these starts, as far back as its memory goes.
+pub spec fn StartLog.ends_like(self, starts: [Moment]) -> Bool {
+  @recent_starts.size >= min(@memory, starts.size) and every back in 1..=min(@memory, starts.size) {
+    @recent_starts[@recent_starts.size - back] == starts[starts.size - back]
+  }
+}
 
 // Each start comes a whole period after the one that's `limit.starts` before it.
 pub spec fn is_spaced(starts: [Moment], limit: RateLimit) -> Bool {
@@ -37,16 +43,16 @@ pub spec fn is_spaced(starts: [Moment], limit: RateLimit) -> Bool {
 pub fn Limiter.new(
   remedy: Remedy,
   in_progress: Int = 0,
-  take recent_starts: List<Moment> = [],
+  take log: StartLog = StartLog {},
 ) -> Limiter {
   require remedy.rate_limits.all(limit => limit.starts >= 1)
 
+  for limit in remedy.rate_limits { log.memory = max(log.memory, limit.starts) }
   Limiter {
     max_at_once: remedy.max_at_once,
     rate_limits: remedy.rate_limits,
     in_progress,
-    recent_starts,
-    memory: remedy.rate_limits.max_by(limit => limit.starts)?.starts else 0,
+    log,
     all_starts: proof_only([]),
   }
 }
@@ -64,15 +70,15 @@ pub fn Limiter.try_start(edit self, now: Moment) -> Hold? {
   if @max_at_once is some(limit) and @in_progress >= limit { return :at_capacity }
   @in_progress += 1
   @all_starts = proof_only(@all_starts + [now])
-  @recent_starts.push(now)
-  if @recent_starts.size > @memory { _ = @recent_starts.remove(0) }
+  @log.recent_starts.push(now)
+  if @log.recent_starts.size > @log.memory { _ = @log.recent_starts.remove(0) }
   none
 }
 
 pub spec fn Limiter.has_room(self, now: Moment) -> Bool {
   (if @max_at_once is some(limit) { @in_progress < limit } else { true })
     and every limit in @rate_limits {
-      if @recent_starts.get(@recent_starts.size - limit.starts) is some(start) {
+      if @log.recent_starts.get(@log.recent_starts.size - limit.starts) is some(start) {
         now - start >= limit.per
       }
     }
@@ -83,7 +89,7 @@ pub spec fn Limiter.has_room(self, now: Moment) -> Bool {
 fn Limiter.rate_limited_until(self, now: Moment) -> Moment? {
   var until: Moment? = none
   for limit in @rate_limits {
-    start = @recent_starts.get(@recent_starts.size - limit.starts) else continue
+    start = @log.recent_starts.get(@log.recent_starts.size - limit.starts) else continue
     if now - start < limit.per { until = max(until else now, start + limit.per) }
   }
 
