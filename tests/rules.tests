@@ -1,37 +1,59 @@
 // Drives a ladder with generated calls for several subjects at once, while an auditor checks each
 // answer against the rules. The auditor knows only the calls, their answers, and what `plan` shows.
 
-import ladder { Advice, Ladder, Order, Policy, RateLimit, Remedy, Tally }
+import ladder { Advice, Hold, Ladder, Order, Policy, RateLimit, Remedy, Tally }
 import random
 
-const probation = 6m
+// The policies that a ladder is restored under. It's made with the first, which has the rate limit
+// with the most starts, so it has to count every start under all of them.
+type Version = original | trimmed | loosened | tightened
 
-fn fleet_policy() -> Policy {
-  Policy {
-    probation,
-    wait: 2m,
-    half_life: 3,
-    explore_every: 4,
-    remedies: [
-      Remedy { name: "reconnect", cost: 1.0, watch: 1m, max_at_once: 2 },
-      Remedy {
-        name: "clean",
-        cost: 2.0,
-        watch: 2m,
-        rate_limits: [RateLimit { starts: 2, per: 40m }],
-      },
-      Remedy { name: "restart", cost: 3.0, watch: 3m, covers: ["reconnect"], max_at_once: 1 },
-      Remedy { name: "reinstall", cost: 12.0, watch: 4m, covers: ["restart", "clean"] },
-    ],
+fn Version.policy(self) -> Policy {
+  var reconnect = Remedy { name: "reconnect", cost: 1.0, watch: 1m, max_at_once: 2 }
+  var clean = Remedy {
+    name: "clean",
+    cost: 2.0,
+    watch: 2m,
+    rate_limits: [RateLimit { starts: 2, per: 40m }],
+  }
+
+  restart = Remedy { name: "restart", cost: 3.0, watch: 3m, covers: ["reconnect"], max_at_once: 1 }
+  reinstall = Remedy { name: "reinstall", cost: 12.0, watch: 4m, covers: ["restart", "clean"] }
+  base = Policy { remedies: [], probation: 6m, wait: 2m, half_life: 3, explore_every: 4 }
+  match self {
+    :original => Policy { ..base, remedies: [reconnect, clean, restart, reinstall] }
+    :trimmed => Policy { ..base, remedies: [reconnect] }
+    :loosened => {
+      remedies = [reinstall, restart, clean, reconnect].map(remedy => Remedy {
+        name: remedy.name,
+        cost: remedy.cost,
+        watch: 1m,
+      })
+
+      Policy { ..base, remedies, probation: 3m, wait: 4m }
+    }
+    :tightened => {
+      reconnect.max_at_once = 1
+      clean.covers = ["restart"]
+      clean.rate_limits = [RateLimit { starts: 1, per: 15m }, RateLimit { starts: 2, per: 2h }]
+      Policy { ..base, remedies: [reconnect, clean, restart], probation: 9m }
+    }
   }
 }
 
-// Worked out by hand from the policy.
-table covers(stronger: Str, weaker: Str) -> Bool {
-  "reinstall" | _                     => true
-  "restart"   | "reconnect" or "wait" => true
-  "clean"     | "wait"                => true
-  _           | _                     => stronger == weaker
+// Worked out by hand from the policies.
+table covered_by(version: Version, stronger: Str) -> Str {
+  :original               | "reinstall" => "restart clean reconnect wait"
+  :original or :tightened | "restart"   => "reconnect wait"
+  :original               | "clean"     => "wait"
+  :tightened              | "clean"     => "restart reconnect wait"
+  _                       | _           => ""
+}
+
+fn add_covered(edit names: Set<Text>, version: Version) {
+  for stronger in names.keys() {
+    for weaker in covered_by(version, stronger).words() { names.add(weaker) }
+  }
 }
 
 data Case {
@@ -43,12 +65,23 @@ data Case {
   running: Order? = none,
   // The symptom and the remedy that are due to be credited or blamed.
   on_trial: (Text, Text)? = none,
-  failed: List<Text> = [],
+  // The watch of the last order.
+  watch: Duration = 0s,
+  // What the failure of the remedy on trial would rule out.
+  at_stake: Set<Text> = Set(),
+  ruled_out: Set<Text> = Set(),
 }
 
-fn Case.has_ruled_out(self, remedy: Str) -> Bool { @failed.any(failure => covers(failure, remedy)) }
+fn Case.put_on_trial(edit self, remedy: Str, version: Version) {
+  @on_trial = (@symptom, remedy)
+  @at_stake = Set()
+  @at_stake.add(remedy)
+  add_covered(edit @at_stake, version)
+}
 
 data Auditor {
+  version: Version = :original,
+  policy: Policy = Version.original.policy(),
   cases: Map<Text, Case> = Map(),
   incident_counts: Map<Text, Int> = Map(),
   orders: List<Order> = [],
@@ -58,15 +91,18 @@ data Auditor {
 
 fn Auditor.close_if_cured(edit self, subject: Str, now: Moment) {
   case = @cases.get(subject) else return
-  if case.running is none and case.healthy_since is some(since) and now - since >= probation {
+  if case.running is none
+      and case.healthy_since is some(since)
+      and now - since >= @policy.probation {
     if case.on_trial is some(trial) { @cures.push(trial) }
     @cases.swap_remove(subject)
   }
 }
 
 fn Auditor.blame(edit self, subject: Str) {
-  trial = @cases[subject].on_trial.take() else return
-  @cases[subject].failed.push(trial.1)
+  edit case = @cases[subject]
+  trial = case.on_trial.take() else return
+  case.ruled_out.add_all(case.at_stake)
   @failures.push(trial)
 }
 
@@ -90,8 +126,8 @@ fn Auditor.see_recovery(edit self, subject: Str, now: Moment) {
   @close_if_cured(subject, now)
   edit case = @cases.get(subject) else return
   if case.healthy_since is none { case.healthy_since = now }
-  if case.on_trial is none and not case.has_ruled_out("wait") {
-    case.on_trial = (case.symptom, "wait")
+  if case.on_trial is none and not case.ruled_out.has("wait") {
+    case.put_on_trial("wait", @version)
   }
 }
 
@@ -105,37 +141,49 @@ fn Auditor.see_finish(edit self, subject: Str, now: Moment) {
 fn Auditor.blame_if_overdue(edit self, subject: Str, now: Moment) {
   edit case = @cases.get(subject) else return
   if case.running is not none or case.healthy_since is not none { return }
-  if case.on_trial is some((_, remedy)) {
-    if now - case.left_at < watch_of(remedy) { return }
+  if case.on_trial is not none {
+    if now - case.left_at < case.watch { return }
     case.left_at = now
-  } else if now - case.left_at >= 2m and not case.has_ruled_out("wait") {
-    case.on_trial = (case.symptom, "wait")
+  } else if now - case.left_at >= @policy.wait and not case.ruled_out.has("wait") {
+    case.put_on_trial("wait", @version)
   }
 
   @blame(subject)
 }
 
-fn watch_of(name: Str) -> Duration {
-  fleet_policy().remedies.first_where(remedy => remedy.name == name)?.watch else 2m
-}
-
-fn Auditor.has_room(self, remedy: Str, now: Moment) -> Bool {
-  running = @cases.count((_, case) => case.running?.remedy == remedy)
-  match remedy {
-    "reconnect" => running < 2
-    "restart" => running < 1
-    "clean" => @orders.count(order => order.remedy == remedy and now - order.started_at < 40m) < 2
-    else => true
+fn Auditor.see_restore(edit self, version: Version) {
+  @version = version
+  @policy = version.policy()
+  for _, edit case in @cases {
+    add_covered(edit case.ruled_out, version)
+    add_covered(edit case.at_stake, version)
   }
 }
 
+fn Auditor.remedy(self, name: Str) -> Remedy {
+  @policy.remedies.first_where(remedy => remedy.name == name) else panic("{name} isn't a remedy")
+}
+
+// Returns why a remedy can't be started, if it can't.
+fn Auditor.hold(self, name: Str, now: Moment) -> Hold? {
+  remedy = @remedy(name)
+  starts = @orders.filter(order => order.remedy == name).map(order => order.started_at)
+  ends = remedy.rate_limits
+    .filter(limit => starts.count(start => now - start < limit.per) >= limit.starts)
+    .map(limit => starts[starts.size - limit.starts] + limit.per)
+  if ends.max() is some(until) { return :rate_limited(until) }
+  running = @cases.count((_, case) => case.running?.remedy == name)
+  if remedy.max_at_once is some(most) and running >= most { :at_capacity } else { none }
+}
+
 // Returns the remedy that's due: the first of the plan, or the cheapest if the case is exploring.
-fn Case.best_remedy(self, repairs: Ladder) -> Text? {
-  if not @is_exploring { return repairs.plan(@symptom, @failed).steps.first()?.remedy }
-  if not @has_ruled_out("wait") { return "wait" }
-  fleet_policy().remedies
-    .filter(remedy => not @has_ruled_out(remedy.name))
-    .min_by(remedy => remedy.cost)?.name
+fn Auditor.best_remedy(self, case: Case, repairs: Ladder) -> Text? {
+  by_cost = ["wait"] + @policy.remedies.sorted_by(remedy => remedy.cost).map(remedy => remedy.name)
+  if case.is_exploring {
+    return by_cost.first_where(name => not case.ruled_out.has(name))
+  }
+
+  repairs.plan(case.symptom, by_cost.filter(name => case.ruled_out.has(name))).steps.first()?.remedy
 }
 
 fn Auditor.check_advice(edit self, repairs: Ladder, subject: Str, advice: Advice, now: Moment) {
@@ -149,11 +197,11 @@ fn Auditor.check_advice(edit self, repairs: Ladder, subject: Str, advice: Advice
   if case.running is some(order) {
     expect advice == :in_progress(order)
   } else if case.healthy_since is some(since) {
-    expect advice == :probation(until: since + probation)
+    expect advice == :probation(until: since + @policy.probation)
   } else if case.on_trial is some((_, remedy)) {
-    expect advice == :watch(remedy, until: case.left_at + watch_of(remedy))
+    expect advice == :watch(remedy, until: case.left_at + case.watch)
   } else {
-    expect proposed_remedy(advice) == case.best_remedy(repairs)
+    expect proposed_remedy(advice) == @best_remedy(case, repairs)
     @check_proposal(subject, case, advice, now)
   }
 }
@@ -169,24 +217,26 @@ fn proposed_remedy(advice: Advice) -> Text? {
 fn Auditor.check_proposal(edit self, subject: Str, case: Case, advice: Advice, now: Moment) {
   match advice {
     :start(order) => {
-      expect not case.has_ruled_out(order.remedy) and @has_room(order.remedy, now)
+      expect not case.ruled_out.has(order.remedy) and @hold(order.remedy, now) is none
       expect order == Order {
         ..order,
         subject,
         symptom: case.symptom,
-        watch: watch_of(order.remedy),
+        watch: @remedy(order.remedy).watch,
         started_at: now,
       }
 
       expect @orders.all(earlier => earlier.id != order.id)
       @orders.push(order)
       @cases[subject].running = order
-      @cases[subject].on_trial = (order.symptom, order.remedy)
+      @cases[subject].watch = order.watch
+      @cases[subject].put_on_trial(order.remedy, @version)
     }
-    :held(remedy, _) => expect not case.has_ruled_out(remedy) and not @has_room(remedy, now)
-    :exhausted => expect case.failed.has("reinstall")
-    else => expect advice == :watch(remedy: "wait", until: case.left_at + 2m)
-      and not case.has_ruled_out("wait")
+    :held(remedy, hold) => expect not case.ruled_out.has(remedy) and @hold(remedy, now) == hold
+    :exhausted => expect case.ruled_out.has("wait")
+      and @policy.remedies.all(remedy => case.ruled_out.has(remedy.name))
+    else => expect advice == :watch(remedy: "wait", until: case.left_at + @policy.wait)
+      and not case.ruled_out.has("wait")
   }
 }
 
@@ -199,11 +249,12 @@ type Call =
   | recovery(Subject)
   | next(Subject)
   | finish(Subject)
+  | forget(Subject)
   | poll
-  | reload
+  | restore(Version)
 
 fn audit(calls: [(Minutes, Call)]) -> Auditor {
-  var repairs = Ladder.new(fleet_policy()), auditor = Auditor {}, now = Moment.epoch()
+  var repairs = Ladder.new(Version.original.policy()), auditor = Auditor {}, now = Moment.epoch()
   for (delay, call) in calls {
     now += delay * 1m
     match call {
@@ -225,7 +276,16 @@ fn audit(calls: [(Minutes, Call)]) -> Auditor {
       } else {
         expect repairs.finish(subject.name, 1, now) fails :not_in_progress
       }
-      :reload => repairs = Ladder.restore(fleet_policy(), repairs.save())
+      :forget(subject) => if auditor.cases.get(subject.name)?.running is none {
+        repairs.forget(subject.name)
+        auditor.cases.swap_remove(subject.name)
+      } else {
+        expect repairs.forget(subject.name) fails :still_in_progress
+      }
+      :restore(version) => {
+        repairs = Ladder.restore(version.policy(), repairs.save())
+        auditor.see_restore(version)
+      }
       :poll => {
         advice = repairs.poll(now)
         expect advice.map(each => each.0).sorted() == auditor.cases.keys().sorted()
@@ -251,6 +311,7 @@ test "every answer follows the rules" (calls: List<(Minutes, Call)>) { _ = audit
 // Generated lists are seldom long enough for the ladder to learn anything.
 test "the rules hold over a long run in which every remedy both cures and fails" {
   var rng = random.new(each(1, 2, 3))
+  is_changing = each(false, true)
   calls = List.filled_by(3000, _ => {
     subject = Subject.all[rng.below(3)]
     call: Call = match rng.below(10) {
@@ -259,7 +320,12 @@ test "the rules hold over a long run in which every remedy both cures and fails"
       2..=3 => :next(subject)
       4..=6 => :finish(subject)
       7..=8 => :poll
-      else => :reload
+      _ if not is_changing => :restore(:original)
+      else => if rng.below(10) == 0 {
+        :forget(subject)
+      } else {
+        :restore(Version.all[rng.below(4)])
+      }
     }
 
     (Minutes(rng.below(3)), call)
