@@ -92,6 +92,7 @@ pub type Ladder {
   claim every method { identical(@catalog, old @catalog) }
   claim every method { stays_within_capacity(old self, self) }
   claim every method except [finish] { keeps_orders(old self, self) }
+  claim every method except [forget] { keeps_failures(old self, self) }
   claim every method except [report_recovery, finish] {
     new_probations_begin_at(none, old self, self)
   }
@@ -147,7 +148,7 @@ pub fn Ladder.save(self) -> List<u8> {
     experience: copy @experience,
     recent_starts: Map(),
     orders_given: @orders_given,
-    covers: @catalog.directly_covered,
+    covers: copy @catalog.directly_covered,
   }
 
   for remedy, log in @dropped_logs { state.add_start_log(remedy, log) }
@@ -188,6 +189,7 @@ pub fn Ladder.restore(policy: Policy, saved: [u8]) -> Ladder fails PolicyError |
 // Says that a subject is unhealthy. It opens an incident if there's none, and is a relapse if the
 // subject is on probation. It can be repeated at every health check.
 pub fn Ladder.report_symptom(edit self, subject: Str, symptom: Str, now: Moment) {
+  claim leaves_others_alone(subject, old self, self)
   claim remembers_failures(old self, self, now)
   claim credits_only_after_probation(old self, self, now)
   claim @probation_start(subject) is none
@@ -213,6 +215,7 @@ pub fn Ladder.report_symptom(edit self, subject: Str, symptom: Str, now: Moment)
 
 // Says that a subject has no symptoms at all. It can be repeated at every health check.
 pub fn Ladder.report_recovery(edit self, subject: Str, now: Moment) {
+  claim leaves_others_alone(subject, old self, self)
   claim remembers_failures(old self, self, now)
   claim credits_only_after_probation(old self, self, now)
   claim new_probations_begin_at(now, old self, self)
@@ -224,6 +227,7 @@ pub fn Ladder.report_recovery(edit self, subject: Str, now: Moment) {
 
 // Returns what to do about a subject. If that's `:start`, the remedy is in progress from now on.
 pub fn Ladder.next(edit self, subject: Str, now: Moment) -> Advice {
+  claim leaves_others_alone(subject, old self, self)
   claim respects_failures(result, subject, self)
   claim remembers_failures(old self, self, now)
   claim credits_only_after_probation(old self, self, now)
@@ -271,13 +275,11 @@ pub fn Ladder.poll(edit self, now: Moment) -> List<(Text, Advice)> {
 // Says that an order's remedy has stopped running, whether or not it went well, and starts the
 // watch.
 pub fn Ladder.finish(edit self, subject: Str, order_id: Int, now: Moment) fails OrderError {
+  claim leaves_others_alone(subject, old self, self)
   claim remembers_failures(old self, self, now)
   claim new_probations_begin_at(now, old self, self)
   claim succeeds == ((old self).in_progress(subject) is some(current) and current.id == order_id)
   claim if succeeds { @in_progress(subject) is none } else { identical(self, old self) }
-  claim every other: Text {
-    other == subject or @in_progress(other) == (old self).in_progress(other)
-  }
 
   edit incident = @incidents.get(subject) else fail :not_in_progress
   order = incident.order() else fail :not_in_progress
@@ -289,6 +291,11 @@ pub fn Ladder.finish(edit self, subject: Str, order_id: Int, now: Moment) fails 
 // Drops a subject's incident without crediting or blaming its last remedy, as when a machine is
 // retired. Its next symptom opens a new incident.
 pub fn Ladder.forget(edit self, subject: Str) fails OrderError {
+  claim leaves_others_alone(subject, old self, self)
+  claim succeeds == ((old self).in_progress(subject) is none)
+  claim if succeeds { not @incidents.has(subject) } else { identical(self, old self) }
+  claim identical(self, Ladder { ..old self, incidents: @incidents })
+
   if @in_progress(subject) is not none { fail :still_in_progress }
   @incidents.swap_remove(subject)
 }
@@ -311,6 +318,10 @@ pub fn Ladder.tally(self, symptom: Str, remedy: Str) -> Tally { @experience.tall
 // Ends these subjects' probations and watches if their time is up, and learns what's ready to be
 // learned.
 fn Ladder.settle(edit self, subjects: [Text], now: Moment) {
+  claim every other: Text {
+    subjects.has(other) or @incidents.get(other) == (old @incidents).get(other)
+  }
+
   claim remembers_failures(old self, self, now)
   claim credits_only_after_probation(old self, self, now)
 

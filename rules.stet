@@ -126,3 +126,18 @@ spec fn continues(was: Incident, open: Incident) -> Bool {
       open.phase == was.phase or open.phase is :probation(_, _) or open.failed.has(order.remedy)
     }
 }
+
+// This is the part of `remembers_failures` that needs no time, so any later method has to keep it.
+spec fn keeps_failures(before: Ladder, after: Ladder) -> Bool {
+  every subject: Text {
+    if before.incidents.get(subject) is some(was) and was.phase is not :probation(_, _) {
+      after.incidents.get(subject) is some(open) and continues(was, open)
+    }
+  }
+}
+
+spec fn leaves_others_alone(subject: Str, before: Ladder, after: Ladder) -> Bool {
+  every other: Text {
+    other == subject or after.incidents.get(other) == before.incidents.get(other)
+  }
+}
