@@ -96,9 +96,15 @@ pub type Ladder {
   claim every method except [report_recovery, finish] {
     new_probations_begin_at(none, old self, self)
   }
-  claim every method except [report_symptom, report_recovery, next, poll, settle, close_if_cured] {
-    credits_nothing(old self, self)
-  }
+  claim every method except [
+    report_symptom,
+    report_recovery,
+    next,
+    poll,
+    settle_all,
+    settle,
+    close_if_cured,
+  ] { credits_nothing(old self, self) }
   claim every method except [next, poll, advise, start] {
     every at, limiter in @limiters { limiter.all_starts == (old @limiters)[at].all_starts }
   }
@@ -190,6 +196,7 @@ pub fn Ladder.restore(policy: Policy, saved: [u8]) -> Ladder fails PolicyError |
 // subject is on probation. It can be repeated at every health check.
 pub fn Ladder.report_symptom(edit self, subject: Str, symptom: Str, now: Moment) {
   claim leaves_others_alone(subject, old self, self)
+  claim credits_what_is_earned(subject, old self, self, now)
   claim remembers_failures(old self, self, now)
   claim credits_only_after_probation(old self, self, now)
   claim @probation_start(subject) is none
@@ -216,6 +223,7 @@ pub fn Ladder.report_symptom(edit self, subject: Str, symptom: Str, now: Moment)
 // Says that a subject has no symptoms at all. It can be repeated at every health check.
 pub fn Ladder.report_recovery(edit self, subject: Str, now: Moment) {
   claim leaves_others_alone(subject, old self, self)
+  claim credits_what_is_earned(subject, old self, self, now)
   claim remembers_failures(old self, self, now)
   claim credits_only_after_probation(old self, self, now)
   claim new_probations_begin_at(now, old self, self)
@@ -228,6 +236,7 @@ pub fn Ladder.report_recovery(edit self, subject: Str, now: Moment) {
 // Returns what to do about a subject. If that's `:start`, the remedy is in progress from now on.
 pub fn Ladder.next(edit self, subject: Str, now: Moment) -> Advice {
   claim leaves_others_alone(subject, old self, self)
+  claim credits_what_is_earned(subject, old self, self, now)
   claim respects_failures(result, subject, self)
   claim remembers_failures(old self, self, now)
   claim credits_only_after_probation(old self, self, now)
@@ -237,7 +246,8 @@ pub fn Ladder.next(edit self, subject: Str, now: Moment) -> Advice {
       == (old @limiters)[at].all_starts + if result.starts(remedy.name) { [now] } else { [] }
   }
 
-  @settle([subject], now)
+  @settle(subject, now)
+  @experience.catch_up(@catalog.policy, now)
   var rankings = Rankings()
   @advise(subject, now, edit rankings)
 }
@@ -246,6 +256,8 @@ pub fn Ladder.next(edit self, subject: Str, now: Moment) -> Advice {
 // it's the first to get any room under a limit. Call this regularly even if you use `next`, since
 // it also credits the cures of subjects that nobody asks about any more.
 pub fn Ladder.poll(edit self, now: Moment) -> List<(Text, Advice)> {
+  claim conserves_cures(old self, self, now)
+  claim every _, open in @incidents { not open.has_passed(@catalog.policy.probation, now) }
   claim every (subject, given) in result { respects_failures(given, subject, self) }
   claim remembers_failures(old self, self, now)
   claim credits_only_after_probation(old self, self, now)
@@ -261,9 +273,11 @@ pub fn Ladder.poll(edit self, now: Moment) -> List<(Text, Advice)> {
   }
 
   subjects = @incidents.keys().sorted_by(subject => @incidents[subject].opened_at)
-  @settle(subjects, now)
+  @settle_all(subjects, now)
+  @experience.catch_up(@catalog.policy, now)
   var rankings = Rankings(), advice = List<(Text, Advice)>()
   for done, subject in subjects {
+    invariant remembers_failures(old self, self, now)
     invariant advice.size == done and every at in 0..done { advice[at].0 == subjects[at] }
 
     advice.push((subject, @advise(subject, now, edit rankings)))
@@ -315,17 +329,13 @@ pub fn Ladder.plan(self, symptom: Str, failed: [Text] = []) -> Plan fails Policy
 // Returns how often a remedy has cured a symptom, and how often it has failed to.
 pub fn Ladder.tally(self, symptom: Str, remedy: Str) -> Tally { @experience.tally(symptom, remedy) }
 
-// Ends these subjects' probations and watches if their time is up, and learns what's ready to be
-// learned.
-fn Ladder.settle(edit self, subjects: [Text], now: Moment) {
-  claim every other: Text {
-    subjects.has(other) or @incidents.get(other) == (old @incidents).get(other)
-  }
-
+fn Ladder.settle_all(edit self, subjects: [Text], now: Moment) {
+  claim conserves_cures(old self, self, now)
+  claim every subject in subjects { not @has_passed(subject, now) }
   claim remembers_failures(old self, self, now)
   claim credits_only_after_probation(old self, self, now)
 
-  for subject in subjects {
+  for done, subject in subjects {
     // The second invariant lets each cure be traced to a probation from before this call.
     invariant credits_only_after_probation(old self, self, now)
     invariant every other: Text {
@@ -334,14 +344,29 @@ fn Ladder.settle(edit self, subjects: [Text], now: Moment) {
       }
     }
 
-    @close_if_cured(subject, now)
-    @expire(subject, now)
-  }
+    invariant conserves_cures(old self, self, now)
+    invariant remembers_failures(old self, self, now)
+    invariant every earlier in subjects[..done] { not @has_passed(earlier, now) }
 
-  @experience.catch_up(@catalog.policy, now)
+    @settle(subject, now)
+  }
+}
+
+// Ends a subject's probation, watch or wait if its time is up.
+fn Ladder.settle(edit self, subject: Str, now: Moment) {
+  claim leaves_others_alone(subject, old self, self)
+  claim credits_what_is_earned(subject, old self, self, now)
+  claim conserves_cures(old self, self, now)
+  claim remembers_failures(old self, self, now)
+
+  @close_if_cured(subject, now)
+  @expire(subject, now)
 }
 
 fn Ladder.close_if_cured(edit self, subject: Str, now: Moment) {
+  claim leaves_others_alone(subject, old self, self)
+  claim credits_what_is_earned(subject, old self, self, now)
+  claim conserves_cures(old self, self, now)
   claim credits_only_after_probation(old self, self, now)
   claim if (old self).probation_start(subject) is some(since)
       and now - since >= @catalog.policy.probation {
@@ -361,6 +386,9 @@ fn Ladder.close_if_cured(edit self, subject: Str, now: Moment) {
 
 // Reports don't call this, so a recovery that the caller notices a little late still counts.
 fn Ladder.expire(edit self, subject: Str, now: Moment) {
+  claim leaves_others_alone(subject, old self, self)
+  claim conserves_cures(old self, self, now)
+
   edit incident = @incidents.get(subject) else return
   if incident.expire_watch(now) is some(failure) {
     @experience.add_failure(failure, now)
@@ -384,6 +412,8 @@ fn Ladder.rank(self, incident: Incident) -> planner.Ranking {
 }
 
 fn Ladder.advise(edit self, subject: Str, now: Moment, edit rankings: Rankings) -> Advice {
+  claim leaves_others_alone(subject, old self, self)
+  claim conserves_cures(old self, self, now)
   claim respects_failures(result, subject, self)
   claim is_only_order(result, subject, old self, self)
   claim every at, remedy in @catalog.remedies {

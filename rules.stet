@@ -72,6 +72,55 @@ spec fn credits_only_after_probation(before: Ladder, after: Ladder, now: Moment)
   }
 }
 
+// This remedy has been on probation for this symptom for the whole time.
+spec fn has_earned_cure(
+  open: Incident,
+  symptom: Str,
+  remedy: Str,
+  probation: Duration,
+  now: Moment,
+) -> Bool {
+  open.phase is :probation(some(attempt), since)
+    and attempt.symptom == symptom
+    and attempt.remedy == remedy
+    and now - since >= probation
+}
+
+spec fn Ladder.has_passed(self, subject: Str, now: Moment) -> Bool {
+  @probation_start(subject) is some(since) and now - since >= @catalog.policy.probation
+}
+
+// The cure that this subject has earned adds exactly one to its tally, and no other is credited.
+// Its probation is then over, so it can't be credited again.
+spec fn credits_what_is_earned(subject: Str, before: Ladder, after: Ladder, now: Moment) -> Bool {
+  (if before.has_passed(subject, now) { after.probation_start(subject) is none } else { true })
+    and every symptom: Text {
+      every remedy: Text {
+        after.tally(symptom, remedy).cures
+          == before.tally(symptom, remedy).cures + Int(
+            before.incidents.get(subject) is some(open)
+              and has_earned_cure(open, symptom, remedy, before.catalog.policy.probation, now)
+          )
+      }
+    }
+}
+
+spec fn Ladder.cures_owed(self, symptom: Str, remedy: Str, now: Moment) -> Int {
+  @incidents.count(
+    (_, open) => has_earned_cure(open, symptom, remedy, @catalog.policy.probation, now)
+  )
+}
+
+// A tally goes up by exactly as many cures as are no longer owed.
+spec fn conserves_cures(before: Ladder, after: Ladder, now: Moment) -> Bool {
+  every symptom: Text {
+    every remedy: Text {
+      after.tally(symptom, remedy).cures + after.cures_owed(symptom, remedy, now)
+        == before.tally(symptom, remedy).cures + before.cures_owed(symptom, remedy, now)
+    }
+  }
+}
+
 spec fn credits_nothing(before: Ladder, after: Ladder) -> Bool {
   every symptom: Text {
     every remedy: Text {
