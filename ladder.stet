@@ -10,7 +10,7 @@ part rules
 import bytes { Bytes }
 
 import ./src/catalog { Catalog, Covers }
-import ./src/experience { Experience }
+import ./src/experience { Experience, gains_no_cures, gains_one_cure }
 import ./src/incident { Incident }
 import ./src/limiter { Limiter, StartLog }
 import ./src/planner
@@ -105,6 +105,7 @@ pub type Ladder {
     settle,
     close_if_cured,
   ] { credits_nothing(old self, self) }
+  claim every method { learns_only_tallied_cures(old self, self) }
   claim every method except [next, poll, advise, start] {
     every at, limiter in @limiters { limiter.all_starts == (old @limiters)[at].all_starts }
   }
@@ -197,6 +198,7 @@ pub fn Ladder.restore(policy: Policy, saved: [u8]) -> Ladder fails PolicyError |
 pub fn Ladder.report_symptom(edit self, subject: Str, symptom: Str, now: Moment) {
   claim leaves_others_alone(subject, old self, self)
   claim credits_what_is_earned(subject, old self, self, now)
+  claim learns_what_is_earned(subject, old self, self, now)
   claim remembers_failures(old self, self, now)
   claim credits_only_after_probation(old self, self, now)
   claim @probation_start(subject) is none
@@ -224,6 +226,7 @@ pub fn Ladder.report_symptom(edit self, subject: Str, symptom: Str, now: Moment)
 pub fn Ladder.report_recovery(edit self, subject: Str, now: Moment) {
   claim leaves_others_alone(subject, old self, self)
   claim credits_what_is_earned(subject, old self, self, now)
+  claim learns_what_is_earned(subject, old self, self, now)
   claim remembers_failures(old self, self, now)
   claim credits_only_after_probation(old self, self, now)
   claim new_probations_begin_at(now, old self, self)
@@ -344,6 +347,7 @@ fn Ladder.settle_all(edit self, subjects: [Text], now: Moment) {
       }
     }
 
+    invariant learns_only_tallied_cures(old self, self)
     invariant conserves_cures(old self, self, now)
     invariant remembers_failures(old self, self, now)
     invariant every earlier in subjects[..done] { not @has_passed(earlier, now) }
@@ -356,6 +360,7 @@ fn Ladder.settle_all(edit self, subjects: [Text], now: Moment) {
 fn Ladder.settle(edit self, subject: Str, now: Moment) {
   claim leaves_others_alone(subject, old self, self)
   claim credits_what_is_earned(subject, old self, self, now)
+  claim learns_what_is_earned(subject, old self, self, now)
   claim conserves_cures(old self, self, now)
   claim remembers_failures(old self, self, now)
 
@@ -366,6 +371,7 @@ fn Ladder.settle(edit self, subject: Str, now: Moment) {
 fn Ladder.close_if_cured(edit self, subject: Str, now: Moment) {
   claim leaves_others_alone(subject, old self, self)
   claim credits_what_is_earned(subject, old self, self, now)
+  claim learns_what_is_earned(subject, old self, self, now)
   claim conserves_cures(old self, self, now)
   claim credits_only_after_probation(old self, self, now)
   claim if (old self).probation_start(subject) is some(since)

@@ -79,6 +79,26 @@ test "a cure is credited when its probation passes, and the next incident starts
   expect ladder.tally("slow", "restart") == Tally { cures: 1 }
 }
 
+test "a cure moves the chances once, when its probation passes, whichever call notices" {
+  call = each("symptom", "recovery", "next", "poll")
+  var ladder = Ladder.new(machines())
+  _ = ladder.treat("a", at(0s))
+  ladder.report_recovery("a", at(1m))
+  _ = ladder.poll(at(31m - 1us))
+  expect ladder.plan("slow", ["wait"]).steps[0].chance == 0.5
+  for _ in 0..2 {
+    match call {
+      "symptom" => ladder.report_symptom("a", "down", at(31m))
+      "recovery" => ladder.report_recovery("a", at(31m))
+      "next" => _ = ladder.next("a", at(31m))
+      else => _ = ladder.poll(at(31m))
+    }
+
+    // An effect starts with one cure and one failure.
+    expect (ladder.plan("slow", ["wait"]).steps[0].chance - 2.0 / 3.0).abs() < 0.001
+  }
+}
+
 test "any symptom during probation is a relapse, which fails the remedy" {
   var ladder = Ladder.new(machines())
   _ = ladder.treat("a", at(0s))

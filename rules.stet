@@ -121,6 +121,34 @@ spec fn conserves_cures(before: Ladder, after: Ladder, now: Moment) -> Bool {
   }
 }
 
+// The chances come from the evidence, which gains a cure only when the tally does.
+spec fn learns_only_tallied_cures(before: Ladder, after: Ladder) -> Bool {
+  every symptom: Text {
+    every remedy: Text {
+      was = before.tally(symptom, remedy).cures
+      after.tally(symptom, remedy).cures > was
+        or after.tally(symptom, remedy).cures == was
+          and gains_no_cures(
+            before.experience.evidence(symptom),
+            after.experience.evidence(symptom),
+            remedy,
+          )
+    }
+  }
+}
+
+// The cure that this subject has earned enters the evidence, and counts for one.
+spec fn learns_what_is_earned(subject: Str, before: Ladder, after: Ladder, now: Moment) -> Bool {
+  if before.has_passed(subject, now)
+      and before.incidents[subject].phase is :probation(some(cure), _) {
+    gains_one_cure(
+      before.experience.evidence(cure.symptom),
+      after.experience.evidence(cure.symptom),
+      cure,
+    )
+  }
+}
+
 spec fn credits_nothing(before: Ladder, after: Ladder) -> Bool {
   every symptom: Text {
     every remedy: Text {

@@ -21,6 +21,10 @@ pub data Evidence {
   failures: Sample = Sample {},
 }
 
+fn Evidence.is_about(self, remedy: Str, failed_before: [Text]) -> Bool {
+  @remedy == remedy and @failed_before == failed_before
+}
+
 data History { evidence: List<Evidence>, faded_at: Moment }
 data Failure { attempt: Attempt, at: Moment }
 
@@ -32,6 +36,43 @@ pub type Experience {
   // A cure takes a probation to be known, so a failure is kept out of the evidence for as long.
   // Otherwise, early in an outage, a good remedy would show only its failures.
   recent_failures: Deque<Failure> = Deque(),
+}
+  claim every _, history in @histories { lists_each_once(history.evidence) }
+  claim every method except [add_cure, catch_up] { identical(@histories, old @histories) }
+
+spec fn lists_each_once(evidence: [Evidence]) -> Bool {
+  every at, seen in evidence {
+    every earlier in 0..at {
+      not evidence[earlier].is_about(seen.remedy, seen.failed_before)
+    }
+  }
+}
+
+// How many cures a remedy has in the evidence, from when it was tried after these failures.
+pub spec fn cure_count(evidence: [Evidence], remedy: Str, failed_before: [Text]) -> Amount {
+  at = evidence.find_where(seen => seen.is_about(remedy, failed_before)) else return 0.0
+  evidence[at].cures.count
+}
+
+// None of this remedy's counts of cures has grown, though they may have faded.
+pub spec fn gains_no_cures(before: [Evidence], after: [Evidence], remedy: Str) -> Bool {
+  every failed_before: List<Text> {
+    cure_count(after, remedy, failed_before) <= cure_count(before, remedy, failed_before)
+  }
+}
+
+// The evidence has gained this one cure, and no other.
+pub spec fn gains_one_cure(before: [Evidence], after: [Evidence], cure: Attempt) -> Bool {
+  every remedy: Text {
+    every failed_before: List<Text> {
+      was = cure_count(before, remedy, failed_before)
+      if remedy == cure.remedy and failed_before == cure.failed_before {
+        1.0 <= cure_count(after, remedy, failed_before) <= was + 1.0
+      } else {
+        cure_count(after, remedy, failed_before) <= was
+      }
+    }
+  }
 }
 
 pub Experience is Bytes
@@ -53,6 +94,11 @@ pub fn Experience.add_incident(edit self, symptom: Str, policy: Policy) -> Bool 
 }
 
 pub fn Experience.add_cure(edit self, attempt: Attempt, policy: Policy, now: Moment) {
+  claim gains_one_cure((old self).evidence(attempt.symptom), @evidence(attempt.symptom), attempt)
+  claim every other: Text {
+    other == attempt.symptom or identical(@evidence(other), (old self).evidence(other))
+  }
+
   @tallies.get_or_insert((attempt.symptom, attempt.remedy), Tally {}).cures += 1
   learn(edit @histories, attempt, policy, now, is_cure: true)
 }
@@ -65,6 +111,11 @@ pub fn Experience.add_failure(edit self, attempt: Attempt, now: Moment) {
 // Moves the failures that are a probation old into the evidence.
 pub fn Experience.catch_up(edit self, policy: Policy, now: Moment) {
   claim identical(@tallies, old @tallies)
+  claim every symptom: Text {
+    every remedy: Text {
+      gains_no_cures((old self).evidence(symptom), @evidence(symptom), remedy)
+    }
+  }
 
   while @recent_failures.first() is some(failure) and are_apart(failure.at, now, policy.probation) {
     decreases @recent_failures.size
@@ -81,13 +132,45 @@ fn learn(
   now: Moment,
   is_cure: Bool,
 ) {
+  proved require every _, history in histories { lists_each_once(history.evidence) }
+
   edit history = histories.get_or_insert(attempt.symptom, History { evidence: [], faded_at: now })
-  if are_apart(history.faded_at, now, policy.probation) {
-    history.fade(policy.half_life)
-    history.faded_at = now
+  history.learn(attempt, policy, now, is_cure)
+}
+
+fn History.learn(edit self, attempt: Attempt, policy: Policy, now: Moment, is_cure: Bool) {
+  proved require lists_each_once(@evidence)
+  claim lists_each_once(@evidence)
+  claim if is_cure {
+    gains_one_cure(old @evidence, @evidence, attempt)
+  } else {
+    every remedy: Text { gains_no_cures(old @evidence, @evidence, remedy) }
   }
 
-  edit evidence = history.evidence_for(attempt)
+  if are_apart(@faded_at, now, policy.probation) {
+    @fade(policy.half_life)
+    @faded_at = now
+  }
+
+  proof adding_one_keeps_order(
+    cure_count(@evidence, attempt.remedy, attempt.failed_before),
+    cure_count(old @evidence, attempt.remedy, attempt.failed_before),
+  )
+  @add(attempt, is_cure)
+}
+
+fn History.add(edit self, attempt: Attempt, is_cure: Bool) {
+  proved require lists_each_once(@evidence)
+  claim lists_each_once(@evidence)
+  claim every remedy: Text {
+    every failed_before: List<Text> {
+      was = cure_count(old @evidence, remedy, failed_before)
+      is_added = is_cure and remedy == attempt.remedy and failed_before == attempt.failed_before
+      cure_count(@evidence, remedy, failed_before) == if is_added { was + 1.0 } else { was }
+    }
+  }
+
+  edit evidence = @evidence_for(attempt)
   edit sample = if is_cure { evidence.cures } else { evidence.failures }
   sample.count += 1.0
   sample.minutes += minutes(attempt.downtime)
@@ -96,7 +179,11 @@ fn learn(
 // Fading lets the estimates follow a fleet that changes. It's also what gives a remedy that's being
 // skipped another try, since its failures fade while the others' outcomes keep arriving.
 fn History.fade(edit self, half_life: Int) {
-  factor = (0.5).pow(1.0 / F64(half_life))
+  proved require lists_each_once(@evidence)
+  claim lists_each_once(@evidence)
+  claim every remedy: Text { gains_no_cures(old @evidence, @evidence, remedy) }
+
+  factor: Fraction = (0.5).pow(1.0 / F64(half_life))
   for edit evidence in @evidence {
     evidence.cures.scale(factor)
     evidence.failures.scale(factor)
@@ -107,15 +194,18 @@ fn History.fade(edit self, half_life: Int) {
 
 const negligible_count = 0.001
 
-fn Sample.scale(edit self, factor: F64) {
+type Fraction = F64 where 0.0 <= it <= 1.0
+
+fn Sample.scale(edit self, factor: Fraction) {
+  claim @count <= old @count
+
   @count *= factor
   @minutes *= factor
 }
 
 fn History.evidence_for(edit self, attempt: Attempt) -> edit Evidence {
-  at = @evidence.find_where(evidence => {
-    evidence.remedy == attempt.remedy and evidence.failed_before == attempt.failed_before
-  }) else @evidence.size
+  at = @evidence.find_where(evidence => evidence.is_about(attempt.remedy, attempt.failed_before))
+    else @evidence.size
 
   if at == @evidence.size {
     @evidence.push(Evidence { remedy: attempt.remedy, failed_before: attempt.failed_before })
@@ -128,3 +218,8 @@ fn History.evidence_for(edit self, attempt: Attempt) -> edit Evidence {
 fn are_apart(a: Moment, b: Moment, gap: Duration) -> Bool { (a - b).abs() >= gap }
 
 pub fn minutes(duration: Duration) -> F64 { duration.float_seconds() / 60.0 }
+
+proof fn adding_one_keeps_order(less: Amount, more: Amount) {
+  require less <= more
+  claim 1.0 <= less + 1.0 <= more + 1.0
+}
