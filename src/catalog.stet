@@ -16,10 +16,21 @@ pub type Catalog {
   pub readonly directly_covered: Covers,
 }
   claim has_distinct_names(@remedies)
-  claim every remedy in @remedies { lists_covers_of(@directly_covered, remedy) }
+  claim lists_covers_of(@directly_covered, @remedies, @policy.wait)
 
-spec fn lists_covers_of(covered: Covers, remedy: Remedy) -> Bool {
-  covered.get(remedy.name) is some(names) and every weaker in remedy.covers { names.has(weaker) }
+spec fn covers_directly(stronger: Remedy, weaker: Str, wait: Duration) -> Bool {
+  stronger.covers.has(weaker) or weaker == waiting and stronger.watch >= wait
+}
+
+// These remedies are listed, each with just what it covers, and no others are.
+spec fn lists_covers_of(covered: Covers, remedies: [Remedy], wait: Duration) -> Bool {
+  (every name, _ in covered {
+    any remedy in remedies { remedy.name == name }
+  })
+    and every remedy in remedies {
+      covered.get(remedy.name) is some(names)
+        and every weaker: Text { names.has(weaker) == covers_directly(remedy, weaker, wait) }
+    }
 }
 
 pub fn Catalog.new(policy: Policy) -> Catalog fails PolicyError {
@@ -32,7 +43,7 @@ pub fn Catalog.new(policy: Policy) -> Catalog fails PolicyError {
   remedies = [doing_nothing(policy)] + policy.remedies
   var directly_covered = Covers()
   for at, remedy in remedies {
-    invariant every earlier in remedies[..at] { lists_covers_of(directly_covered, earlier) }
+    invariant lists_covers_of(directly_covered, remedies[..at], policy.wait)
 
     edit covered = directly_covered.get_or_insert(remedy.name, [])
     covered.extend(remedy.covers)
@@ -55,17 +66,19 @@ fn doing_nothing(policy: Policy) -> Remedy {
 
 // Returns the remedies that have failed, and all that they cover, directly or through others.
 pub fn Catalog.ruled_out(self, failed: [Text]) -> Set<Text> {
-  claim every name: Text {
-    if @is_covered(name, failed) { result.has(name) }
-  }
+  claim every name: Text { result.has(name) == @is_covered(name, failed) }
 
   names = with_covered(failed, @directly_covered)
   prove every name: Text {
     every steps: Size {
-      if is_covered_within(steps, name, failed, @remedies) { names.has(name) }
+      if @is_covered_within(steps, name, failed) { names.has(name) }
     }
   } by {
-    closed_set_has_covered(steps, name, failed, @remedies, names)
+    closed_set_has_covered(self, steps, name, failed, names)
+  }
+
+  prove every at, name in names.keys() { @is_covered(name, failed) } by {
+    search_finds_only_covered(self, failed, names.keys(), at)
   }
 
   names
@@ -81,43 +94,18 @@ fn with_covered(failed: [Text], covers: Covers) -> Set<Text> {
   graph.reachable(failed, name => covers.get(name) else [])
 }
 
-// Says that a remedy has failed, or that a chain of `covers` leads to it from one that has.
+// Says that a remedy has failed, or that a chain of covers leads to it from one that has.
 pub spec fn Catalog.is_covered(self, name: Str, failed: [Text]) -> Bool {
-  any steps: Size { is_covered_within(steps, name, failed, @remedies) }
+  any steps: Size { @is_covered_within(steps, name, failed) }
 }
 
-spec fn is_covered_within(steps: Int, name: Str, failed: [Text], remedies: [Remedy]) -> Bool {
+spec fn Catalog.is_covered_within(self, steps: Int, name: Str, failed: [Text]) -> Bool {
   decreases max(steps, 0)
 
   if steps <= 0 { return failed.has(name) }
-  any stronger in remedies {
-    stronger.covers.has(name) and is_covered_within(steps - 1, stronger.name, failed, remedies)
-  }
-}
-
-proof fn closed_set_has_covered(
-  steps: Int,
-  name: Str,
-  failed: [Text],
-  remedies: [Remedy],
-  names: Set<Text>,
-) {
-  require every failure in failed { names.has(failure) }
-  require every remedy in remedies {
-    if names.has(remedy.name) {
-      every weaker in remedy.covers { names.has(weaker) }
-    }
-  }
-
-  claim if is_covered_within(steps, name, failed, remedies) { names.has(name) }
-  decreases max(steps, 0)
-
-  if steps > 0 {
-    prove every stronger in remedies {
-      if is_covered_within(steps - 1, stronger.name, failed, remedies) { names.has(stronger.name) }
-    } by {
-      closed_set_has_covered(steps - 1, stronger.name, failed, remedies, names)
-    }
+  any stronger in @remedies {
+    covers_directly(stronger, name, @policy.wait)
+      and @is_covered_within(steps - 1, stronger.name, failed)
   }
 }
 
@@ -135,4 +123,61 @@ pub fn Catalog.position(self, name: Str) -> Size? { position_in(@remedies, name)
 
 fn position_in(remedies: [Remedy], name: Str) -> Size? {
   remedies.find_where(remedy => remedy.name == name)
+}
+
+proof fn closed_set_has_covered(
+  catalog: Catalog,
+  steps: Int,
+  name: Str,
+  failed: [Text],
+  names: Set<Text>,
+) {
+  require every failure in failed { names.has(failure) }
+  require every stronger in catalog.remedies {
+    every weaker: Text {
+      if names.has(stronger.name) and covers_directly(stronger, weaker, catalog.policy.wait) {
+        names.has(weaker)
+      }
+    }
+  }
+
+  claim if catalog.is_covered_within(steps, name, failed) { names.has(name) }
+  decreases max(steps, 0)
+
+  if steps > 0 {
+    prove every stronger in catalog.remedies {
+      if catalog.is_covered_within(steps - 1, stronger.name, failed) { names.has(stronger.name) }
+    } by {
+      closed_set_has_covered(catalog, steps - 1, stronger.name, failed, names)
+    }
+  }
+}
+
+// Each name that a search finds has failed, or is covered by one that it found earlier.
+proof fn search_finds_only_covered(catalog: Catalog, failed: [Text], found: [Text], at: Int) {
+  require 0 <= at < found.size
+  require every later, name in found {
+    failed.has(name) or any earlier in 0..later {
+      catalog.directly_covered.get(found[earlier]) is some(names) and names.has(name)
+    }
+  }
+
+  claim any steps in 0..=at { catalog.is_covered_within(steps, found[at], failed) }
+  decreases at
+
+  prove if failed.has(found[at]) { catalog.is_covered_within(0, found[at], failed) }
+  prove every earlier in 0..at {
+    any steps in 0..=earlier { catalog.is_covered_within(steps, found[earlier], failed) }
+  } by {
+    search_finds_only_covered(catalog, failed, found, earlier)
+  }
+
+  prove every stronger in catalog.remedies {
+    every steps in 0..at {
+      if covers_directly(stronger, found[at], catalog.policy.wait)
+          and catalog.is_covered_within(steps, stronger.name, failed) {
+        catalog.is_covered_within(steps + 1, found[at], failed)
+      }
+    }
+  }
 }
