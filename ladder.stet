@@ -106,7 +106,7 @@ pub type Ladder {
     close_if_cured,
   ] { credits_nothing(old self, self) }
   claim every method { learns_only_tallied_cures(old self, self) }
-  claim every method except [next, poll, advise, start] {
+  claim every method except [next, poll, advise_all, advise, start] {
     every at, limiter in @limiters { limiter.all_starts == (old @limiters)[at].all_starts }
   }
 
@@ -241,6 +241,8 @@ pub fn Ladder.next(edit self, subject: Str, now: Moment) -> Advice {
   claim leaves_others_alone(subject, old self, self)
   claim credits_what_is_earned(subject, old self, self, now)
   claim respects_failures(result, subject, self)
+  claim is_justified(result, subject, self, now)
+  claim @is_up_to_date(subject, now)
   claim remembers_failures(old self, self, now)
   claim credits_only_after_probation(old self, self, now)
   claim is_only_order(result, subject, old self, self)
@@ -260,7 +262,12 @@ pub fn Ladder.next(edit self, subject: Str, now: Moment) -> Advice {
 // it also credits the cures of subjects that nobody asks about any more.
 pub fn Ladder.poll(edit self, now: Moment) -> List<(Text, Advice)> {
   claim conserves_cures(old self, self, now)
-  claim every _, open in @incidents { not open.has_passed(@catalog.policy.probation, now) }
+  claim every subject: Text { @is_up_to_date(subject, now) }
+  claim every subject, _ in old @incidents {
+    any each in result { each.0 == subject }
+  }
+
+  claim every (subject, given) in result { is_justified(given, subject, self, now) }
   claim every (subject, given) in result { respects_failures(given, subject, self) }
   claim remembers_failures(old self, self, now)
   claim credits_only_after_probation(old self, self, now)
@@ -278,15 +285,8 @@ pub fn Ladder.poll(edit self, now: Moment) -> List<(Text, Advice)> {
   subjects = @incidents.keys().sorted_by(subject => @incidents[subject].opened_at)
   @settle_all(subjects, now)
   @experience.catch_up(@catalog.policy, now)
-  var rankings = Rankings(), advice = List<(Text, Advice)>()
-  for done, subject in subjects {
-    invariant remembers_failures(old self, self, now)
-    invariant advice.size == done and every at in 0..done { advice[at].0 == subjects[at] }
-
-    advice.push((subject, @advise(subject, now, edit rankings)))
-  }
-
-  advice
+  prove every subject: Text { @is_up_to_date(subject, now) }
+  @advise_all(subjects, now)
 }
 
 // Says that an order's remedy has stopped running, whether or not it went well, and starts the
@@ -334,7 +334,12 @@ pub fn Ladder.tally(self, symptom: Str, remedy: Str) -> Tally { @experience.tall
 
 fn Ladder.settle_all(edit self, subjects: [Text], now: Moment) {
   claim conserves_cures(old self, self, now)
-  claim every subject in subjects { not @has_passed(subject, now) }
+  claim every subject: Text {
+    if @incidents.has(subject) { (old @incidents).has(subject) }
+  }
+
+  claim every subject: Text { @in_progress(subject) == (old self).in_progress(subject) }
+  claim every subject in subjects { @is_up_to_date(subject, now) }
   claim remembers_failures(old self, self, now)
   claim credits_only_after_probation(old self, self, now)
 
@@ -350,7 +355,7 @@ fn Ladder.settle_all(edit self, subjects: [Text], now: Moment) {
     invariant learns_only_tallied_cures(old self, self)
     invariant conserves_cures(old self, self, now)
     invariant remembers_failures(old self, self, now)
-    invariant every earlier in subjects[..done] { not @has_passed(earlier, now) }
+    invariant every earlier in subjects[..done] { @is_up_to_date(earlier, now) }
 
     @settle(subject, now)
   }
@@ -358,6 +363,7 @@ fn Ladder.settle_all(edit self, subjects: [Text], now: Moment) {
 
 // Ends a subject's probation, watch or wait if its time is up.
 fn Ladder.settle(edit self, subject: Str, now: Moment) {
+  claim @is_up_to_date(subject, now)
   claim leaves_others_alone(subject, old self, self)
   claim credits_what_is_earned(subject, old self, self, now)
   claim learns_what_is_earned(subject, old self, self, now)
@@ -417,7 +423,49 @@ fn Ladder.rank(self, incident: Incident) -> planner.Ranking {
   planner.rank(@catalog, @experience.evidence(incident.symptom), incident.failed)
 }
 
+fn Ladder.advise_all(edit self, subjects: [Text], now: Moment) -> List<(Text, Advice)> {
+  proved require every at in 0..subjects.size {
+    every earlier in 0..at { subjects[earlier] != subjects[at] }
+  }
+
+  claim result.size == subjects.size and every at, subject in subjects { result[at].0 == subject }
+  claim only_starts_remedies(old self, self)
+  claim conserves_cures(old self, self, now)
+  claim every (subject, given) in result { respects_failures(given, subject, self) }
+  claim every (subject, given) in result { is_justified(given, subject, self, now) }
+  claim every (subject, given) in result { is_only_order(given, subject, old self, self) }
+  claim every at, remedy in @catalog.remedies {
+    @limiters[at].all_starts
+      == (old @limiters)[at].all_starts
+        + result.filter(each => each.1.starts(remedy.name)).map(_ => now)
+  }
+
+  var rankings = Rankings(), advice = List<(Text, Advice)>()
+  for done, subject in subjects {
+    invariant advice.size == done and every at in 0..done { advice[at].0 == subjects[at] }
+    invariant only_starts_remedies(old self, self)
+    invariant conserves_cures(old self, self, now)
+    invariant every later in subjects[done..] {
+      @incidents.get(later) == (old @incidents).get(later)
+    }
+
+    invariant every (earlier, given) in advice { respects_failures(given, earlier, self) }
+    invariant every (earlier, given) in advice { is_justified(given, earlier, self, now) }
+    invariant every (earlier, given) in advice { is_only_order(given, earlier, old self, self) }
+
+    advice.push((subject, @advise(subject, now, edit rankings)))
+  }
+
+  advice
+}
+
 fn Ladder.advise(edit self, subject: Str, now: Moment, edit rankings: Rankings) -> Advice {
+  claim only_starts_remedies(old self, self)
+  claim is_justified(result, subject, self, now)
+  claim every at, limiter in old @limiters {
+    limiter.has_room(now) or identical(@limiters[at], limiter)
+  }
+
   claim leaves_others_alone(subject, old self, self)
   claim conserves_cures(old self, self, now)
   claim respects_failures(result, subject, self)

@@ -34,12 +34,15 @@ spec fn keeps_orders(before: Ladder, after: Ladder) -> Bool {
   }
 }
 
-// An order goes only to a subject that had none, and is in progress afterward.
+// An order goes only to a subject that had none, and is in progress afterward. No other advice
+// starts one.
 spec fn is_only_order(advice: Advice, subject: Str, before: Ladder, after: Ladder) -> Bool {
   if advice is :start(order) {
     order.subject == subject
       and before.in_progress(subject) is none
       and after.in_progress(subject) == order
+  } else {
+    after.in_progress(subject) == before.in_progress(subject)
   }
 }
 
@@ -186,6 +189,60 @@ spec fn respects_failures(advice: Advice, subject: Str, ladder: Ladder) -> Bool 
   }
 }
 
+// Any advice but an order has a reason, so a subject that has none of these reasons gets an order.
+spec fn is_justified(advice: Advice, subject: Str, ladder: Ladder, now: Moment) -> Bool {
+  open = ladder.incidents.get(subject) else return advice is :healthy
+  catalog = ladder.catalog
+  match advice {
+    :start(order) => open.phase == :applying(order, is_healthy: false)
+      and order.symptom == open.symptom
+      and order.started_at == now
+      and any remedy in catalog.remedies {
+        remedy.name == order.remedy and remedy.watch == order.watch
+      }
+    :in_progress(order) => open.order() == order
+    :watch(remedy, until) => match open.phase {
+      :watching(order, since) => remedy == order.remedy and until == since + order.watch
+      :idle(since) => remedy == waiting
+        and until == since + catalog.policy.wait
+        and not catalog.is_covered(waiting, open.failed)
+      else => false
+    }
+    :held(name, hold) => open.phase is :idle(_) and any at, remedy in catalog.remedies {
+      remedy.name == name and ladder.limiters[at].is_held_by(hold, now)
+    }
+    :probation(until) =>
+      open.phase is :probation(_, since) and until == since + catalog.policy.probation
+    :exhausted => open.phase is :idle(_)
+      and every remedy in catalog.remedies { catalog.is_covered(remedy.name, open.failed) }
+    :healthy => false
+  }
+}
+
+// The subject has no probation, watch or wait whose time is up. A wait may have only just begun.
+spec fn Ladder.is_up_to_date(self, subject: Str, now: Moment) -> Bool {
+  open = @incidents.get(subject) else return true
+  match open.phase {
+    :idle(since) => now - since < @catalog.policy.wait
+      or since == now
+      or @catalog.is_covered(waiting, open.failed)
+    :applying(_, _) => true
+    :watching(order, since) => now - since < order.watch
+    :probation(_, since) => now - since < @catalog.policy.probation
+  }
+}
+
+// Nothing is learned, and the only change to an incident is that an idle one may get an order.
+spec fn only_starts_remedies(before: Ladder, after: Ladder) -> Bool {
+  identical(after.experience, before.experience) and every subject: Text {
+    if before.incidents.get(subject) is some(was) {
+      after.incidents.get(subject) is some(open) and (open == was or has_started(was, open))
+    } else {
+      not after.incidents.has(subject)
+    }
+  }
+}
+
 // An incident stays open and keeps its failures until it has passed probation, and a watch ends
 // only in a recovery or a failure.
 spec fn remembers_failures(before: Ladder, after: Ladder, now: Moment) -> Bool {
@@ -195,6 +252,15 @@ spec fn remembers_failures(before: Ladder, after: Ladder, now: Moment) -> Bool {
       after.incidents.get(subject) is some(open) and continues(was, open)
     }
   }
+}
+
+spec fn has_started(was: Incident, open: Incident) -> Bool {
+  was.phase is :idle(_)
+    and open.phase is :applying(_, false)
+    and open.symptom == was.symptom
+    and open.is_exploring == was.is_exploring
+    and open.failed == was.failed
+    and open.once_covered == was.once_covered
 }
 
 spec fn continues(was: Incident, open: Incident) -> Bool {

@@ -96,6 +96,12 @@ fn with_covered(failed: [Text], covers: Covers) -> Set<Text> {
 
 // Says that a remedy has failed, or that a chain of covers leads to it from one that has.
 pub spec fn Catalog.is_covered(self, name: Str, failed: [Text]) -> Bool {
+  opaque
+
+  claim if failed.has(name) { result }
+
+  prove failed.has(name) == @is_covered_within(0, name, failed)
+
   any steps: Size { @is_covered_within(steps, name, failed) }
 }
 

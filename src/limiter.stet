@@ -60,6 +60,7 @@ pub fn Limiter.new(
 // Counts a start if every limit allows one. Otherwise it changes nothing, and says why not.
 pub fn Limiter.try_start(edit self, now: Moment) -> Hold? {
   claim (result is none) == (old self).has_room(now)
+  claim if result is some(hold) { @is_held_by(hold, now) }
   claim if result is none {
     @in_progress == old @in_progress + 1 and @all_starts == old @all_starts + [now]
   } else {
@@ -84,11 +85,26 @@ pub spec fn Limiter.has_room(self, now: Moment) -> Bool {
     }
 }
 
+// The limit that a hold names has really been reached, and `until` is when its oldest start runs
+// out.
+pub spec fn Limiter.is_held_by(self, hold: Hold, now: Moment) -> Bool {
+  match hold {
+    :at_capacity => @max_at_once is some(limit) and @in_progress >= limit
+    :rate_limited(until) => any limit in @rate_limits {
+      @log.recent_starts.get(@log.recent_starts.size - limit.starts) is some(start)
+        and now - start < limit.per
+        and until == start + limit.per
+    }
+  }
+}
+
 // Starts are forgotten by their number and not by their age, so a clock that jumps forward and back
 // can't make room for more.
 fn Limiter.rate_limited_until(self, now: Moment) -> Moment? {
   var until: Moment? = none
   for limit in @rate_limits {
+    invariant if until is some(end) { @is_held_by(:rate_limited(until: end), now) }
+
     start = @log.recent_starts.get(@log.recent_starts.size - limit.starts) else continue
     if now - start < limit.per { until = max(until else now, start + limit.per) }
   }
