@@ -5,7 +5,7 @@
 
 pub module
 
-part rules
+part rules, transitions
 
 import bytes { Bytes }
 
@@ -196,6 +196,8 @@ pub fn Ladder.restore(policy: Policy, saved: [u8]) -> Ladder fails PolicyError |
 // Says that a subject is unhealthy. It opens an incident if there's none, and is a relapse if the
 // subject is on probation. It can be repeated at every health check.
 pub fn Ladder.report_symptom(edit self, subject: Str, symptom: Str, now: Moment) {
+  claim @incidents.get(subject) is some(open)
+    and follows_symptom((old self).open_incident(subject, now), open, symptom, now)
   claim leaves_others_alone(subject, old self, self)
   claim credits_what_is_earned(subject, old self, self, now)
   claim learns_what_is_earned(subject, old self, self, now)
@@ -224,6 +226,12 @@ pub fn Ladder.report_symptom(edit self, subject: Str, symptom: Str, now: Moment)
 
 // Says that a subject has no symptoms at all. It can be repeated at every health check.
 pub fn Ladder.report_recovery(edit self, subject: Str, now: Moment) {
+  claim if (old self).open_incident(subject, now) is some(was) {
+    @incidents.get(subject) is some(open) and follows_recovery(was, open, @catalog, now)
+  } else {
+    not @incidents.has(subject)
+  }
+
   claim leaves_others_alone(subject, old self, self)
   claim credits_what_is_earned(subject, old self, self, now)
   claim learns_what_is_earned(subject, old self, self, now)
@@ -238,6 +246,7 @@ pub fn Ladder.report_recovery(edit self, subject: Str, now: Moment) {
 
 // Returns what to do about a subject. If that's `:start`, the remedy is in progress from now on.
 pub fn Ladder.next(edit self, subject: Str, now: Moment) -> Advice {
+  claim follows_time(subject, old self, self, now, may_start: true)
   claim leaves_others_alone(subject, old self, self)
   claim credits_what_is_earned(subject, old self, self, now)
   claim respects_failures(result, subject, self)
@@ -261,6 +270,7 @@ pub fn Ladder.next(edit self, subject: Str, now: Moment) -> Advice {
 // it's the first to get any room under a limit. Call this regularly even if you use `next`, since
 // it also credits the cures of subjects that nobody asks about any more.
 pub fn Ladder.poll(edit self, now: Moment) -> List<(Text, Advice)> {
+  claim every subject: Text { follows_time(subject, old self, self, now, may_start: true) }
   claim conserves_cures(old self, self, now)
   claim every subject: Text { @is_up_to_date(subject, now) }
   claim every subject, _ in old @incidents {
@@ -286,12 +296,17 @@ pub fn Ladder.poll(edit self, now: Moment) -> List<(Text, Advice)> {
   @settle_all(subjects, now)
   @experience.catch_up(@catalog.policy, now)
   prove every subject: Text { @is_up_to_date(subject, now) }
+  prove every subject: Text { follows_time(subject, old self, self, now, may_start: false) }
   @advise_all(subjects, now)
 }
 
 // Says that an order's remedy has stopped running, whether or not it went well, and starts the
 // watch.
 pub fn Ladder.finish(edit self, subject: Str, order_id: Int, now: Moment) fails OrderError {
+  claim if succeeds {
+    follows_finish((old @incidents)[subject], @incidents[subject], now)
+  }
+
   claim leaves_others_alone(subject, old self, self)
   claim remembers_failures(old self, self, now)
   claim new_probations_begin_at(now, old self, self)
@@ -333,6 +348,8 @@ pub fn Ladder.plan(self, symptom: Str, failed: [Text] = []) -> Plan fails Policy
 pub fn Ladder.tally(self, symptom: Str, remedy: Str) -> Tally { @experience.tally(symptom, remedy) }
 
 fn Ladder.settle_all(edit self, subjects: [Text], now: Moment) {
+  proved require are_distinct(subjects)
+  claim every subject in subjects { follows_time(subject, old self, self, now, may_start: false) }
   claim conserves_cures(old self, self, now)
   claim every subject: Text {
     if @incidents.has(subject) { (old @incidents).has(subject) }
@@ -355,6 +372,14 @@ fn Ladder.settle_all(edit self, subjects: [Text], now: Moment) {
     invariant learns_only_tallied_cures(old self, self)
     invariant conserves_cures(old self, self, now)
     invariant remembers_failures(old self, self, now)
+    invariant every later in subjects[done..] {
+      @incidents.get(later) == (old @incidents).get(later)
+    }
+
+    invariant every earlier in subjects[..done] {
+      follows_time(earlier, old self, self, now, may_start: false)
+    }
+
     invariant every earlier in subjects[..done] { @is_up_to_date(earlier, now) }
 
     @settle(subject, now)
@@ -363,6 +388,7 @@ fn Ladder.settle_all(edit self, subjects: [Text], now: Moment) {
 
 // Ends a subject's probation, watch or wait if its time is up.
 fn Ladder.settle(edit self, subject: Str, now: Moment) {
+  claim follows_time(subject, old self, self, now, may_start: false)
   claim @is_up_to_date(subject, now)
   claim leaves_others_alone(subject, old self, self)
   claim credits_what_is_earned(subject, old self, self, now)
@@ -424,10 +450,7 @@ fn Ladder.rank(self, incident: Incident) -> planner.Ranking {
 }
 
 fn Ladder.advise_all(edit self, subjects: [Text], now: Moment) -> List<(Text, Advice)> {
-  proved require every at in 0..subjects.size {
-    every earlier in 0..at { subjects[earlier] != subjects[at] }
-  }
-
+  proved require are_distinct(subjects)
   claim result.size == subjects.size and every at, subject in subjects { result[at].0 == subject }
   claim only_starts_remedies(old self, self)
   claim conserves_cures(old self, self, now)

@@ -284,3 +284,9 @@ spec fn leaves_others_alone(subject: Str, before: Ladder, after: Ladder) -> Bool
     other == subject or after.incidents.get(other) == before.incidents.get(other)
   }
 }
+
+spec fn are_distinct(subjects: [Text]) -> Bool {
+  every at, subject in subjects {
+    every earlier in 0..at { subjects[earlier] != subject }
+  }
+}
