@@ -246,6 +246,7 @@ pub fn Ladder.report_recovery(edit self, subject: Str, now: Moment) {
 
 // Returns what to do about a subject. If that's `:start`, the remedy is in progress from now on.
 pub fn Ladder.next(edit self, subject: Str, now: Moment) -> Advice {
+  claim proposes_best_remedy(result, subject, self)
   claim follows_time(subject, old self, self, now, may_start: true)
   claim leaves_others_alone(subject, old self, self)
   claim credits_what_is_earned(subject, old self, self, now)
@@ -270,6 +271,7 @@ pub fn Ladder.next(edit self, subject: Str, now: Moment) -> Advice {
 // it's the first to get any room under a limit. Call this regularly even if you use `next`, since
 // it also credits the cures of subjects that nobody asks about any more.
 pub fn Ladder.poll(edit self, now: Moment) -> List<(Text, Advice)> {
+  claim every (subject, given) in result { proposes_best_remedy(given, subject, self) }
   claim every subject: Text { follows_time(subject, old self, self, now, may_start: true) }
   claim conserves_cures(old self, self, now)
   claim every subject: Text { @is_up_to_date(subject, now) }
@@ -440,17 +442,20 @@ fn may_wait(catalog: Catalog, incident: Incident) -> Bool {
   not catalog.ruled_out(incident.failed).has(waiting)
 }
 
-// The key is all that `rank` reads of an incident. These go stale once anything is learned,
-// so they're kept for just one call.
-type Rankings = Map<(Text, List<Text>, Bool), planner.Ranking>
+// All that a ranking depends on in an incident.
+data Situation { symptom: Text, failed: List<Text>, is_exploring: Bool }
 
-fn Ladder.rank(self, incident: Incident) -> planner.Ranking {
-  if incident.is_exploring { return planner.rank_to_explore(@catalog) }
-  planner.rank(@catalog, @experience.evidence(incident.symptom), incident.failed)
+// These go stale once anything is learned, so they're kept for just one call.
+type Rankings = Map<Situation, planner.Ranking>
+
+fn rank(catalog: Catalog, experience: Experience, situation: Situation) -> planner.Ranking {
+  if situation.is_exploring { return planner.rank_to_explore(catalog) }
+  planner.rank(catalog, experience.evidence(situation.symptom), situation.failed)
 }
 
 fn Ladder.advise_all(edit self, subjects: [Text], now: Moment) -> List<(Text, Advice)> {
   proved require are_distinct(subjects)
+  claim every (subject, given) in result { proposes_best_remedy(given, subject, self) }
   claim result.size == subjects.size and every at, subject in subjects { result[at].0 == subject }
   claim only_starts_remedies(old self, self)
   claim conserves_cures(old self, self, now)
@@ -466,6 +471,8 @@ fn Ladder.advise_all(edit self, subjects: [Text], now: Moment) -> List<(Text, Ad
   var rankings = Rankings(), advice = List<(Text, Advice)>()
   for done, subject in subjects {
     invariant advice.size == done and every at in 0..done { advice[at].0 == subjects[at] }
+    invariant are_fresh(rankings, @catalog, @experience)
+    invariant every (earlier, given) in advice { proposes_best_remedy(given, earlier, self) }
     invariant only_starts_remedies(old self, self)
     invariant conserves_cures(old self, self, now)
     invariant every later in subjects[done..] {
@@ -483,6 +490,9 @@ fn Ladder.advise_all(edit self, subjects: [Text], now: Moment) -> List<(Text, Ad
 }
 
 fn Ladder.advise(edit self, subject: Str, now: Moment, edit rankings: Rankings) -> Advice {
+  proved require are_fresh(rankings, @catalog, @experience)
+  claim are_fresh(rankings, @catalog, @experience)
+  claim proposes_best_remedy(result, subject, self)
   claim only_starts_remedies(old self, self)
   claim is_justified(result, subject, self, now)
   claim every at, limiter in old @limiters {
@@ -504,8 +514,13 @@ fn Ladder.advise(edit self, subject: Str, now: Moment, edit rankings: Rankings) 
     :watching(order, since) => :watch(remedy: order.remedy, until: since + order.watch)
     :probation(_, since) => :probation(until: since + @catalog.policy.probation)
     :idle(since) => {
-      situation = (incident.symptom, incident.failed, incident.is_exploring)
-      ranking = rankings.get_or_insert_by(situation, () => @rank(incident))
+      situation = Situation {
+        symptom: incident.symptom,
+        failed: incident.failed,
+        is_exploring: incident.is_exploring,
+      }
+
+      ranking = rankings.get_or_insert_by(situation, () => rank(@catalog, @experience, situation))
       at = ranking.first_step(@catalog, @catalog.ruled_out(incident.failed)) else return :exhausted
       if @catalog.remedies[at].name == waiting {
         return :watch(remedy: waiting, until: since + @catalog.policy.wait)

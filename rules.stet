@@ -219,6 +219,53 @@ spec fn is_justified(advice: Advice, subject: Str, ladder: Ladder, now: Moment) 
   }
 }
 
+// The remedy that's ordered, held or waited for is the one that this subject's own incident calls
+// for.
+spec fn proposes_best_remedy(advice: Advice, subject: Str, ladder: Ladder) -> Bool {
+  open = ladder.incidents.get(subject) else return true
+  match advice {
+    :start(order) => is_best_remedy(order.remedy, open, ladder.catalog, ladder.experience)
+    :held(remedy, _) => is_best_remedy(remedy, open, ladder.catalog, ladder.experience)
+    :watch(remedy, _) if open.phase is :idle(_) =>
+      is_best_remedy(remedy, open, ladder.catalog, ladder.experience)
+    else => true
+  }
+}
+
+spec fn is_best_remedy(
+  name: Str,
+  open: Incident,
+  catalog: Catalog,
+  experience: Experience,
+) -> Bool {
+  own_ranking(catalog, experience, open.symptom, open.failed, open.is_exploring) is some(ranking)
+    and any at, remedy in catalog.remedies {
+      remedy.name == name and every rival, other in catalog.remedies {
+        catalog.is_covered(other.name, open.failed) or not ranking.prefers(rival, at)
+      }
+    }
+}
+
+// Only claims call this. Its result is optional so that they needn't prove that the search returns.
+fn own_ranking(
+  catalog: Catalog,
+  experience: Experience,
+  symptom: Str,
+  failed: [Text],
+  is_exploring: Bool,
+) -> planner.Ranking? {
+  if is_exploring { return planner.rank_to_explore(catalog) }
+  planner.rank(catalog, experience.evidence(symptom), failed)
+}
+
+spec fn are_fresh(rankings: Rankings, catalog: Catalog, experience: Experience) -> Bool {
+  every situation, ranking in rankings {
+    own_ranking(catalog, experience, situation.symptom, situation.failed, situation.is_exploring)
+        is some(own)
+      and identical(ranking, own)
+  }
+}
+
 // The subject has no probation, watch or wait whose time is up. A wait may have only just begun.
 spec fn Ladder.is_up_to_date(self, subject: Str, now: Moment) -> Bool {
   open = @incidents.get(subject) else return true

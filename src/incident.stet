@@ -50,6 +50,9 @@ pub type Incident {
   claim every method {
     every remedy in old @failed { @failed.has(remedy) }
   }
+  claim every method {
+    @opened_at == old @opened_at and @is_exploring == old @is_exploring
+  }
   // Neither a report nor the passing of time starts or ends a remedy.
   claim every method except [start, finish] { @order() == (old self).order() }
 

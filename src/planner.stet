@@ -55,14 +55,27 @@ pub fn rank_to_explore(catalog: Catalog) -> Ranking {
 // Returns the position in the catalog of the best remedy that's left.
 pub fn Ranking.first_step(self, catalog: Catalog, ruled_out: Set<Text>) -> Size? {
   claim is_sound_choice(catalog, ruled_out, result)
+  claim if result is some(at) {
+    every rival, remedy in catalog.remedies {
+      ruled_out.has(remedy.name) or not @prefers(rival, at)
+    }
+  }
 
   // The search only ranks these, so no mistake in it can bring back a remedy that's ruled out.
   var options = List<Size>()
   for at, remedy in catalog.remedies {
+    invariant every earlier in 0..at {
+      ruled_out.has(catalog.remedies[earlier].name) or options.has(earlier)
+    }
+
     if not ruled_out.has(remedy.name) { options.push(at) }
   }
 
   options.min_by(at => @costs[at])
+}
+
+pub spec fn Ranking.prefers(self, better: Int, worse: Int) -> Bool {
+  @costs.get(better) is some(low) and @costs.get(worse) is some(high) and low < high
 }
 
 // The choice isn't ruled out, and there is one unless everything is.
