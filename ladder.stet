@@ -106,6 +106,7 @@ pub type Ladder {
     close_if_cured,
   ] { credits_nothing(old self, self) }
   claim every method { learns_only_tallied_cures(old self, self) }
+  claim every method { keeps_start_logs(old self, self) }
   claim every method except [next, poll, advise_all, advise, start] {
     every at, limiter in @limiters { limiter.all_starts == (old @limiters)[at].all_starts }
   }

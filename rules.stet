@@ -55,6 +55,15 @@ spec fn stays_within_capacity(before: Ladder, after: Ladder) -> Bool {
   }
 }
 
+// No limiter shortens its memory, and the starts of dropped remedies are left as they are.
+spec fn keeps_start_logs(before: Ladder, after: Ladder) -> Bool {
+  identical(after.dropped_logs, before.dropped_logs) and every at, limiter in after.limiters {
+    before.limiters.get(at) is some(was)
+      and limiter.log.memory == was.log.memory
+      and limiter.inherited == was.inherited
+  }
+}
+
 spec fn Advice.starts(self, remedy: Str) -> Bool {
   self is :start(order) and order.remedy == remedy
 }

@@ -17,11 +17,14 @@ pub type Limiter {
   pub readonly rate_limits: List<RateLimit>,
   pub readonly in_progress: Int,
   pub readonly log: StartLog,
-  // Every start that this limiter has allowed, in the order of the calls.
+  // The starts in the log that it was made with, and then every start that it has allowed.
   pub readonly all_starts: ProofOnly<List<Moment>>,
+  // How many of those came from that log.
+  pub readonly inherited: ProofOnly<Int>,
 }
+  claim 0 <= @inherited <= @all_starts.size
   claim every limit in @rate_limits {
-    1 <= limit.starts <= @log.memory and is_spaced(@all_starts, limit)
+    1 <= limit.starts <= @log.memory and is_spaced(@all_starts, limit, first: @inherited)
   }
   claim @log.ends_like(@all_starts)
 
@@ -32,9 +35,10 @@ pub spec fn StartLog.ends_like(self, starts: [Moment]) -> Bool {
   }
 }
 
-// Each start comes a whole period after the one that's `limit.starts` before it.
-pub spec fn is_spaced(starts: [Moment], limit: RateLimit) -> Bool {
-  limit.starts >= 1 and every at in limit.starts..starts.size {
+// From position `first` on, each start comes a whole period after the one that's `limit.starts`
+// before it.
+pub spec fn is_spaced(starts: [Moment], limit: RateLimit, first: Int) -> Bool {
+  limit.starts >= 1 and every at in max(first, limit.starts)..starts.size {
     starts[at] - starts[at - limit.starts] >= limit.per
   }
 }
@@ -46,14 +50,17 @@ pub fn Limiter.new(
   take log: StartLog = StartLog {},
 ) -> Limiter {
   require remedy.rate_limits.all(limit => limit.starts >= 1)
+  claim result.log.recent_starts == old log.recent_starts and result.log.memory >= old log.memory
+  claim result.all_starts == old log.recent_starts and result.inherited == result.all_starts.size
 
   for limit in remedy.rate_limits { log.memory = max(log.memory, limit.starts) }
   Limiter {
     max_at_once: remedy.max_at_once,
     rate_limits: remedy.rate_limits,
     in_progress,
+    all_starts: proof_only(log.recent_starts),
+    inherited: proof_only(log.recent_starts.size),
     log,
-    all_starts: proof_only([]),
   }
 }
 
@@ -115,19 +122,26 @@ fn Limiter.rate_limited_until(self, now: Moment) -> Moment? {
 pub fn Limiter.finish(edit self) { @in_progress -= 1 }
 
 // No period, wherever it begins, has more starts than its limit allows, even if the times that the
-// limiter was given weren't in order.
+// limiter was given weren't in order. The starts that it inherited count too, unless they were
+// already too close together for this limit.
 pub proof fn no_period_is_over_its_limit(limiter: Limiter, limit: RateLimit, from: Moment) {
   require limiter.rate_limits.has(limit)
-  claim limiter.all_starts.count(start => start >= from and start - from < limit.per)
-    <= limit.starts
 
-  period_fits_in_last_starts(limiter.all_starts, limit, from)
+  spec own = limiter.all_starts[limiter.inherited..]
+  spec was_kept = is_spaced(limiter.all_starts[..limiter.inherited], limit, first: 0)
+  claim own.count(start => start >= from and start - from < limit.per) <= limit.starts
+  claim if was_kept {
+    limiter.all_starts.count(start => start >= from and start - from < limit.per) <= limit.starts
+  }
+
+  period_fits_in_last_starts(own, limit, from)
+  if was_kept { period_fits_in_last_starts(limiter.all_starts, limit, from) }
 }
 
 // Each start in the period is either among the last `limit.starts`, or is followed by one of them
 // that is later still.
 proof fn period_fits_in_last_starts(starts: [Moment], limit: RateLimit, from: Moment) {
-  require is_spaced(starts, limit)
+  require is_spaced(starts, limit, first: 0)
   claim starts.count(start => start >= from and start - from < limit.per)
     <= starts[max(0, starts.size - limit.starts)..].count(start => start >= from)
 
