@@ -68,30 +68,54 @@ fn doing_nothing(policy: Policy) -> Remedy {
 pub fn Catalog.ruled_out(self, failed: [Text]) -> Set<Text> {
   claim every name: Text { result.has(name) == @is_covered(name, failed) }
 
-  names = with_covered(failed, @directly_covered)
-  prove every name: Text {
-    every steps: Size {
-      if @is_covered_within(steps, name, failed) { names.has(name) }
-    }
-  } by {
-    closed_set_has_covered(self, steps, name, failed, names)
-  }
-
-  prove every at, name in names.keys() { @is_covered(name, failed) } by {
-    search_finds_only_covered(self, failed, names.keys(), at)
-  }
-
-  names
+  with_covered(failed, @directly_covered)
 }
 
 // Returns what these failures ruled out under an earlier policy's covers, and don't under this one.
 pub fn Catalog.no_longer_ruled_out(self, failed: [Text], earlier: Covers) -> List<Text> {
+  claim if failed.is_empty() { result.is_empty() }
+  claim every before: Catalog {
+    every name: Text {
+      if before.directly_covered == earlier {
+        result.has(name) == (before.is_covered(name, failed) and not @is_covered(name, failed))
+      }
+    }
+  }
+
   with_covered(failed, earlier).difference(@ruled_out(failed)).keys()
 }
 
 fn with_covered(failed: [Text], covers: Covers) -> Set<Text> {
+  claim if failed.is_empty() { result.is_empty() }
+  claim every catalog: Catalog {
+    every name: Text {
+      if catalog.directly_covered == covers { result.has(name) == catalog.is_covered(name, failed) }
+    }
+  }
+
   // A remedy that failed under an earlier policy may be missing from this one.
-  graph.reachable(failed, name => covers.get(name) else [])
+  names = graph.reachable(failed, name => covers.get(name) else [])
+  prove every catalog: Catalog {
+    every name: Text {
+      every steps: Size {
+        if catalog.directly_covered == covers and catalog.is_covered_within(steps, name, failed) {
+          names.has(name)
+        }
+      }
+    }
+  } by {
+    closed_set_has_covered(catalog, steps, name, failed, names)
+  }
+
+  prove every catalog: Catalog {
+    every at, name in names.keys() {
+      if catalog.directly_covered == covers { catalog.is_covered(name, failed) }
+    }
+  } by {
+    search_finds_only_covered(catalog, failed, names.keys(), at)
+  }
+
+  names
 }
 
 // Says that a remedy has failed, or that a chain of covers leads to it from one that has.
@@ -184,6 +208,45 @@ proof fn search_finds_only_covered(catalog: Catalog, failed: [Text], found: [Tex
           and catalog.is_covered_within(steps, stronger.name, failed) {
         catalog.is_covered_within(steps + 1, found[at], failed)
       }
+    }
+  }
+}
+
+// With the same covers, more failures rule out at least as much.
+pub proof fn covers_as_much(a: Catalog, b: Catalog, fewer: [Text], more: [Text]) {
+  require a.directly_covered == b.directly_covered, every name in fewer { more.has(name) }
+  claim every name: Text {
+    if a.is_covered(name, fewer) { b.is_covered(name, more) }
+  }
+
+  prove every name: Text {
+    every steps: Size {
+      if a.is_covered_within(steps, name, fewer) { b.is_covered_within(steps, name, more) }
+    }
+  } by {
+    covers_as_much_within(a, b, fewer, more, steps, name)
+  }
+}
+
+proof fn covers_as_much_within(
+  a: Catalog,
+  b: Catalog,
+  fewer: [Text],
+  more: [Text],
+  steps: Int,
+  name: Str,
+) {
+  require a.directly_covered == b.directly_covered, every failure in fewer { more.has(failure) }
+  claim if a.is_covered_within(steps, name, fewer) { b.is_covered_within(steps, name, more) }
+  decreases max(steps, 0)
+
+  if steps > 0 {
+    prove every stronger in a.remedies {
+      if a.is_covered_within(steps - 1, stronger.name, fewer) {
+        b.is_covered_within(steps - 1, stronger.name, more)
+      }
+    } by {
+      covers_as_much_within(a, b, fewer, more, steps - 1, stronger.name)
     }
   }
 }

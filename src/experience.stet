@@ -77,6 +77,15 @@ pub spec fn gains_one_cure(before: [Evidence], after: [Evidence], cure: Attempt)
 
 pub Experience is Bytes
 
+pub spec fn Experience.is_same_as(self, other: Experience) -> Bool {
+  @tallies == other.tallies
+    and @incident_counts == other.incident_counts
+    and @recent_failures.items() == other.recent_failures.items()
+    and every symptom: Text {
+      identical(@histories.get(symptom), other.histories.get(symptom))
+    }
+}
+
 pub fn Experience.new() -> Experience { Experience {} }
 
 pub fn Experience.tally(self, symptom: Str, remedy: Str) -> Tally {

@@ -73,6 +73,16 @@ pub fn Incident.is_applying(self, remedy: Str) -> Bool {
 
 // Returns what will count as failed if the remedy that's being tried fails.
 pub fn Incident.at_stake(self) -> List<Text> {
+  claim result == @stakes()
+
+  match @phase {
+    :applying(order, _) | :watching(order, _) => [order.remedy] + @once_covered
+    :probation(some(attempt), _) => [attempt.remedy] + @once_covered
+    :idle(_) | :probation(none, _) => []
+  }
+}
+
+pub spec fn Incident.stakes(self) -> [Text] {
   match @phase {
     :applying(order, _) | :watching(order, _) => [order.remedy] + @once_covered
     :probation(some(attempt), _) => [attempt.remedy] + @once_covered
