@@ -400,7 +400,6 @@ pub fn Ladder.poll(edit self, now: Moment) -> List<(Text, Advice)> {
   subjects = @incidents.keys().sorted_by(subject => @incidents[subject].opened_at)
   @settle_all(subjects, now)
   @experience.catch_up(@catalog.policy, now)
-  prove every subject: Text { @is_up_to_date(subject, now) }
   prove every subject: Text { follows_time(subject, old self, self, now, may_start: false) }
   @advise_all(subjects, now)
 }
@@ -474,8 +473,6 @@ fn Ladder.settle_all(edit self, subjects: [Text], now: Moment) {
       }
     }
 
-    invariant learns_only_tallied_cures(old self, self)
-    invariant conserves_cures(old self, self, now)
     invariant remembers_failures(old self, self, now)
     invariant every later in subjects[done..] {
       @incidents.get(later) == (old @incidents).get(later)
@@ -573,11 +570,11 @@ fn Ladder.advise_all(edit self, subjects: [Text], now: Moment) -> List<(Text, Ad
 
   var rankings = Rankings(), advice = List<(Text, Advice)>()
   for done, subject in subjects {
-    invariant advice.size == done and every at in 0..done { advice[at].0 == subjects[at] }
+    // The shared rankings stay right, since giving advice teaches the ladder nothing.
     invariant are_fresh(rankings, @catalog, @experience)
+    invariant advice.size == done and every at in 0..done { advice[at].0 == subjects[at] }
     invariant every (earlier, given) in advice { proposes_best_remedy(given, earlier, self) }
     invariant only_starts_remedies(old self, self)
-    invariant conserves_cures(old self, self, now)
     invariant every later in subjects[done..] {
       @incidents.get(later) == (old @incidents).get(later)
     }

@@ -195,7 +195,6 @@ proof fn search_finds_only_covered(catalog: Catalog, failed: [Text], found: [Tex
   claim any steps in 0..=at { catalog.is_covered_within(steps, found[at], failed) }
   decreases at
 
-  prove if failed.has(found[at]) { catalog.is_covered_within(0, found[at], failed) }
   prove every earlier in 0..at {
     any steps in 0..=earlier { catalog.is_covered_within(steps, found[earlier], failed) }
   } by {

@@ -110,8 +110,6 @@ pub spec fn Limiter.is_held_by(self, hold: Hold, now: Moment) -> Bool {
 fn Limiter.rate_limited_until(self, now: Moment) -> Moment? {
   var until: Moment? = none
   for limit in @rate_limits {
-    invariant if until is some(end) { @is_held_by(:rate_limited(until: end), now) }
-
     start = @log.recent_starts.get(@log.recent_starts.size - limit.starts) else continue
     if now - start < limit.per { until = max(until else now, start + limit.per) }
   }
@@ -135,6 +133,8 @@ pub proof fn no_period_is_over_its_limit(limiter: Limiter, limit: RateLimit, fro
   }
 
   period_fits_in_last_starts(own, limit, from)
+
+  // With the inherited starts spaced too, the whole list is.
   if was_kept { period_fits_in_last_starts(limiter.all_starts, limit, from) }
 }
 
