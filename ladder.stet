@@ -5,7 +5,7 @@
 
 pub module
 
-part rules, transitions, restoring
+part rules, transitions, saving
 
 import bytes { Bytes }
 
@@ -126,94 +126,11 @@ pub fn Ladder.new(policy: Policy) -> Ladder fails PolicyError {
   }
 }
 
-// Remedies are saved by name, so that the policy can change in between.
-data Saved is Bytes {
-  incidents: Map<Text, Incident>,
-  experience: Experience,
-  recent_starts: Map<Text, List<Moment>>,
-  orders_given: Size,
-  // The first version's saves lack the fields from here on.
-  covers: Covers = Map(),
-  start_memories: Map<Text, Int> = Map(),
-}
-
-fn Saved.start_log(self, remedy: Str) -> StartLog {
-  StartLog {
-    recent_starts: @recent_starts.get(remedy) else [],
-    memory: @start_memories.get(remedy) else 0,
-  }
-}
-
-fn Saved.start_logs_outside(self, catalog: Catalog) -> Map<Text, StartLog> {
-  claim every remedy: Text {
-    result.get(remedy)
-      == if @recent_starts.has(remedy) and catalog.position(remedy) is none {
-        some(@start_log(remedy))
-      } else {
-        none
-      }
-  }
-
-  var logs = Map<Text, StartLog>()
-  for remedy, _ in @recent_starts {
-    if catalog.position(remedy) is none { logs[remedy] = @start_log(remedy) }
-  }
-
-  logs
-}
-
-fn Saved.add_start_log(edit self, remedy: Str, log: StartLog) {
-  @recent_starts[remedy] = log.recent_starts
-  @start_memories[remedy] = log.memory
-}
-
 // Returns everything but the policy, for `restore` to read.
 pub fn Ladder.save(self) -> List<u8> {
   claim any state: Saved { bytes.spells(result, state) and state.describes(self) }
 
   bytes.encode(@snapshot())
-}
-
-fn Ladder.snapshot(self) -> Saved {
-  claim result.describes(self)
-
-  var state = Saved {
-    incidents: copy @incidents,
-    experience: copy @experience,
-    recent_starts: Map(),
-    orders_given: @orders_given,
-    covers: copy @catalog.directly_covered,
-  }
-
-  for remedy, log in @dropped_logs {
-    invariant every name, _ in state.start_memories { state.recent_starts.has(name) }
-    invariant every name: Text {
-      state.start_log(name)
-        == if _rest.has(name) { StartLog {} } else { @dropped_logs.get(name) else StartLog {} }
-    }
-
-    state.add_start_log(remedy, log)
-  }
-
-  for at, remedy in @catalog.remedies {
-    invariant every name, _ in state.start_memories { state.recent_starts.has(name) }
-    invariant every name: Text {
-      state.start_log(name)
-        == if @catalog.position(name) is some(done) and done < at {
-          @limiters[done].log
-        } else {
-          @dropped_logs.get(name) else StartLog {}
-        }
-    }
-
-    state.add_start_log(remedy.name, @limiters[at].log)
-  }
-
-  prove state.incidents == @incidents
-  prove state.covers == @catalog.directly_covered
-  prove every remedy: Text { state.start_log(remedy) == @start_log(remedy) }
-  prove state.experience.is_same_as(@experience)
-  state
 }
 
 // Carries on from a saved ladder, under the same policy or a new one. Orders that were in progress
@@ -235,65 +152,6 @@ pub fn Ladder.restore(policy: Policy, saved: [u8]) -> Ladder fails PolicyError |
   catalog = Catalog.new(policy)
   state = bytes.try_decode<Saved>(saved) else fail UnreadableSave {}
   Ladder.resume(catalog, state)
-}
-
-fn Ladder.resume(take catalog: Catalog, take state: Saved) -> Ladder {
-  claim identical(result.catalog, old catalog)
-  claim every before: Ladder {
-    if (old state).describes(before) { carries_on(before, result) }
-  }
-
-  carry_over_all(edit state.incidents, state.covers, catalog)
-  prove every before: Ladder {
-    every subject, was in before.incidents {
-      if (old state).describes(before) {
-        state.incidents.get(subject) is some(open)
-          and is_same_incident(was, open, before.catalog, catalog)
-      }
-    }
-  } by {
-    prove (old state).incidents.get(subject) == was
-    prove is_carried_over(was, state.incidents[subject], state.covers, catalog)
-  }
-
-  limiters = catalog.remedies.map(remedy => {
-    in_progress = state.incidents.count((_, incident) => incident.is_applying(remedy.name))
-    Limiter.new(remedy, in_progress, state.start_log(remedy.name))
-  })
-
-  dropped_logs = state.start_logs_outside(catalog)
-  Saved { incidents, experience, orders_given, .. } = take state
-  Ladder { catalog, limiters, dropped_logs, incidents, experience, orders_given }
-}
-
-fn carry_over_all(edit incidents: Map<Text, Incident>, earlier: Covers, catalog: Catalog) {
-  claim every subject: Text { incidents.has(subject) == (old incidents).has(subject) }
-  claim every subject, was in old incidents {
-    is_carried_over(was, incidents[subject], earlier, catalog)
-  }
-
-  if earlier == catalog.directly_covered {
-    prove every _, open in incidents { is_carried_over(open, open, earlier, catalog) } by {
-      nothing_to_carry_over(open, earlier, catalog)
-    }
-
-    return
-  }
-
-  for _, edit incident in incidents { carry_over(edit incident, earlier, catalog) }
-}
-
-// Has an incident remember what the earlier covers ruled out, where the catalog's don't.
-fn carry_over(edit incident: Incident, earlier: Covers, catalog: Catalog) {
-  claim is_carried_over(old incident, incident, earlier, catalog)
-
-  incident.remember_covered(
-    by_failed: catalog.no_longer_ruled_out(incident.failed, earlier),
-    by_trial: catalog.no_longer_ruled_out(incident.at_stake(), earlier),
-  )
-
-  proof covers_as_much(catalog, catalog, (old incident).failed, incident.failed)
-  proof covers_as_much(catalog, catalog, (old incident).stakes(), incident.stakes())
 }
 
 // Says that a subject is unhealthy. It opens an incident if there's none, and is a relapse if the
