@@ -42,6 +42,22 @@ fn survive_outage() {
   if repairs.tally("down", "restart").cures != fleet_size { panic("some machines weren't cured") }
 }
 
+// Every machine is being restarted when the policy drops restarts, which covered reconnecting.
+fn survive_new_policy() {
+  reconnect = Remedy { name: "reconnect", cost: 100.0 }
+  restart = Remedy { name: "restart", cost: 1.0, covers: ["reconnect"] }
+  policy = Policy { wait: 0s, explore_every: none, remedies: [reconnect, restart] }
+  var repairs = Ladder.new(policy), now = Moment.epoch()
+  for number in 0..fleet_size { repairs.report_symptom("machine-{number}", "down", now) }
+  for (subject, advice) in repairs.poll(now) {
+    if advice is :start(order) { repairs.finish(subject, order.id, now) }
+  }
+
+  repairs = Ladder.restore(Policy { ..policy, remedies: [reconnect] }, repairs.save())
+  exhausted = repairs.poll(now + 1h).count(((_, advice)) => advice is :exhausted)
+  if exhausted != fleet_size { panic("a covered remedy was proposed") }
+}
+
 fn plan_over(count: Size, is_chain: Bool) {
   remedies = List.filled_by(count, at => Remedy {
     name: "r{at}",
@@ -61,6 +77,7 @@ fn timed<E>(label: Str, work: fn() fails E) fails E {
 
 fn main() {
   timed("an outage of {fleet_size} machines", survive_outage)
+  timed("a new policy for {fleet_size} machines", survive_new_policy)
   for count in [4, 12, 100] {
     timed("{count} remedies in a chain", () => plan_over(count, is_chain: true))
     timed("{count} unrelated remedies", () => plan_over(count, is_chain: false))
