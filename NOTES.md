@@ -12,6 +12,9 @@
 - **What if a new policy drops a remedy that has failed, or what it covers?** What was ruled out
   stays ruled out for that incident, and a remedy that's being tried keeps all that it has covered
   since it was ordered. If the old covers were a mistake, `forget` gives the subject a fresh start.
+- **Does a new rate limit count the starts from before it was set?** Only those that the ladder
+  remembers: as many as the remedy's largest limit so far allows, even while that limit or the remedy
+  is out of the policy. Counting them all would take memory without bound.
 - **May an incident depart from the cheapest plan?** One in 20 does by default, and tries the cheapest
   remedies first. Otherwise a remedy that the first plan leaves out may never be tried.
 - **Is the time to watch learned?** No, the user gives it for each remedy. A watch that shrank would
@@ -22,8 +25,9 @@
 2. A remedy gets credit for a cure only once the subject has stayed healthy for the whole probation.
    A relapse before then counts as a failure.
 3. Within one incident, I'm never told to try a remedy that has failed, or one that's covered by a
-   remedy that has failed.
-4. No remedy is ever started beyond its fleet-wide limits.
+   remedy that has failed, even if the policy has changed since.
+4. No remedy is ever started beyond its fleet-wide limits, even if it was out of the policy for a
+   while.
 5. An unhealthy subject isn't given up on while there's a remedy left to try.
 6. The plan is the sequence with the lowest expected cost, going by what has cured that symptom.
 
@@ -43,6 +47,6 @@
 - Calls take effect in the order that they're made, whatever their times. A start that's dated in the
   future uses up its place under a rate limit until then.
 - A tie between plans goes to waiting, and then to the remedy that's listed first.
-- A ladder remembers as many of a remedy's starts as the largest rate limit that it has ever had
-  allows, even while that limit or the remedy is out of the policy. So only a limit with more
-  `starts` than any before it can miss a start, and only one from before it was set.
+- A new policy's probation and wait apply to those that are under way. An order keeps its watch.
+- A save from the package's first version doesn't say what covered what, so restore it under its own
+  policy and save again before you change that. The first version can't read a later one's saves.
