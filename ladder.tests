@@ -342,6 +342,14 @@ test "a rate limit that's lifted and brought back counts the starts in between" 
   expect ladder.next("e", at(4m)) == :held(remedy: "restart", hold: :rate_limited(until: at(61m)))
 }
 
+test "a start that's dated in the future takes one place under a rate limit, and no more" {
+  var ladder = Ladder.new(restarts_per_hour(2))
+  expect ladder.treat("early", at(1000h)) == "restart"
+  for day in 1..=3 { expect ladder.treat("{day}", at(day * 24h)) == "restart" }
+  ladder.report_symptom("a", "slow", at(72h))
+  expect ladder.next("a", at(72h)) == :held(remedy: "restart", hold: :rate_limited(until: at(73h)))
+}
+
 // The first version of the package saved this from `busy_ladder`.
 const first_version_save: [u8] = embed "tests/first_version.save"
 
