@@ -23,6 +23,7 @@ pub type Limiter {
   pub readonly inherited: ProofOnly<Int>,
 }
   claim 0 <= @inherited <= @all_starts.size
+  claim every limit in @rate_limits { limit.per > 0s }
   claim every limit in @rate_limits {
     1 <= limit.starts <= @log.memory and is_spaced(@all_starts, limit, first: @inherited)
   }
@@ -49,7 +50,7 @@ pub fn Limiter.new(
   in_progress: Int = 0,
   take log: StartLog = StartLog {},
 ) -> Limiter {
-  require remedy.rate_limits.all(limit => limit.starts >= 1)
+  require remedy.rate_limits.all(limit => limit.starts >= 1 and limit.per > 0s)
   claim result.log.recent_starts == old log.recent_starts and result.log.memory >= old log.memory
   claim result.all_starts == old log.recent_starts and result.inherited == result.all_starts.size
 
@@ -84,23 +85,30 @@ pub fn Limiter.try_start(edit self, now: Moment) -> Hold? {
 }
 
 pub spec fn Limiter.has_room(self, now: Moment) -> Bool {
-  (if @max_at_once is some(limit) { @in_progress < limit } else { true })
-    and every limit in @rate_limits {
-      if @log.recent_starts.get(@log.recent_starts.size - limit.starts) is some(start) {
-        now - start >= limit.per
-      }
-    }
+  not @is_at_capacity() and not @is_rate_limited(now)
 }
 
-// The limit that a hold names has really been reached, and `until` is when its oldest start runs
-// out.
+spec fn Limiter.is_at_capacity(self) -> Bool {
+  @max_at_once is some(limit) and @in_progress >= limit
+}
+
+// Each start takes one place under a limit, until a whole period after it.
+spec fn Limiter.is_rate_limited(self, now: Moment) -> Bool {
+  any limit in @rate_limits { count_within(@all_starts, limit.per, now) >= limit.starts }
+}
+
+spec fn count_within(starts: [Moment], period: Duration, now: Moment) -> Int {
+  starts.count(start => now - start < period)
+}
+
+// The limit that a hold names has really been reached, and `until` is when every rate limit has
+// room.
 pub spec fn Limiter.is_held_by(self, hold: Hold, now: Moment) -> Bool {
   match hold {
-    :at_capacity => @max_at_once is some(limit) and @in_progress >= limit
-    :rate_limited(until) => any limit in @rate_limits {
-      @log.recent_starts.get(@log.recent_starts.size - limit.starts) is some(start)
-        and now - start < limit.per
-        and until == start + limit.per
+    :at_capacity => @is_at_capacity()
+    :rate_limited(until) => @is_rate_limited(now) and every moment: Moment {
+      // This leaves out the last moment that there is, since a period may run past it.
+      moment + 1us == moment or @is_rate_limited(moment) == (moment < until)
     }
   }
 }

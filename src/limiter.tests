@@ -42,3 +42,33 @@ test "a start is allowed exactly when the last period has room" (starts: Few, ga
     if has_room { allowed.push(now) }
   }
 }
+
+type Second = Int where 0 <= it <= 60
+
+// A start that's dated later than `now` takes a place too.
+fn is_full(limits: [RateLimit], allowed: [Moment], now: Moment) -> Bool {
+  limits.any(limit => allowed.count(start => now - start < limit.per) >= limit.starts)
+}
+
+test "with times in any order, a hold lasts just while a limit is full" (
+  short: Few,
+  long: Few,
+  seconds: List<Second>,
+) {
+  limits: List<RateLimit> = [
+    RateLimit { starts: short, per: 3s },
+    RateLimit { starts: long, per: 10s },
+  ]
+
+  var limiter = limited(limits), allowed = List<Moment>()
+  for second in seconds {
+    now = at(second * 1s)
+    hold = limiter.try_start(now)
+    expect (hold is not none) == is_full(limits, allowed, now)
+    if hold is some(:rate_limited(until)) {
+      expect is_full(limits, allowed, until - 1us) and not is_full(limits, allowed, until)
+    } else {
+      allowed.push(now)
+    }
+  }
+}
