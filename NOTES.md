@@ -45,7 +45,7 @@
 - A remedy is chosen for the symptom that was reported last, and is credited or blamed under that one.
 - A failure is tallied and rules its remedy out at once, but moves the chances only a probation later.
 - Calls take effect in the order that they're made, whatever their times. A start that's dated in the
-  future uses up its place under a rate limit until then.
+  future takes one place under a rate limit, until a whole period after that date.
 - A tie between plans goes to waiting, and then to the remedy that's listed first.
 - A new policy's probation and wait apply to those that are under way. An order keeps its watch.
 - A save from the package's first version doesn't say what covered what, so restore it under its own

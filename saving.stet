@@ -178,7 +178,7 @@ spec fn Ladder.start_log(self, remedy: Str) -> StartLog {
 }
 
 spec fn keeps_starts(before: StartLog, after: StartLog) -> Bool {
-  after.recent_starts == before.recent_starts and after.memory >= before.memory
+  is_permutation(after.recent_starts, before.recent_starts) and after.memory >= before.memory
 }
 
 spec fn is_same_incident(was: Incident, open: Incident, before: Catalog, after: Catalog) -> Bool {

@@ -8,8 +8,8 @@ pub type Hold =
   | at_capacity
   | rate_limited(until: Moment)
 
-// The last `memory` starts of a remedy. That's as far back as any rate limit that it has ever had
-// looks, since a later policy may bring one back.
+// The `memory` starts of a remedy that have the latest times. That's as far back as any rate limit
+// that it has ever had looks, since a later policy may bring one back.
 pub data StartLog { recent_starts: List<Moment> = [], memory: Int = 0 }
 
 pub type Limiter {
@@ -23,25 +23,40 @@ pub type Limiter {
   pub readonly inherited: ProofOnly<Int>,
 }
   claim 0 <= @inherited <= @all_starts.size
-  claim every limit in @rate_limits { limit.per > 0s }
   claim every limit in @rate_limits {
-    1 <= limit.starts <= @log.memory and is_spaced(@all_starts, limit, first: @inherited)
+    1 <= limit.starts <= @log.memory
+      and limit.per > 0s
+      and is_kept(limit, @all_starts, first: @inherited)
   }
-  claim @log.ends_like(@all_starts)
+  claim is_in_order(@log.recent_starts) and @log.has_latest_of(@all_starts)
 
-// The log has the last of these starts, as far back as its memory goes.
-pub spec fn StartLog.ends_like(self, starts: [Moment]) -> Bool {
-  @recent_starts.size >= min(@memory, starts.size) and every back in 1..=min(@memory, starts.size) {
-    @recent_starts[@recent_starts.size - back] == starts[starts.size - back]
+spec fn is_in_order(starts: [Moment]) -> Bool {
+  every at, start in starts {
+    every earlier in 0..at { starts[earlier] <= start }
   }
 }
 
-// From position `first` on, each start comes a whole period after the one that's `limit.starts`
-// before it.
-pub spec fn is_spaced(starts: [Moment], limit: RateLimit, first: Int) -> Bool {
-  limit.starts >= 1 and every at in max(first, limit.starts)..starts.size {
-    starts[at] - starts[at - limit.starts] >= limit.per
+// The log counts as these starts do, as far as its memory goes.
+spec fn StartLog.has_latest_of(self, starts: [Moment]) -> Bool {
+  every period: Duration {
+    every now: Moment {
+      min(@memory, count_within(@recent_starts, period, now))
+        == min(@memory, count_within(starts, period, now))
+    }
   }
+}
+
+// No period, wherever it begins, has more starts than the limit allows, unless they all come before
+// position `first`.
+spec fn is_kept(limit: RateLimit, starts: [Moment], first: Int) -> Bool {
+  0 <= first <= starts.size and every from: Moment {
+    count_in_period(starts, from, limit.per) <= limit.starts
+      or count_in_period(starts[first..], from, limit.per) == 0
+  }
+}
+
+spec fn count_in_period(starts: [Moment], from: Moment, period: Duration) -> Int {
+  starts.count(start => start >= from and start - from < period)
 }
 
 // The last two parameters carry on from an earlier limiter, whose limits may have been different.
@@ -51,9 +66,12 @@ pub fn Limiter.new(
   take log: StartLog = StartLog {},
 ) -> Limiter {
   require remedy.rate_limits.all(limit => limit.starts >= 1 and limit.per > 0s)
-  claim result.log.recent_starts == old log.recent_starts and result.log.memory >= old log.memory
-  claim result.all_starts == old log.recent_starts and result.inherited == result.all_starts.size
+  claim is_permutation(result.log.recent_starts, old log.recent_starts)
+  claim result.log.memory >= old log.memory
+  claim result.all_starts == result.log.recent_starts and result.inherited == result.all_starts.size
 
+  // Earlier versions saved the starts in the order that they were allowed.
+  log.recent_starts.sort()
   for limit in remedy.rate_limits { log.memory = max(log.memory, limit.starts) }
   Limiter {
     max_at_once: remedy.max_at_once,
@@ -79,9 +97,15 @@ pub fn Limiter.try_start(edit self, now: Moment) -> Hold? {
   if @max_at_once is some(limit) and @in_progress >= limit { return :at_capacity }
   @in_progress += 1
   @all_starts = proof_only(@all_starts + [now])
-  @log.recent_starts.push(now)
-  if @log.recent_starts.size > @log.memory { _ = @log.recent_starts.remove(0) }
+  @log.add(now)
   none
+}
+
+// Starts are forgotten by their number and not by their age, so a clock that jumps forward and back
+// can't make room for more.
+fn StartLog.add(edit self, now: Moment) {
+  @recent_starts.insert(@recent_starts.partition_point(start => start <= now), now)
+  if @recent_starts.size > @memory { _ = @recent_starts.remove(0) }
 }
 
 pub spec fn Limiter.has_room(self, now: Moment) -> Bool {
@@ -113,9 +137,20 @@ pub spec fn Limiter.is_held_by(self, hold: Hold, now: Moment) -> Bool {
   }
 }
 
-// Starts are forgotten by their number and not by their age, so a clock that jumps forward and back
-// can't make room for more.
 fn Limiter.rate_limited_until(self, now: Moment) -> Moment? {
+  claim (result is not none) == @is_rate_limited(now)
+  claim if result is some(end) { @is_held_by(:rate_limited(until: end), now) }
+
+  prove every limit in @rate_limits {
+    every moment: Moment {
+      (count_within(@all_starts, limit.per, moment) >= limit.starts)
+        == (@log.recent_starts.get(@log.recent_starts.size - limit.starts) is some(start)
+          and moment - start < limit.per)
+    }
+  } by {
+    one_start_decides(@log.recent_starts, limit, moment)
+  }
+
   var until: Moment? = none
   for limit in @rate_limits {
     start = @log.recent_starts.get(@log.recent_starts.size - limit.starts) else continue
@@ -127,33 +162,12 @@ fn Limiter.rate_limited_until(self, now: Moment) -> Moment? {
 
 pub fn Limiter.finish(edit self) { @in_progress -= 1 }
 
-// No period, wherever it begins, has more starts than its limit allows, even if the times that the
-// limiter was given weren't in order. The starts that it inherited count too, unless they were
-// already too close together for this limit.
-pub proof fn no_period_is_over_its_limit(limiter: Limiter, limit: RateLimit, from: Moment) {
-  require limiter.rate_limits.has(limit)
+// With the starts in order, a limit is full just when the earliest that it looks at is in its
+// period.
+proof fn one_start_decides(starts: [Moment], limit: RateLimit, now: Moment) {
+  require is_in_order(starts), limit.starts >= 1
+  claim (count_within(starts, limit.per, now) >= limit.starts)
+    == (starts.get(starts.size - limit.starts) is some(start) and now - start < limit.per)
 
-  spec own = limiter.all_starts[limiter.inherited..]
-  spec was_kept = is_spaced(limiter.all_starts[..limiter.inherited], limit, first: 0)
-  claim own.count(start => start >= from and start - from < limit.per) <= limit.starts
-  claim if was_kept {
-    limiter.all_starts.count(start => start >= from and start - from < limit.per) <= limit.starts
-  }
-
-  period_fits_in_last_starts(own, limit, from)
-
-  // With the inherited starts spaced too, the whole list is.
-  if was_kept { period_fits_in_last_starts(limiter.all_starts, limit, from) }
-}
-
-// Each start in the period is either among the last `limit.starts`, or is followed by one of them
-// that is later still.
-proof fn period_fits_in_last_starts(starts: [Moment], limit: RateLimit, from: Moment) {
-  require is_spaced(starts, limit, first: 0)
-  claim starts.count(start => start >= from and start - from < limit.per)
-    <= starts[max(0, starts.size - limit.starts)..].count(start => start >= from)
-
-  if starts.size > limit.starts {
-    period_fits_in_last_starts(starts[..starts.size - 1], limit, from)
-  }
+  if starts.size > limit.starts { one_start_decides(starts[1..], limit, now) }
 }

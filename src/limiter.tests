@@ -30,6 +30,14 @@ test "a clock that jumps forward and back makes no room" {
   expect limiter.try_start(at(1m)) == :rate_limited(until: at(25h))
 }
 
+test "an inherited log may be in any order" {
+  rate_limits: List<RateLimit> = [RateLimit { starts: 2, per: 1h }]
+  log = StartLog { recent_starts: [at(1000h), at(0s)], memory: 2 }
+  var limiter = Limiter.new(Remedy { name: "restart", cost: 1.0, rate_limits }, log: log)
+  expect limiter.try_start(at(1m)) == :rate_limited(until: at(1h))
+  expect limiter.try_start(at(1h)) is none
+}
+
 type Few = Int where 1 <= it <= 4
 type Gap = Int where 0 <= it <= 6
 
