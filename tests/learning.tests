@@ -135,3 +135,29 @@ test "it finds a cheaper remedy that its first plan left out" {
   _ = world.mean_cost([needing("reconnect", 0.6), needing("reinstall", 0.4)], 500)
   expect world.sequence().has("reconnect") and not world.sequence().has("restart")
 }
+
+// One incident in ten is a blip, and waiting never helps the others.
+test "blips that pass before it's asked don't make it wait on real faults" {
+  remedies: List<Remedy> = [Remedy { name: "restart", cost: 10.0 }]
+  var repairs = Ladder.new(Policy { remedies, explore_every: none }), waits = 0
+  for number in 0..400 {
+    began = Moment.epoch() + number * 2h
+    repairs.report_symptom("a", "slow", began)
+    var now = began + 20s
+    if number % 10 != 0 {
+      now = began + 1m
+      if repairs.next("a", now) is :watch("wait", until) {
+        if number >= 200 { waits += 1 }
+        now = until
+        _ = repairs.next("a", now)
+      }
+
+      repairs.finish("a", repairs.in_progress("a")?.id else panic("no restart"), now)
+    }
+
+    repairs.report_recovery("a", now)
+    _ = repairs.poll(began + 1h)
+  }
+
+  expect waits < 20
+}
