@@ -161,3 +161,41 @@ test "blips that pass before it's asked don't make it wait on real faults" {
 
   expect waits < 20
 }
+
+type Second = Int where 0 <= it < 150
+
+// When a subject is asked about, and when a restart has room for it, in seconds from its symptom.
+data Schedule { asked_at: Set<Second>, room_at: Second, restart_cost: u8 }
+
+// Returns how one incident moves the chance of waiting, and whether the subject was told to wait.
+// A restart's watch is too short to cover waiting, so only the wait itself can move that chance.
+fn Schedule.play(self, recovers_at: Int?) -> (F64, Bool) {
+  restart = Remedy { name: "restart", cost: F64(@restart_cost % 4), watch: 1s, max_at_once: 1 }
+  var repairs = Ladder.new(Policy { wait: 2m, remedies: [restart] }), was_told = false
+  began = Moment.epoch()
+  repairs.report_symptom("other", "down", began - 1h)
+  :start(blocker) = repairs.next("other", began) else panic("its wait is long over")
+  repairs.report_symptom("a", "slow", began)
+  for second in 0..150 {
+    now = began + second * 1s
+    if second == @room_at { repairs.finish("other", blocker.id, now) }
+    if @asked_at.has(second) and repairs.next("a", now) is :watch("wait", _) { was_told = true }
+    if second == recovers_at { repairs.report_recovery("a", now) }
+  }
+
+  for hour in 1..=2 { _ = repairs.poll(began + hour * 1h) }
+  step = repairs.plan("slow").steps.first_where(each => each.remedy == "wait") else panic("no wait")
+  (step.chance - 0.5, was_told)
+}
+
+test "whether a wait is learned from doesn't depend on how it turns out" (
+  schedule: Schedule,
+  early: Second,
+) {
+  (if_never, was_told) = schedule.play(recovers_at: none)
+  (if_just_in_time, _) = schedule.play(recovers_at: 119)
+  (if_early, _) = schedule.play(recovers_at: early % 120)
+  expect (if_just_in_time > 0.0) == (if_never < 0.0)
+  if if_early > 0.0 { expect if_never < 0.0 }
+  if was_told { expect if_never < 0.0 }
+}
