@@ -17,6 +17,9 @@
   is out of the policy. Counting them all would take memory without bound.
 - **May an incident depart from the cheapest plan?** One in 20 does by default, and tries the cheapest
   remedies first. Otherwise a remedy that the first plan leaves out may never be tried.
+- **Is a wait that the ladder didn't ask for learned from?** No, it's only tallied, as when a subject
+  is held, or recovers before the next poll. An order can cut such a wait short, so counting it would
+  make waiting look better than it is. While the plan skips waiting, only exploring checks on it.
 - **Is the time to watch learned?** No, the user gives it for each remedy. A watch that shrank would
   never see the slow cures that could show it to be too short.
 
@@ -49,4 +52,4 @@
 - A tie between plans goes to waiting, and then to the remedy that's listed first.
 - A new policy's probation and wait apply to those that are under way. An order keeps its watch.
 - A save from the package's first version doesn't say what covered what, so restore it under its own
-  policy and save again before you change that. The first version can't read a later one's saves.
+  policy and save again before you change that. No version can read a later one's saves.

@@ -481,6 +481,7 @@ fn Ladder.advise(edit self, subject: Str, now: Moment, edit rankings: Rankings) 
       ranking = rankings.get_or_insert_by(situation, () => rank(@catalog, @experience, situation))
       at = ranking.first_step(@catalog, @catalog.ruled_out(incident.failed)) else return :exhausted
       if @catalog.remedies[at].name == waiting {
+        @incidents[subject].tell_to_wait()
         return :watch(remedy: waiting, until: since + @catalog.policy.wait)
       }
 

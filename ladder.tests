@@ -115,6 +115,13 @@ test "a subject that recovers by itself is credited to waiting" {
   expect ladder.tally("slow", waiting) == Tally { cures: 1 }
 }
 
+test "a wait of no length is learned to be useless, though it's never asked for" {
+  var ladder = Ladder.new(machines())
+  _ = ladder.treat("a", at(0s))
+  _ = ladder.poll(at(30m))
+  expect ladder.plan("slow").steps[0] is Step { remedy: "wait", chance, .. } and chance < 0.4
+}
+
 test "a subject is held at a limit, and isn't given something costlier" {
   var ladder = Ladder.new(machines())
   for subject in ["a", "b"] { ladder.report_symptom(subject, "slow", at(0s)) }

@@ -149,15 +149,14 @@ spec fn learns_only_tallied_cures(before: Ladder, after: Ladder) -> Bool {
   }
 }
 
-// The cure that this subject has earned enters the evidence, and counts for one.
+// The cure that this subject has earned enters the evidence and counts for one, unless it's from a
+// wait that wasn't asked for.
 spec fn learns_what_is_earned(subject: Str, before: Ladder, after: Ladder, now: Moment) -> Bool {
   if before.has_passed(subject, now)
       and before.incidents[subject].phase is :probation(some(cure), _) {
-    gains_one_cure(
-      before.experience.evidence(cure.symptom),
-      after.experience.evidence(cure.symptom),
-      cure,
-    )
+    was = before.experience.evidence(cure.symptom)
+    evidence = after.experience.evidence(cure.symptom)
+    if cure.is_evidence { gains_one_cure(was, evidence, cure) } else { identical(evidence, was) }
   }
 }
 
@@ -213,6 +212,7 @@ spec fn is_justified(advice: Advice, subject: Str, ladder: Ladder, now: Moment) 
     :watch(remedy, until) => match open.phase {
       :watching(order, since) => remedy == order.remedy and until == since + order.watch
       :idle(since) => remedy == waiting
+        and open.is_told_to_wait
         and until == since + catalog.policy.wait
         and not catalog.is_covered(waiting, open.failed)
       else => false
@@ -288,11 +288,13 @@ spec fn Ladder.is_up_to_date(self, subject: Str, now: Moment) -> Bool {
   }
 }
 
-// Nothing is learned, and the only change to an incident is that an idle one may get an order.
+// Nothing is learned, and the only change to an incident is that an idle one may get an order, or
+// be told to wait.
 spec fn only_starts_remedies(before: Ladder, after: Ladder) -> Bool {
   identical(after.experience, before.experience) and every subject: Text {
     if before.incidents.get(subject) is some(was) {
-      after.incidents.get(subject) is some(open) and (open == was or has_started(was, open))
+      after.incidents.get(subject) is some(open)
+        and (open == was or has_started(was, open) or has_been_told_to_wait(was, open))
     } else {
       not after.incidents.has(subject)
     }
@@ -317,6 +319,15 @@ spec fn has_started(was: Incident, open: Incident) -> Bool {
     and open.is_exploring == was.is_exploring
     and open.failed == was.failed
     and open.once_covered == was.once_covered
+}
+
+spec fn has_been_told_to_wait(was: Incident, open: Incident) -> Bool {
+  was.phase is :idle(_)
+    and open.phase == was.phase
+    and open.is_told_to_wait
+    and open.symptom == was.symptom
+    and open.is_exploring == was.is_exploring
+    and blames_nothing(was, open)
 }
 
 spec fn continues(was: Incident, open: Incident) -> Bool {

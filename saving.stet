@@ -188,6 +188,7 @@ spec fn is_same_incident(was: Incident, open: Incident, before: Catalog, after: 
     and open.symptom == was.symptom
     and open.opened_at == was.opened_at
     and open.is_exploring == was.is_exploring
+    and open.is_told_to_wait == was.is_told_to_wait
     and rules_out_the_same(was.failed, open.failed, before, after)
     and rules_out_the_same(was.stakes(), open.stakes(), before, after)
     and if was.stakes().is_empty() { open.once_covered == was.once_covered } else { true }

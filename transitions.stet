@@ -35,10 +35,11 @@ spec fn follows_recovery(was: Incident, open: Incident, catalog: Catalog, now: M
     :idle(_) => if catalog.is_covered(waiting, was.failed) {
       open.phase == :probation(attempt: none, since: now)
     } else {
-      begins_probation(open, was.symptom, waiting, now)
+      begins_probation(open, was.symptom, waiting, now, is_evidence: was.is_told_to_wait)
     }
     :applying(order, _) => open.phase == :applying(order, is_healthy: true)
-    :watching(order, _) => begins_probation(open, order.symptom, order.remedy, now)
+    :watching(order, _) =>
+      begins_probation(open, order.symptom, order.remedy, now, is_evidence: true)
     :probation(_, _) => open.phase == was.phase
   }
 }
@@ -48,7 +49,7 @@ spec fn follows_finish(was: Incident, open: Incident, now: Moment) -> Bool {
   open.symptom == was.symptom
     and blames_nothing(was, open)
     and if is_healthy {
-      begins_probation(open, order.symptom, order.remedy, now)
+      begins_probation(open, order.symptom, order.remedy, now, is_evidence: true)
     } else {
       open.phase == :watching(order, since: now)
     }
@@ -81,12 +82,19 @@ spec fn follows_time(
   }
 }
 
-spec fn begins_probation(open: Incident, symptom: Str, remedy: Str, now: Moment) -> Bool {
+spec fn begins_probation(
+  open: Incident,
+  symptom: Str,
+  remedy: Str,
+  now: Moment,
+  is_evidence: Bool,
+) -> Bool {
   open.phase is :probation(some(attempt), since)
     and since == now
     and attempt.symptom == symptom
     and attempt.remedy == remedy
     and attempt.failed_before == open.failed
+    and attempt.is_evidence == is_evidence
 }
 
 spec fn blames(remedy: Text, was: Incident, open: Incident) -> Bool {

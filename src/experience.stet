@@ -103,18 +103,23 @@ pub fn Experience.add_incident(edit self, symptom: Str, policy: Policy) -> Bool 
 }
 
 pub fn Experience.add_cure(edit self, attempt: Attempt, policy: Policy, now: Moment) {
-  claim gains_one_cure((old self).evidence(attempt.symptom), @evidence(attempt.symptom), attempt)
+  claim if attempt.is_evidence {
+    gains_one_cure((old self).evidence(attempt.symptom), @evidence(attempt.symptom), attempt)
+  } else {
+    identical(@histories, old @histories)
+  }
+
   claim every other: Text {
     other == attempt.symptom or identical(@evidence(other), (old self).evidence(other))
   }
 
   @tallies.get_or_insert((attempt.symptom, attempt.remedy), Tally {}).cures += 1
-  learn(edit @histories, attempt, policy, now, is_cure: true)
+  if attempt.is_evidence { learn(edit @histories, attempt, policy, now, is_cure: true) }
 }
 
 pub fn Experience.add_failure(edit self, attempt: Attempt, now: Moment) {
   @tallies.get_or_insert((attempt.symptom, attempt.remedy), Tally {}).failures += 1
-  @recent_failures.push_back(Failure { attempt, at: now })
+  if attempt.is_evidence { @recent_failures.push_back(Failure { attempt, at: now }) }
 }
 
 // Moves the failures that are a probation old into the evidence.

@@ -24,6 +24,9 @@ pub data Attempt {
   failed_before: List<Text>,
   // From the start of the remedy until the subject recovered, or the watch ended.
   downtime: Duration,
+  // Is false for a wait that the ladder didn't ask for, which is only tallied. An order may cut
+  // such a wait short, so its cures are seen far more often than its failures.
+  is_evidence: Bool = true,
 } where downtime >= 0s
 
 pub type Phase =
@@ -45,6 +48,8 @@ pub type Incident {
   pub readonly phase: Phase,
   // The same for the remedy that's being tried. These join `failed` if that remedy does.
   pub readonly once_covered: List<Text> = [],
+  // The advice has been to wait, since the subject was last left idle.
+  pub readonly is_told_to_wait: Bool = false,
 }
   // No failure is forgotten.
   claim every method {
@@ -95,6 +100,8 @@ pub fn Incident.remember_covered(edit self, by_failed: [Text], by_trial: [Text])
   @failed.extend(by_failed)
   @once_covered.extend(by_trial)
 }
+
+pub fn Incident.tell_to_wait(edit self) { @is_told_to_wait = true }
 
 pub fn Incident.start(edit self, take order: Order) {
   proved require @phase is :idle(_)
@@ -163,7 +170,10 @@ pub fn Incident.expire_watch(edit self, now: Moment) -> Attempt? {
 pub fn Incident.expire_wait(edit self, wait: Duration, now: Moment) -> Attempt? {
   :idle(since) = @phase else return none
   if now - since < wait { return none }
-  attempt = @attempt_at_waiting(wait)
+  var attempt = @attempt_at_waiting(wait)
+
+  // A wait of no length is never asked for, and can't be cut short.
+  if wait == 0s { attempt.is_evidence = true }
   @failed.push(waiting)
   attempt
 }
@@ -177,6 +187,7 @@ fn Incident.fail_trial(edit self, now: Moment) {
 
   @failed.append(@at_stake())
   @once_covered.clear()
+  @is_told_to_wait = false
   @phase = :idle(since: now)
 }
 
@@ -190,7 +201,13 @@ fn Incident.attempt_at(self, order: Order, end: Moment) -> Attempt {
 }
 
 fn Incident.attempt_at_waiting(self, downtime: Duration) -> Attempt {
-  Attempt { symptom: @symptom, remedy: waiting, failed_before: @failed, downtime }
+  Attempt {
+    symptom: @symptom,
+    remedy: waiting,
+    failed_before: @failed,
+    downtime,
+    is_evidence: @is_told_to_wait,
+  }
 }
 
 // The caller's clock may have been set back in between.

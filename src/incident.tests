@@ -75,6 +75,17 @@ test "waiting fails once the subject has been left alone for the whole wait" {
   expect incident.failed == [waiting]
 }
 
+test "a wait is evidence only if it was asked for since the last remedy" {
+  var incident = Incident.new("slow", at(0s))
+  incident.tell_to_wait()
+  incident.start(restarting().order() else panic("no order"))
+  incident.finish(at(0s))
+  _ = incident.expire_watch(at(5m))
+  is_told_again = each(true, false)
+  if is_told_again { incident.tell_to_wait() }
+  expect incident.expire_wait(1h, at(2h))?.is_evidence == is_told_again
+}
+
 test "a clock that's set back doesn't make downtime negative" {
   var incident = restarting()
   incident.finish(at(1m))
