@@ -14,7 +14,14 @@
   since it was ordered. If the old covers were a mistake, `forget` gives the subject a fresh start.
 - **Does a new rate limit count the starts from before it was set?** Only those that the ladder
   remembers: as many as the remedy's largest limit so far allows, even while that limit or the remedy
-  is out of the policy. Counting them all would take memory without bound.
+  is out of the policy. So going from 2 an hour to 10 a day, after 20 starts that day, allows 8 more.
+  Counting them all would take memory without bound, though the last 1,000 or so could be kept.
+- **Should a wrong time be distrusted?** It's believed. A recovery that's dated an hour before its
+  remedy finished is credited as a cure at the next call. Starts that are dated next year keep their
+  places under a rate limit until then, and no call clears them. Never letting time go back would
+  stop the first, but one date in the future would then hold up everything after it.
+- **Should a damaged save be noticed?** A save has no checksum. One that's cut short is refused, but
+  a changed byte often loads as a different name, time or count.
 - **May an incident depart from the cheapest plan?** One in 20 does by default, and tries the cheapest
   remedies first. Otherwise a remedy that the first plan leaves out may never be tried.
 - **Is a wait that the ladder didn't ask for learned from?** No, it's only tallied, as when a subject
