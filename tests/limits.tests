@@ -1,0 +1,62 @@
+// A new or changed rate limit counts the starts from before it was set.
+
+import ladder { Advice, Ladder, Policy, RateLimit, Remedy }
+
+fn at(offset: Duration) -> Moment { Moment.epoch() + offset }
+
+fn reinstalls(take rate_limits: List<RateLimit>) -> Policy {
+  reinstall = Remedy { name: "reinstall", cost: 100.0, watch: 10m, rate_limits }
+  Policy { remedies: [reinstall], probation: 30m, wait: 0s, explore_every: none }
+}
+
+fn Ladder.fall_ill(edit self, subject: Str, now: Moment) -> Advice {
+  @report_symptom(subject, "down", now)
+  @next(subject, now)
+}
+
+fn held_until(offset: Duration) -> Advice {
+  :held(remedy: "reinstall", hold: :rate_limited(until: at(offset)))
+}
+
+// Returns the save of a ladder that has ordered a reinstall for each of these machines.
+fn save_after_wave(policy: Policy, machines: Size, gap: Duration) -> List<u8> {
+  var repairs = Ladder.new(policy)
+  for number in 0..machines {
+    expect repairs.fall_ill("{number}", at(number * gap)) is :start(_)
+  }
+
+  repairs.save()
+}
+
+test "a second, longer limit counts the starts that the first one allowed" {
+  hourly = RateLimit { starts: 10, per: 1h }
+  saved = save_after_wave(reinstalls([hourly]), machines: 30, gap: 6m)
+  var repairs = Ladder.restore(reinstalls([hourly, RateLimit { starts: 20, per: 24h }]), saved)
+  expect repairs.fall_ill("a", at(3h)) == held_until(25h)
+  expect repairs.next("a", at(25h - 1us)) == held_until(25h)
+  expect repairs.next("a", at(25h)) is :start(_)
+}
+
+test "a remedy's first limit counts its earlier starts, even if it was dropped in between" {
+  saved = save_after_wave(reinstalls([]), machines: 300, gap: 1s)
+  var repairs = Ladder.restore(Policy { ..reinstalls([]), remedies: [] }, saved)
+  repairs = Ladder.restore(reinstalls([RateLimit { starts: 50, per: 1h }]), repairs.save())
+  for subject in ["a", "b"] {
+    expect repairs.fall_ill(subject, at(600s)) == held_until(3850s)
+  }
+
+  expect repairs.next("a", at(3850s)) is :start(_)
+  expect repairs.next("b", at(3850s)) == held_until(3851s)
+}
+
+test "a new limit counts just the latest 1,000 starts" {
+  saved = save_after_wave(reinstalls([]), machines: 1200, gap: 1s)
+  var repairs = Ladder.restore(reinstalls([RateLimit { starts: 1000, per: 24h }]), saved)
+  expect repairs.fall_ill("a", at(1200s)) == held_until(86_600s)
+
+  repairs = Ladder.restore(reinstalls([RateLimit { starts: 1100, per: 24h }]), saved)
+  for number in 0..100 { expect repairs.fall_ill("a{number}", at(1200s)) is :start(_) }
+  for number in 0..50 {
+    expect repairs.fall_ill("b{number}", at(1200s)) == held_until(86_600s)
+  }
+}
