@@ -178,7 +178,11 @@ spec fn Ladder.start_log(self, remedy: Str) -> StartLog {
 }
 
 spec fn keeps_starts(before: StartLog, after: StartLog) -> Bool {
-  is_permutation(after.recent_starts, before.recent_starts) and after.memory >= before.memory
+  is_permutation(after.recent_starts, before.recent_starts)
+    and after.memory >= before.memory
+    and every history: List<Moment> {
+      if before.remembers(history) { after.remembers(history) }
+    }
 }
 
 spec fn is_same_incident(was: Incident, open: Incident, before: Catalog, after: Catalog) -> Bool {

@@ -28,7 +28,7 @@ pub type Limiter {
       and limit.per > 0s
       and is_kept(limit, @all_starts, first: @inherited)
   }
-  claim is_in_order(@log.recent_starts) and @log.has_latest_of(@all_starts)
+  claim is_in_order(@log.recent_starts) and @log.has_latest_of(@all_starts, @log.memory)
 
 spec fn is_in_order(starts: [Moment]) -> Bool {
   every at, start in starts {
@@ -36,15 +36,18 @@ spec fn is_in_order(starts: [Moment]) -> Bool {
   }
 }
 
-// The log counts as these starts do, as far as its memory goes.
-spec fn StartLog.has_latest_of(self, starts: [Moment]) -> Bool {
+// The log counts as these starts do, up to `most` of them.
+spec fn StartLog.has_latest_of(self, starts: [Moment], most: Int) -> Bool {
   every period: Duration {
     every now: Moment {
-      min(@memory, count_within(@recent_starts, period, now))
-        == min(@memory, count_within(starts, period, now))
+      min(most, count_within(@recent_starts, period, now))
+        == min(most, count_within(starts, period, now))
     }
   }
 }
+
+// Any limit of up to 1,000 that's set later will count as if it had seen this whole history.
+pub spec fn StartLog.remembers(self, history: [Moment]) -> Bool { @has_latest_of(history, 1000) }
 
 // No period, wherever it begins, has more starts than the limit allows, unless they all come before
 // position `first`.
@@ -91,6 +94,15 @@ pub fn Limiter.try_start(edit self, now: Moment) -> Hold? {
     @in_progress == old @in_progress + 1 and @all_starts == old @all_starts + [now]
   } else {
     identical(self, old self)
+  }
+
+  // The history may go back through any number of earlier policies.
+  claim every history: List<Moment> {
+    if result is none and (old @log).remembers(history) {
+      @log.remembers(history + [now]) and every limit in @rate_limits {
+        limit.starts > 1000 or count_within(history, limit.per, now) < limit.starts
+      }
+    }
   }
 
   if @rate_limited_until(now) is some(until) { return :rate_limited(until) }

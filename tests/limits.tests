@@ -60,3 +60,51 @@ test "a new limit counts just the latest 1,000 starts" {
     expect repairs.fall_ill("b{number}", at(1200s)) == held_until(86_600s)
   }
 }
+
+// Each unit stands for many starts, so that a few steps reach past what a ladder remembers.
+type Units = Int where 1 <= it <= 6
+type Hours = Int where 0 <= it <= 3
+
+type Step = wave(at: Hours, machines: Units) | limit(starts: Units, per: Hours) | lift | drop
+
+test "under any changes of policy, a wave gets just the room that the latest starts leave" (
+  unit_is_large: Bool,
+  steps: [Step; 8],
+) {
+  unit = if unit_is_large { 250 } else { 1 }
+  var policy = reinstalls([])
+  var repairs = Ladder.new(policy), starts = List<Moment>(), memory = 1000
+  for step in steps {
+    match step {
+      :wave(hours, machines) => {
+        now = at(hours * 1h)
+        var room = machines * unit
+        for limit in policy.remedies[0].rate_limits {
+          room = min(room, limit.starts - starts.count(start => now - start < limit.per))
+        }
+
+        for number in 0..machines * unit {
+          advice = repairs.fall_ill("a", now)
+          expect (advice is :start(_)) == (number < room)
+          if advice is :start(order) {
+            repairs.finish("a", order.id, now)
+            starts.push(now)
+          }
+
+          repairs.forget("a")
+        }
+
+        starts = copy starts.sorted().last_items(memory)
+      }
+      :limit(units, hours) => {
+        limit = RateLimit { starts: units * unit, per: (hours + 1) * 1h }
+        policy.remedies[0].rate_limits.push(limit)
+        memory = max(memory, limit.starts)
+      }
+      :lift => policy = reinstalls([])
+      :drop => repairs = Ladder.restore(Policy { remedies: [] }, repairs.save())
+    }
+
+    repairs = Ladder.restore(policy, repairs.save())
+  }
+}
