@@ -12,10 +12,6 @@
 - **What if a new policy drops a remedy that has failed, or what it covers?** What was ruled out
   stays ruled out for that incident, and a remedy that's being tried keeps all that it has covered
   since it was ordered. If the old covers were a mistake, `forget` gives the subject a fresh start.
-- **Does a new rate limit count the starts from before it was set?** Only those that the ladder
-  remembers: as many as the remedy's largest limit so far allows, even while that limit or the remedy
-  is out of the policy. So going from 2 an hour to 10 a day, after 20 starts that day, allows 8 more.
-  Counting them all would take memory without bound, though the last 1,000 or so could be kept.
 - **Should a wrong time be distrusted?** It's believed. A recovery that's dated an hour before its
   remedy finished is credited as a cure at the next call. Starts that are dated next year keep their
   places under a rate limit until then, and no call clears them. Never letting time go back would
@@ -37,7 +33,7 @@
 3. Within one incident, I'm never told to try a remedy that has failed, or one that's covered by a
    remedy that has failed, even if the policy has changed since.
 4. No remedy is ever started beyond its fleet-wide limits, even if it was out of the policy for a
-   while.
+   while. A rate limit of up to 1,000 starts counts all those from before I set it.
 5. An unhealthy subject isn't given up on while there's a remedy left to try.
 6. The plan is the sequence with the lowest expected cost, going by what has cured that symptom.
 

@@ -361,7 +361,19 @@ test "a start that's dated in the future takes one place under a rate limit, and
 const first_version_save: [u8] = embed "tests/first_version.save"
 
 test "a save from the first version can still be restored" {
-  expect Ladder.restore(machines(), first_version_save).save() == busy_ladder().save()
+  // That version kept no starts of a remedy that had no rate limit.
+  var expected = busy_ladder().snapshot()
+  expected.recent_starts["restart"].clear()
+  expect Ladder.restore(machines(), first_version_save).save() == bytes.encode(expected)
+}
+
+test "an older save goes by the starts that it holds, and remembers more from then on" {
+  var ladder = Ladder.restore(restarts_per_hour(none), first_version_save)
+  expect ladder.treat("d", at(1h)) == "restart"
+  ladder = Ladder.restore(restarts_per_hour(2), ladder.save())
+  expect ladder.treat("e", at(61m)) == "restart"
+  ladder.report_symptom("f", "slow", at(61m))
+  expect ladder.next("f", at(61m)) == :held(remedy: "restart", hold: :rate_limited(until: at(2h)))
 }
 
 test "a save that's cut short is refused" {

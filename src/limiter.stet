@@ -8,8 +8,11 @@ pub type Hold =
   | at_capacity
   | rate_limited(until: Moment)
 
-// The `memory` starts of a remedy that have the latest times. That's as far back as any rate limit
-// that it has ever had looks, since a later policy may bring one back.
+// Even a remedy with no rate limit remembers this many starts, since a later policy may set one.
+const least_memory = 1000
+
+// The `memory` starts of a remedy that have the latest times. That's at least as far back as any
+// rate limit that it has ever had looks, since a later policy may bring one back.
 pub data StartLog { recent_starts: List<Moment> = [], memory: Int = 0 }
 
 pub type Limiter {
@@ -29,6 +32,7 @@ pub type Limiter {
       and is_kept(limit, @all_starts, first: @inherited)
   }
   claim is_in_order(@log.recent_starts) and @log.has_latest_of(@all_starts, @log.memory)
+  claim @log.memory >= least_memory
 
 spec fn is_in_order(starts: [Moment]) -> Bool {
   every at, start in starts {
@@ -75,6 +79,7 @@ pub fn Limiter.new(
 
   // Earlier versions saved the starts in the order that they were allowed.
   log.recent_starts.sort()
+  log.memory = max(log.memory, least_memory)
   for limit in remedy.rate_limits { log.memory = max(log.memory, limit.starts) }
   Limiter {
     max_at_once: remedy.max_at_once,
@@ -116,6 +121,9 @@ pub fn Limiter.try_start(edit self, now: Moment) -> Hold? {
 // Starts are forgotten by their number and not by their age, so a clock that jumps forward and back
 // can't make room for more.
 fn StartLog.add(edit self, now: Moment) {
+  proved require is_in_order(@recent_starts)
+  claim is_in_order(@recent_starts) and @has_latest_of(old @recent_starts + [now], @memory)
+
   @recent_starts.insert(@recent_starts.partition_point(start => start <= now), now)
   if @recent_starts.size > @memory { _ = @recent_starts.remove(0) }
 }

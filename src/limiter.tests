@@ -21,7 +21,7 @@ test "a hold lasts until the last rate limit has room, whatever has finished" {
   expect limiter.try_start(at(1m)) is none
   expect limiter.try_start(at(1m)) == :rate_limited(until: at(1h))
   expect limiter.try_start(at(1h)) is none
-  expect limiter.log.recent_starts == [at(1m), at(1h)]
+  expect limiter.log.recent_starts == [at(0s), at(1m), at(1h)]
 }
 
 test "a clock that jumps forward and back makes no room" {

@@ -61,6 +61,14 @@ test "a new limit counts just the latest 1,000 starts" {
   }
 }
 
+test "a limit of more than 1,000 is remembered in full, even while it's lifted" {
+  large = reinstalls([RateLimit { starts: 1200, per: 24h }])
+  var repairs = Ladder.restore(reinstalls([]), save_after_wave(large, machines: 1100, gap: 1s))
+  for number in 0..200 { expect repairs.fall_ill("a{number}", at(1h)) is :start(_) }
+  repairs = Ladder.restore(large, repairs.save())
+  expect repairs.fall_ill("b", at(1h)) == held_until(24h + 100s)
+}
+
 // Each unit stands for many starts, so that a few steps reach past what a ladder remembers.
 type Units = Int where 1 <= it <= 6
 type Hours = Int where 0 <= it <= 3

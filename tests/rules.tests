@@ -4,8 +4,7 @@
 import ladder { Advice, Hold, Ladder, Order, Policy, RateLimit, Remedy, Tally }
 import random
 
-// The policies that a ladder is restored under. It's made with the first, which has the rate limit
-// with the most starts, so it has to count every start under all of them.
+// The policies that a ladder is restored under. It's made with the first.
 type Version = original | trimmed | loosened | tightened
 
 fn Version.policy(self) -> Policy {
