@@ -1,0 +1,67 @@
+// Reports that arrive out of order don't shorten a probation.
+
+import ladder { Ladder, Policy, Remedy, Tally }
+
+fn at(offset: Duration) -> Moment { Moment.epoch() + offset }
+
+fn reinstalls(wait: Duration = 0s) -> Policy {
+  reinstall = Remedy { name: "reinstall", cost: 100.0, watch: 10m }
+  Policy { remedies: [reinstall], probation: 30m, wait, explore_every: none }
+}
+
+// "a" fell ill at 0:00, and was given order 1.
+fn reinstalling() -> Ladder {
+  var repairs = Ladder.new(reinstalls())
+  repairs.report_symptom("a", "down", at(0s))
+  expect repairs.next("a", at(0s)) is :start(_)
+  repairs
+}
+
+test "a recovery from before the finish is on probation from the finish, in either order" {
+  is_late = each(false, true)
+  var repairs = reinstalling()
+  if not is_late { repairs.report_recovery("a", at(5m)) }
+  repairs.finish("a", 1, at(40m))
+  if is_late { repairs.report_recovery("a", at(5m)) }
+  expect repairs.next("a", at(40m)) == :probation(until: at(70m))
+  expect repairs.tally("down", "reinstall") == Tally {}
+  repairs.report_symptom("a", "down", at(41m))
+  expect repairs.tally("down", "reinstall") == Tally { failures: 1 }
+  expect repairs.next("a", at(41m)) == :exhausted
+}
+
+test "a recovery from before the first symptom is on probation from that symptom" {
+  var repairs = Ladder.new(reinstalls(wait: 2m))
+  repairs.report_symptom("a", "down", at(1h))
+  repairs.report_recovery("a", at(0s))
+  expect repairs.next("a", at(61m)) == :probation(until: at(90m))
+  expect repairs.next("a", at(90m)) == :healthy
+  expect repairs.tally("down", "wait") == Tally { cures: 1 }
+}
+
+test "the time of a repeated symptom counts, even after a restore" {
+  var repairs = reinstalling()
+  repairs.finish("a", 1, at(2m))
+  repairs.report_symptom("a", "down", at(10m))
+  repairs = Ladder.restore(reinstalls(), repairs.save())
+  repairs.report_recovery("a", at(4m))
+  expect repairs.next("a", at(35m)) == :probation(until: at(40m))
+}
+
+test "a finish from before the recovery is on probation from the recovery" {
+  var repairs = reinstalling()
+  repairs.report_recovery("a", at(50m))
+  repairs.finish("a", 1, at(40m))
+  expect repairs.next("a", at(75m)) == :probation(until: at(80m))
+}
+
+test "neither asking for advice nor repeating a recovery moves a probation" {
+  var repairs = reinstalling()
+  repairs.finish("a", 1, at(40m))
+  expect repairs.next("a", at(48m)) == :watch(remedy: "reinstall", until: at(50m))
+  repairs.report_recovery("a", at(45m))
+  repairs.report_recovery("a", at(55m))
+  expect repairs.next("a", at(74m)) == :probation(until: at(75m))
+  expect repairs.next("a", at(75m)) == :healthy
+  expect repairs.tally("down", "reinstall") == Tally { cures: 1 }
+}
