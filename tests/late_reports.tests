@@ -65,3 +65,49 @@ test "neither asking for advice nor repeating a recovery moves a probation" {
   expect repairs.next("a", at(75m)) == :healthy
   expect repairs.tally("down", "reinstall") == Tally { cures: 1 }
 }
+
+type Minute = Int where 0 <= it <= 120
+type Call = symptom | recovery | finish | next | poll | restore
+
+fn Ladder.cures(self) -> Int {
+  @tally("down", "reinstall").cures + @tally("down", "wait").cures
+}
+
+test "no cure comes within a probation of its incident's symptoms or finish" (
+  may_wait: Bool,
+  calls: List<(Minute, Call)>,
+) {
+  policy = reinstalls(wait: if may_wait { 2m } else { 0s })
+  var repairs = Ladder.new(policy), unwell_at = List<Moment>()
+  for (minute, call) in calls {
+    now = at(minute * 1m)
+    cures = repairs.cures()
+    var is_unwell = call == :symptom
+
+    // A cure that's credited to nothing leaves no tally, but it ends the incident too.
+    var probe = copy repairs
+    is_over = probe.next("a", now) == :healthy
+    match call {
+      :symptom => repairs.report_symptom("a", "down", now)
+      :recovery => repairs.report_recovery("a", now)
+      :finish => {
+        order = repairs.in_progress("a") else continue
+        repairs.finish("a", order.id, now)
+        is_unwell = true
+      }
+      :next => _ = repairs.next("a", now)
+      :poll => _ = repairs.poll(now)
+      :restore => {
+        repairs = Ladder.restore(policy, repairs.save())
+        continue
+      }
+    }
+
+    if is_over or repairs.cures() > cures {
+      expect unwell_at.all(time => now - time >= policy.probation)
+      unwell_at.clear()
+    }
+
+    if is_unwell { unwell_at.push(now) }
+  }
+}

@@ -60,6 +60,8 @@ data Case {
   is_exploring: Bool,
   // When the subject was last left alone, to be watched or to wait.
   left_at: Moment,
+  // The times of its symptoms, recoveries and accepted finishes.
+  reports: List<Moment> = [],
   healthy_since: Moment? = none,
   running: Order? = none,
   // The symptom and the remedy that are due to be credited or blamed.
@@ -115,6 +117,7 @@ fn Auditor.see_symptom(edit self, subject: Str, symptom: Str, now: Moment) {
 
   edit case = @cases[subject]
   case.symptom = symptom
+  case.reports.push(now)
   if case.healthy_since.take() is not none and case.running is none {
     case.left_at = now
     @blame(subject)
@@ -124,7 +127,8 @@ fn Auditor.see_symptom(edit self, subject: Str, symptom: Str, now: Moment) {
 fn Auditor.see_recovery(edit self, subject: Str, now: Moment) {
   @close_if_cured(subject, now)
   edit case = @cases.get(subject) else return
-  if case.healthy_since is none { case.healthy_since = now }
+  case.reports.push(now)
+  if case.healthy_since is none { case.healthy_since = case.reports.max() }
   if case.on_trial is none and not case.ruled_out.has("wait") {
     case.put_on_trial("wait", @version)
   }
@@ -134,7 +138,8 @@ fn Auditor.see_finish(edit self, subject: Str, now: Moment) {
   edit case = @cases[subject]
   case.running = none
   case.left_at = now
-  if case.healthy_since is not none { case.healthy_since = now }
+  case.reports.push(now)
+  if case.healthy_since is not none { case.healthy_since = case.reports.max() }
 }
 
 fn Auditor.blame_if_overdue(edit self, subject: Str, now: Moment) {
@@ -166,7 +171,7 @@ fn Auditor.remedy(self, name: Str) -> Remedy {
 // Returns why a remedy can't be started, if it can't.
 fn Auditor.hold(self, name: Str, now: Moment) -> Hold? {
   remedy = @remedy(name)
-  starts = @orders.filter(order => order.remedy == name).map(order => order.started_at)
+  starts = @orders.filter(order => order.remedy == name).map(order => order.started_at).sorted()
   ends = remedy.rate_limits
     .filter(limit => starts.count(start => now - start < limit.per) >= limit.starts)
     .map(limit => starts[starts.size - limit.starts] + limit.per)
@@ -252,7 +257,8 @@ type Call =
   | poll
   | restore(Version)
 
-fn audit(calls: [(Minutes, Call)]) -> Auditor {
+// Each call is dated some minutes after the one before it, or earlier if that's negative.
+fn audit(calls: [(Int, Call)]) -> Auditor {
   var repairs = Ladder.new(Version.original.policy()), auditor = Auditor {}, now = Moment.epoch()
   for (delay, call) in calls {
     now += delay * 1m
@@ -305,12 +311,21 @@ fn audit(calls: [(Minutes, Call)]) -> Auditor {
   auditor
 }
 
-test "every answer follows the rules" (calls: List<(Minutes, Call)>) { _ = audit(calls) }
+test "every answer follows the rules" (calls: List<(Minutes, Call)>) {
+  _ = audit(calls.map(((delay, call)) => (Int(delay), call)))
+}
+
+type Jump = Int where -9 <= it <= 9
+
+test "every answer follows the rules, with times in any order" (calls: List<(Jump, Call)>) {
+  _ = audit(calls.map(((jump, call)) => (Int(jump), call)))
+}
 
 // Generated lists are seldom long enough for the ladder to learn anything.
 test "the rules hold over a long run in which every remedy both cures and fails" {
   var rng = random.new(each(1, 2, 3))
   is_changing = each(false, true)
+  is_in_order = each(true, false)
   calls = List.filled_by(3000, _ => {
     subject = Subject.all[rng.below(3)]
     call: Call = match rng.below(10) {
@@ -327,7 +342,7 @@ test "the rules hold over a long run in which every remedy both cures and fails"
       }
     }
 
-    (Minutes(rng.below(3)), call)
+    (if is_in_order { Int(rng.below(3)) } else { rng.below(9) - 3 }, call)
   })
 
   auditor = audit(calls)
