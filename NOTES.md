@@ -12,10 +12,9 @@
 - **What if a new policy drops a remedy that has failed, or what it covers?** What was ruled out
   stays ruled out for that incident, and a remedy that's being tried keeps all that it has covered
   since it was ordered. If the old covers were a mistake, `forget` gives the subject a fresh start.
-- **Should a wrong time be distrusted?** It's believed. A recovery that's dated an hour before its
-  remedy finished is credited as a cure at the next call. Starts that are dated next year keep their
-  places under a rate limit until then, and no call clears them. Never letting time go back would
-  stop the first, but one date in the future would then hold up everything after it.
+- **Should a wrong time be distrusted?** It's believed, though it can't begin a probation before
+  the incident's latest report. Starts that are dated next year keep their places under a rate limit
+  until then, and no call clears them.
 - **Should a damaged save be noticed?** A save has no checksum. One that's cut short is refused, but
   a changed byte often loads as a different name, time or count.
 - **May an incident depart from the cheapest plan?** One in 20 does by default, and tries the cheapest
@@ -29,7 +28,9 @@
 ## Rules that must always hold
 1. A subject never has two remedies in progress.
 2. A remedy gets credit for a cure only once the subject has stayed healthy for the whole probation.
-   A relapse before then counts as a failure.
+   A relapse before then counts as a failure. No cure is credited until a whole probation after the
+   remedy finished, and after every symptom reported so far in that incident, even if the reports
+   came out of order.
 3. Within one incident, I'm never told to try a remedy that has failed, or one that's covered by a
    remedy that has failed, even if the policy has changed since.
 4. No remedy is ever started beyond its fleet-wide limits, even if it was out of the policy for a
@@ -52,6 +53,11 @@
 - A failure is tallied and rules its remedy out at once, but moves the chances only a probation later.
 - Calls take effect in the order that they're made, whatever their times. A start that's dated in the
   future takes one place under a rate limit, until a whole period after that date.
+- A recovery that's repeated during probation counts as a report for any later probation in that
+  incident.
+- A save from before incidents kept their latest report goes by the later of an incident's first
+  symptom and the start of its watch, probation or idle time, even for a probation that's under way.
+  It doesn't say whether a relapse or a `next` left a subject idle, so that time counts either way.
 - A tie between plans goes to waiting, and then to the remedy that's listed first.
 - A new policy's probation and wait apply to those that are under way. An order keeps its watch.
 - A save from the package's first version doesn't say what covered what, so restore it under its own

@@ -94,7 +94,7 @@ pub type Ladder {
   claim every method except [finish] { keeps_orders(old self, self) }
   claim every method except [forget] { keeps_failures(old self, self) }
   claim every method except [report_recovery, finish] {
-    new_probations_begin_at(none, old self, self)
+    new_probations_follow(none, old self, self)
   }
   claim every method except [
     report_symptom,
@@ -164,7 +164,7 @@ pub fn Ladder.report_symptom(edit self, subject: Str, symptom: Str, now: Moment)
   claim learns_what_is_earned(subject, old self, self, now)
   claim remembers_failures(old self, self, now)
   claim credits_only_after_probation(old self, self, now)
-  claim @probation_start(subject) is none
+  claim @probation_start(subject) is none and @incidents[subject].earliest_probation() >= now
   claim if (old @incidents).get(subject) is some(open)
       and open.phase is :probation(some(attempt), since)
       and now - since < @catalog.policy.probation {
@@ -198,7 +198,7 @@ pub fn Ladder.report_recovery(edit self, subject: Str, now: Moment) {
   claim learns_what_is_earned(subject, old self, self, now)
   claim remembers_failures(old self, self, now)
   claim credits_only_after_probation(old self, self, now)
-  claim new_probations_begin_at(now, old self, self)
+  claim new_probations_follow(now, old self, self)
 
   @close_if_cured(subject, now)
   edit incident = @incidents.get(subject) else return
@@ -267,11 +267,12 @@ pub fn Ladder.poll(edit self, now: Moment) -> List<(Text, Advice)> {
 pub fn Ladder.finish(edit self, subject: Str, order_id: Int, now: Moment) fails OrderError {
   claim if succeeds {
     follows_finish((old @incidents)[subject], @incidents[subject], now)
+      and @incidents[subject].earliest_probation() >= now
   }
 
   claim leaves_others_alone(subject, old self, self)
   claim remembers_failures(old self, self, now)
-  claim new_probations_begin_at(now, old self, self)
+  claim new_probations_follow(now, old self, self)
   claim succeeds == ((old self).in_progress(subject) is some(current) and current.id == order_id)
   claim if succeeds { @in_progress(subject) is none } else { identical(self, old self) }
 

@@ -176,12 +176,15 @@ spec fn Ladder.probation_start(self, subject: Str) -> Moment? {
   }
 }
 
-// A probation is never backdated. Any that's new began at `start`, so with none, there's no new
-// one.
-spec fn new_probations_begin_at(start: Moment?, before: Ladder, after: Ladder) -> Bool {
+// A probation is never backdated. Any that's new runs from this report or from its incident's
+// latest, whichever is later. With no report, there's no new one.
+spec fn new_probations_follow(report: Moment?, before: Ladder, after: Ladder) -> Bool {
   every subject: Text {
     if after.probation_start(subject) is some(since) {
-      before.probation_start(subject) == since or start == since
+      before.probation_start(subject) == since
+        or report is some(now)
+          and before.incidents.get(subject) is some(was)
+          and since == max(was.latest_report, now)
     }
   }
 }
@@ -301,8 +304,8 @@ spec fn only_starts_remedies(before: Ladder, after: Ladder) -> Bool {
   }
 }
 
-// An incident stays open and keeps its failures until it has passed probation, and a watch ends
-// only in a recovery or a failure.
+// An incident stays open and keeps its failures until it has passed probation. Its cure is never
+// brought forward, and a watch ends only in a recovery or a failure.
 spec fn remembers_failures(before: Ladder, after: Ladder, now: Moment) -> Bool {
   every subject: Text {
     if before.incidents.get(subject) is some(was)
@@ -316,6 +319,7 @@ spec fn has_started(was: Incident, open: Incident) -> Bool {
   was.phase is :idle(_)
     and open.phase is :applying(_, false)
     and open.symptom == was.symptom
+    and open.latest_report == was.latest_report
     and open.is_exploring == was.is_exploring
     and open.failed == was.failed
     and open.once_covered == was.once_covered
@@ -326,12 +330,14 @@ spec fn has_been_told_to_wait(was: Incident, open: Incident) -> Bool {
     and open.phase == was.phase
     and open.is_told_to_wait
     and open.symptom == was.symptom
+    and open.latest_report == was.latest_report
     and open.is_exploring == was.is_exploring
     and blames_nothing(was, open)
 }
 
 spec fn continues(was: Incident, open: Incident) -> Bool {
   (every remedy in was.failed { open.failed.has(remedy) })
+    and open.earliest_probation() >= was.earliest_probation()
     and if was.phase is :watching(order, _) {
       open.phase == was.phase or open.phase is :probation(_, _) or open.failed.has(order.remedy)
     }

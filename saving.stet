@@ -4,7 +4,7 @@
 part of ladder
 
 // Remedies are saved by name, so that the policy can change in between.
-data Saved is Bytes {
+data Saved {
   incidents: Map<Text, Incident>,
   experience: Experience,
   recent_starts: Map<Text, List<Moment>>,
@@ -13,6 +13,9 @@ data Saved is Bytes {
   covers: Covers = Map(),
   start_memories: Map<Text, Int> = Map(),
 }
+
+// This has a save say which version its incidents are.
+Saved is Bytes { is_saved = true }
 
 fn Saved.start_log(self, remedy: Str) -> StartLog {
   StartLog {
@@ -191,6 +194,7 @@ spec fn is_same_incident(was: Incident, open: Incident, before: Catalog, after: 
   open.phase == was.phase
     and open.symptom == was.symptom
     and open.opened_at == was.opened_at
+    and open.latest_report == was.latest_report
     and open.is_exploring == was.is_exploring
     and open.is_told_to_wait == was.is_told_to_wait
     and rules_out_the_same(was.failed, open.failed, before, after)

@@ -15,9 +15,10 @@ spec fn follows_symptom(before: Incident?, open: Incident, symptom: Str, now: Mo
   if open.symptom != symptom { return false }
   was = before
     else return open.phase == :idle(since: now)
+      and open.latest_report == now
       and open.failed.is_empty()
       and open.once_covered.is_empty()
-  match was.phase {
+  notes_report(was, open, now) and match was.phase {
     :idle(_) | :watching(_, _) => open.phase == was.phase and blames_nothing(was, open)
     :applying(order, _) =>
       open.phase == :applying(order, is_healthy: false) and blames_nothing(was, open)
@@ -31,15 +32,15 @@ spec fn follows_symptom(before: Incident?, open: Incident, symptom: Str, now: Mo
 // A recovery puts on probation the remedy that was being watched, or else waiting. A remedy that's
 // in progress has to finish first.
 spec fn follows_recovery(was: Incident, open: Incident, catalog: Catalog, now: Moment) -> Bool {
+  if not notes_report(was, open, now) { return false }
   open.symptom == was.symptom and blames_nothing(was, open) and match was.phase {
     :idle(_) => if catalog.is_covered(waiting, was.failed) {
-      open.phase == :probation(attempt: none, since: now)
+      open.phase == :probation(attempt: none, since: open.latest_report)
     } else {
-      begins_probation(open, was.symptom, waiting, now, is_evidence: was.is_told_to_wait)
+      begins_probation(open, was.symptom, waiting, is_evidence: was.is_told_to_wait)
     }
     :applying(order, _) => open.phase == :applying(order, is_healthy: true)
-    :watching(order, _) =>
-      begins_probation(open, order.symptom, order.remedy, now, is_evidence: true)
+    :watching(order, _) => begins_probation(open, order.symptom, order.remedy, is_evidence: true)
     :probation(_, _) => open.phase == was.phase
   }
 }
@@ -47,9 +48,10 @@ spec fn follows_recovery(was: Incident, open: Incident, catalog: Catalog, now: M
 spec fn follows_finish(was: Incident, open: Incident, now: Moment) -> Bool {
   :applying(order, is_healthy) = was.phase else return false
   open.symptom == was.symptom
+    and notes_report(was, open, now)
     and blames_nothing(was, open)
     and if is_healthy {
-      begins_probation(open, order.symptom, order.remedy, now, is_evidence: true)
+      begins_probation(open, order.symptom, order.remedy, is_evidence: true)
     } else {
       open.phase == :watching(order, since: now)
     }
@@ -67,7 +69,7 @@ spec fn follows_time(
   was = before.open_incident(subject, now) else return not after.incidents.has(subject)
   open = after.incidents.get(subject) else return false
   has_order = may_start and open.phase is :applying(_, false)
-  open.symptom == was.symptom and match was.phase {
+  open.symptom == was.symptom and open.latest_report == was.latest_report and match was.phase {
     :watching(order, since) if now - since >= order.watch =>
       (has_order or open.phase == :idle(since: now)) and blames(order.remedy, was, open)
     :idle(since) => (has_order or open.phase == was.phase)
@@ -82,15 +84,13 @@ spec fn follows_time(
   }
 }
 
-spec fn begins_probation(
-  open: Incident,
-  symptom: Str,
-  remedy: Str,
-  now: Moment,
-  is_evidence: Bool,
-) -> Bool {
+spec fn notes_report(was: Incident, open: Incident, now: Moment) -> Bool {
+  open.latest_report == max(was.latest_report, now)
+}
+
+spec fn begins_probation(open: Incident, symptom: Str, remedy: Str, is_evidence: Bool) -> Bool {
   open.phase is :probation(some(attempt), since)
-    and since == now
+    and since == open.latest_report
     and attempt.symptom == symptom
     and attempt.remedy == remedy
     and attempt.failed_before == open.failed

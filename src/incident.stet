@@ -39,6 +39,9 @@ pub type Phase =
 
 pub type Incident {
   pub readonly opened_at: Moment,
+  // The latest time that has come with a symptom, a recovery or a finish. A probation runs from
+  // this, since reports may arrive out of order.
+  pub readonly latest_report: Moment,
   // It tries the cheapest remedy first, whatever the plan says.
   pub readonly is_exploring: Bool,
   // The one that was reported last.
@@ -51,6 +54,7 @@ pub type Incident {
   // The advice has been to wait, since the subject was last left idle.
   pub readonly is_told_to_wait: Bool = false,
 }
+  claim if @phase is :probation(_, since) { since <= @latest_report }
   // No failure is forgotten.
   claim every method {
     every remedy in old @failed { @failed.has(remedy) }
@@ -61,10 +65,54 @@ pub type Incident {
   // Neither a report nor the passing of time starts or ends a remedy.
   claim every method except [start, finish] { @order() == (old self).order() }
 
-pub Incident is Bytes
+pub Incident is Bytes {
+  is_saved = true
+  version = 2
+
+  fn upgrade(take old: IncidentV1) -> Incident {
+    // An idle incident's time may have come from `next`, but it may as well be a relapse's.
+    latest_report = match old.phase {
+      :idle(since) | :watching(_, since) | :probation(_, since) => max(old.opened_at, since)
+      :applying(_, _) => old.opened_at
+    }
+
+    // Those versions could begin a probation before the first symptom.
+    if old.phase is :probation(attempt, _) { old.phase = :probation(attempt, since: latest_report) }
+    Incident {
+      opened_at: old.opened_at,
+      latest_report,
+      is_exploring: old.is_exploring,
+      symptom: old.symptom,
+      failed: old.failed,
+      phase: old.phase,
+      once_covered: old.once_covered,
+      is_told_to_wait: old.is_told_to_wait,
+    }
+  }
+}
+
+// An incident as it was saved before it kept its latest report.
+data IncidentV1 {
+  opened_at: Moment,
+  is_exploring: Bool,
+  symptom: Text,
+  failed: List<Text>,
+  phase: Phase,
+  once_covered: List<Text> = [],
+  is_told_to_wait: Bool = false,
+}
+
+pub IncidentV1 is Bytes
 
 pub fn Incident.new(symptom: Str, now: Moment, is_exploring: Bool = false) -> Incident {
-  Incident { opened_at: now, is_exploring, symptom, failed: [], phase: :idle(since: now) }
+  Incident {
+    opened_at: now,
+    latest_report: now,
+    is_exploring,
+    symptom,
+    failed: [],
+    phase: :idle(since: now),
+  }
 }
 
 // Returns the order that's in progress, if there is one.
@@ -113,8 +161,9 @@ pub fn Incident.start(edit self, take order: Order) {
 // the symptom.
 pub fn Incident.finish(edit self, now: Moment) {
   :applying(order, is_healthy) = @phase else return
+  @latest_report = max(@latest_report, now)
   @phase = if is_healthy {
-    :probation(attempt: @attempt_at(order, now), since: now)
+    :probation(attempt: @attempt_at(order, now), since: @latest_report)
   } else {
     :watching(order, since: now)
   }
@@ -127,6 +176,7 @@ pub fn Incident.report_symptom(edit self, symptom: Str, now: Moment) -> Attempt?
   claim if result is some(attempt) { @failed.has(attempt.remedy) }
 
   @symptom = symptom
+  @latest_report = max(@latest_report, now)
   match copy @phase {
     :idle(_) | :watching(_, _) => {}
     :applying(order, _) => @phase = :applying(order, is_healthy: false)
@@ -141,13 +191,15 @@ pub fn Incident.report_symptom(edit self, symptom: Str, now: Moment) -> Attempt?
 
 // `may_wait` says that waiting hasn't been ruled out.
 pub fn Incident.report_recovery(edit self, may_wait: Bool, now: Moment) {
+  @latest_report = max(@latest_report, now)
   match @phase {
     :idle(since) => {
       attempt: Attempt? = if may_wait { @attempt_at_waiting(elapsed(since, now)) } else { none }
-      @phase = :probation(attempt, since: now)
+      @phase = :probation(attempt, since: @latest_report)
     }
     :applying(order, _) => @phase = :applying(order, is_healthy: true)
-    :watching(order, _) => @phase = :probation(attempt: @attempt_at(order, now), since: now)
+    :watching(order, _) =>
+      @phase = :probation(attempt: @attempt_at(order, now), since: @latest_report)
     :probation(_, _) => {}
   }
 }
@@ -176,6 +228,11 @@ pub fn Incident.expire_wait(edit self, wait: Duration, now: Moment) -> Attempt? 
   if wait == 0s { attempt.is_evidence = true }
   @failed.push(waiting)
   attempt
+}
+
+// Whatever is reported later, no cure comes until a whole probation after this.
+pub spec fn Incident.earliest_probation(self) -> Moment {
+  if @phase is :probation(_, since) { since } else { @latest_report }
 }
 
 pub fn Incident.has_passed(self, probation: Duration, now: Moment) -> Bool {
