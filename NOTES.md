@@ -1,29 +1,7 @@
 # Notes
 
 ## Open questions
-- **When does a remedy stop being in progress?** The spec has the user report only symptoms and
-  recoveries, but neither shows that a reinstall has stopped running, and nor does a timer. So the
-  user also calls `finish`, and the watch starts then. An order that's never finished keeps its
-  subject, and its place under the limit, for good.
-- **What if the best remedy is at its limit?** The subject is held until there's room. It isn't given
-  another remedy, since a limit on restarts would then turn an outage into a wave of reinstalls.
-- **Is a different symptom during probation a relapse?** Yes. An incident belongs to a subject, and
-  not to a symptom. Otherwise a machine that alternates between two would be restarted forever.
-- **What if a new policy drops a remedy that has failed, or what it covers?** What was ruled out
-  stays ruled out for that incident, and a remedy that's being tried keeps all that it has covered
-  since it was ordered. If the old covers were a mistake, `forget` gives the subject a fresh start.
-- **Should a wrong time be distrusted?** It's believed, though it can't begin a probation before
-  the incident's latest report. Starts that are dated next year keep their places under a rate limit
-  until then, and no call clears them.
-- **Should a damaged save be noticed?** A save has no checksum. One that's cut short is refused, but
-  a changed byte often loads as a different name, time or count.
-- **May an incident depart from the cheapest plan?** One in 20 does by default, and tries the cheapest
-  remedies first. Otherwise a remedy that the first plan leaves out may never be tried.
-- **Is a wait that the ladder didn't ask for learned from?** No, it's only tallied, as when a subject
-  is held, or recovers before the next poll. An order can cut such a wait short, so counting it would
-  make waiting look better than it is. While the plan skips waiting, only exploring checks on it.
-- **Is the time to watch learned?** No, the user gives it for each remedy. A watch that shrank would
-  never see the slow cures that could show it to be too short.
+None.
 
 ## Rules that must always hold
 1. A subject never has two remedies in progress.
@@ -36,9 +14,21 @@
 4. No remedy is ever started beyond its fleet-wide limits, even if it was out of the policy for a
    while. A rate limit of up to 1,000 starts counts all those from before I set it.
 5. An unhealthy subject isn't given up on while there's a remedy left to try.
-6. The plan is the sequence with the lowest expected cost, going by what has cured that symptom.
+6. The plan is the sequence with the lowest expected cost, going by what has cured that symptom. An
+   incident departs from it only to explore, as one in 20 does by default.
 
 ## Other rules
+- A remedy is in progress until the user calls `finish`, and its watch starts then. An order that's
+  never finished keeps its subject, and its place under the limit, for good.
+- If the best remedy is at its limit, the subject is held until there's room. It isn't given another
+  remedy, since a limit on restarts would then turn an outage into a wave of reinstalls.
+- A different symptom during probation is a relapse, since an incident belongs to a subject.
+- If a new policy drops a remedy or its covers, what was ruled out stays ruled out for that
+  incident, and a remedy that's being tried keeps all that it has covered since it was ordered. If
+  the old covers were a mistake, `forget` gives the subject a fresh start.
+- A wait that the ladder didn't ask for, as when a subject is held or recovers before the next poll,
+  is tallied but not learned from. While the plan skips waiting, only exploring checks on it.
+- The time to watch isn't learned. The user gives it for each remedy.
 - A remedy covers waiting if its watch is at least as long as the wait, or if it lists `"wait"`. Two
   remedies may cover each other.
 - Any time that a subject is left alone counts as waiting, even while it's held at a limit. If it
@@ -58,7 +48,8 @@
 - A save from before incidents kept their latest report goes by the later of an incident's first
   symptom and the start of its watch, probation or idle time, even for a probation that's under way.
   It doesn't say whether a relapse or a `next` left a subject idle, so that time counts either way.
+- A save that's cut short is refused, but a changed byte may load as a different name, time or count.
 - A tie between plans goes to waiting, and then to the remedy that's listed first.
 - A new policy's probation and wait apply to those that are under way. An order keeps its watch.
-- A save from the package's first version doesn't say what covered what, so restore it under its own
-  policy and save again before you change that. No version can read a later one's saves.
+- A save from the package's first version doesn't say what covered what, so it's restored under its
+  own policy first. No version can read a later one's saves.

@@ -69,6 +69,15 @@ test "a limit of more than 1,000 is remembered in full, even while it's lifted" 
   expect repairs.fall_ill("b", at(1h)) == held_until(24h + 100s)
 }
 
+test "raising a limit by the starts that are dated in the future gives back its room" {
+  var repairs = Ladder.new(reinstalls([RateLimit { starts: 2, per: 1h }]))
+  for subject in ["a", "b"] { expect repairs.fall_ill(subject, at(1000h)) is :start(_) }
+  expect repairs.fall_ill("c", at(0s)) == held_until(1001h)
+  repairs = Ladder.restore(reinstalls([RateLimit { starts: 4, per: 1h }]), repairs.save())
+  for subject in ["c", "d"] { expect repairs.fall_ill(subject, at(0s)) is :start(_) }
+  expect repairs.fall_ill("e", at(0s)) == held_until(1h)
+}
+
 // Each unit stands for many starts, so that a few steps reach past what a ladder remembers.
 type Units = Int where 1 <= it <= 6
 type Hours = Int where 0 <= it <= 3
