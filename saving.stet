@@ -152,6 +152,24 @@ pub proof fn restoring_carries_on(ladder: Ladder, policy: Policy) {
   claim if Ladder.restore(policy, ladder.save()) returns restored { carries_on(ladder, restored) }
 }
 
+// Under any policy, a restore keeps enough of a remedy's starts for a later limit to count.
+pub proof fn restoring_remembers_starts(
+  before: Ladder,
+  after: Ladder,
+  remedy: Text,
+  history: [Moment],
+) {
+  require carries_on(before, after), before.start_log(remedy).remembers(history)
+  claim after.start_log(remedy).remembers(history)
+
+  order_does_not_matter(before.start_log(remedy), after.start_log(remedy), history)
+}
+
+proof fn order_does_not_matter(before: StartLog, after: StartLog, history: [Moment]) {
+  require is_permutation(after.recent_starts, before.recent_starts), before.remembers(history)
+  claim after.remembers(history)
+}
+
 spec fn carries_on(before: Ladder, after: Ladder) -> Bool {
   after.orders_given == before.orders_given
     and after.experience.is_same_as(before.experience)
@@ -181,11 +199,7 @@ spec fn Ladder.start_log(self, remedy: Str) -> StartLog {
 }
 
 spec fn keeps_starts(before: StartLog, after: StartLog) -> Bool {
-  is_permutation(after.recent_starts, before.recent_starts)
-    and after.memory >= before.memory
-    and every history: List<Moment> {
-      if before.remembers(history) { after.remembers(history) }
-    }
+  is_permutation(after.recent_starts, before.recent_starts) and after.memory >= before.memory
 }
 
 spec fn is_same_incident(was: Incident, open: Incident, before: Catalog, after: Catalog) -> Bool {
