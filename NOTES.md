@@ -1,14 +1,19 @@
 # Notes
 
 ## Open questions
-None.
+1. Should a new policy's grace apply to an outage that has already ended? It does, as a new probation
+   or wait does. So a longer grace can bring back a pause that was over.
+2. Is a remedy spoiled if its watch ran out just before a pause, and no poll had noticed? It is,
+   since a watch lasts until `next` or `poll` finds that it's over.
+3. After I end an outage at or over the threshold, does removing the threshold count as being under
+   it? It does, so setting it again lets the next symptom begin an outage.
 
 ## Rules that must always hold
 1. A subject never has two remedies in progress.
 2. A remedy gets credit for a cure only once the subject has stayed healthy for the whole probation.
-   A relapse before then counts as a failure. No cure is credited until a whole probation after the
-   remedy finished, and after every symptom reported so far in that incident, even if the reports
-   came out of order.
+   A relapse before then counts as a failure, unless it's during a pause or the remedy is spoiled.
+   No cure is credited until a whole probation after the remedy finished, and after every symptom
+   reported so far in that incident, even if the reports came out of order.
 3. Within one incident, I'm never told to try a remedy that has failed, or one that's covered by a
    remedy that has failed, even if the policy has changed since.
 4. No remedy is ever started beyond its fleet-wide limits, even if it was out of the policy for a
@@ -16,6 +21,11 @@ None.
 5. An unhealthy subject isn't given up on while there's a remedy left to try.
 6. The plan is the sequence with the lowest expected cost, going by what has cured that symptom. An
    incident departs from it only to explore, as one in 20 does by default.
+7. A paused subject is never given an order.
+8. A remedy that's in progress or being watched at any point in a pause is spoiled. It never adds to
+   a tally or moves a chance, and it rules nothing out.
+9. Once its pause is over, an ill subject carries on up the ladder, with all its earlier failures and
+   under the same limits.
 
 ## Other rules
 - A remedy is in progress until the user calls `finish`, and its watch starts then. An order that's
@@ -31,8 +41,8 @@ None.
 - The time to watch isn't learned. The user gives it for each remedy.
 - A remedy covers waiting if its watch is at least as long as the wait, or if it lists `"wait"`. Two
   remedies may cover each other.
-- Any time that a subject is left alone counts as waiting, even while it's held at a limit. If it
-  recovers by itself once waiting is ruled out, nothing is credited.
+- Any time that a subject is left alone outside a pause counts as waiting, even while it's held at a
+  limit. If it recovers by itself once waiting is ruled out, nothing is credited.
 - A watch or a wait fails only when `next` or `poll` finds that it's over. A recovery that's reported
   before then counts, even if it's late.
 - A recovery during a remedy starts probation when the remedy finishes. A symptom before then cancels
@@ -50,6 +60,18 @@ None.
   It doesn't say whether a relapse or a `next` left a subject idle, so that time counts either way.
 - A save that's cut short is refused, but a changed byte may load as a different name, time or count.
 - A tie between plans goes to waiting, and then to the remedy that's listed first.
-- A new policy's probation and wait apply to those that are under way. An order keeps its watch.
+- A new policy's probation, wait and grace apply to those that are under way. An order keeps its
+  watch.
 - A save from the package's first version doesn't say what covered what, so it's restored under its
   own policy first. No version can read a later one's saves.
+- Only a member's symptom begins an outage by threshold, and a repeated one will do. Joining a group
+  or lowering its threshold doesn't.
+- A group needs no members to have a threshold or an outage. Joining twice, or leaving a group that
+  the subject isn't in, is no error.
+- A paused subject with no remedy left is `:exhausted`, even if it was the pause that ruled out
+  waiting.
+- An outage is on from the call that begins it to the call that ends it, whatever their times. After
+  that, any call that's dated before the end of the grace is inside the pause, though it doesn't
+  spoil a remedy that was ordered after the grace.
+- A grace runs from the time of the call that ended the group's last outage. If that was dated in the
+  future, the way out is to declare another and end it.
