@@ -11,6 +11,7 @@ import bytes { Bytes }
 
 import ./src/catalog { Catalog, Covers, covers_as_much }
 import ./src/experience { Experience, gains_no_cures, gains_one_cure }
+import ./src/groups { Groups }
 import ./src/incident { Incident }
 import ./src/limiter { Limiter, StartLog }
 import ./src/planner
@@ -39,6 +40,8 @@ pub type Advice =
   | watch(remedy: Text, until: Moment)
   // This remedy is next, but a fleet-wide limit doesn't allow it yet.
   | held(remedy: Text, hold: Hold)
+  // The subject is left alone because of this group's outage. `until` is none while that's on.
+  | paused(group: Text, until: Moment?)
   // The subject has recovered, and counts as cured if that lasts.
   | probation(until: Moment)
   // Every remedy has failed or is covered by one that has.
@@ -53,6 +56,8 @@ Advice is Shown {
       :watch(remedy, until) => "watching {remedy} until {until}"
       :held(remedy, :at_capacity) => "{remedy} is held until another one finishes"
       :held(remedy, :rate_limited(until)) => "{remedy} is held until {until}"
+      :paused(group, none) => "paused by {group}"
+      :paused(group, some(until)) => "paused by {group} until {until}"
       :probation(until) => "on probation until {until}"
       :exhausted => "nothing is left to try"
       :healthy => "healthy"
@@ -85,6 +90,7 @@ pub type Ladder {
   dropped_logs: Map<Text, StartLog>,
   // The key is the subject.
   incidents: Map<Text, Incident>,
+  groups: Groups,
   experience: Experience,
   orders_given: Size,
 }
@@ -121,6 +127,7 @@ pub fn Ladder.new(policy: Policy) -> Ladder fails PolicyError {
     limiters,
     dropped_logs: Map(),
     incidents: Map(),
+    groups: Groups {},
     experience: Experience.new(),
     orders_given: 0,
   }
@@ -294,6 +301,22 @@ pub fn Ladder.forget(edit self, subject: Str) fails OrderError {
   if @in_progress(subject) is not none { fail :still_in_progress }
   @incidents.swap_remove(subject)
 }
+
+// Puts a subject in a group, such as its rack or its service, until `leave_group` takes it out.
+pub fn Ladder.join_group(edit self, subject: Str, group: Str, _now: Moment) {
+  @groups.join(subject, group)
+}
+
+pub fn Ladder.leave_group(edit self, subject: Str, group: Str, _now: Moment) {
+  @groups.leave(subject, group)
+}
+
+// Pauses a group's members until `end_outage`, and for the policy's grace after that.
+pub fn Ladder.declare_outage(edit self, group: Str, now: Moment) {
+  @groups.declare_outage(group, now)
+}
+
+pub fn Ladder.end_outage(edit self, group: Str, now: Moment) { @groups.end_outage(group, now) }
 
 pub fn Ladder.in_progress(self, subject: Str) -> Order? { (try @incidents.get(subject)).order() }
 
@@ -481,6 +504,10 @@ fn Ladder.advise(edit self, subject: Str, now: Moment, edit rankings: Rankings) 
 
       ranking = rankings.get_or_insert_by(situation, () => rank(@catalog, @experience, situation))
       at = ranking.first_step(@catalog, @catalog.ruled_out(incident.failed)) else return :exhausted
+      if @groups.pause(subject, @catalog.policy.grace, now) is some(pause) {
+        return :paused(group: pause.group, until: pause.until)
+      }
+
       if @catalog.remedies[at].name == waiting {
         @incidents[subject].tell_to_wait()
         return :watch(remedy: waiting, until: since + @catalog.policy.wait)

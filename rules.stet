@@ -223,6 +223,7 @@ spec fn is_justified(advice: Advice, subject: Str, ladder: Ladder, now: Moment) 
     :held(name, hold) => open.phase is :idle(_) and any at, remedy in catalog.remedies {
       remedy.name == name and ladder.limiters[at].is_held_by(hold, now)
     }
+    :paused(_, _) => open.phase is :idle(_)
     :probation(until) =>
       open.phase is :probation(_, since) and until == since + catalog.policy.probation
     :exhausted => open.phase is :idle(_)

@@ -12,6 +12,7 @@ data Saved {
   // The first version's saves lack the fields from here on.
   covers: Covers = Map(),
   start_memories: Map<Text, Int> = Map(),
+  groups: Groups = Groups {},
 }
 
 // This has a save say which version its incidents are.
@@ -56,6 +57,7 @@ fn Ladder.snapshot(self) -> Saved {
     recent_starts: Map(),
     orders_given: @orders_given,
     covers: copy @catalog.directly_covered,
+    groups: copy @groups,
   }
 
   for remedy, log in @dropped_logs {
@@ -114,8 +116,8 @@ fn Ladder.resume(take catalog: Catalog, take state: Saved) -> Ladder {
   })
 
   dropped_logs = state.start_logs_outside(catalog)
-  Saved { incidents, experience, orders_given, .. } = take state
-  Ladder { catalog, limiters, dropped_logs, incidents, experience, orders_given }
+  Saved { incidents, groups, experience, orders_given, .. } = take state
+  Ladder { catalog, limiters, dropped_logs, incidents, groups, experience, orders_given }
 }
 
 fn carry_over_all(edit incidents: Map<Text, Incident>, earlier: Covers, catalog: Catalog) {

@@ -9,6 +9,9 @@ pub data Policy {
   probation: Duration = 30m,
   // How long a subject is given to recover by itself, when that's worth trying.
   wait: Duration = 2m,
+  // How long a group's members stay paused after its outage, so that they can come back by
+  // themselves.
+  grace: Duration = 5m,
   // What each minute that a subject is unhealthy costs, in the same unit as the remedies' costs.
   downtime_cost: F64 = 1.0,
   // The number of outcomes for a symptom after which an earlier one counts half as much. At most
@@ -47,6 +50,7 @@ pub type PolicyError =
   | bad_limit(Text)
   | bad_probation
   | bad_wait
+  | bad_grace
   | bad_downtime_cost
   | bad_half_life
   | bad_explore_every
@@ -62,6 +66,7 @@ pub PolicyError is Shown {
       :bad_limit(name) => "the limits of \"{name}\" and their periods must be more than zero"
       :bad_probation => "probation can't be negative"
       :bad_wait => "wait can't be negative"
+      :bad_grace => "grace can't be negative"
       :bad_downtime_cost => "downtime_cost must be finite and not negative"
       :bad_half_life => "half_life must be at least 1"
       :bad_explore_every => "explore_every must be at least 1"
@@ -82,6 +87,7 @@ pub fn Policy.validate(self) fails PolicyError {
 
   if @probation < 0s { fail :bad_probation }
   if @wait < 0s { fail :bad_wait }
+  if @grace < 0s { fail :bad_grace }
   if not is_cost(@downtime_cost) { fail :bad_downtime_cost }
   if @half_life < 1 { fail :bad_half_life }
   if @explore_every is some(period) and period < 1 { fail :bad_explore_every }

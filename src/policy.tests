@@ -27,6 +27,7 @@ test "times aren't negative, and counts are at least 1" {
   expect validate_remedies([Remedy { ..restart(), watch: -1s }]) fails :bad_watch("restart")
   expect Policy { remedies: [], probation: -1s }.validate() fails :bad_probation
   expect Policy { remedies: [], wait: -1s }.validate() fails :bad_wait
+  expect Policy { remedies: [], grace: -1s }.validate() fails :bad_grace
   expect Policy { remedies: [], half_life: 0 }.validate() fails :bad_half_life
   expect Policy { remedies: [], explore_every: 0 }.validate() fails :bad_explore_every
 }

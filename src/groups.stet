@@ -1,0 +1,74 @@
+// Which subjects are in which groups, and the outages that pause them. It knows nothing of
+// incidents or remedies.
+
+import bytes { Bytes }
+
+// `until` is none while the group's outage is still on.
+pub data Pause { group: Text, until: Moment? }
+
+// A group's current outage, or else its last.
+pub type Status = clear | declared(since: Moment) | ended(at: Moment)
+
+pub data Group { status: Status = :clear }
+
+fn Group.pauses(self, grace: Duration, now: Moment) -> Bool {
+  match @status {
+    :clear => false
+    :declared(_) => true
+    :ended(at) => now - at < grace
+  }
+}
+
+fn Group.pause_end(self, grace: Duration) -> Moment? {
+  if @status is :ended(at) { at + grace } else { none }
+}
+
+pub data Groups {
+  by_name: Map<Text, Group> = Map(),
+  // The names of each subject's groups.
+  memberships: Map<Text, Set<Text>> = Map(),
+}
+
+pub Groups is Bytes
+
+pub fn Groups.join(edit self, subject: Str, name: Str) {
+  @memberships.get_or_insert(subject, Set()).add(name)
+}
+
+pub fn Groups.leave(edit self, subject: Str, name: Str) {
+  edit names = @memberships.get(subject) else return
+  names.swap_remove(name)
+  if names.is_empty() { @memberships.swap_remove(subject) }
+}
+
+pub fn Groups.declare_outage(edit self, name: Str, now: Moment) {
+  edit group = @by_name.get_or_insert(name, Group {})
+  if group.status is not :declared(_) { group.status = :declared(since: now) }
+}
+
+pub fn Groups.end_outage(edit self, name: Str, now: Moment) {
+  edit group = @by_name.get(name) else return
+  if group.status is :declared(_) { group.status = :ended(at: now) }
+}
+
+// Returns the subject's pause that ends last, if it's paused.
+pub fn Groups.pause(self, subject: Str, grace: Duration, now: Moment) -> Pause? {
+  names = try @memberships.get(subject)
+  var last: Pause? = none
+  for name in names {
+    group = @by_name.get(name) else continue
+    if not group.pauses(grace, now) { continue }
+    pause = Pause { group: name, until: group.pause_end(grace) }
+    if last is some(other) and not pause.outlasts(other) { continue }
+    last = pause
+  }
+
+  last
+}
+
+// An outage that's still on counts as last, and a tie goes to the first by name.
+fn Pause.outlasts(self, other: Pause) -> Bool {
+  if @until == other.until { return @group < other.group }
+  end = @until else return true
+  other.until is some(other_end) and end > other_end
+}

@@ -1,0 +1,133 @@
+// Groups, their outages, and what a pause does to advice and to learning.
+
+import ladder { Advice, Ladder, Policy, Remedy }
+
+fn at(offset: Duration) -> Moment { Moment.epoch() + offset }
+
+fn two_remedies(wait: Duration = 0s) -> Policy {
+  Policy {
+    wait,
+    probation: 30m,
+    explore_every: none,
+    remedies: [
+      Remedy { name: "restart", cost: 10.0, watch: 5m },
+      Remedy { name: "reinstall", cost: 1000.0, covers: ["restart"], watch: 10m },
+    ],
+  }
+}
+
+fn rack(policy: Policy = two_remedies()) -> Ladder {
+  var repairs = Ladder.new(policy)
+  for subject in ["a", "b", "c"] { repairs.join_group(subject, "rack", at(0s)) }
+  repairs
+}
+
+fn Ladder.fall_ill(edit self, subjects: Str, time: Duration) {
+  for subject in subjects.words() { @report_symptom(subject, "down", at(time)) }
+}
+
+// Polls, and returns the advice in the order of the subjects' names.
+fn Ladder.advice(edit self, time: Duration) -> List<Advice> {
+  @poll(at(time)).sorted_by(each => each.0[..]).map(each => each.1)
+}
+
+fn Ladder.outage(edit self, group: Str, start: Duration, end: Duration) {
+  @declare_outage(group, at(start))
+  @end_outage(group, at(end))
+}
+
+fn paused(group: Str, until: Duration? = none) -> Advice {
+  :paused(group, until: until.map(time => at(time)))
+}
+
+// Polls, and returns the remedies that were ordered.
+fn Ladder.orders(edit self, time: Duration) -> List<Text> {
+  @advice(time).filter_map(given => if given is :start(order) { some(order.remedy) } else { none })
+}
+
+test "the advice names the group whose pause ends last" {
+  var repairs = rack()
+  repairs.join_group("a", "web", at(0s))
+  for group in ["web", "rack"] { repairs.declare_outage(group, at(0s)) }
+  repairs.fall_ill("a", 1m)
+  expect repairs.advice(1m) == [paused("rack")]
+  repairs.end_outage("rack", at(10m))
+  expect repairs.advice(11m) == [paused("web")]
+  repairs.end_outage("web", at(12m))
+  expect repairs.advice(13m) == [paused("web", until: 17m)]
+  repairs.leave_group("a", "web", at(13m))
+  expect repairs.advice(14m) == [paused("rack", until: 15m)]
+  expect repairs.orders(15m) == ["restart"]
+}
+
+test "pauses that end together go to the first by name" {
+  var repairs = Ladder.new(two_remedies())
+  for group in each(["rack", "web"], ["web", "rack"]) {
+    repairs.join_group("a", group, at(0s))
+    repairs.outage(group, 0s, 1m)
+  }
+
+  repairs.fall_ill("a", 2m)
+  expect repairs.advice(2m) == [paused("rack", until: 6m)]
+}
+
+test "joining and leaving take effect at once, and can be repeated" {
+  var repairs = rack()
+  repairs.declare_outage("web", at(0s))
+  repairs.fall_ill("a", 0s)
+  for _ in 0..2 { repairs.join_group("a", "web", at(0s)) }
+  expect repairs.advice(0s) == [paused("web")]
+  for _ in 0..each(1, 2) { repairs.leave_group("a", "web", at(0s)) }
+  expect repairs.orders(0s) == ["restart"]
+}
+
+test "membership outlasts a forgotten incident" {
+  var repairs = rack()
+  repairs.fall_ill("a", 0s)
+  repairs.forget("a")
+  repairs.declare_outage("rack", at(1m))
+  repairs.fall_ill("a", 2m)
+  expect repairs.advice(2m) == [paused("rack")]
+}
+
+test "repeating a declaration, or ending an outage that isn't there, changes nothing" {
+  var repairs = rack()
+  repairs.outage("web", 0s, 1m)
+  repairs.declare_outage("rack", at(0s))
+  saved = repairs.save()
+  repairs.declare_outage("rack", at(2m))
+  for group in ["web", "unknown"] { repairs.end_outage(group, at(2m)) }
+  expect repairs.save() == saved
+}
+
+test "a pause survives a restore, and lasts for the new policy's grace" {
+  var repairs = rack()
+  repairs.outage("rack", 0s, 10m)
+  repairs.fall_ill("a", 10m)
+  grace = each(1m, 5m, 1h)
+  repairs = Ladder.restore(Policy { ..two_remedies(), grace }, repairs.save())
+  expect repairs.advice(10m + grace - 1us) == [paused("rack", until: 10m + grace)]
+  expect repairs.orders(10m + grace) == ["restart"]
+}
+
+test "an outage that was ended in the future is put right by another" {
+  var repairs = rack()
+  repairs.outage("rack", 0s, 1000h)
+  repairs.fall_ill("a", 1h)
+  expect repairs.advice(1h) == [paused("rack", until: 1000h + 5m)]
+  repairs.outage("rack", 1h, 1h)
+  expect repairs.orders(65m) == ["restart"]
+}
+
+// The version before groups saved this, under `two_remedies()`. Both a and b fell ill and got
+// restarts at 0:00, and a's finished at 0:01.
+const older_save: [u8] = embed "without_groups.save"
+
+test "an older save loads with no groups" {
+  var repairs = Ladder.restore(two_remedies(), older_save)
+  repairs.declare_outage("rack", at(2m))
+  expect repairs.advice(6m) is [:start(order), :in_progress(_)] and order.remedy == "reinstall"
+}
+
+expect "{paused("rack")}" == "paused by rack"
+expect "{paused("rack", until: 1h)}" == "paused by rack until 1970-01-01T01:00:00.000Z"
