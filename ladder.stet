@@ -182,12 +182,14 @@ pub fn Ladder.report_symptom(edit self, subject: Str, symptom: Str, now: Moment)
   }
 
   @close_if_cured(subject, now)
+  @note_pauses(subject, now)
   if not @incidents.has(subject) {
     is_exploring = @experience.add_incident(symptom, @catalog.policy)
-    @incidents[subject] = Incident.new(symptom, now, is_exploring)
+    @incidents[subject] = Incident.new(symptom, now, is_exploring, @groups.outages_ended)
   }
 
-  if @incidents[subject].report_symptom(symptom, now) is some(relapsed) {
+  is_paused = @groups.pause(subject, @catalog.policy.grace, now) is not none
+  if @incidents[subject].report_symptom(symptom, now, is_paused) is some(relapsed) {
     @experience.add_failure(relapsed, now)
   }
 }
@@ -208,6 +210,7 @@ pub fn Ladder.report_recovery(edit self, subject: Str, now: Moment) {
   claim new_probations_follow(now, old self, self)
 
   @close_if_cured(subject, now)
+  @note_pauses(subject, now)
   edit incident = @incidents.get(subject) else return
   incident.report_recovery(may_wait(@catalog, incident), now)
 }
@@ -283,10 +286,10 @@ pub fn Ladder.finish(edit self, subject: Str, order_id: Int, now: Moment) fails 
   claim succeeds == ((old self).in_progress(subject) is some(current) and current.id == order_id)
   claim if succeeds { @in_progress(subject) is none } else { identical(self, old self) }
 
-  edit incident = @incidents.get(subject) else fail :not_in_progress
-  order = incident.order() else fail :not_in_progress
+  order = @in_progress(subject) else fail :not_in_progress
   if order.id != order_id { fail :not_in_progress }
-  incident.finish(now)
+  @note_pauses(subject, now)
+  @incidents[subject].finish(now)
   if @catalog.position(order.remedy) is some(at) { @limiters[at].finish() }
 }
 
@@ -303,11 +306,15 @@ pub fn Ladder.forget(edit self, subject: Str) fails OrderError {
 }
 
 // Puts a subject in a group, such as its rack or its service, until `leave_group` takes it out.
-pub fn Ladder.join_group(edit self, subject: Str, group: Str, _now: Moment) {
+pub fn Ladder.join_group(edit self, subject: Str, group: Str, now: Moment) {
+  // The group's past outages mustn't count, but a pause that it's in now does.
+  @note_pauses(subject, now)
   @groups.join(subject, group)
+  @note_pauses(subject, now)
 }
 
-pub fn Ladder.leave_group(edit self, subject: Str, group: Str, _now: Moment) {
+pub fn Ladder.leave_group(edit self, subject: Str, group: Str, now: Moment) {
+  @note_pauses(subject, now)
   @groups.leave(subject, group)
 }
 
@@ -381,7 +388,18 @@ fn Ladder.settle(edit self, subject: Str, now: Moment) {
   claim remembers_failures(old self, self, now)
 
   @close_if_cured(subject, now)
+  @note_pauses(subject, now)
   @expire(subject, now)
+}
+
+// An outage doesn't visit its group's members, which would be slow in a large group that keeps
+// crossing its threshold. Instead, this comes before each change to an incident's phase or to its
+// subject's groups, and applies the pauses that there have been since the last.
+fn Ladder.note_pauses(edit self, subject: Str, now: Moment) {
+  edit incident = @incidents.get(subject) else return
+  time = incident.not_before_order(now)
+  has_paused = @groups.has_paused(subject, incident.outages_seen, @catalog.policy.grace, time)
+  incident.note_pauses(has_paused, @groups.outages_ended)
 }
 
 fn Ladder.close_if_cured(edit self, subject: Str, now: Moment) {
@@ -412,8 +430,8 @@ fn Ladder.expire(edit self, subject: Str, now: Moment) {
   claim conserves_cures(old self, self, now)
 
   edit incident = @incidents.get(subject) else return
-  if incident.expire_watch(now) is some(failure) {
-    @experience.add_failure(failure, now)
+  if incident.phase is :watching(_, _) {
+    if incident.expire_watch(now) is some(failure) { @experience.add_failure(failure, now) }
   } else if may_wait(@catalog, incident)
       and incident.expire_wait(@catalog.policy.wait, now) is some(failure) {
     @experience.add_failure(failure, now)

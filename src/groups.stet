@@ -7,7 +7,11 @@ import bytes { Bytes }
 pub data Pause { group: Text, until: Moment? }
 
 // A group's current outage, or else its last.
-pub type Status = clear | declared(since: Moment) | ended(at: Moment)
+pub type Status =
+  | clear
+  | declared(since: Moment)
+  // The outages of all the groups are numbered from 1, in the order that they end.
+  | ended(at: Moment, number: Size)
 
 pub data Group { status: Status = :clear }
 
@@ -15,18 +19,19 @@ fn Group.pauses(self, grace: Duration, now: Moment) -> Bool {
   match @status {
     :clear => false
     :declared(_) => true
-    :ended(at) => now - at < grace
+    :ended(at, _) => now - at < grace
   }
 }
 
 fn Group.pause_end(self, grace: Duration) -> Moment? {
-  if @status is :ended(at) { at + grace } else { none }
+  if @status is :ended(at, _) { at + grace } else { none }
 }
 
 pub data Groups {
   by_name: Map<Text, Group> = Map(),
   // The names of each subject's groups.
   memberships: Map<Text, Set<Text>> = Map(),
+  outages_ended: Size = 0,
 }
 
 pub Groups is Bytes
@@ -48,7 +53,18 @@ pub fn Groups.declare_outage(edit self, name: Str, now: Moment) {
 
 pub fn Groups.end_outage(edit self, name: Str, now: Moment) {
   edit group = @by_name.get(name) else return
-  if group.status is :declared(_) { group.status = :ended(at: now) }
+  if group.status is not :declared(_) { return }
+  @outages_ended += 1
+  group.status = :ended(at: now, number: @outages_ended)
+}
+
+// Says whether a subject is paused, or has been through an outage since `outages_ended` was `seen`.
+pub fn Groups.has_paused(self, subject: Str, seen: Size, grace: Duration, now: Moment) -> Bool {
+  names = @memberships.get(subject) else return false
+  names.any(name => {
+    group = @by_name.get(name) else return false
+    group.pauses(grace, now) or group.status is :ended(_, number) and number > seen
+  })
 }
 
 // Returns the subject's pause that ends last, if it's paused.

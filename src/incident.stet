@@ -34,7 +34,8 @@ pub type Phase =
   | idle(since: Moment)
   | applying(order: Order, is_healthy: Bool)
   | watching(order: Order, since: Moment)
-  // There's no attempt to credit if the subject recovered by itself after waiting was ruled out.
+  // There's no attempt to credit if the remedy was spoiled, or if the subject recovered by itself
+  // after waiting was ruled out.
   | probation(attempt: Attempt?, since: Moment)
 
 pub type Incident {
@@ -46,13 +47,18 @@ pub type Incident {
   pub readonly is_exploring: Bool,
   // The one that was reported last.
   pub readonly symptom: Text,
-  // It also lists what they covered under an earlier policy, if a later one stopped saying so.
+  // It also lists what they covered under an earlier policy, if a later one stopped saying so, and
+  // waiting if a pause has ruled that out.
   pub readonly failed: List<Text>,
   pub readonly phase: Phase,
   // The same for the remedy that's being tried. These join `failed` if that remedy does.
   pub readonly once_covered: List<Text> = [],
   // The advice has been to wait, since the subject was last left idle.
   pub readonly is_told_to_wait: Bool = false,
+  // The remedy that's in progress or being watched has met a pause, so its outcome shows nothing.
+  pub readonly is_spoiled: Bool = false,
+  // How many outages had ended when `note_pauses` was last called.
+  pub readonly outages_seen: Size = 0,
 }
   claim if @phase is :probation(_, since) { since <= @latest_report }
   // No failure is forgotten.
@@ -104,7 +110,12 @@ data IncidentV1 {
 
 pub IncidentV1 is Bytes
 
-pub fn Incident.new(symptom: Str, now: Moment, is_exploring: Bool = false) -> Incident {
+pub fn Incident.new(
+  symptom: Str,
+  now: Moment,
+  is_exploring: Bool = false,
+  outages_seen: Size = 0,
+) -> Incident {
   Incident {
     opened_at: now,
     latest_report: now,
@@ -112,6 +123,7 @@ pub fn Incident.new(symptom: Str, now: Moment, is_exploring: Bool = false) -> In
     symptom,
     failed: [],
     phase: :idle(since: now),
+    outages_seen,
   }
 }
 
@@ -124,11 +136,15 @@ pub fn Incident.is_applying(self, remedy: Str) -> Bool {
   @phase is :applying(order, _) and order.remedy == remedy
 }
 
+// No recovery has been reported since the last symptom.
+pub fn Incident.is_ill(self) -> Bool { @phase is :idle(_) | :applying(_, false) | :watching(_, _) }
+
 // Returns what will count as failed if the remedy that's being tried fails.
 pub fn Incident.at_stake(self) -> List<Text> {
   claim result == @stakes()
 
   match @phase {
+    :applying(_, _) | :watching(_, _) if @is_spoiled => []
     :applying(order, _) | :watching(order, _) => [order.remedy] + @once_covered
     :probation(some(attempt), _) => [attempt.remedy] + @once_covered
     :idle(_) | :probation(none, _) => []
@@ -137,6 +153,7 @@ pub fn Incident.at_stake(self) -> List<Text> {
 
 pub spec fn Incident.stakes(self) -> [Text] {
   match @phase {
+    :applying(_, _) | :watching(_, _) if @is_spoiled => []
     :applying(order, _) | :watching(order, _) => [order.remedy] + @once_covered
     :probation(some(attempt), _) => [attempt.remedy] + @once_covered
     :idle(_) | :probation(none, _) => []
@@ -151,10 +168,24 @@ pub fn Incident.remember_covered(edit self, by_failed: [Text], by_trial: [Text])
 
 pub fn Incident.tell_to_wait(edit self) { @is_told_to_wait = true }
 
+// A call that's dated before the order can't show that its remedy met a pause.
+pub fn Incident.not_before_order(self, now: Moment) -> Moment {
+  if @phase is :applying(order, _) | :watching(order, _) { max(now, order.started_at) } else { now }
+}
+
+// `has_paused` says that the subject has been paused at some point in its present phase.
+pub fn Incident.note_pauses(edit self, has_paused: Bool, outages_ended: Size) {
+  @outages_seen = outages_ended
+  if not has_paused { return }
+  if @phase is :applying(_, _) | :watching(_, _) { @is_spoiled = true }
+  if @is_ill() { @failed.push_unique(waiting) }
+}
+
 pub fn Incident.start(edit self, take order: Order) {
   proved require @phase is :idle(_)
 
   @phase = :applying(order, is_healthy: false)
+  @is_spoiled = false
 }
 
 // Probation can't begin any sooner than this, since a remedy that's still running could be hiding
@@ -169,17 +200,25 @@ pub fn Incident.finish(edit self, now: Moment) {
   }
 }
 
-// Returns the attempt that failed, if this is a relapse.
-pub fn Incident.report_symptom(edit self, symptom: Str, now: Moment) -> Attempt? {
+// Returns the attempt that failed, if this is a relapse outside a pause.
+pub fn Incident.report_symptom(
+  edit self,
+  symptom: Str,
+  now: Moment,
+  is_paused: Bool = false,
+) -> Attempt? {
   claim @phase is not :probation(_, _)
-  claim result == if old @phase is :probation(attempt, _) { attempt } else { none }
+  claim result
+    == if old @phase is :probation(attempt, _) and not is_paused { attempt } else { none }
   claim if result is some(attempt) { @failed.has(attempt.remedy) }
 
   @symptom = symptom
   @latest_report = max(@latest_report, now)
+  if is_paused { @failed.push_unique(waiting) }
   match copy @phase {
     :idle(_) | :watching(_, _) => {}
     :applying(order, _) => @phase = :applying(order, is_healthy: false)
+    :probation(_, _) if is_paused => @end_trial(now)
     :probation(attempt, _) => {
       @fail_trial(now)
       return attempt
@@ -204,10 +243,12 @@ pub fn Incident.report_recovery(edit self, may_wait: Bool, now: Moment) {
   }
 }
 
-// Ends a watch that has run out, and returns the attempt that failed.
+// Ends a watch that has run out, and returns the attempt that failed unless it was spoiled.
 pub fn Incident.expire_watch(edit self, now: Moment) -> Attempt? {
   claim (result is not none)
-    == (old @phase is :watching(order, since) and now - since >= order.watch)
+    == (old @phase is :watching(order, since)
+      and now - since >= order.watch
+      and not old @is_spoiled)
   claim if result is some(attempt) { @failed.has(attempt.remedy) }
 
   :watching(order, since) = @phase else return none
@@ -243,12 +284,19 @@ fn Incident.fail_trial(edit self, now: Moment) {
   proved require @order() is none
 
   @failed.append(@at_stake())
+  @end_trial(now)
+}
+
+fn Incident.end_trial(edit self, now: Moment) {
+  proved require @order() is none
+
   @once_covered.clear()
   @is_told_to_wait = false
   @phase = :idle(since: now)
 }
 
-fn Incident.attempt_at(self, order: Order, end: Moment) -> Attempt {
+fn Incident.attempt_at(self, order: Order, end: Moment) -> Attempt? {
+  if @is_spoiled { return none }
   Attempt {
     symptom: order.symptom,
     remedy: order.remedy,

@@ -1,6 +1,6 @@
 // Groups, their outages, and what a pause does to advice and to learning.
 
-import ladder { Advice, Ladder, Policy, Remedy }
+import ladder { Advice, Ladder, Policy, RateLimit, Remedy, Tally }
 
 fn at(offset: Duration) -> Moment { Moment.epoch() + offset }
 
@@ -24,6 +24,17 @@ fn rack(policy: Policy = two_remedies()) -> Ladder {
 
 fn Ladder.fall_ill(edit self, subjects: Str, time: Duration) {
   for subject in subjects.words() { @report_symptom(subject, "down", at(time)) }
+}
+
+fn Ladder.recover(edit self, subjects: Str, time: Duration) {
+  for subject in subjects.words() { @report_recovery(subject, at(time)) }
+}
+
+fn Ladder.finish_orders(edit self, subjects: Str, time: Duration) {
+  for subject in subjects.words() {
+    order = @in_progress(subject) else panic("{subject} has no order")
+    @finish(subject, order.id, at(time))
+  }
 }
 
 // Polls, and returns the advice in the order of the subjects' names.
@@ -117,6 +128,140 @@ test "an outage that was ended in the future is put right by another" {
   expect repairs.advice(1h) == [paused("rack", until: 1000h + 5m)]
   repairs.outage("rack", 1h, 1h)
   expect repairs.orders(65m) == ["restart"]
+}
+
+test "waiting is neither credited nor blamed for a subject that's ill during a pause" {
+  var repairs = rack(two_remedies(wait: 2m))
+  repairs.declare_outage("rack", at(0s))
+  repairs.fall_ill("a b z", 1m)
+  expect repairs.advice(10m) is [a, b, :start(order)]
+    and order.remedy == "restart"
+    and a == paused("rack")
+    and b == paused("rack")
+  repairs.end_outage("rack", at(3h))
+  repairs.recover("a", 3h + 2m)
+  expect repairs.advice(3h + 4m)[1] == paused("rack", until: 3h + 5m)
+  expect repairs.advice(3h + 5m)[1] is :start(order) and order.remedy == "restart"
+  expect repairs.advice(3h + 32m)[0] == :healthy
+  expect repairs.tally("down", "wait") == Tally { failures: 1 }
+}
+
+test "a spoiled remedy gets its watch, rules nothing out and counts toward its limits" {
+  is_limited = each(false, true)
+  var policy = two_remedies()
+  if is_limited {
+    policy.remedies[1].rate_limits = [RateLimit { starts: 1, per: 1h }]
+  }
+
+  var repairs = rack(policy)
+  repairs.fall_ill("a", 0s)
+  expect repairs.orders(0s) == ["restart"]
+  repairs.finish_orders("a", 0s)
+  expect repairs.orders(5m) == ["reinstall"]
+  repairs.declare_outage("rack", at(10m))
+  expect repairs.advice(12m) is [:in_progress(order)] and order.remedy == "reinstall"
+  repairs.end_outage("rack", at(15m))
+  repairs.finish_orders("a", 40m)
+  expect repairs.advice(45m) == [:watch(remedy: "reinstall", until: at(50m))]
+  if is_limited {
+    expect repairs.advice(50m) == [:held(remedy: "reinstall", hold: :rate_limited(until: at(65m)))]
+  } else {
+    expect repairs.orders(50m) == ["reinstall"]
+  }
+
+  expect repairs.tally("down", "restart") == Tally { failures: 1 }
+  expect repairs.tally("down", "reinstall") == Tally {}
+}
+
+test "an earlier probation goes on, and a symptom fails it only outside the pause" {
+  var repairs = rack()
+  repairs.fall_ill("a b c", 0s)
+  expect repairs.orders(0s) == ["restart", "restart", "restart"]
+  repairs.finish_orders("a b c", 1m)
+  repairs.recover("a b c", 2m)
+  repairs.outage("rack", 10m, 15m)
+  repairs.fall_ill("a", 19m)
+  repairs.fall_ill("b", 20m)
+  expect repairs.advice(20m) is [:start(a), :start(b), :probation(until)]
+    and a.remedy == "restart"
+    and b.remedy == "reinstall"
+    and until == at(32m)
+  expect repairs.advice(32m)[2] == :healthy
+  expect repairs.tally("down", "restart") == Tally { cures: 1, failures: 1 }
+}
+
+// "a" is being restarted, since 0:00.
+fn restarting(policy: Policy = two_remedies()) -> Ladder {
+  var repairs = rack(policy)
+  repairs.fall_ill("a", 0s)
+  expect repairs.orders(0s) == ["restart"]
+  repairs
+}
+
+test "a pause spoils a remedy even if no call about its subject falls inside it" {
+  var repairs = restarting(Policy { ..two_remedies(), grace: 0s })
+  is_watched = each(false, true)
+  if is_watched { repairs.finish_orders("a", 1m) }
+  match each("declared", "left", "joined", "restored") {
+    "declared" => repairs.outage("rack", 2m, 2m)
+    "left" => {
+      repairs.outage("rack", 2m, 2m)
+      repairs.leave_group("a", "rack", at(3m))
+    }
+    "joined" => {
+      repairs.declare_outage("web", at(0s))
+      repairs.join_group("a", "web", at(2m))
+      repairs.leave_group("a", "web", at(2m))
+    }
+    else => {
+      repairs.outage("rack", 2m, 2m)
+      repairs = Ladder.restore(two_remedies(), repairs.save())
+    }
+  }
+
+  if not is_watched { repairs.finish_orders("a", 10m) }
+  outcome = each("cure", "relapse", "no change")
+  if outcome != "no change" { repairs.recover("a", 11m) }
+  if outcome == "relapse" { repairs.fall_ill("a", 12m) }
+  if outcome == "cure" {
+    expect repairs.advice(40m) == [:probation(until: at(41m))] and repairs.advice(41m) == [:healthy]
+  } else {
+    expect repairs.orders(41m) == ["restart"]
+  }
+
+  expect repairs.tally("down", "restart") == Tally {}
+}
+
+test "an outage from before a subject joined, or before its order, spoils nothing" {
+  var repairs = restarting()
+  repairs.outage("web", 1m, 2m)
+  repairs.join_group("a", "web", at(7m))
+  repairs.join_group("z", "web", at(7m))
+  repairs.fall_ill("z", 6m)
+  expect repairs.orders(7m) == ["restart"]
+  repairs.finish_orders("a z", 8m)
+
+  // This one arrives late, and is dated inside the pause.
+  repairs.fall_ill("z", 3m)
+  expect repairs.orders(13m) == ["reinstall", "reinstall"]
+}
+
+test "a remedy that's ordered again after a pause counts" {
+  var repairs = restarting()
+  repairs.outage("rack", 1m, 2m)
+  repairs.finish_orders("a", 2m)
+  expect repairs.orders(7m) == ["restart"]
+  repairs.finish_orders("a", 7m)
+  expect repairs.orders(12m) == ["reinstall"]
+  expect repairs.tally("down", "restart") == Tally { failures: 1 }
+}
+
+test "a paused subject that has nothing left is still exhausted" {
+  var repairs = restarting(Policy { ..two_remedies(), remedies: [two_remedies().remedies[0]] })
+  repairs.finish_orders("a", 0s)
+  expect repairs.advice(5m) == [:exhausted]
+  repairs.declare_outage("rack", at(6m))
+  expect repairs.advice(6m) == [:exhausted]
 }
 
 // The version before groups saved this, under `two_remedies()`. Both a and b fell ill and got
