@@ -11,7 +11,7 @@ import bytes { Bytes }
 
 import ./src/catalog { Catalog, Covers, covers_as_much }
 import ./src/experience { Experience, gains_no_cures, gains_one_cure }
-import ./src/groups { Groups }
+import ./src/groups { Groups, Threshold }
 import ./src/incident { Incident }
 import ./src/limiter { Limiter, StartLog }
 import ./src/planner
@@ -23,6 +23,7 @@ pub type RateLimit = policy.RateLimit
 pub type PolicyError = policy.PolicyError
 pub type Order = incident.Order
 pub type Hold = limiter.Hold
+pub type Outage = groups.Outage
 pub type Plan = planner.Plan
 pub type Step = planner.Step
 pub type Tally = experience.Tally
@@ -74,6 +75,12 @@ OrderError is Shown {
       :still_in_progress => "the subject has a remedy in progress"
     }
   }
+}
+
+pub data BadThreshold {}
+
+BadThreshold is Shown {
+  fn text(self) -> Text { "a threshold must be at least 2" }
 }
 
 pub data UnreadableSave {}
@@ -188,6 +195,7 @@ pub fn Ladder.report_symptom(edit self, subject: Str, symptom: Str, now: Moment)
     @incidents[subject] = Incident.new(symptom, now, is_exploring, @groups.outages_ended)
   }
 
+  @groups.note_symptom(subject, now)
   is_paused = @groups.pause(subject, @catalog.policy.grace, now) is not none
   if @incidents[subject].report_symptom(symptom, now, is_paused) is some(relapsed) {
     @experience.add_failure(relapsed, now)
@@ -213,6 +221,7 @@ pub fn Ladder.report_recovery(edit self, subject: Str, now: Moment) {
   @note_pauses(subject, now)
   edit incident = @incidents.get(subject) else return
   incident.report_recovery(may_wait(@catalog, incident), now)
+  @groups.note_not_ill(subject)
 }
 
 // Returns what to do about a subject. If that's `:start`, the remedy is in progress from now on.
@@ -232,6 +241,7 @@ pub fn Ladder.next(edit self, subject: Str, now: Moment) -> Advice {
       == (old @limiters)[at].all_starts + if result.starts(remedy.name) { [now] } else { [] }
   }
 
+  @groups.review(subject, now)
   @settle(subject, now)
   @experience.catch_up(@catalog.policy, now)
   var rankings = Rankings()
@@ -266,6 +276,7 @@ pub fn Ladder.poll(edit self, now: Moment) -> List<(Text, Advice)> {
   }
 
   subjects = @incidents.keys().sorted_by(subject => @incidents[subject].opened_at)
+  @groups.review_all(now)
   @settle_all(subjects, now)
   @experience.catch_up(@catalog.policy, now)
   prove every subject: Text { follows_time(subject, old self, self, now, may_start: false) }
@@ -299,17 +310,18 @@ pub fn Ladder.forget(edit self, subject: Str) fails OrderError {
   claim leaves_others_alone(subject, old self, self)
   claim succeeds == ((old self).in_progress(subject) is none)
   claim if succeeds { not @incidents.has(subject) } else { identical(self, old self) }
-  claim identical(self, Ladder { ..old self, incidents: @incidents })
+  claim identical(self, Ladder { ..old self, incidents: @incidents, groups: @groups })
 
   if @in_progress(subject) is not none { fail :still_in_progress }
   @incidents.swap_remove(subject)
+  @groups.note_not_ill(subject)
 }
 
 // Puts a subject in a group, such as its rack or its service, until `leave_group` takes it out.
 pub fn Ladder.join_group(edit self, subject: Str, group: Str, now: Moment) {
   // The group's past outages mustn't count, but a pause that it's in now does.
   @note_pauses(subject, now)
-  @groups.join(subject, group)
+  @groups.join(subject, group, is_ill: @incidents.get(subject) is some(open) and open.is_ill())
   @note_pauses(subject, now)
 }
 
@@ -318,12 +330,25 @@ pub fn Ladder.leave_group(edit self, subject: Str, group: Str, now: Moment) {
   @groups.leave(subject, group)
 }
 
-// Pauses a group's members until `end_outage`, and for the policy's grace after that.
+// Has a symptom begin an outage if it leaves this many of a group's members ill. That outage ends
+// when `poll`, or `next` for a member, finds fewer. With none, the group has no threshold.
+pub fn Ladder.set_threshold(edit self, group: Str, threshold: Int?) fails BadThreshold {
+  if threshold is some(least) and least < 2 { fail BadThreshold {} }
+  @groups.set_threshold(group, threshold.map(least => Threshold(least)))
+}
+
+// Pauses a group's members until `end_outage`, and for the policy's grace after that. If a symptom
+// has already begun an outage, it lasts until then too.
 pub fn Ladder.declare_outage(edit self, group: Str, now: Moment) {
   @groups.declare_outage(group, now)
 }
 
+// Ends an outage of either kind. If the group is at or over its threshold, no symptom begins
+// another until it has been under.
 pub fn Ladder.end_outage(edit self, group: Str, now: Moment) { @groups.end_outage(group, now) }
+
+// Returns the outages that are on, in the order of their groups' names.
+pub fn Ladder.outages(self) -> List<Outage> { @groups.outages() }
 
 pub fn Ladder.in_progress(self, subject: Str) -> Order? { (try @incidents.get(subject)).order() }
 

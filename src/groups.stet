@@ -1,7 +1,10 @@
-// Which subjects are in which groups, and the outages that pause them. It knows nothing of
-// incidents or remedies.
+// Which subjects are in which groups, and the outages that pause them. It's told who is ill, and
+// knows nothing else of incidents.
 
 import bytes { Bytes }
+
+// An outage that's on, with the number of its group's members that are ill.
+pub data Outage { group: Text, since: Moment, ill: Size }
 
 // `until` is none while the group's outage is still on.
 pub data Pause { group: Text, until: Moment? }
@@ -10,15 +13,59 @@ pub data Pause { group: Text, until: Moment? }
 pub type Status =
   | clear
   | declared(since: Moment)
+  // A symptom began it, and it ends when too few members are found to be ill.
+  | detected(since: Moment)
   // The outages of all the groups are numbered from 1, in the order that they end.
   | ended(at: Moment, number: Size)
 
-pub data Group { status: Status = :clear }
+pub type Threshold = Int where it >= 2
+
+pub data Group {
+  status: Status = :clear,
+  threshold: Threshold? = none,
+  ill: Set<Text> = Set(),
+  // The user ended an outage at or over the threshold, and the group hasn't been under it since.
+  is_overruled: Bool = false,
+}
+
+fn Group.outage_start(self) -> Moment? {
+  if @status is :declared(since) | :detected(since) { since } else { none }
+}
+
+fn Group.is_at_threshold(self) -> Bool { @threshold is some(least) and @ill.size >= least }
+
+fn Group.rearm_if_under(edit self) {
+  if not @is_at_threshold() { @is_overruled = false }
+}
+
+fn Group.note_symptom(edit self, subject: Str, now: Moment) {
+  @ill.add(subject)
+  if @is_at_threshold() and not @is_overruled and @outage_start() is none {
+    @status = :detected(since: now)
+  }
+}
+
+fn Group.remove_ill(edit self, subject: Str) {
+  @ill.swap_remove(subject)
+  @rearm_if_under()
+}
+
+fn Group.end_outage(edit self, edit outages_ended: Size, now: Moment) {
+  outages_ended += 1
+  @status = :ended(at: now, number: outages_ended)
+  @is_overruled = @is_at_threshold()
+}
+
+fn Group.review(edit self, edit outages_ended: Size, now: Moment) {
+  if @status is :detected(_) and not @is_at_threshold() { @end_outage(edit outages_ended, now) }
+}
+
+fn Group.is_blank(self) -> Bool { @status is :clear and @threshold is none and @ill.is_empty() }
 
 fn Group.pauses(self, grace: Duration, now: Moment) -> Bool {
   match @status {
     :clear => false
-    :declared(_) => true
+    :declared(_) | :detected(_) => true
     :ended(at, _) => now - at < grace
   }
 }
@@ -28,6 +75,7 @@ fn Group.pause_end(self, grace: Duration) -> Moment? {
 }
 
 pub data Groups {
+  // A group that's blank may be missing from this, even if it has members.
   by_name: Map<Text, Group> = Map(),
   // The names of each subject's groups.
   memberships: Map<Text, Set<Text>> = Map(),
@@ -36,26 +84,70 @@ pub data Groups {
 
 pub Groups is Bytes
 
-pub fn Groups.join(edit self, subject: Str, name: Str) {
+pub fn Groups.join(edit self, subject: Str, name: Str, is_ill: Bool) {
   @memberships.get_or_insert(subject, Set()).add(name)
+  if is_ill { @by_name.get_or_insert(name, Group {}).ill.add(subject) }
 }
 
 pub fn Groups.leave(edit self, subject: Str, name: Str) {
   edit names = @memberships.get(subject) else return
   names.swap_remove(name)
   if names.is_empty() { @memberships.swap_remove(subject) }
+  if edit @by_name.get(name) is some(group) { group.remove_ill(subject) }
+}
+
+// Counts a subject as ill, and begins an outage in each of its groups that's then at its threshold.
+pub fn Groups.note_symptom(edit self, subject: Str, now: Moment) {
+  names = @memberships.get(subject) else return
+  for name in names {
+    @by_name.get_or_insert(name, Group {}).note_symptom(subject, now)
+  }
+}
+
+pub fn Groups.note_not_ill(edit self, subject: Str) {
+  names = @memberships.get(subject) else return
+  for name in names {
+    if edit @by_name.get(name) is some(group) { group.remove_ill(subject) }
+  }
+}
+
+pub fn Groups.set_threshold(edit self, name: Str, threshold: Threshold?) {
+  edit group = @by_name.get_or_insert(name, Group {})
+  group.threshold = threshold
+  group.rearm_if_under()
 }
 
 pub fn Groups.declare_outage(edit self, name: Str, now: Moment) {
   edit group = @by_name.get_or_insert(name, Group {})
-  if group.status is not :declared(_) { group.status = :declared(since: now) }
+  group.status = :declared(since: group.outage_start() else now)
 }
 
 pub fn Groups.end_outage(edit self, name: Str, now: Moment) {
   edit group = @by_name.get(name) else return
-  if group.status is not :declared(_) { return }
-  @outages_ended += 1
-  group.status = :ended(at: now, number: @outages_ended)
+  if group.outage_start() is not none { group.end_outage(edit @outages_ended, now) }
+}
+
+// Ends the detected outage of each of a subject's groups that's no longer at its threshold.
+pub fn Groups.review(edit self, subject: Str, now: Moment) {
+  names = @memberships.get(subject) else return
+  for name in names {
+    if edit @by_name.get(name) is some(group) { group.review(edit @outages_ended, now) }
+  }
+}
+
+// Does the same for every group, and frees those that there's nothing to remember about.
+pub fn Groups.review_all(edit self, now: Moment) {
+  for _, edit group in @by_name { group.review(edit @outages_ended, now) }
+  @by_name.retain((_, group) => not group.is_blank())
+}
+
+pub fn Groups.outages(self) -> List<Outage> {
+  @by_name
+    .filter_map((name, group) => {
+      since = try group.outage_start()
+      some(Outage { group: name, since, ill: group.ill.size })
+    })
+    .sorted_by(outage => outage.group[..])
 }
 
 // Says whether a subject is paused, or has been through an outage since `outages_ended` was `seen`.

@@ -1,6 +1,6 @@
 // Groups, their outages, and what a pause does to advice and to learning.
 
-import ladder { Advice, Ladder, Policy, RateLimit, Remedy, Tally }
+import ladder { Advice, BadThreshold, Ladder, Outage, Policy, RateLimit, Remedy, Tally }
 
 fn at(offset: Duration) -> Moment { Moment.epoch() + offset }
 
@@ -16,8 +16,9 @@ fn two_remedies(wait: Duration = 0s) -> Policy {
   }
 }
 
-fn rack(policy: Policy = two_remedies()) -> Ladder {
+fn rack(policy: Policy = two_remedies(), threshold: Int? = none) -> Ladder {
   var repairs = Ladder.new(policy)
+  repairs.set_threshold("rack", threshold)
   for subject in ["a", "b", "c"] { repairs.join_group(subject, "rack", at(0s)) }
   repairs
 }
@@ -264,6 +265,128 @@ test "a paused subject that has nothing left is still exhausted" {
   expect repairs.advice(6m) == [:exhausted]
 }
 
+fn rack_outage(since: Duration, ill: Size) -> Outage {
+  Outage { group: "rack", since: at(since), ill }
+}
+
+test "an outage begins at the threshold, and ends when a poll finds fewer ill" {
+  var repairs = rack(threshold: 3)
+  repairs.fall_ill("a b", 0s)
+  expect repairs.orders(0s) == ["restart", "restart"]
+  repairs.finish_orders("a b", 1m)
+  repairs.fall_ill("c", 2m)
+  expect repairs.outages() == [rack_outage(since: 2m, ill: 3)]
+  watched: Advice = :watch(remedy: "restart", until: at(6m))
+  expect repairs.advice(3m) == [watched, watched, paused("rack")]
+  expect repairs.advice(6m) == [paused("rack"), paused("rack"), paused("rack")]
+  repairs.recover("a b", 1h)
+  expect repairs.advice(61m)[2] == paused("rack", until: 66m) and repairs.outages().is_empty()
+  expect repairs.advice(66m)[2] is :start(order) and order.remedy == "restart"
+  expect repairs.advice(90m) is [:healthy, :healthy, _]
+  expect repairs.tally("down", "restart") == Tally {}
+}
+
+test "once I end an outage, the group has to go under its threshold before another" {
+  var repairs = rack(threshold: 2)
+  expect repairs.set_threshold("rack", each(1, 0, -1)) fails BadThreshold {}
+  repairs.fall_ill("a b", 0s)
+  repairs.end_outage("rack", at(10m))
+  repairs.fall_ill("a b", 12m)
+  expect repairs.outages().is_empty()
+  expect repairs.orders(15m) == ["restart", "restart"]
+  repairs.recover("a", 16m)
+  repairs.fall_ill("c", 17m)
+  expect repairs.advice(17m)[2] == paused("rack")
+  expect repairs.outages() == [rack_outage(since: 17m, ill: 2)]
+}
+
+test "a declaration makes an outage last, even after a restore" {
+  var repairs = rack(threshold: 2)
+  repairs.fall_ill("a", 0s)
+  expect repairs.orders(0s) == ["restart"]
+  repairs.fall_ill("b", 1m)
+  repairs.declare_outage("rack", at(2m))
+  repairs = Ladder.restore(two_remedies(), repairs.save())
+  repairs.recover("b", 3m)
+  repairs.finish_orders("a", 4m)
+  repairs.recover("a", 5m)
+  expect repairs.advice(35m) == [:healthy, :healthy]
+  expect repairs.tally("down", "restart") == Tally {}
+  expect repairs.outages() == [rack_outage(since: 1m, ill: 0)]
+}
+
+test "a switch that takes 300 machines down causes no order, and teaches nothing" {
+  policy = two_remedies(wait: 2m)
+  var repairs = Ladder.new(policy)
+  machines = List.filled_by(300, number => "machine-{number}")
+  for machine in machines { repairs.join_group(machine, "switch", at(0s)) }
+  repairs.set_threshold("switch", 10)
+  for minute in 0..=240 {
+    if minute == 0 { repairs.fall_ill(machines.join(" "), 0s) }
+    if minute == 180 { repairs.recover(machines.join(" "), 3h) }
+    expect repairs.orders(minute * 1m).is_empty()
+  }
+
+  expect machines.all(machine => repairs.next(machine, at(4h)) == :healthy)
+  for remedy in ["wait", "restart", "reinstall"] {
+    expect repairs.tally("down", remedy) == Tally {}
+  }
+
+  expect repairs.plan("down") == Ladder.new(policy).plan("down")
+}
+
+// Leaves "rack" under its threshold of 2, or without one, while "a" stays ill.
+fn Ladder.go_under(edit self, how: Str, time: Duration) {
+  match how {
+    "recovery" => @recover("b", time)
+    "forget" => @forget("b")
+    "leave" => @leave_group("b", "rack", at(time))
+    "raise" => @set_threshold("rack", 3)
+    else => @set_threshold("rack", none)
+  }
+}
+
+test "asking about a member, even a healthy one, ends an outage that's under its threshold" {
+  var repairs = rack(threshold: 2)
+  repairs.fall_ill("a b", 0s)
+  repairs.go_under(each("recovery", "forget", "leave", "raise", "remove"), 1m)
+  expect repairs.next("z", at(2m)) == :healthy and repairs.outages().size == 1
+  expect repairs.next("c", at(3m)) == :healthy and repairs.outages().is_empty()
+  expect repairs.next("a", at(4m)) == paused("rack", until: 8m)
+}
+
+test "any moment under the threshold lets a symptom begin an outage again" {
+  var repairs = rack(threshold: 2)
+  repairs.fall_ill("a b", 0s)
+  repairs.end_outage("rack", at(1m))
+  repairs.go_under(each("recovery", "forget", "leave", "raise", "remove"), 2m)
+  repairs.set_threshold("rack", 2)
+  repairs.fall_ill("c", 3m)
+  expect repairs.outages() is [outage] and outage.since == at(3m)
+}
+
+test "only a member's symptom begins an outage, and outages are listed by name" {
+  var repairs = rack()
+  repairs.declare_outage("web", at(0s))
+  repairs.fall_ill("a z", 0s)
+  repairs.join_group("z", "rack", at(1m))
+  repairs.set_threshold("rack", 2)
+  repairs.fall_ill("y", 1m)
+  repairs.declare_outage("dns", at(1m))
+  expect repairs.outages().map(outage => outage.group) == ["dns", "web"]
+  repairs.fall_ill("a", 2m)
+  expect repairs.outages() is [_, outage, _] and outage == rack_outage(since: 2m, ill: 2)
+}
+
+test "the relapse that begins an outage is inside the pause" {
+  var repairs = restarting()
+  repairs.set_threshold("rack", 2)
+  repairs.finish_orders("a", 1m)
+  repairs.recover("a", 2m)
+  repairs.fall_ill("b a", 3m)
+  expect repairs.tally("down", "restart") == Tally {}
+}
+
 // The version before groups saved this, under `two_remedies()`. Both a and b fell ill and got
 // restarts at 0:00, and a's finished at 0:01.
 const older_save: [u8] = embed "without_groups.save"
@@ -276,3 +399,4 @@ test "an older save loads with no groups" {
 
 expect "{paused("rack")}" == "paused by rack"
 expect "{paused("rack", until: 1h)}" == "paused by rack until 1970-01-01T01:00:00.000Z"
+expect "{BadThreshold {}}" == "a threshold must be at least 2"
