@@ -1,8 +1,10 @@
 // Drives a ladder with generated calls for several subjects at once, while an auditor checks each
 // answer against the rules. The auditor knows only the calls, their answers, and what `plan` shows.
 
-import ladder { Advice, Hold, Ladder, Order, Policy, RateLimit, Remedy, Tally }
+import ladder { Advice, BadThreshold, Hold, Ladder, Order, Policy, RateLimit, Remedy, Tally }
 import random
+
+import ./outage_model { Model }
 
 // The policies that a ladder is restored under. It's made with the first.
 type Version = original | trimmed | loosened | tightened
@@ -29,13 +31,13 @@ fn Version.policy(self) -> Policy {
         watch: 1m,
       })
 
-      Policy { ..base, remedies, probation: 3m, wait: 4m }
+      Policy { ..base, remedies, probation: 3m, wait: 4m, grace: 0s }
     }
     :tightened => {
       reconnect.max_at_once = 1
       clean.covers = ["restart"]
       clean.rate_limits = [RateLimit { starts: 1, per: 15m }, RateLimit { starts: 2, per: 2h }]
-      Policy { ..base, remedies: [reconnect, clean, restart], probation: 9m }
+      Policy { ..base, remedies: [reconnect, clean, restart], probation: 9m, grace: 8m }
     }
   }
 }
@@ -71,10 +73,23 @@ data Case {
   // What the failure of the remedy on trial would rule out.
   at_stake: Set<Text> = Set(),
   ruled_out: Set<Text> = Set(),
+  ordered_at: Moment = Moment.epoch(),
+  // The remedy on trial is to be neither credited nor blamed.
+  is_spoiled: Bool = false,
+}
+
+fn Case.has_remedy_under_way(self) -> Bool {
+  @running is not none or @on_trial is not none and @healthy_since is none
+}
+
+fn Case.pause(edit self) {
+  if @has_remedy_under_way() { @is_spoiled = true }
+  if @healthy_since is none { @ruled_out.add("wait") }
 }
 
 fn Case.put_on_trial(edit self, remedy: Str, version: Version) {
   @on_trial = (@symptom, remedy)
+  @is_spoiled = false
   @at_stake = Set()
   @at_stake.add(remedy)
   add_covered(edit @at_stake, version)
@@ -88,6 +103,34 @@ data Auditor {
   orders: List<Order> = [],
   cures: List<(Text, Text)> = [],
   failures: List<(Text, Text)> = [],
+  model: Model = Model {},
+  // The trials that ended with neither a cure nor a failure.
+  spoiled: Int = 0,
+}
+
+fn Auditor.ill(self) -> List<Text> {
+  @cases.keys().filter(subject => @cases[subject].healthy_since is none)
+}
+
+fn Auditor.pause(self, subject: Str, now: Moment) -> Advice? {
+  @model.pause(subject, @policy.grace, now)
+}
+
+// Runs for each call about a subject.
+fn Auditor.see_time(edit self, subject: Str, now: Moment) {
+  case = @cases.get(subject) else return
+  if @pause(subject, now) is none { return }
+  if case.has_remedy_under_way() and @pause(subject, case.ordered_at) is none { return }
+  @cases[subject].pause()
+}
+
+// Runs after every call, so an outage reaches all its members at once.
+fn Auditor.check_outages(edit self, repairs: Ladder) {
+  @model.see_counts(@ill())
+  expect repairs.outages() == @model.outages(@ill())
+  for subject, edit case in @cases {
+    if @model.is_in_outage(subject) { case.pause() }
+  }
 }
 
 fn Auditor.close_if_cured(edit self, subject: Str, now: Moment) {
@@ -95,7 +138,10 @@ fn Auditor.close_if_cured(edit self, subject: Str, now: Moment) {
   if case.running is none
       and case.healthy_since is some(since)
       and now - since >= @policy.probation {
-    if case.on_trial is some(trial) { @cures.push(trial) }
+    if case.on_trial is some(trial) {
+      if case.is_spoiled { @spoiled += 1 } else { @cures.push(trial) }
+    }
+
     @cases.swap_remove(subject)
   }
 }
@@ -103,8 +149,12 @@ fn Auditor.close_if_cured(edit self, subject: Str, now: Moment) {
 fn Auditor.blame(edit self, subject: Str) {
   edit case = @cases[subject]
   trial = case.on_trial.take() else return
-  case.ruled_out.add_all(case.at_stake)
-  @failures.push(trial)
+  if case.is_spoiled {
+    @spoiled += 1
+  } else {
+    case.ruled_out.add_all(case.at_stake)
+    @failures.push(trial)
+  }
 }
 
 fn Auditor.see_symptom(edit self, subject: Str, symptom: Str, now: Moment) {
@@ -115,10 +165,16 @@ fn Auditor.see_symptom(edit self, subject: Str, symptom: Str, now: Moment) {
     @cases[subject] = Case { symptom, is_exploring, left_at: now }
   }
 
+  @see_time(subject, now)
+  was_healthy = @cases[subject].healthy_since.take() is not none
+  @model.see_symptom(subject, @ill(), now)
+  is_paused = @pause(subject, now) is not none
   edit case = @cases[subject]
   case.symptom = symptom
   case.reports.push(now)
-  if case.healthy_since.take() is not none and case.running is none {
+  if is_paused { case.ruled_out.add("wait") }
+  if was_healthy and case.running is none {
+    if is_paused { case.is_spoiled = true }
     case.left_at = now
     @blame(subject)
   }
@@ -126,6 +182,7 @@ fn Auditor.see_symptom(edit self, subject: Str, symptom: Str, now: Moment) {
 
 fn Auditor.see_recovery(edit self, subject: Str, now: Moment) {
   @close_if_cured(subject, now)
+  @see_time(subject, now)
   edit case = @cases.get(subject) else return
   case.reports.push(now)
   if case.healthy_since is none { case.healthy_since = case.reports.max() }
@@ -135,6 +192,7 @@ fn Auditor.see_recovery(edit self, subject: Str, now: Moment) {
 }
 
 fn Auditor.see_finish(edit self, subject: Str, now: Moment) {
+  @see_time(subject, now)
   edit case = @cases[subject]
   case.running = none
   case.left_at = now
@@ -192,6 +250,7 @@ fn Auditor.best_remedy(self, case: Case, repairs: Ladder) -> Text? {
 
 fn Auditor.check_advice(edit self, repairs: Ladder, subject: Str, advice: Advice, now: Moment) {
   @close_if_cured(subject, now)
+  @see_time(subject, now)
   @blame_if_overdue(subject, now)
   case = copy @cases.get(subject) else {
     expect advice == :healthy
@@ -204,6 +263,8 @@ fn Auditor.check_advice(edit self, repairs: Ladder, subject: Str, advice: Advice
     expect advice == :probation(until: since + @policy.probation)
   } else if case.on_trial is some((_, remedy)) {
     expect advice == :watch(remedy, until: case.left_at + case.watch)
+  } else if @pause(subject, now) is some(paused) and @best_remedy(case, repairs) is not none {
+    expect advice == paused
   } else {
     expect proposed_remedy(advice) == @best_remedy(case, repairs)
     @check_proposal(subject, case, advice, now)
@@ -234,6 +295,7 @@ fn Auditor.check_proposal(edit self, subject: Str, case: Case, advice: Advice, n
       @orders.push(order)
       @cases[subject].running = order
       @cases[subject].watch = order.watch
+      @cases[subject].ordered_at = now
       @cases[subject].put_on_trial(order.remedy, @version)
     }
     :held(remedy, hold) => expect not case.ruled_out.has(remedy) and @hold(remedy, now) == hold
@@ -256,6 +318,40 @@ type Call =
   | forget(Subject)
   | poll
   | restore(Version)
+  | group(GroupName, GroupCall)
+
+type GroupName = rack | web
+type Threshold = Int where 1 <= it <= 3
+type GroupCall = join(Subject) | leave(Subject) | threshold(Threshold?) | declare | end
+
+fn Auditor.call_group(edit self, edit repairs: Ladder, name: Str, call: GroupCall, now: Moment) {
+  match call {
+    :join(subject) => {
+      repairs.join_group(subject.name, name, now)
+      @model.group(name).members.add(subject.name)
+      @see_time(subject.name, now)
+    }
+    :leave(subject) => {
+      repairs.leave_group(subject.name, name, now)
+      @see_time(subject.name, now)
+      @model.group(name).members.swap_remove(subject.name)
+    }
+    :threshold(some(1)) => expect repairs.set_threshold(name, 1) fails BadThreshold {}
+    :threshold(threshold) => {
+      repairs.set_threshold(name, threshold)
+      @model.group(name).threshold = threshold
+    }
+    :declare => {
+      repairs.declare_outage(name, now)
+      @model.group(name).declare(now)
+    }
+    :end => {
+      repairs.end_outage(name, now)
+      ill = @ill()
+      @model.group(name).end(ill, now)
+    }
+  }
+}
 
 // Each call is dated some minutes after the one before it, or earlier if that's negative.
 fn audit(calls: [(Int, Call)]) -> Auditor {
@@ -273,6 +369,7 @@ fn audit(calls: [(Int, Call)]) -> Auditor {
       }
       :next(subject) => {
         advice = repairs.next(subject.name, now)
+        auditor.model.see_question(subject.name, auditor.ill(), now)
         auditor.check_advice(repairs, subject.name, advice, now)
       }
       :finish(subject) => if auditor.cases.get(subject.name)?.running?.id is some(id) {
@@ -294,10 +391,13 @@ fn audit(calls: [(Int, Call)]) -> Auditor {
       :poll => {
         advice = repairs.poll(now)
         expect advice.map(each => each.0).sorted() == auditor.cases.keys().sorted()
+        auditor.model.see_question(none, auditor.ill(), now)
         for (subject, each) in advice { auditor.check_advice(repairs, subject, each, now) }
       }
+      :group(group, change) => auditor.call_group(edit repairs, group.name, change, now)
     }
 
+    auditor.check_outages(repairs)
     for symptom in Symptom.all {
       for remedy in ["wait", "reconnect", "clean", "restart", "reinstall"] {
         expect repairs.tally(symptom.name, remedy) == Tally {
@@ -348,4 +448,33 @@ test "the rules hold over a long run in which every remedy both cures and fails"
   auditor = audit(calls)
   expect Set.of(auditor.cures.map(trial => trial.1)).size == 5
   expect Set.of(auditor.failures.map(trial => trial.1)).size == 5
+}
+
+test "the rules hold over a long run in which outages come and go" {
+  var rng = random.new(each(1, 2, 3))
+  is_changing = each(false, true)
+  is_in_order = each(true, false)
+  calls = List.filled_by(3000, _ => {
+    subject = Subject.all[rng.below(3)]
+    group = GroupName.all[rng.below(2)]
+    call: Call = match rng.below(40) {
+      0..=4 => :symptom(subject, Symptom.all[rng.below(2)])
+      5..=9 => :recovery(subject)
+      10..=14 => :next(subject)
+      15..=21 => :finish(subject)
+      22..=24 => :poll
+      25 => :forget(subject)
+      26 => :restore(if is_changing { Version.all[rng.below(4)] } else { :original })
+      27..=29 => :group(group, :join(subject))
+      30..=31 => :group(group, :leave(subject))
+      32..=33 => :group(group, :threshold(Threshold.of(rng.below(4))))
+      34 => :group(group, :declare)
+      else => :group(group, :end)
+    }
+
+    (if is_in_order { Int(rng.below(3)) } else { rng.below(9) - 3 }, call)
+  })
+
+  auditor = audit(calls)
+  expect auditor.cures.size >= 10 and auditor.failures.size >= 10 and auditor.spoiled >= 10
 }
