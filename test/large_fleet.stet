@@ -6,9 +6,11 @@ import ladder { Ladder, Policy, RateLimit, Remedy }
 const fleet_size = 100_000
 const restarts_at_once = 20_000
 
-fn survive_outage() {
+// With `is_grouped`, every machine is in one group, and is paused for the first few minutes.
+fn survive_outage(is_grouped: Bool) {
   policy = Policy {
     probation: 5m,
+    grace: 1m,
     remedies: [
       Remedy {
         name: "reconnect",
@@ -22,9 +24,15 @@ fn survive_outage() {
   }
 
   var repairs = Ladder.new(policy), now = Moment.epoch()
+  if is_grouped {
+    repairs.set_threshold("fleet", 10)
+    for number in 0..fleet_size { repairs.join_group("machine-{number}", "fleet", now) }
+  }
+
   for number in 0..fleet_size { repairs.report_symptom("machine-{number}", "down", now) }
   for minute in 0..20 {
     now += 1m
+    if minute == 2 { repairs.end_outage("fleet", now) }
     var restarts = 0
     for (subject, advice) in repairs.poll(now) {
       :start(order) = advice else continue
@@ -40,6 +48,47 @@ fn survive_outage() {
   }
 
   if repairs.tally("down", "restart").cures != fleet_size { panic("some machines weren't cured") }
+}
+
+// A monitor checks on each machine in turn, and they all come back by themselves.
+fn sit_out_outage(group_size: Size) {
+  var repairs = Ladder.new(Policy { remedies: [Remedy { name: "restart", cost: 10.0 }] })
+  machines = List.filled_by(fleet_size, number => "machine-{number}")
+  var now = Moment.epoch()
+  for number, machine in machines {
+    repairs.join_group(machine, "group-{number / group_size}", now)
+    repairs.set_threshold("group-{number / group_size}", 10)
+  }
+
+  for minute in 0..20 {
+    now += 5m
+    for machine in machines {
+      if minute < 10 {
+        repairs.report_symptom(machine, "down", now)
+      } else {
+        repairs.report_recovery(machine, now)
+      }
+    }
+
+    if repairs.poll(now).any(((_, advice)) => advice is :start(_)) { panic("an order was given") }
+  }
+
+  if not repairs.poll(now).is_empty() { panic("some machines aren't healthy") }
+}
+
+// One machine stays ill while each of the others has a blip, so each begins and ends an outage.
+fn survive_flapping() {
+  var repairs = Ladder.new(Policy { remedies: [], grace: 0s }), now = Moment.epoch()
+  for number in 0..fleet_size { repairs.join_group("machine-{number}", "fleet", now) }
+  repairs.set_threshold("fleet", 2)
+  repairs.report_symptom("machine-0", "down", now)
+  for number in 1..fleet_size {
+    repairs.report_symptom("machine-{number}", "down", now)
+    if repairs.outages().size != 1 { panic("no outage began") }
+    repairs.report_recovery("machine-{number}", now)
+    _ = repairs.next("machine-{number}", now)
+    if not repairs.outages().is_empty() { panic("the outage didn't end") }
+  }
 }
 
 // Every machine is being restarted when the policy drops restarts, which covered reconnecting.
@@ -76,7 +125,13 @@ fn timed<E>(label: Str, work: fn() fails E) fails E {
 }
 
 fn main() {
-  timed("an outage of {fleet_size} machines", survive_outage)
+  timed("an outage of {fleet_size} machines", () => survive_outage(is_grouped: false))
+  timed("the same in one group", () => survive_outage(is_grouped: true))
+  for size in [40, fleet_size] {
+    timed("sitting out an outage in groups of {size}", () => sit_out_outage(size))
+  }
+
+  timed("a group that crosses its threshold {fleet_size} times", survive_flapping)
   timed("a new policy for {fleet_size} machines", survive_new_policy)
   for count in [4, 12, 100] {
     timed("{count} remedies in a chain", () => plan_over(count, is_chain: true))
