@@ -11,7 +11,7 @@ import bytes { Bytes }
 
 import ./src/catalog { Catalog, Covers, covers_as_much }
 import ./src/experience { Experience, gains_no_cures, gains_one_cure }
-import ./src/groups { Groups, Threshold }
+import ./src/groups { Groups, Threshold, sameness_chains }
 import ./src/incident { Incident }
 import ./src/limiter { Limiter, StartLog }
 import ./src/planner
@@ -165,14 +165,29 @@ pub fn Ladder.restore(policy: Policy, saved: [u8]) -> Ladder fails PolicyError |
 
   catalog = Catalog.new(policy)
   state = bytes.try_decode<Saved>(saved) else fail UnreadableSave {}
+  prove every written: Saved {
+    if bytes.spells(saved, written) { state.groups.is_same_as(written.groups) }
+  }
+
+  prove every before: Ladder {
+    every written: Saved {
+      if bytes.spells(saved, written) and written.describes(before) { state.describes(before) }
+    }
+  } by {
+    sameness_chains(state.groups, written.groups, before.groups)
+  }
+
   Ladder.resume(catalog, state)
 }
 
 // Says that a subject is unhealthy. It opens an incident if there's none, and is a relapse if the
 // subject is on probation. It can be repeated at every health check.
 pub fn Ladder.report_symptom(edit self, subject: Str, symptom: Str, now: Moment) {
+  spec was = (old self).open_incident(subject, now)
+  spec meets_pause = was is some(earlier) and (old self).meets_pause(subject, earlier, now)
+
   claim @incidents.get(subject) is some(open)
-    and follows_symptom((old self).open_incident(subject, now), open, symptom, now)
+    and follows_symptom(was, open, symptom, meets_pause, @is_paused(subject, now), now)
   claim leaves_others_alone(subject, old self, self)
   claim credits_what_is_earned(subject, old self, self, now)
   claim learns_what_is_earned(subject, old self, self, now)
@@ -181,7 +196,8 @@ pub fn Ladder.report_symptom(edit self, subject: Str, symptom: Str, now: Moment)
   claim @probation_start(subject) is none and @incidents[subject].earliest_probation() >= now
   claim if (old @incidents).get(subject) is some(open)
       and open.phase is :probation(some(attempt), since)
-      and now - since < @catalog.policy.probation {
+      and now - since < @catalog.policy.probation
+      and not @is_paused(subject, now) {
     @tally(attempt.symptom, attempt.remedy).failures
         == (old self).tally(attempt.symptom, attempt.remedy).failures + 1
       and @incidents[subject].failed.has(attempt.remedy)
@@ -190,22 +206,21 @@ pub fn Ladder.report_symptom(edit self, subject: Str, symptom: Str, now: Moment)
 
   @close_if_cured(subject, now)
   @note_pauses(subject, now)
-  if not @incidents.has(subject) {
-    is_exploring = @experience.add_incident(symptom, @catalog.policy)
-    @incidents[subject] = Incident.new(symptom, now, is_exploring, @groups.outages_ended)
-  }
+  spec paused = @incidents.get(subject)
 
   @groups.note_symptom(subject, now)
   is_paused = @groups.pause(subject, @catalog.policy.grace, now) is not none
-  if @incidents[subject].report_symptom(symptom, now, is_paused) is some(relapsed) {
-    @experience.add_failure(relapsed, now)
+  @add_symptom(subject, symptom, is_paused, now)
+  proof if was is some(earlier) and paused is some(noted) {
+    pause_then_symptom(earlier, noted, @incidents[subject], symptom, meets_pause, is_paused, now)
   }
 }
 
 // Says that a subject has no symptoms at all. It can be repeated at every health check.
 pub fn Ladder.report_recovery(edit self, subject: Str, now: Moment) {
   claim if (old self).open_incident(subject, now) is some(was) {
-    @incidents.get(subject) is some(open) and follows_recovery(was, open, @catalog, now)
+    @incidents.get(subject) is some(open)
+      and follows_recovery(was, open, @catalog, (old self).meets_pause(subject, was, now), now)
   } else {
     not @incidents.has(subject)
   }
@@ -231,6 +246,7 @@ pub fn Ladder.next(edit self, subject: Str, now: Moment) -> Advice {
   claim leaves_others_alone(subject, old self, self)
   claim credits_what_is_earned(subject, old self, self, now)
   claim respects_failures(result, subject, self)
+  claim respects_pause(result, subject, self, now)
   claim is_justified(result, subject, self, now)
   claim @is_up_to_date(subject, now)
   claim remembers_failures(old self, self, now)
@@ -262,6 +278,7 @@ pub fn Ladder.poll(edit self, now: Moment) -> List<(Text, Advice)> {
 
   claim every (subject, given) in result { is_justified(given, subject, self, now) }
   claim every (subject, given) in result { respects_failures(given, subject, self) }
+  claim every (subject, given) in result { respects_pause(given, subject, self, now) }
   claim remembers_failures(old self, self, now)
   claim credits_only_after_probation(old self, self, now)
   claim every (subject, given) in result { is_only_order(given, subject, old self, self) }
@@ -287,7 +304,8 @@ pub fn Ladder.poll(edit self, now: Moment) -> List<(Text, Advice)> {
 // watch.
 pub fn Ladder.finish(edit self, subject: Str, order_id: Int, now: Moment) fails OrderError {
   claim if succeeds {
-    follows_finish((old @incidents)[subject], @incidents[subject], now)
+    was = (old @incidents)[subject]
+    follows_finish(was, @incidents[subject], (old self).meets_pause(subject, was, now), now)
       and @incidents[subject].earliest_probation() >= now
   }
 
@@ -365,6 +383,32 @@ pub fn Ladder.plan(self, symptom: Str, failed: [Text] = []) -> Plan fails Policy
 // Returns how often a remedy has cured a symptom, and how often it has failed to.
 pub fn Ladder.tally(self, symptom: Str, remedy: Str) -> Tally { @experience.tally(symptom, remedy) }
 
+fn Ladder.add_symptom(edit self, subject: Str, symptom: Str, is_paused: Bool, now: Moment) {
+  spec was = (old @incidents).get(subject)
+
+  claim identical(@groups, old @groups)
+  claim leaves_others_alone(subject, old self, self)
+  claim @incidents.get(subject) is some(open)
+    and follows_symptom(was, open, symptom, meets_pause: false, is_paused, now)
+  claim every other: Text {
+    identical(@experience.evidence(other), (old @experience).evidence(other))
+  }
+
+  claim if was is some(open) and open.phase is :probation(some(attempt), _) and not is_paused {
+    @tally(attempt.symptom, attempt.remedy).failures
+      == (old self).tally(attempt.symptom, attempt.remedy).failures + 1
+  }
+
+  if not @incidents.has(subject) {
+    is_exploring = @experience.add_incident(symptom, @catalog.policy)
+    @incidents[subject] = Incident.new(symptom, now, is_exploring, @groups.outages_ended)
+  }
+
+  if @incidents[subject].report_symptom(symptom, now, is_paused) is some(relapsed) {
+    @experience.add_failure(relapsed, now)
+  }
+}
+
 fn Ladder.settle_all(edit self, subjects: [Text], now: Moment) {
   proved require are_distinct(subjects)
   claim every subject in subjects { follows_time(subject, old self, self, now, may_start: false) }
@@ -383,7 +427,7 @@ fn Ladder.settle_all(edit self, subjects: [Text], now: Moment) {
     invariant credits_only_after_probation(old self, self, now)
     invariant every other: Text {
       if @probation_start(other) is not none {
-        @incidents.get(other) == (old @incidents).get(other)
+        @incidents.get(other)?.phase == (old @incidents).get(other)?.phase
       }
     }
 
@@ -413,14 +457,32 @@ fn Ladder.settle(edit self, subject: Str, now: Moment) {
   claim remembers_failures(old self, self, now)
 
   @close_if_cured(subject, now)
+  spec before = @incidents.get(subject)
+
   @note_pauses(subject, now)
+  spec paused = @incidents.get(subject)
+
   @expire(subject, now)
+  proof if before is some(was) and paused is some(noted) {
+    pause_then_time(was, noted, @incidents[subject], @catalog, @meets_pause(subject, was, now), now)
+  }
 }
 
 // An outage doesn't visit its group's members, which would be slow in a large group that keeps
 // crossing its threshold. Instead, this comes before each change to an incident's phase or to its
 // subject's groups, and applies the pauses that there have been since the last.
 fn Ladder.note_pauses(edit self, subject: Str, now: Moment) {
+  claim identical(self, Ladder { ..old self, incidents: @incidents })
+  claim leaves_others_alone(subject, old self, self)
+  claim conserves_cures(old self, self, now)
+  claim if (old @incidents).get(subject) is some(was) {
+    @incidents.get(subject) is some(open)
+      and follows_pause(was, open, @meets_pause(subject, was, now))
+      and open.outages_seen == @groups.outages_ended
+  } else {
+    not @incidents.has(subject)
+  }
+
   edit incident = @incidents.get(subject) else return
   time = incident.not_before_order(now)
   has_paused = @groups.has_paused(subject, incident.outages_seen, @catalog.policy.grace, time)
@@ -428,6 +490,7 @@ fn Ladder.note_pauses(edit self, subject: Str, now: Moment) {
 }
 
 fn Ladder.close_if_cured(edit self, subject: Str, now: Moment) {
+  claim identical(@groups, old @groups)
   claim leaves_others_alone(subject, old self, self)
   claim credits_what_is_earned(subject, old self, self, now)
   claim learns_what_is_earned(subject, old self, self, now)
@@ -451,6 +514,14 @@ fn Ladder.close_if_cured(edit self, subject: Str, now: Moment) {
 
 // Reports don't call this, so a recovery that the caller notices a little late still counts.
 fn Ladder.expire(edit self, subject: Str, now: Moment) {
+  claim if (old @incidents).get(subject) is some(was) {
+    @incidents.get(subject) is some(open)
+      and has_aged(was, open, @catalog, meets_pause: false, now, may_start: false)
+  } else {
+    not @incidents.has(subject)
+  }
+
+  claim identical(@groups, old @groups)
   claim leaves_others_alone(subject, old self, self)
   claim conserves_cures(old self, self, now)
 
@@ -485,6 +556,7 @@ fn Ladder.advise_all(edit self, subjects: [Text], now: Moment) -> List<(Text, Ad
   claim only_starts_remedies(old self, self)
   claim conserves_cures(old self, self, now)
   claim every (subject, given) in result { respects_failures(given, subject, self) }
+  claim every (subject, given) in result { respects_pause(given, subject, self, now) }
   claim every (subject, given) in result { is_justified(given, subject, self, now) }
   claim every (subject, given) in result { is_only_order(given, subject, old self, self) }
   claim every at, remedy in @catalog.remedies {
@@ -505,6 +577,7 @@ fn Ladder.advise_all(edit self, subjects: [Text], now: Moment) -> List<(Text, Ad
     }
 
     invariant every (earlier, given) in advice { respects_failures(given, earlier, self) }
+    invariant every (earlier, given) in advice { respects_pause(given, earlier, self, now) }
     invariant every (earlier, given) in advice { is_justified(given, earlier, self, now) }
     invariant every (earlier, given) in advice { is_only_order(given, earlier, old self, self) }
 
@@ -519,6 +592,7 @@ fn Ladder.advise(edit self, subject: Str, now: Moment, edit rankings: Rankings) 
   claim are_fresh(rankings, @catalog, @experience)
   claim proposes_best_remedy(result, subject, self)
   claim only_starts_remedies(old self, self)
+  claim respects_pause(result, subject, self, now)
   claim is_justified(result, subject, self, now)
   claim every at, limiter in old @limiters {
     limiter.has_room(now) or identical(@limiters[at], limiter)

@@ -200,6 +200,21 @@ spec fn respects_failures(advice: Advice, subject: Str, ladder: Ladder) -> Bool 
   }
 }
 
+spec fn Ladder.is_paused(self, subject: Str, now: Moment) -> Bool {
+  @groups.is_paused(subject, @catalog.policy.grace, now)
+}
+
+// A paused subject is never given an order, held or told to wait.
+spec fn respects_pause(advice: Advice, subject: Str, ladder: Ladder, now: Moment) -> Bool {
+  if ladder.is_paused(subject, now) {
+    match advice {
+      :start(_) | :held(_, _) => false
+      :watch(_, _) => ladder.incidents.get(subject) is some(open) and open.phase is :watching(_, _)
+      else => true
+    }
+  }
+}
+
 // Any advice but an order has a reason, so a subject that has none of these reasons gets an order.
 spec fn is_justified(advice: Advice, subject: Str, ladder: Ladder, now: Moment) -> Bool {
   open = ladder.incidents.get(subject) else return advice is :healthy
@@ -223,7 +238,9 @@ spec fn is_justified(advice: Advice, subject: Str, ladder: Ladder, now: Moment) 
     :held(name, hold) => open.phase is :idle(_) and any at, remedy in catalog.remedies {
       remedy.name == name and ladder.limiters[at].is_held_by(hold, now)
     }
-    :paused(_, _) => open.phase is :idle(_)
+    :paused(group, until) => open.phase is :idle(_)
+      and ladder.groups.is_last_pause(subject, group, until, catalog.policy.grace, now)
+      and any remedy in catalog.remedies { not catalog.is_covered(remedy.name, open.failed) }
     :probation(until) =>
       open.phase is :probation(_, since) and until == since + catalog.policy.probation
     :exhausted => open.phase is :idle(_)
@@ -295,6 +312,7 @@ spec fn Ladder.is_up_to_date(self, subject: Str, now: Moment) -> Bool {
 // Nothing is learned, and the only change to an incident is that an idle one may get an order, or
 // be told to wait.
 spec fn only_starts_remedies(before: Ladder, after: Ladder) -> Bool {
+  if not identical(after.groups, before.groups) { return false }
   identical(after.experience, before.experience) and every subject: Text {
     if before.incidents.get(subject) is some(was) {
       after.incidents.get(subject) is some(open)
@@ -306,12 +324,13 @@ spec fn only_starts_remedies(before: Ladder, after: Ladder) -> Bool {
 }
 
 // An incident stays open and keeps its failures until it has passed probation. Its cure is never
-// brought forward, and a watch ends only in a recovery or a failure.
+// brought forward, and a watch ends only in a recovery or a failure, unless it may be spoiled.
 spec fn remembers_failures(before: Ladder, after: Ladder, now: Moment) -> Bool {
   every subject: Text {
     if before.incidents.get(subject) is some(was)
         and not was.has_passed(before.catalog.policy.probation, now) {
-      after.incidents.get(subject) is some(open) and continues(was, open)
+      after.incidents.get(subject) is some(open)
+        and continues(was, open, is_grouped: before.groups.memberships.has(subject))
     }
   }
 }
@@ -336,10 +355,10 @@ spec fn has_been_told_to_wait(was: Incident, open: Incident) -> Bool {
     and blames_nothing(was, open)
 }
 
-spec fn continues(was: Incident, open: Incident) -> Bool {
+spec fn continues(was: Incident, open: Incident, is_grouped: Bool) -> Bool {
   (every remedy in was.failed { open.failed.has(remedy) })
     and open.earliest_probation() >= was.earliest_probation()
-    and if was.phase is :watching(order, _) {
+    and if was.phase is :watching(order, _) and not was.is_spoiled and not is_grouped {
       open.phase == was.phase or open.phase is :probation(_, _) or open.failed.has(order.remedy)
     }
 }
@@ -348,7 +367,8 @@ spec fn continues(was: Incident, open: Incident) -> Bool {
 spec fn keeps_failures(before: Ladder, after: Ladder) -> Bool {
   every subject: Text {
     if before.incidents.get(subject) is some(was) and was.phase is not :probation(_, _) {
-      after.incidents.get(subject) is some(open) and continues(was, open)
+      after.incidents.get(subject) is some(open)
+        and continues(was, open, is_grouped: before.groups.memberships.has(subject))
     }
   }
 }

@@ -174,6 +174,7 @@ proof fn order_does_not_matter(before: StartLog, after: StartLog, history: [Mome
 
 spec fn carries_on(before: Ladder, after: Ladder) -> Bool {
   after.orders_given == before.orders_given
+    and after.groups.is_same_as(before.groups)
     and after.experience.is_same_as(before.experience)
     and (every remedy: Text {
       keeps_starts(before.start_log(remedy), after.start_log(remedy))
@@ -213,6 +214,8 @@ spec fn is_same_incident(was: Incident, open: Incident, before: Catalog, after: 
     and open.latest_report == was.latest_report
     and open.is_exploring == was.is_exploring
     and open.is_told_to_wait == was.is_told_to_wait
+    and open.is_spoiled == was.is_spoiled
+    and open.outages_seen == was.outages_seen
     and rules_out_the_same(was.failed, open.failed, before, after)
     and rules_out_the_same(was.stakes(), open.stakes(), before, after)
     and if was.stakes().is_empty() { open.once_covered == was.once_covered } else { true }
@@ -233,6 +236,7 @@ spec fn rules_out_the_same(was: [Text], failed: [Text], before: Catalog, after: 
 spec fn Saved.describes(self, ladder: Ladder) -> Bool {
   @incidents == ladder.incidents
     and @experience.is_same_as(ladder.experience)
+    and @groups.is_same_as(ladder.groups)
     and @orders_given == ladder.orders_given
     and @covers == ladder.catalog.directly_covered
     and (every remedy, _ in @start_memories { @recent_starts.has(remedy) })

@@ -9,56 +9,100 @@ spec fn Ladder.open_incident(self, subject: Str, now: Moment) -> Incident? {
   if @has_passed(subject, now) { none } else { @incidents.get(subject) }
 }
 
-// A symptom opens an incident, cancels a recovery during a remedy, or fails the remedy on
-// probation.
-spec fn follows_symptom(before: Incident?, open: Incident, symptom: Str, now: Moment) -> Bool {
+// The subject has been paused at some point since the last call about it, or is now.
+spec fn Ladder.meets_pause(self, subject: Str, was: Incident, now: Moment) -> Bool {
+  @groups.has_had_outage(subject, was.outages_seen)
+    or @is_paused(subject, was.not_before_order(now))
+}
+
+// Waiting is ruled out for a subject that's ill during a pause.
+spec fn failures_after(was: Incident, is_ill_in_pause: Bool) -> [Text] {
+  if is_ill_in_pause and not was.failed.has(waiting) { was.failed + [waiting] } else { was.failed }
+}
+
+// A pause changes nothing in an incident but this.
+spec fn feels_only_pause(was: Incident, open: Incident, meets_pause: Bool) -> Bool {
+  open.failed == failures_after(was, meets_pause and was.is_ill())
+    and open.once_covered == was.once_covered
+    and open.is_spoiled == (was.is_spoiled or meets_pause and was.has_remedy_under_way())
+}
+
+spec fn follows_pause(was: Incident, open: Incident, meets_pause: Bool) -> Bool {
+  feels_only_pause(was, open, meets_pause)
+    and open.phase == was.phase
+    and open.symptom == was.symptom
+    and open.latest_report == was.latest_report
+    and open.is_told_to_wait == was.is_told_to_wait
+    and open.is_exploring == was.is_exploring
+    and open.opened_at == was.opened_at
+}
+
+// A symptom opens an incident, cancels a recovery during a remedy, or ends a probation. Outside a
+// pause, that fails the remedy.
+spec fn follows_symptom(
+  before: Incident?,
+  open: Incident,
+  symptom: Str,
+  meets_pause: Bool,
+  is_paused: Bool,
+  now: Moment,
+) -> Bool {
   if open.symptom != symptom { return false }
   was = before
     else return open.phase == :idle(since: now)
       and open.latest_report == now
-      and open.failed.is_empty()
+      and (if is_paused { open.failed == [waiting] } else { open.failed.is_empty() })
       and open.once_covered.is_empty()
+  failed = failures_after(was, is_paused or meets_pause and was.is_ill())
+  keeps_trial = open.failed == failed
+    and open.once_covered == was.once_covered
+    and open.is_spoiled == (was.is_spoiled or meets_pause and was.has_remedy_under_way())
   notes_report(was, open, now) and match was.phase {
-    :idle(_) | :watching(_, _) => open.phase == was.phase and blames_nothing(was, open)
-    :applying(order, _) =>
-      open.phase == :applying(order, is_healthy: false) and blames_nothing(was, open)
-    :probation(some(attempt), _) =>
+    :idle(_) | :watching(_, _) => open.phase == was.phase and keeps_trial
+    :applying(order, _) => open.phase == :applying(order, is_healthy: false) and keeps_trial
+    :probation(some(attempt), _) if not is_paused =>
       open.phase == :idle(since: now) and blames(attempt.remedy, was, open)
-    :probation(none, _) =>
-      open.phase == :idle(since: now) and open.failed == was.failed and open.once_covered.is_empty()
+    :probation(_, _) =>
+      open.phase == :idle(since: now) and open.failed == failed and open.once_covered.is_empty()
   }
 }
 
 // A recovery puts on probation the remedy that was being watched, or else waiting. A remedy that's
 // in progress has to finish first.
-spec fn follows_recovery(was: Incident, open: Incident, catalog: Catalog, now: Moment) -> Bool {
+spec fn follows_recovery(
+  was: Incident,
+  open: Incident,
+  catalog: Catalog,
+  meets_pause: Bool,
+  now: Moment,
+) -> Bool {
   if not notes_report(was, open, now) { return false }
-  open.symptom == was.symptom and blames_nothing(was, open) and match was.phase {
-    :idle(_) => if catalog.is_covered(waiting, was.failed) {
+  open.symptom == was.symptom and feels_only_pause(was, open, meets_pause) and match was.phase {
+    :idle(_) => if catalog.is_covered(waiting, open.failed) {
       open.phase == :probation(attempt: none, since: open.latest_report)
     } else {
       begins_probation(open, was.symptom, waiting, is_evidence: was.is_told_to_wait)
     }
     :applying(order, _) => open.phase == :applying(order, is_healthy: true)
-    :watching(order, _) => begins_probation(open, order.symptom, order.remedy, is_evidence: true)
+    :watching(order, _) => begins_probation_for(order, open)
     :probation(_, _) => open.phase == was.phase
   }
 }
 
-spec fn follows_finish(was: Incident, open: Incident, now: Moment) -> Bool {
+spec fn follows_finish(was: Incident, open: Incident, meets_pause: Bool, now: Moment) -> Bool {
   :applying(order, is_healthy) = was.phase else return false
   open.symptom == was.symptom
     and notes_report(was, open, now)
-    and blames_nothing(was, open)
+    and feels_only_pause(was, open, meets_pause)
     and if is_healthy {
-      begins_probation(open, order.symptom, order.remedy, is_evidence: true)
+      begins_probation_for(order, open)
     } else {
       open.phase == :watching(order, since: now)
     }
 }
 
-// Without a report, a remedy or a wait fails only when its time is up. If `may_start`, a subject
-// that's left idle may then have been given an order.
+// Without a report, a remedy or a wait fails only when its time is up, and only if no pause has
+// touched it. If `may_start`, a subject that's left idle may then have been given an order.
 spec fn follows_time(
   subject: Str,
   before: Ladder,
@@ -68,19 +112,37 @@ spec fn follows_time(
 ) -> Bool {
   was = before.open_incident(subject, now) else return not after.incidents.has(subject)
   open = after.incidents.get(subject) else return false
+  has_aged(was, open, before.catalog, after.meets_pause(subject, was, now), now, may_start)
+}
+
+spec fn has_aged(
+  was: Incident,
+  open: Incident,
+  catalog: Catalog,
+  meets_pause: Bool,
+  now: Moment,
+  may_start: Bool,
+) -> Bool {
   has_order = may_start and open.phase is :applying(_, false)
+  failed = failures_after(was, meets_pause)
   open.symptom == was.symptom and open.latest_report == was.latest_report and match was.phase {
-    :watching(order, since) if now - since >= order.watch =>
-      (has_order or open.phase == :idle(since: now)) and blames(order.remedy, was, open)
+    :watching(order, since) if now - since >= order.watch => (has_order
+        or open.phase == :idle(since: now))
+      and if was.is_spoiled or meets_pause {
+        open.failed == failed and open.once_covered.is_empty()
+      } else {
+        blames(order.remedy, was, open)
+      }
     :idle(since) => (has_order or open.phase == was.phase)
       and open.once_covered == was.once_covered
-      and if now - since >= before.catalog.policy.wait
-          and not before.catalog.is_covered(waiting, was.failed) {
+      and if now - since >= catalog.policy.wait
+          and not meets_pause
+          and not catalog.is_covered(waiting, was.failed) {
             open.failed == was.failed + [waiting]
           } else {
-            open.failed == was.failed
+            open.failed == failed
           }
-    else => open == was
+    else => follows_pause(was, open, meets_pause)
   }
 }
 
@@ -97,10 +159,47 @@ spec fn begins_probation(open: Incident, symptom: Str, remedy: Str, is_evidence:
     and attempt.is_evidence == is_evidence
 }
 
+// A spoiled remedy leaves nothing to credit or blame, but its subject is still on probation.
+spec fn begins_probation_for(order: Order, open: Incident) -> Bool {
+  if open.is_spoiled {
+    open.phase == :probation(attempt: none, since: open.latest_report)
+  } else {
+    begins_probation(open, order.symptom, order.remedy, is_evidence: true)
+  }
+}
+
 spec fn blames(remedy: Text, was: Incident, open: Incident) -> Bool {
   open.failed == was.failed + [remedy] + was.once_covered and open.once_covered.is_empty()
 }
 
 spec fn blames_nothing(was: Incident, open: Incident) -> Bool {
   open.failed == was.failed and open.once_covered == was.once_covered
+}
+
+// A call applies the pauses and then its own change, which is the same as doing both at once.
+proof fn pause_then_symptom(
+  was: Incident,
+  paused: Incident,
+  open: Incident,
+  symptom: Str,
+  meets_pause: Bool,
+  is_paused: Bool,
+  now: Moment,
+) {
+  require follows_pause(was, paused, meets_pause)
+  require follows_symptom(paused, open, symptom, meets_pause: false, is_paused, now)
+  claim follows_symptom(was, open, symptom, meets_pause, is_paused, now)
+}
+
+proof fn pause_then_time(
+  was: Incident,
+  paused: Incident,
+  open: Incident,
+  catalog: Catalog,
+  meets_pause: Bool,
+  now: Moment,
+) {
+  require follows_pause(was, paused, meets_pause)
+  require has_aged(paused, open, catalog, meets_pause: false, now, may_start: false)
+  claim has_aged(was, open, catalog, meets_pause, now, may_start: false)
 }

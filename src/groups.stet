@@ -84,6 +84,93 @@ pub data Groups {
 
 pub Groups is Bytes
 
+pub spec fn Groups.is_member(self, subject: Str, name: Str) -> Bool {
+  @memberships.get(subject) is some(names) and names.has(name)
+}
+
+pub spec fn Groups.status(self, name: Str) -> Status {
+  if @by_name.get(name) is some(group) { group.status } else { :clear }
+}
+
+pub spec fn Groups.counts_as_ill(self, subject: Str, name: Str) -> Bool {
+  @by_name.get(name) is some(group) and group.ill.has(subject)
+}
+
+pub spec fn Groups.is_same_as(self, other: Groups) -> Bool {
+  opaque
+
+  @outages_ended == other.outages_ended and every name: Text {
+    @status(name) == other.status(name)
+      and @by_name.get(name)?.threshold == other.by_name.get(name)?.threshold
+      and @by_name.get(name)?.is_overruled == other.by_name.get(name)?.is_overruled
+      and every subject: Text {
+        @is_member(subject, name) == other.is_member(subject, name)
+          and @counts_as_ill(subject, name) == other.counts_as_ill(subject, name)
+      }
+  }
+}
+
+// The group has an outage, or had one less than a grace ago.
+spec fn Groups.is_pausing(self, name: Str, grace: Duration, now: Moment) -> Bool {
+  @status(name) is :declared(_) | :detected(_)
+    or @status(name) is :ended(at, _) and now - at < grace
+}
+
+pub spec fn Groups.is_paused(self, subject: Str, grace: Duration, now: Moment) -> Bool {
+  opaque
+
+  claim if result { @memberships.has(subject) }
+
+  @memberships.get(subject) is some(names) and any name in names { @is_pausing(name, grace, now) }
+}
+
+// One of the subject's groups has an outage, or has ended one since `outages_ended` was `seen`.
+pub spec fn Groups.has_had_outage(self, subject: Str, seen: Size) -> Bool {
+  opaque
+
+  claim if result { @memberships.has(subject) }
+
+  @memberships.get(subject) is some(names) and any name in names {
+    @status(name) is :declared(_) | :detected(_)
+      or @status(name) is :ended(_, number) and number > seen
+  }
+}
+
+// When a group's pause ends, or none while its outage is on.
+spec fn Groups.end_of_pause(self, name: Str, grace: Duration) -> Moment? {
+  if @status(name) is :ended(at, _) { at + grace } else { none }
+}
+
+// This group pauses the subject until then, and none of its others does so for longer.
+pub spec fn Groups.is_last_pause(
+  self,
+  subject: Str,
+  name: Str,
+  until: Moment?,
+  grace: Duration,
+  now: Moment,
+) -> Bool {
+  opaque
+
+  @is_member(subject, name)
+    and @is_pausing(name, grace, now)
+    and until == @end_of_pause(name, grace)
+    and every other in @memberships[subject] {
+      if @is_pausing(other, grace, now) {
+        comes_first(name, until, other, @end_of_pause(other, grace))
+      }
+    }
+}
+
+spec fn comes_first(name: Str, until: Moment?, other: Str, other_until: Moment?) -> Bool {
+  match (until, other_until) {
+    (none, none) => name <= other
+    (none, some(_)) => true
+    (some(_), none) => false
+    (some(end), some(other_end)) => end > other_end or end == other_end and name <= other
+  }
+}
+
 pub fn Groups.join(edit self, subject: Str, name: Str, is_ill: Bool) {
   @memberships.get_or_insert(subject, Set()).add(name)
   if is_ill { @by_name.get_or_insert(name, Group {}).ill.add(subject) }
@@ -98,6 +185,8 @@ pub fn Groups.leave(edit self, subject: Str, name: Str) {
 
 // Counts a subject as ill, and begins an outage in each of its groups that's then at its threshold.
 pub fn Groups.note_symptom(edit self, subject: Str, now: Moment) {
+  claim identical(self, Groups { ..old self, by_name: @by_name })
+
   names = @memberships.get(subject) else return
   for name in names {
     @by_name.get_or_insert(name, Group {}).note_symptom(subject, now)
@@ -152,6 +241,8 @@ pub fn Groups.outages(self) -> List<Outage> {
 
 // Says whether a subject is paused, or has been through an outage since `outages_ended` was `seen`.
 pub fn Groups.has_paused(self, subject: Str, seen: Size, grace: Duration, now: Moment) -> Bool {
+  claim result == (@has_had_outage(subject, seen) or @is_paused(subject, grace, now))
+
   names = @memberships.get(subject) else return false
   names.any(name => {
     group = @by_name.get(name) else return false
@@ -161,9 +252,24 @@ pub fn Groups.has_paused(self, subject: Str, seen: Size, grace: Duration, now: M
 
 // Returns the subject's pause that ends last, if it's paused.
 pub fn Groups.pause(self, subject: Str, grace: Duration, now: Moment) -> Pause? {
+  claim (result is not none) == @is_paused(subject, grace, now)
+  claim if result is some(last) { @is_last_pause(subject, last.group, last.until, grace, now) }
+
   names = try @memberships.get(subject)
   var last: Pause? = none
   for name in names {
+    invariant if last is some(best) {
+      names.has(best.group)
+        and @is_pausing(best.group, grace, now)
+        and best.until == @end_of_pause(best.group, grace)
+    }
+
+    invariant every done in names {
+      if not _rest.has(done) and @is_pausing(done, grace, now) {
+        last is some(best) and comes_first(best.group, best.until, done, @end_of_pause(done, grace))
+      }
+    }
+
     group = @by_name.get(name) else continue
     if not group.pauses(grace, now) { continue }
     pause = Pause { group: name, until: group.pause_end(grace) }
@@ -179,4 +285,9 @@ fn Pause.outlasts(self, other: Pause) -> Bool {
   if @until == other.until { return @group < other.group }
   end = @until else return true
   other.until is some(other_end) and end > other_end
+}
+
+pub proof fn sameness_chains(a: Groups, b: Groups, c: Groups) {
+  require a.is_same_as(b), b.is_same_as(c)
+  claim a.is_same_as(c)
 }

@@ -139,6 +139,9 @@ pub fn Incident.is_applying(self, remedy: Str) -> Bool {
 // No recovery has been reported since the last symptom.
 pub fn Incident.is_ill(self) -> Bool { @phase is :idle(_) | :applying(_, false) | :watching(_, _) }
 
+// A remedy is in progress or being watched.
+pub fn Incident.has_remedy_under_way(self) -> Bool { @phase is :applying(_, _) | :watching(_, _) }
+
 // Returns what will count as failed if the remedy that's being tried fails.
 pub fn Incident.at_stake(self) -> List<Text> {
   claim result == @stakes()
@@ -177,7 +180,7 @@ pub fn Incident.not_before_order(self, now: Moment) -> Moment {
 pub fn Incident.note_pauses(edit self, has_paused: Bool, outages_ended: Size) {
   @outages_seen = outages_ended
   if not has_paused { return }
-  if @phase is :applying(_, _) | :watching(_, _) { @is_spoiled = true }
+  if @has_remedy_under_way() { @is_spoiled = true }
   if @is_ill() { @failed.push_unique(waiting) }
 }
 
