@@ -120,12 +120,18 @@ pub type Ladder {
   ] { credits_nothing(old self, self) }
   claim every method { learns_only_tallied_cures(old self, self) }
   claim every method { keeps_start_logs(old self, self) }
+  claim every method {
+    if (old self).hears_of_outages() { @hears_of_outages() and keeps_spoiled(old self, self) }
+  }
+  claim every pub method except [report_symptom, report_recovery, next, poll] {
+    identical(@experience, old @experience)
+  }
   claim every method except [next, poll, advise_all, advise, start] {
     every at, limiter in @limiters { limiter.all_starts == (old @limiters)[at].all_starts }
   }
 
 pub fn Ladder.new(policy: Policy) -> Ladder fails PolicyError {
-  claim if succeeds { result.follows(policy) }
+  claim if succeeds { result.follows(policy) and result.hears_of_outages() }
 
   catalog = Catalog.new(policy)
   limiters = catalog.remedies.map(remedy => Limiter.new(remedy))
@@ -134,7 +140,7 @@ pub fn Ladder.new(policy: Policy) -> Ladder fails PolicyError {
     limiters,
     dropped_logs: Map(),
     incidents: Map(),
-    groups: Groups {},
+    groups: Groups.new(),
     experience: Experience.new(),
     orders_given: 0,
   }
@@ -193,6 +199,7 @@ pub fn Ladder.report_symptom(edit self, subject: Str, symptom: Str, now: Moment)
   claim learns_what_is_earned(subject, old self, self, now)
   claim remembers_failures(old self, self, now)
   claim credits_only_after_probation(old self, self, now)
+  claim learns_nothing_if_spoiled(subject, old self, self)
   claim @probation_start(subject) is none and @incidents[subject].earliest_probation() >= now
   claim if (old @incidents).get(subject) is some(open)
       and open.phase is :probation(some(attempt), since)
@@ -231,6 +238,7 @@ pub fn Ladder.report_recovery(edit self, subject: Str, now: Moment) {
   claim remembers_failures(old self, self, now)
   claim credits_only_after_probation(old self, self, now)
   claim new_probations_follow(now, old self, self)
+  claim learns_nothing_if_spoiled(subject, old self, self)
 
   @close_if_cured(subject, now)
   @note_pauses(subject, now)
@@ -251,6 +259,10 @@ pub fn Ladder.next(edit self, subject: Str, now: Moment) -> Advice {
   claim @is_up_to_date(subject, now)
   claim remembers_failures(old self, self, now)
   claim credits_only_after_probation(old self, self, now)
+  claim if (old self).hears_of_outages() and (old self).is_spoiled(subject) {
+    identical(@experience.tallies, old @experience.tallies)
+  }
+
   claim is_only_order(result, subject, old self, self)
   claim every at, remedy in @catalog.remedies {
     @limiters[at].all_starts
@@ -271,6 +283,7 @@ pub fn Ladder.poll(edit self, now: Moment) -> List<(Text, Advice)> {
   claim every (subject, given) in result { proposes_best_remedy(given, subject, self) }
   claim every subject: Text { follows_time(subject, old self, self, now, may_start: true) }
   claim conserves_cures(old self, self, now)
+  claim if (old self).hears_of_outages() { blames_nothing_spoiled(old self, self) }
   claim every subject: Text { @is_up_to_date(subject, now) }
   claim every subject, _ in old @incidents {
     any each in result { each.0 == subject }
@@ -294,6 +307,10 @@ pub fn Ladder.poll(edit self, now: Moment) -> List<(Text, Advice)> {
 
   subjects = @incidents.keys().sorted_by(subject => @incidents[subject].opened_at)
   @groups.review_all(now)
+  prove every subject: Text {
+    if (old self).hears_of_outages() and (old self).is_spoiled(subject) { @is_spoiled(subject) }
+  }
+
   @settle_all(subjects, now)
   @experience.catch_up(@catalog.policy, now)
   prove every subject: Text { follows_time(subject, old self, self, now, may_start: false) }
@@ -337,6 +354,13 @@ pub fn Ladder.forget(edit self, subject: Str) fails OrderError {
 
 // Puts a subject in a group, such as its rack or its service, until `leave_group` takes it out.
 pub fn Ladder.join_group(edit self, subject: Str, group: Str, now: Moment) {
+  claim @groups.is_member(subject, group)
+  claim if @incidents.get(subject) is some(open)
+      and @is_paused(subject, open.not_before_order(now)) {
+    (open.is_spoiled or not open.has_remedy_under_way())
+      and (open.failed.has(waiting) or not open.is_ill())
+  }
+
   // The group's past outages mustn't count, but a pause that it's in now does.
   @note_pauses(subject, now)
   @groups.join(subject, group, is_ill: @incidents.get(subject) is some(open) and open.is_ill())
@@ -397,6 +421,8 @@ fn Ladder.add_symptom(edit self, subject: Str, symptom: Str, is_paused: Bool, no
   claim if was is some(open) and open.phase is :probation(some(attempt), _) and not is_paused {
     @tally(attempt.symptom, attempt.remedy).failures
       == (old self).tally(attempt.symptom, attempt.remedy).failures + 1
+  } else {
+    @experience.has_same_outcomes(old @experience)
   }
 
   if not @incidents.has(subject) {
@@ -418,6 +444,7 @@ fn Ladder.settle_all(edit self, subjects: [Text], now: Moment) {
   }
 
   claim every subject: Text { @in_progress(subject) == (old self).in_progress(subject) }
+  claim blames_nothing_spoiled(old self, self)
   claim every subject in subjects { @is_up_to_date(subject, now) }
   claim remembers_failures(old self, self, now)
   claim credits_only_after_probation(old self, self, now)
@@ -449,6 +476,15 @@ fn Ladder.settle_all(edit self, subjects: [Text], now: Moment) {
 // Ends a subject's probation, watch or wait if its time is up.
 fn Ladder.settle(edit self, subject: Str, now: Moment) {
   claim follows_time(subject, old self, self, now, may_start: false)
+  claim learns_nothing_if_spoiled(subject, old self, self)
+  claim every symptom: Text {
+    every remedy: Text {
+      @tally(symptom, remedy).failures == (old self).tally(symptom, remedy).failures
+        or remedy == waiting
+        or (old self).is_fairly_watched(subject, symptom, remedy)
+    }
+  }
+
   claim @is_up_to_date(subject, now)
   claim leaves_others_alone(subject, old self, self)
   claim credits_what_is_earned(subject, old self, self, now)

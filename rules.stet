@@ -215,6 +215,53 @@ spec fn respects_pause(advice: Advice, subject: Str, ladder: Ladder, now: Moment
   }
 }
 
+// The subject's remedy has met a pause, whether or not its incident has heard yet. A probation with
+// no attempt is all that can come of that.
+spec fn Ladder.is_spoiled(self, subject: Str) -> Bool {
+  open = @incidents.get(subject) else return false
+  open.phase is :probation(none, _)
+    or open.has_remedy_under_way()
+      and (open.is_spoiled or @groups.has_had_outage(subject, open.outages_seen))
+}
+
+// A spoiled remedy stays so until its subject is left idle, gets a new order or has no incident.
+spec fn keeps_spoiled(before: Ladder, after: Ladder) -> Bool {
+  every subject: Text {
+    if before.is_spoiled(subject) and after.incidents.get(subject) is some(open) {
+      after.is_spoiled(subject)
+        or before.in_progress(subject) is none and open.phase is :idle(_) | :applying(_, _)
+    }
+  }
+}
+
+// No incident has heard of more outages than there have been, so it can't miss the next.
+spec fn Ladder.hears_of_outages(self) -> Bool {
+  every _, open in @incidents { open.outages_seen <= @groups.outages_ended }
+}
+
+spec fn learns_nothing_if_spoiled(subject: Str, before: Ladder, after: Ladder) -> Bool {
+  if before.is_spoiled(subject) { after.experience.has_same_outcomes(before.experience) }
+}
+
+// Without a report, a failure is tallied only for waiting, or for a watch that isn't spoiled.
+spec fn blames_nothing_spoiled(before: Ladder, after: Ladder) -> Bool {
+  every symptom: Text {
+    every remedy: Text {
+      after.tally(symptom, remedy).failures == before.tally(symptom, remedy).failures
+        or remedy == waiting
+        or any subject: Text { before.is_fairly_watched(subject, symptom, remedy) }
+    }
+  }
+}
+
+spec fn Ladder.is_fairly_watched(self, subject: Str, symptom: Str, remedy: Str) -> Bool {
+  @incidents.get(subject) is some(open)
+    and open.phase is :watching(order, _)
+    and order.symptom == symptom
+    and order.remedy == remedy
+    and not @is_spoiled(subject)
+}
+
 // Any advice but an order has a reason, so a subject that has none of these reasons gets an order.
 spec fn is_justified(advice: Advice, subject: Str, ladder: Ladder, now: Moment) -> Bool {
   open = ladder.incidents.get(subject) else return advice is :healthy

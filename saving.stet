@@ -12,7 +12,7 @@ data Saved {
   // The first version's saves lack the fields from here on.
   covers: Covers = Map(),
   start_memories: Map<Text, Int> = Map(),
-  groups: Groups = Groups {},
+  groups: Groups = Groups.new(),
 }
 
 // This has a save say which version its incidents are.
@@ -152,6 +152,12 @@ fn carry_over(edit incident: Incident, earlier: Covers, catalog: Catalog) {
 
 pub proof fn restoring_carries_on(ladder: Ladder, policy: Policy) {
   claim if Ladder.restore(policy, ladder.save()) returns restored { carries_on(ladder, restored) }
+}
+
+pub proof fn restoring_keeps_spoiled(before: Ladder, after: Ladder) {
+  require carries_on(before, after), before.hears_of_outages()
+  claim after.hears_of_outages()
+  claim every subject: Text { after.is_spoiled(subject) == before.is_spoiled(subject) }
 }
 
 // Under any policy, a restore keeps enough of a remedy's starts for a later limit to count.

@@ -86,6 +86,11 @@ pub spec fn Experience.is_same_as(self, other: Experience) -> Bool {
     }
 }
 
+// No outcome has been tallied, learned from or put by to learn from later.
+pub spec fn Experience.has_same_outcomes(self, other: Experience) -> Bool {
+  identical(self, Experience { ..other, incident_counts: @incident_counts })
+}
+
 pub fn Experience.new() -> Experience { Experience {} }
 
 pub fn Experience.tally(self, symptom: Str, remedy: Str) -> Tally {

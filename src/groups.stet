@@ -74,13 +74,15 @@ fn Group.pause_end(self, grace: Duration) -> Moment? {
   if @status is :ended(at, _) { at + grace } else { none }
 }
 
-pub data Groups {
+pub type Groups {
   // A group that's blank may be missing from this, even if it has members.
   by_name: Map<Text, Group> = Map(),
   // The names of each subject's groups.
-  memberships: Map<Text, Set<Text>> = Map(),
-  outages_ended: Size = 0,
+  pub readonly memberships: Map<Text, Set<Text>> = Map(),
+  pub readonly outages_ended: Size = 0,
 }
+  claim every method { remembers_outages(old self, self) }
+  claim every method except [join, leave] { identical(@memberships, old @memberships) }
 
 pub Groups is Bytes
 
@@ -130,9 +132,21 @@ pub spec fn Groups.has_had_outage(self, subject: Str, seen: Size) -> Bool {
 
   claim if result { @memberships.has(subject) }
 
-  @memberships.get(subject) is some(names) and any name in names {
-    @status(name) is :declared(_) | :detected(_)
-      or @status(name) is :ended(_, number) and number > seen
+  @memberships.get(subject) is some(names) and any name in names { @status(name).is_after(seen) }
+}
+
+spec fn Status.is_after(self, seen: Size) -> Bool {
+  self is :declared(_) | :detected(_) or self is :ended(_, number) and number > seen
+}
+
+// An outage that a subject has yet to hear of stays on record.
+pub spec fn remembers_outages(before: Groups, after: Groups) -> Bool {
+  after.outages_ended >= before.outages_ended and every name: Text {
+    every seen: Size {
+      if seen <= before.outages_ended and before.status(name).is_after(seen) {
+        after.status(name).is_after(seen)
+      }
+    }
   }
 }
 
@@ -171,12 +185,28 @@ spec fn comes_first(name: Str, until: Moment?, other: Str, other_until: Moment?)
   }
 }
 
+pub fn Groups.new() -> Groups { Groups {} }
+
 pub fn Groups.join(edit self, subject: Str, name: Str, is_ill: Bool) {
+  claim every other: Text {
+    every group: Text {
+      @is_member(other, group)
+        == (other == subject and group == name or (old self).is_member(other, group))
+    }
+  }
+
   @memberships.get_or_insert(subject, Set()).add(name)
   if is_ill { @by_name.get_or_insert(name, Group {}).ill.add(subject) }
 }
 
 pub fn Groups.leave(edit self, subject: Str, name: Str) {
+  claim every other: Text {
+    every group: Text {
+      @is_member(other, group)
+        == ((old self).is_member(other, group) and not (other == subject and group == name))
+    }
+  }
+
   edit names = @memberships.get(subject) else return
   names.swap_remove(name)
   if names.is_empty() { @memberships.swap_remove(subject) }
