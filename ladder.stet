@@ -11,7 +11,9 @@ import bytes { Bytes }
 
 import ./src/catalog { Catalog, Covers, covers_as_much }
 import ./src/experience { Experience, gains_no_cures, gains_one_cure }
-import ./src/groups { Groups, Threshold, sameness_chains }
+import ./src/groups {
+  Groups, Threshold, begins_outages, is_reviewed, keeps_statuses, sameness_chains,
+}
 import ./src/incident { Incident }
 import ./src/limiter { Limiter, StartLog }
 import ./src/planner
@@ -123,6 +125,15 @@ pub type Ladder {
   claim every method {
     if (old self).hears_of_outages() { @hears_of_outages() and keeps_spoiled(old self, self) }
   }
+  claim every method except [add_symptom] {
+    if (old self).counts_the_ill() { @counts_the_ill() }
+  }
+  claim every pub method except [join_group, leave_group] {
+    identical(@groups.memberships, old @groups.memberships)
+  }
+  claim every pub method except [report_symptom, next, poll, declare_outage, end_outage] {
+    keeps_statuses(old @groups, @groups)
+  }
   claim every pub method except [report_symptom, report_recovery, next, poll] {
     identical(@experience, old @experience)
   }
@@ -131,7 +142,8 @@ pub type Ladder {
   }
 
 pub fn Ladder.new(policy: Policy) -> Ladder fails PolicyError {
-  claim if succeeds { result.follows(policy) and result.hears_of_outages() }
+  claim if succeeds { result.follows(policy) }
+  claim if succeeds { result.hears_of_outages() and result.counts_the_ill() }
 
   catalog = Catalog.new(policy)
   limiters = catalog.remedies.map(remedy => Limiter.new(remedy))
@@ -200,6 +212,7 @@ pub fn Ladder.report_symptom(edit self, subject: Str, symptom: Str, now: Moment)
   claim remembers_failures(old self, self, now)
   claim credits_only_after_probation(old self, self, now)
   claim learns_nothing_if_spoiled(subject, old self, self)
+  claim begins_outages(subject, old @groups, @groups, now)
   claim @probation_start(subject) is none and @incidents[subject].earliest_probation() >= now
   claim if (old @incidents).get(subject) is some(open)
       and open.phase is :probation(some(attempt), since)
@@ -251,6 +264,10 @@ pub fn Ladder.report_recovery(edit self, subject: Str, now: Moment) {
 pub fn Ladder.next(edit self, subject: Str, now: Moment) -> Advice {
   claim proposes_best_remedy(result, subject, self)
   claim follows_time(subject, old self, self, now, may_start: true)
+  claim every name: Text {
+    is_reviewed(name, @groups.is_member(subject, name), old @groups, @groups, now)
+  }
+
   claim leaves_others_alone(subject, old self, self)
   claim credits_what_is_earned(subject, old self, self, now)
   claim respects_failures(result, subject, self)
@@ -282,6 +299,10 @@ pub fn Ladder.next(edit self, subject: Str, now: Moment) -> Advice {
 pub fn Ladder.poll(edit self, now: Moment) -> List<(Text, Advice)> {
   claim every (subject, given) in result { proposes_best_remedy(given, subject, self) }
   claim every subject: Text { follows_time(subject, old self, self, now, may_start: true) }
+  claim every name: Text {
+    is_reviewed(name, is_looked_at: true, old @groups, @groups, now)
+  }
+
   claim conserves_cures(old self, self, now)
   claim if (old self).hears_of_outages() { blames_nothing_spoiled(old self, self) }
   claim every subject: Text { @is_up_to_date(subject, now) }
@@ -364,6 +385,10 @@ pub fn Ladder.join_group(edit self, subject: Str, group: Str, now: Moment) {
   // The group's past outages mustn't count, but a pause that it's in now does.
   @note_pauses(subject, now)
   @groups.join(subject, group, is_ill: @incidents.get(subject) is some(open) and open.is_ill())
+  prove every other: Text {
+    if (old self).hears_of_outages() and (old self).is_spoiled(other) { @is_spoiled(other) }
+  }
+
   @note_pauses(subject, now)
 }
 
@@ -382,12 +407,29 @@ pub fn Ladder.set_threshold(edit self, group: Str, threshold: Int?) fails BadThr
 // Pauses a group's members until `end_outage`, and for the policy's grace after that. If a symptom
 // has already begun an outage, it lasts until then too.
 pub fn Ladder.declare_outage(edit self, group: Str, now: Moment) {
+  claim @groups.status(group) is :declared(_)
+  claim every other: Text {
+    other == group or @groups.status(other) == (old @groups).status(other)
+  }
+
   @groups.declare_outage(group, now)
 }
 
 // Ends an outage of either kind. If the group is at or over its threshold, no symptom begins
 // another until it has been under.
-pub fn Ladder.end_outage(edit self, group: Str, now: Moment) { @groups.end_outage(group, now) }
+pub fn Ladder.end_outage(edit self, group: Str, now: Moment) {
+  claim if (old @groups).is_on(group) {
+    @groups.status(group) is :ended(at, _) and at == now
+  } else {
+    keeps_statuses(old @groups, @groups)
+  }
+
+  claim every other: Text {
+    other == group or @groups.status(other) == (old @groups).status(other)
+  }
+
+  @groups.end_outage(group, now)
+}
 
 // Returns the outages that are on, in the order of their groups' names.
 pub fn Ladder.outages(self) -> List<Outage> { @groups.outages() }
@@ -673,6 +715,21 @@ fn Ladder.advise(edit self, subject: Str, now: Moment, edit rankings: Rankings) 
 
 fn Ladder.start(edit self, subject: Str, at: Size, now: Moment) -> Advice {
   proved require @incidents.get(subject) is some(open) and open.phase is :idle(_)
+  claim only_starts_remedies(old self, self)
+  claim is_justified(result, subject, self, now)
+  claim is_only_order(result, subject, old self, self)
+  claim leaves_others_alone(subject, old self, self)
+  claim conserves_cures(old self, self, now)
+  claim result.starts(@catalog.remedies[at].name)
+    or result is :held(name, _) and name == @catalog.remedies[at].name
+  claim every each, limiter in old @limiters {
+    limiter.has_room(now) or identical(@limiters[each], limiter)
+  }
+
+  claim every each, remedy in @catalog.remedies {
+    @limiters[each].all_starts
+      == (old @limiters)[each].all_starts + if result.starts(remedy.name) { [now] } else { [] }
+  }
 
   remedy = @catalog.remedies[at]
   if @limiters[at].try_start(now) is some(hold) { return :held(remedy: remedy.name, hold) }

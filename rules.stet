@@ -226,6 +226,8 @@ spec fn Ladder.is_spoiled(self, subject: Str) -> Bool {
 
 // A spoiled remedy stays so until its subject is left idle, gets a new order or has no incident.
 spec fn keeps_spoiled(before: Ladder, after: Ladder) -> Bool {
+  opaque
+
   every subject: Text {
     if before.is_spoiled(subject) and after.incidents.get(subject) is some(open) {
       after.is_spoiled(subject)
@@ -260,6 +262,24 @@ spec fn Ladder.is_fairly_watched(self, subject: Str, symptom: Str, remedy: Str) 
     and order.symptom == symptom
     and order.remedy == remedy
     and not @is_spoiled(subject)
+}
+
+// The ill members that a group counts are just those that are.
+spec fn Ladder.counts_the_ill(self) -> Bool {
+  opaque
+
+  every name: Text {
+    every subject: Text {
+      @groups.counts_as_ill(subject, name)
+        == (@groups.is_member(subject, name) and @is_ill(subject))
+    }
+  }
+}
+
+spec fn Ladder.is_ill(self, subject: Str) -> Bool {
+  @incidents.get(subject) is some(open)
+    and open.phase is not :probation(_, _)
+    and open.phase is not :applying(_, true)
 }
 
 // Any advice but an order has a reason, so a subject that has none of these reasons gets an order.

@@ -160,6 +160,11 @@ pub proof fn restoring_keeps_spoiled(before: Ladder, after: Ladder) {
   claim every subject: Text { after.is_spoiled(subject) == before.is_spoiled(subject) }
 }
 
+pub proof fn restoring_counts_the_ill(before: Ladder, after: Ladder) {
+  require carries_on(before, after), before.counts_the_ill()
+  claim after.counts_the_ill()
+}
+
 // Under any policy, a restore keeps enough of a remedy's starts for a later limit to count.
 pub proof fn restoring_remembers_starts(
   before: Ladder,

@@ -1,6 +1,8 @@
 // Which subjects are in which groups, and the outages that pause them. It's told who is ill, and
 // knows nothing else of incidents.
 
+part group_rules
+
 import bytes { Bytes }
 
 // An outage that's on, with the number of its group's members that are ill.
@@ -82,108 +84,28 @@ pub type Groups {
   pub readonly outages_ended: Size = 0,
 }
   claim every method { remembers_outages(old self, self) }
+  claim every method except [leave] {
+    every subject: Text {
+      every seen: Size {
+        if seen <= old @outages_ended and (old self).has_had_outage(subject, seen) {
+          @has_had_outage(subject, seen)
+        }
+      }
+    }
+  }
   claim every method except [join, leave] { identical(@memberships, old @memberships) }
+  claim every method except [join, leave, note_symptom, note_not_ill] {
+    every name: Text {
+      every subject: Text {
+        @counts_as_ill(subject, name) == (old self).counts_as_ill(subject, name)
+      }
+    }
+  }
+  claim every method except [note_symptom, declare_outage, end_outage, review, review_all] {
+    keeps_statuses(old self, self)
+  }
 
 pub Groups is Bytes
-
-pub spec fn Groups.is_member(self, subject: Str, name: Str) -> Bool {
-  @memberships.get(subject) is some(names) and names.has(name)
-}
-
-pub spec fn Groups.status(self, name: Str) -> Status {
-  if @by_name.get(name) is some(group) { group.status } else { :clear }
-}
-
-pub spec fn Groups.counts_as_ill(self, subject: Str, name: Str) -> Bool {
-  @by_name.get(name) is some(group) and group.ill.has(subject)
-}
-
-pub spec fn Groups.is_same_as(self, other: Groups) -> Bool {
-  opaque
-
-  @outages_ended == other.outages_ended and every name: Text {
-    @status(name) == other.status(name)
-      and @by_name.get(name)?.threshold == other.by_name.get(name)?.threshold
-      and @by_name.get(name)?.is_overruled == other.by_name.get(name)?.is_overruled
-      and every subject: Text {
-        @is_member(subject, name) == other.is_member(subject, name)
-          and @counts_as_ill(subject, name) == other.counts_as_ill(subject, name)
-      }
-  }
-}
-
-// The group has an outage, or had one less than a grace ago.
-spec fn Groups.is_pausing(self, name: Str, grace: Duration, now: Moment) -> Bool {
-  @status(name) is :declared(_) | :detected(_)
-    or @status(name) is :ended(at, _) and now - at < grace
-}
-
-pub spec fn Groups.is_paused(self, subject: Str, grace: Duration, now: Moment) -> Bool {
-  opaque
-
-  claim if result { @memberships.has(subject) }
-
-  @memberships.get(subject) is some(names) and any name in names { @is_pausing(name, grace, now) }
-}
-
-// One of the subject's groups has an outage, or has ended one since `outages_ended` was `seen`.
-pub spec fn Groups.has_had_outage(self, subject: Str, seen: Size) -> Bool {
-  opaque
-
-  claim if result { @memberships.has(subject) }
-
-  @memberships.get(subject) is some(names) and any name in names { @status(name).is_after(seen) }
-}
-
-spec fn Status.is_after(self, seen: Size) -> Bool {
-  self is :declared(_) | :detected(_) or self is :ended(_, number) and number > seen
-}
-
-// An outage that a subject has yet to hear of stays on record.
-pub spec fn remembers_outages(before: Groups, after: Groups) -> Bool {
-  after.outages_ended >= before.outages_ended and every name: Text {
-    every seen: Size {
-      if seen <= before.outages_ended and before.status(name).is_after(seen) {
-        after.status(name).is_after(seen)
-      }
-    }
-  }
-}
-
-// When a group's pause ends, or none while its outage is on.
-spec fn Groups.end_of_pause(self, name: Str, grace: Duration) -> Moment? {
-  if @status(name) is :ended(at, _) { at + grace } else { none }
-}
-
-// This group pauses the subject until then, and none of its others does so for longer.
-pub spec fn Groups.is_last_pause(
-  self,
-  subject: Str,
-  name: Str,
-  until: Moment?,
-  grace: Duration,
-  now: Moment,
-) -> Bool {
-  opaque
-
-  @is_member(subject, name)
-    and @is_pausing(name, grace, now)
-    and until == @end_of_pause(name, grace)
-    and every other in @memberships[subject] {
-      if @is_pausing(other, grace, now) {
-        comes_first(name, until, other, @end_of_pause(other, grace))
-      }
-    }
-}
-
-spec fn comes_first(name: Str, until: Moment?, other: Str, other_until: Moment?) -> Bool {
-  match (until, other_until) {
-    (none, none) => name <= other
-    (none, some(_)) => true
-    (some(_), none) => false
-    (some(end), some(other_end)) => end > other_end or end == other_end and name <= other
-  }
-}
 
 pub fn Groups.new() -> Groups { Groups {} }
 
@@ -201,6 +123,12 @@ pub fn Groups.join(edit self, subject: Str, name: Str, is_ill: Bool) {
 
 pub fn Groups.leave(edit self, subject: Str, name: Str) {
   claim every other: Text {
+    every seen: Size {
+      other == subject or @has_had_outage(other, seen) == (old self).has_had_outage(other, seen)
+    }
+  }
+
+  claim every other: Text {
     every group: Text {
       @is_member(other, group)
         == ((old self).is_member(other, group) and not (other == subject and group == name))
@@ -216,16 +144,46 @@ pub fn Groups.leave(edit self, subject: Str, name: Str) {
 // Counts a subject as ill, and begins an outage in each of its groups that's then at its threshold.
 pub fn Groups.note_symptom(edit self, subject: Str, now: Moment) {
   claim identical(self, Groups { ..old self, by_name: @by_name })
+  claim counts_subject(subject, is_ill: true, old self, self)
+  claim begins_outages(subject, old self, self, now)
 
   names = @memberships.get(subject) else return
   for name in names {
+    invariant every later: Text {
+      if _rest.has(later) or not names.has(later) {
+        identical(@by_name.get(later), (old @by_name).get(later))
+      }
+    }
+
+    invariant every done in names {
+      _rest.has(done) or begins_outage(done, true, old self, self, now)
+    }
+
+    invariant every done in names {
+      every other: Text {
+        _rest.has(done)
+          or @counts_as_ill(other, done)
+            == (other == subject or (old self).counts_as_ill(other, done))
+      }
+    }
+
     @by_name.get_or_insert(name, Group {}).note_symptom(subject, now)
   }
 }
 
 pub fn Groups.note_not_ill(edit self, subject: Str) {
+  claim counts_subject(subject, is_ill: false, old self, self)
+
   names = @memberships.get(subject) else return
   for name in names {
+    invariant every each: Text {
+      every other: Text {
+        @counts_as_ill(other, each)
+          == ((old self).counts_as_ill(other, each)
+            and (other != subject or _rest.has(each) or not names.has(each)))
+      }
+    }
+
     if edit @by_name.get(name) is some(group) { group.remove_ill(subject) }
   }
 }
@@ -248,15 +206,42 @@ pub fn Groups.end_outage(edit self, name: Str, now: Moment) {
 
 // Ends the detected outage of each of a subject's groups that's no longer at its threshold.
 pub fn Groups.review(edit self, subject: Str, now: Moment) {
+  claim every name: Text {
+    is_reviewed(name, @is_member(subject, name), old self, self, now)
+  }
+
   names = @memberships.get(subject) else return
   for name in names {
+    invariant every later: Text {
+      if _rest.has(later) or not names.has(later) {
+        identical(@by_name.get(later), (old @by_name).get(later))
+      }
+    }
+
+    invariant every done in names {
+      _rest.has(done) or is_reviewed(done, true, old self, self, now)
+    }
+
     if edit @by_name.get(name) is some(group) { group.review(edit @outages_ended, now) }
   }
 }
 
 // Does the same for every group, and frees those that there's nothing to remember about.
 pub fn Groups.review_all(edit self, now: Moment) {
-  for _, edit group in @by_name { group.review(edit @outages_ended, now) }
+  claim every name: Text { is_reviewed(name, is_looked_at: true, old self, self, now) }
+
+  for _, edit group in @by_name {
+    invariant every later: Text {
+      if _rest.has(later) { identical(@by_name.get(later), (old @by_name).get(later)) }
+    }
+
+    invariant every done: Text {
+      _rest.has(done) or is_reviewed(done, true, old self, self, now)
+    }
+
+    group.review(edit @outages_ended, now)
+  }
+
   @by_name.retain((_, group) => not group.is_blank())
 }
 
@@ -315,9 +300,4 @@ fn Pause.outlasts(self, other: Pause) -> Bool {
   if @until == other.until { return @group < other.group }
   end = @until else return true
   other.until is some(other_end) and end > other_end
-}
-
-pub proof fn sameness_chains(a: Groups, b: Groups, c: Groups) {
-  require a.is_same_as(b), b.is_same_as(c)
-  claim a.is_same_as(c)
 }
