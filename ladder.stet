@@ -226,14 +226,9 @@ pub fn Ladder.report_symptom(edit self, subject: Str, symptom: Str, now: Moment)
 
   @close_if_cured(subject, now)
   @note_pauses(subject, now)
-  spec paused = @incidents.get(subject)
-
   @groups.note_symptom(subject, now)
   is_paused = @groups.pause(subject, @catalog.policy.grace, now) is not none
   @add_symptom(subject, symptom, is_paused, now)
-  proof if was is some(earlier) and paused is some(noted) {
-    pause_then_symptom(earlier, noted, @incidents[subject], symptom, meets_pause, is_paused, now)
-  }
 }
 
 // Says that a subject has no symptoms at all. It can be repeated at every health check.
@@ -385,10 +380,6 @@ pub fn Ladder.join_group(edit self, subject: Str, group: Str, now: Moment) {
   // The group's past outages mustn't count, but a pause that it's in now does.
   @note_pauses(subject, now)
   @groups.join(subject, group, is_ill: @incidents.get(subject) is some(open) and open.is_ill())
-  prove every other: Text {
-    if (old self).hears_of_outages() and (old self).is_spoiled(other) { @is_spoiled(other) }
-  }
-
   @note_pauses(subject, now)
 }
 

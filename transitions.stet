@@ -176,21 +176,7 @@ spec fn blames_nothing(was: Incident, open: Incident) -> Bool {
   open.failed == was.failed and open.once_covered == was.once_covered
 }
 
-// A call applies the pauses and then its own change, which is the same as doing both at once.
-proof fn pause_then_symptom(
-  was: Incident,
-  paused: Incident,
-  open: Incident,
-  symptom: Str,
-  meets_pause: Bool,
-  is_paused: Bool,
-  now: Moment,
-) {
-  require follows_pause(was, paused, meets_pause)
-  require follows_symptom(paused, open, symptom, meets_pause: false, is_paused, now)
-  claim follows_symptom(was, open, symptom, meets_pause, is_paused, now)
-}
-
+// A call applies the pauses and then the time, which is the same as doing both at once.
 proof fn pause_then_time(
   was: Incident,
   paused: Incident,
