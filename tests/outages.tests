@@ -1,6 +1,8 @@
 // Groups, their outages, and what a pause does to advice and to learning.
 
-import ladder { Advice, BadThreshold, Ladder, Outage, Policy, RateLimit, Remedy, Tally }
+import ladder {
+  Advice, BadThreshold, Ladder, Outage, Policy, RateLimit, Remedy, Tally, UnreadableSave,
+}
 
 fn at(offset: Duration) -> Moment { Moment.epoch() + offset }
 
@@ -385,6 +387,20 @@ test "the relapse that begins an outage is inside the pause" {
   repairs.recover("a", 2m)
   repairs.fall_ill("b a", 3m)
   expect repairs.tally("down", "restart") == Tally {}
+}
+
+test "a damaged save of groups causes no panic" (position: u16, byte: u8) {
+  var repairs = restarting()
+  repairs.set_threshold("rack", 2)
+  repairs.join_group("a", "web", at(0s))
+  repairs.outage("web", 0s, 1m)
+  repairs.fall_ill("b", 2m)
+  var saved = repairs.save()
+  saved[Int(position) % saved.size] = byte
+  repairs = Ladder.restore(two_remedies(), saved) catch UnreadableSave(_) { return }
+  repairs.recover("a b", 3m)
+  repairs.leave_group("a", "web", at(3m))
+  expect repairs.advice(4m).size == 2
 }
 
 // The version before groups saved this, under `two_remedies()`. Both a and b fell ill and got
