@@ -371,6 +371,8 @@ pub fn Ladder.forget(edit self, subject: Str) fails OrderError {
 // Puts a subject in a group, such as its rack or its service, until `leave_group` takes it out.
 pub fn Ladder.join_group(edit self, subject: Str, group: Str, now: Moment) {
   claim @groups.is_member(subject, group)
+  claim leaves_others_alone(subject, old self, self)
+  claim follows_move(subject, old self, self)
   claim if @incidents.get(subject) is some(open)
       and @is_paused(subject, open.not_before_order(now)) {
     (open.is_spoiled or not open.has_remedy_under_way())
@@ -384,6 +386,10 @@ pub fn Ladder.join_group(edit self, subject: Str, group: Str, now: Moment) {
 }
 
 pub fn Ladder.leave_group(edit self, subject: Str, group: Str, now: Moment) {
+  claim not @groups.is_member(subject, group)
+  claim leaves_others_alone(subject, old self, self)
+  claim follows_move(subject, old self, self)
+
   @note_pauses(subject, now)
   @groups.leave(subject, group)
 }
@@ -391,6 +397,10 @@ pub fn Ladder.leave_group(edit self, subject: Str, group: Str, now: Moment) {
 // Has a symptom begin an outage if it leaves this many of a group's members ill. That outage ends
 // when `poll`, or `next` for a member, finds fewer. With none, the group has no threshold.
 pub fn Ladder.set_threshold(edit self, group: Str, threshold: Int?) fails BadThreshold {
+  claim identical(self, Ladder { ..old self, groups: @groups })
+  claim fails == (threshold is some(least) and least < 2)
+  claim if fails { identical(self, old self) }
+
   if threshold is some(least) and least < 2 { fail BadThreshold {} }
   @groups.set_threshold(group, threshold.map(least => Threshold(least)))
 }
@@ -398,6 +408,7 @@ pub fn Ladder.set_threshold(edit self, group: Str, threshold: Int?) fails BadThr
 // Pauses a group's members until `end_outage`, and for the policy's grace after that. If a symptom
 // has already begun an outage, it lasts until then too.
 pub fn Ladder.declare_outage(edit self, group: Str, now: Moment) {
+  claim identical(self, Ladder { ..old self, groups: @groups })
   claim @groups.status(group) is :declared(_)
   claim every other: Text {
     other == group or @groups.status(other) == (old @groups).status(other)
@@ -409,6 +420,7 @@ pub fn Ladder.declare_outage(edit self, group: Str, now: Moment) {
 // Ends an outage of either kind. If the group is at or over its threshold, no symptom begins
 // another until it has been under.
 pub fn Ladder.end_outage(edit self, group: Str, now: Moment) {
+  claim identical(self, Ladder { ..old self, groups: @groups })
   claim if (old @groups).is_on(group) {
     @groups.status(group) is :ended(at, _) and at == now
   } else {

@@ -37,6 +37,13 @@ spec fn follows_pause(was: Incident, open: Incident, meets_pause: Bool) -> Bool 
     and open.opened_at == was.opened_at
 }
 
+// Joining or leaving a group does no more to an incident than a pause can.
+spec fn follows_move(subject: Str, before: Ladder, after: Ladder) -> Bool {
+  was = before.incidents.get(subject) else return not after.incidents.has(subject)
+  open = after.incidents.get(subject) else return false
+  follows_pause(was, open, meets_pause: true) or follows_pause(was, open, meets_pause: false)
+}
+
 // A symptom opens an incident, cancels a recovery during a remedy, or ends a probation. Outside a
 // pause, that fails the remedy.
 spec fn follows_symptom(
