@@ -1,13 +1,5 @@
 # Notes
 
-## Open questions
-1. Should a new policy's grace apply to an outage that has already ended? It does, as a new probation
-   or wait does. So a longer grace can bring back a pause that was over.
-2. Is a remedy spoiled if its watch ran out just before a pause, and no poll had noticed? It is,
-   since a watch lasts until `next` or `poll` finds that it's over.
-3. After I end an outage at or over the threshold, does removing the threshold count as being under
-   it? It does, so setting it again lets the next symptom begin an outage.
-
 ## Rules that must always hold
 1. A subject never has two remedies in progress.
 2. A remedy gets credit for a cure only once the subject has stayed healthy for the whole probation.
@@ -61,7 +53,8 @@
 - A save that's cut short is refused, but a changed byte may load as a different name, time or count.
 - A tie between plans goes to waiting, and then to the remedy that's listed first.
 - A new policy's probation, wait and grace apply to those that are under way. An order keeps its
-  watch.
+  watch. The grace also applies to an outage that has already ended, so a longer one can bring back a
+  pause that was over.
 - A save from the package's first version doesn't say what covered what, so it's restored under its
   own policy first. No version can read a later one's saves.
 - Only a member's symptom begins an outage by threshold, and a repeated one will do. Joining a group
@@ -75,3 +68,7 @@
   spoil a remedy that was ordered after the grace.
 - A grace runs from the time of the call that ended the group's last outage. If that was dated in the
   future, the way out is to declare another and end it.
+- A watch lasts until `next` or `poll` finds that it's over, so a remedy is spoiled even if its watch
+  ran out just before a pause, with no poll to notice.
+- Removing a group's threshold counts as being under it. So after you end an outage at or over the
+  threshold, removing it and setting it again lets the next symptom begin an outage.
