@@ -1,5 +1,14 @@
 # Notes
 
+## Open questions
+1. Should an order by hand be able to override rules 1, 3, 4 or 7? It can't. It's refused, each time
+   with a reason of its own, if a remedy is in progress, the one you name is ruled out or at a limit,
+   or the subject is paused. So nothing can be ordered for an exhausted subject until you `forget` it
+   and report its symptom again, and a declared outage has to end, with its grace, or the subject
+   leave the group.
+2. If an order by hand fails in an incident that's exploring, should that incident go on exploring?
+   It does, as after any other order, so it tries the cheapest remedy that's left.
+
 ## Rules that must always hold
 1. A subject never has two remedies in progress.
 2. A remedy gets credit for a cure only once the subject has stayed healthy for the whole probation.
@@ -12,12 +21,16 @@
    while. A rate limit of up to 1,000 starts counts all those from before I set it.
 5. An unhealthy subject isn't given up on while there's a remedy left to try.
 6. The plan is the sequence with the lowest expected cost, going by what has cured that symptom. An
-   incident departs from it only to explore, as one in 20 does by default.
+   incident departs from it only to explore, as one in 20 does by default, or for an order by hand.
 7. A paused subject is never given an order.
 8. A remedy that's in progress or being watched at any point in a pause is spoiled. It never adds to
    a tally or moves a chance, and it rules nothing out.
 9. Once its pause is over, an ill subject carries on up the ladder, with all its earlier failures and
    under the same limits.
+10. An order by hand is for the subject and the remedy that I named, and leaves every other incident
+    as it was.
+11. A wait or a watch that I cut short never adds to a tally or moves a chance.
+12. A refused request for an order by hand changes nothing.
 
 ## Other rules
 - A remedy is in progress until the user calls `finish`, and its watch starts then. An order that's
@@ -72,3 +85,9 @@
   ran out just before a pause, with no poll to notice.
 - Removing a group's threshold counts as being under it. So after you end an outage at or over the
   threshold, removing it and setting it again lets the next symptom begin an outage.
+- An order by hand doesn't queue. It takes any room under a limit ahead of the subjects that are held,
+  and one that's refused isn't remembered.
+- A request for an order by hand doesn't end an outage that has gone under its threshold. Its subject
+  stays paused until `next` or `poll` has done so, and the grace has passed.
+- A remedy that's cut short still counts toward its rate limits. If the order by hand then fails and
+  covers it, it's ruled out like anything else that the order covers.
