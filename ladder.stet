@@ -706,37 +706,38 @@ fn Ladder.advise(edit self, subject: Str, now: Moment, edit rankings: Rankings) 
         return :paused(group: pause.group, until: pause.until)
       }
 
-      if @catalog.remedies[at].name == waiting {
+      remedy = @catalog.remedies[at].name
+      if remedy == waiting {
         @incidents[subject].tell_to_wait()
         return :watch(remedy: waiting, until: since + @catalog.policy.wait)
       }
 
-      @start(subject, at, now)
+      if @limiters[at].hold(now) is some(hold) { return :held(remedy, hold) }
+      :start(@start(subject, at, now))
     }
   }
 }
 
-fn Ladder.start(edit self, subject: Str, at: Size, now: Moment) -> Advice {
+fn Ladder.start(edit self, subject: Str, at: Size, now: Moment) -> Order {
   proved require @incidents.get(subject) is some(open) and open.phase is :idle(_)
+  proved require @limiters.get(at) is some(limiter) and limiter.has_room(now)
   claim only_starts_remedies(old self, self)
-  claim is_justified(result, subject, self, now)
-  claim is_only_order(result, subject, old self, self)
+  claim is_justified(:start(result), subject, self, now)
+  claim is_only_order(:start(result), subject, old self, self)
   claim leaves_others_alone(subject, old self, self)
   claim conserves_cures(old self, self, now)
-  claim result.starts(@catalog.remedies[at].name)
-    or result is :held(name, _) and name == @catalog.remedies[at].name
+  claim result.remedy == @catalog.remedies[at].name
   claim every each, limiter in old @limiters {
     limiter.has_room(now) or identical(@limiters[each], limiter)
   }
 
   claim every each, remedy in @catalog.remedies {
     @limiters[each].all_starts
-      == (old @limiters)[each].all_starts + if result.starts(remedy.name) { [now] } else { [] }
+      == (old @limiters)[each].all_starts + if result.remedy == remedy.name { [now] } else { [] }
   }
 
   remedy = @catalog.remedies[at]
-  if @limiters[at].try_start(now) is some(hold) { return :held(remedy: remedy.name, hold) }
-
+  @limiters[at].start(now)
   @orders_given += 1
   edit incident = @incidents[subject]
   order = Order {
@@ -749,5 +750,5 @@ fn Ladder.start(edit self, subject: Str, at: Size, now: Moment) -> Advice {
   }
 
   incident.start(order)
-  :start(order)
+  order
 }

@@ -91,31 +91,32 @@ pub fn Limiter.new(
   }
 }
 
-// Counts a start if every limit allows one. Otherwise it changes nothing, and says why not.
-pub fn Limiter.try_start(edit self, now: Moment) -> Hold? {
-  claim (result is none) == (old self).has_room(now)
+// Returns why the remedy can't be started now, if it can't.
+pub fn Limiter.hold(self, now: Moment) -> Hold? {
+  claim (result is none) == @has_room(now)
   claim if result is some(hold) { @is_held_by(hold, now) }
-  claim if result is none {
-    @in_progress == old @in_progress + 1 and @all_starts == old @all_starts + [now]
-  } else {
-    identical(self, old self)
-  }
+
+  if @rate_limited_until(now) is some(until) { return :rate_limited(until) }
+  if @max_at_once is some(limit) and @in_progress >= limit { return :at_capacity }
+  none
+}
+
+pub fn Limiter.start(edit self, now: Moment) {
+  proved require @has_room(now)
+  claim @in_progress == old @in_progress + 1 and @all_starts == old @all_starts + [now]
 
   // The history may go back through any number of earlier policies.
   claim every history: List<Moment> {
-    if result is none and (old @log).remembers(history) {
+    if (old @log).remembers(history) {
       @log.remembers(history + [now]) and every limit in @rate_limits {
         limit.starts > 1000 or count_within(history, limit.per, now) < limit.starts
       }
     }
   }
 
-  if @rate_limited_until(now) is some(until) { return :rate_limited(until) }
-  if @max_at_once is some(limit) and @in_progress >= limit { return :at_capacity }
   @in_progress += 1
   @all_starts = proof_only(@all_starts + [now])
   @log.add(now)
-  none
 }
 
 // Starts are forgotten by their number and not by their age, so a clock that jumps forward and back

@@ -4,6 +4,13 @@ fn limited(take rate_limits: List<RateLimit>, max_at_once: Int? = none) -> Limit
   Limiter.new(Remedy { name: "restart", cost: 1.0, max_at_once, rate_limits })
 }
 
+// Counts a start if every limit allows one, as a ladder does.
+fn Limiter.try_start(edit self, now: Moment) -> Hold? {
+  if @hold(now) is some(hold) { return hold }
+  @start(now)
+  none
+}
+
 test "finishing makes room for one more" {
   var limiter = limited([], max_at_once: 2)
   expect limiter.try_start(at(0s)) is none and limiter.try_start(at(0s)) is none
