@@ -79,6 +79,34 @@ OrderError is Shown {
   }
 }
 
+// Why an order by hand wasn't given. If several of these apply, it's the first.
+pub type Refusal =
+  | unknown_remedy
+  // Waiting isn't something that can be ordered.
+  | wait
+  | not_ill
+  // An earlier order hasn't been finished.
+  | still_in_progress
+  // The remedy has failed in this incident, or is covered by one that has.
+  | ruled_out
+  // These two say what the advice of the same name does.
+  | paused(group: Text, until: Moment?)
+  | held(Hold)
+
+Refusal is Shown {
+  fn text(self) -> Text {
+    match self {
+      :unknown_remedy => "that remedy isn't in the policy"
+      :wait => "waiting can't be ordered"
+      :not_ill => "the subject isn't ill"
+      :still_in_progress => "the subject has a remedy in progress"
+      :ruled_out => "that remedy has failed in this incident, or is covered by one that has"
+      :paused(group, until) => "the subject is {Advice.paused(group, until)}"
+      :held(hold) => "{Advice.held("that remedy", hold)}"
+    }
+  }
+}
+
 pub data BadThreshold {}
 
 BadThreshold is Shown {
@@ -331,6 +359,28 @@ pub fn Ladder.poll(edit self, now: Moment) -> List<(Text, Advice)> {
   @experience.catch_up(@catalog.policy, now)
   prove every subject: Text { follows_time(subject, old self, self, now, may_start: false) }
   @advise_all(subjects, now)
+}
+
+// Orders a remedy for an ill subject, whatever the plan says. It's in progress from now on, like
+// any other order. A wait or a watch is cut short, and counts for nothing.
+pub fn Ladder.order_by_hand(edit self, subject: Str, remedy: Str, now: Moment) -> Order
+    fails Refusal {
+  at = @catalog.position(remedy) else fail :unknown_remedy
+  if remedy == waiting { fail :wait }
+  incident = @incidents.get(subject) else fail :not_ill
+  if not incident.is_ill() { fail :not_ill }
+  if incident.order() is not none { fail :still_in_progress }
+  if @catalog.ruled_out(incident.failed).has(remedy) { fail :ruled_out }
+  if @groups.pause(subject, @catalog.policy.grace, now) is some(pause) {
+    fail :paused(group: pause.group, until: pause.until)
+  }
+
+  if @limiters[at].hold(now) is some(hold) { fail :held(hold) }
+
+  // An outage that's over still rules out waiting, but mustn't spoil the new order.
+  @note_pauses(subject, now)
+  @incidents[subject].cut_short(now)
+  @start(subject, at, now)
 }
 
 // Says that an order's remedy has stopped running, whether or not it went well, and starts the

@@ -184,6 +184,13 @@ pub fn Incident.note_pauses(edit self, has_paused: Bool, outages_ended: Size) {
   if @is_ill() { @failed.push_unique(waiting) }
 }
 
+// Ends a wait or a watch with no outcome, even if its time is up.
+pub fn Incident.cut_short(edit self, now: Moment) {
+  proved require @phase is :idle(_) | :watching(_, _)
+
+  @end_trial(now)
+}
+
 pub fn Incident.start(edit self, take order: Order) {
   proved require @phase is :idle(_)
 
@@ -268,7 +275,7 @@ pub fn Incident.expire_wait(edit self, wait: Duration, now: Moment) -> Attempt? 
   if now - since < wait { return none }
   var attempt = @attempt_at_waiting(wait)
 
-  // A wait of no length is never asked for, and can't be cut short.
+  // A wait of no length is never asked for, and no poll can cut it short.
   if wait == 0s { attempt.is_evidence = true }
   @failed.push(waiting)
   attempt

@@ -1,0 +1,205 @@
+// Orders that the user gives by hand, and the requests that are refused.
+
+import ladder { Advice, Ladder, Order, Policy, RateLimit, Refusal, Remedy, Tally }
+
+fn at(offset: Duration) -> Moment { Moment.epoch() + offset }
+
+fn three_remedies(wait: Duration = 0s) -> Policy {
+  Policy {
+    wait,
+    probation: 30m,
+    explore_every: none,
+    remedies: [
+      Remedy { name: "restart", cost: 10.0, watch: 5m },
+      Remedy { name: "reseat", cost: 300.0, watch: 5m },
+      Remedy { name: "reinstall", cost: 1000.0, covers: ["restart"], watch: 10m },
+    ],
+  }
+}
+
+// Subject a is down at 0:00.
+fn down(policy: Policy = three_remedies()) -> Ladder {
+  var repairs = Ladder.new(policy)
+  repairs.report_symptom("a", "down", at(0s))
+  repairs
+}
+
+// It also gets a restart then, which finishes at 0:01.
+fn watching_restart(policy: Policy = three_remedies()) -> Ladder {
+  var repairs = down(policy)
+  restart = repairs.next_order(0s)
+  expect restart.remedy == "restart"
+  repairs.finish("a", restart.id, at(1m))
+  repairs
+}
+
+// Polls, and returns the advice for a.
+fn Ladder.advice(edit self, time: Duration) -> Advice {
+  @poll(at(time)).first_where(each => each.0 == "a")?.1 else panic("a has no incident")
+}
+
+fn Ladder.next_order(edit self, time: Duration) -> Order {
+  advice = @advice(time)
+  :start(order) = advice else panic("expected an order, but got {advice}")
+  order
+}
+
+// Orders a remedy for a by hand, and finishes it.
+fn Ladder.apply(edit self, remedy: Str, start: Duration, end: Duration) {
+  order = @order_by_hand("a", remedy, at(start))
+  @finish("a", order.id, at(end))
+}
+
+// Makes a request that has to be refused and change nothing, and returns the reason.
+fn Ladder.refusal(edit self, subject: Str, remedy: Str, time: Duration) -> Refusal {
+  saved = @save()
+  order = @order_by_hand(subject, remedy, at(time)) catch reason {
+    expect @save() == saved
+    return reason
+  }
+
+  panic("{order.remedy} was ordered")
+}
+
+fn Ladder.chance(self, remedy: Str) -> F64 {
+  @plan("down").steps.first_where(step => step.remedy == remedy)?.chance
+    else panic("{remedy} isn't in the plan")
+}
+
+test "an order by hand cuts a wait short, and earns its cure" {
+  var repairs = down(three_remedies(wait: 2m))
+  expect repairs.advice(0s) == :watch(remedy: "wait", until: at(2m))
+  order = repairs.order_by_hand("a", "reinstall", at(1m))
+  expect order == Order {
+    id: order.id,
+    subject: "a",
+    symptom: "down",
+    remedy: "reinstall",
+    watch: 10m,
+    started_at: at(1m),
+  }
+
+  expect repairs.advice(2m) == :in_progress(order)
+  repairs.finish("a", order.id, at(20m))
+  repairs.report_recovery("a", at(22m))
+  expect repairs.advice(51m) == :probation(until: at(52m))
+  expect repairs.advice(52m) == :healthy
+  expect repairs.tally("down", "reinstall") == Tally { cures: 1 }
+  expect repairs.chance("reinstall") > Ladder.new(three_remedies(wait: 2m)).chance("reinstall")
+  expect repairs.tally("down", "wait") == Tally {}
+}
+
+test "a remedy whose watch was cut short is tried again when the order by hand fails" {
+  var repairs = down()
+  restart = repairs.next_order(0s)
+  expect restart.remedy == "restart"
+  repairs.finish("a", restart.id, at(1m))
+  reseat = repairs.order_by_hand("a", "reseat", at(3m))
+  expect reseat.id != restart.id
+  repairs.finish("a", reseat.id, at(4m))
+  expect repairs.advice(8m) == :watch(remedy: "reseat", until: at(9m))
+  expect repairs.next_order(9m).remedy == "restart"
+  expect repairs.tally("down", "reseat") == Tally { failures: 1 }
+  expect repairs.tally("down", "restart") == Tally {}
+}
+
+test "a watch that ran out with no poll to notice is cut short too" {
+  var repairs = watching_restart()
+  repairs.apply("reseat", 7m, 8m)
+  repairs.report_recovery("a", at(9m))
+  expect repairs.advice(39m) == :healthy
+  expect repairs.tally("down", "reseat") == Tally { cures: 1 }
+  expect repairs.tally("down", "restart") == Tally {}
+}
+
+test "an order by hand is for the latest symptom, and is blamed under it after a restore" {
+  var repairs = down()
+  repairs.report_symptom("a", "slow", at(1m))
+  order = repairs.order_by_hand("a", "reinstall", at(2m))
+  expect order.symptom == "slow"
+  repairs = Ladder.restore(three_remedies(), repairs.save())
+  repairs.finish("a", order.id, at(20m))
+  repairs.report_recovery("a", at(21m))
+  repairs.report_symptom("a", "slow", at(30m))
+  expect repairs.next_order(30m).remedy == "reseat"
+  expect repairs.tally("slow", "reinstall") == Tally { failures: 1 }
+  expect repairs.tally("down", "reinstall") == Tally {}
+}
+
+test "an unknown remedy, waiting and a subject that isn't ill are refused" {
+  var repairs = watching_restart()
+  expect repairs.refusal("a", "reboot", 2m) == :unknown_remedy
+  expect repairs.refusal("a", "wait", 2m) == :wait
+  expect repairs.refusal("b", "restart", 2m) == :not_ill
+  expect repairs.advice(3m) == :watch(remedy: "restart", until: at(6m))
+  repairs.report_recovery("a", at(4m))
+  expect repairs.refusal("a", "reinstall", 5m) == :not_ill
+  expect repairs.advice(34m) == :healthy
+  expect repairs.tally("down", "restart") == Tally { cures: 1 }
+}
+
+test "a refusal doesn't even close a probation that has passed" {
+  var repairs = watching_restart()
+  repairs.report_recovery("a", at(2m))
+  expect repairs.refusal("a", "reseat", 1h) == :not_ill
+}
+
+test "a subject with a remedy in progress is refused another" {
+  var repairs = down()
+  order = if each(true, false) {
+    repairs.next_order(0s)
+  } else {
+    repairs.order_by_hand("a", "restart", at(0s))
+  }
+
+  remedy = each("restart", "reseat")
+  expect repairs.refusal("a", remedy, 1h) == :still_in_progress
+  repairs.report_recovery("a", at(1h))
+  expect repairs.refusal("a", remedy, 1h) == :not_ill
+  expect repairs.in_progress("a") == order
+}
+
+test "a remedy that has failed, or is covered by one that has, is refused under any policy" {
+  var repairs = down(), policy = three_remedies()
+  repairs.apply("reinstall", 0s, 0s)
+  expect repairs.next_order(10m).remedy == "reseat"
+  repairs.finish("a", (repairs.in_progress("a") else panic("no order")).id, at(10m))
+  if each(false, true) { policy.remedies[2].covers = [] }
+  repairs = Ladder.restore(policy, repairs.save())
+  expect repairs.refusal("a", each("reinstall", "restart"), 11m) == :ruled_out
+  expect repairs.advice(15m) == :exhausted
+  expect repairs.refusal("a", "reseat", 15m) == :ruled_out
+}
+
+test "orders by hand and by the plan share a remedy's limits" {
+  var policy = three_remedies()
+  policy.remedies[0].max_at_once = 1
+  policy.remedies[0].rate_limits = [RateLimit { starts: 2, per: 1h }]
+  var repairs = down(policy)
+  for subject in ["b", "c"] { repairs.report_symptom(subject, "down", at(0s)) }
+  order = repairs.order_by_hand("b", "restart", at(0s))
+  expect repairs.advice(0s) == :held(remedy: "restart", hold: :at_capacity)
+  expect repairs.refusal("c", "restart", 0s) == :held(:at_capacity)
+  repairs.finish("b", order.id, at(1m))
+  repairs.finish("a", repairs.next_order(1m).id, at(2m))
+  expect repairs.refusal(each("a", "c"), "restart", 1h - 1us) == :held(:rate_limited(until: at(1h)))
+  expect repairs.order_by_hand("c", "restart", at(1h)).subject == "c"
+}
+
+test "a paused subject is refused until the grace has passed" {
+  var repairs = watching_restart()
+  repairs.join_group("a", "rack", at(1m))
+  repairs.declare_outage("rack", at(2m))
+  expect repairs.refusal("a", "reseat", 3m) == :paused(group: "rack", until: none)
+  repairs.end_outage("rack", at(4m))
+  expect repairs.refusal("a", "reseat", 9m - 1us) == :paused(group: "rack", until: at(9m))
+
+  // The restart was spoiled, but the new order isn't.
+  repairs.apply("reseat", 9m, 10m)
+  repairs.report_recovery("a", at(11m))
+  expect repairs.advice(41m) == :healthy
+  expect repairs.tally("down", "reseat") == Tally { cures: 1 }
+}
+
+expect "{Refusal.paused("rack", none)}" == "the subject is paused by rack"
+expect "{Refusal.held(:at_capacity)}" == "that remedy is held until another one finishes"
