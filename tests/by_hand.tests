@@ -201,5 +201,83 @@ test "a paused subject is refused until the grace has passed" {
   expect repairs.tally("down", "reseat") == Tally { cures: 1 }
 }
 
+test "a wait that was cut short is tried again in full" {
+  var repairs = down(three_remedies(wait: 6m))
+  expect repairs.advice(0s) == :watch(remedy: "wait", until: at(6m))
+
+  // The reseat's watch is too short to cover waiting.
+  repairs.apply("reseat", each(1m, 7m), 10m)
+  expect repairs.advice(15m) == :watch(remedy: "wait", until: at(21m))
+  expect repairs.tally("down", "wait") == Tally {}
+}
+
+test "the ladder learns just what it would have without the waits and watches that were cut short" {
+  policy = three_remedies(wait: 2m)
+  var plain = down(policy), repairs = down(policy)
+  expect repairs.advice(0s) is :watch(_, _)
+  repairs.apply("restart", each(1m, 3m), 4m)
+  repairs.apply("reinstall", each(5m, 10m), 11m)
+  start = each(12m, 30m)
+  is_cured = each(true, false)
+  plain.try_reseat(start, is_cured)
+  repairs.try_reseat(start, is_cured)
+  expect repairs.tally("down", "reseat")
+    == Tally { cures: Int(is_cured), failures: Int(not is_cured) }
+  for remedy in ["wait", "restart", "reinstall"] {
+    expect repairs.tally("down", remedy) == Tally {}
+  }
+
+  expect repairs.plan("down") == plain.plan("down")
+  expect repairs.plan("down") != Ladder.new(policy).plan("down")
+}
+
+// The second poll lets a failure into the evidence.
+fn Ladder.try_reseat(edit self, start: Duration, is_cured: Bool) {
+  @apply("reseat", start, start)
+  if is_cured { @report_recovery("a", at(start + 1m)) }
+  for time in [2h, 3h] { _ = @poll(at(time)) }
+}
+
+test "a watch that was cut short doesn't rule out what its remedy used to cover" {
+  var repairs = down(), policy = three_remedies()
+  repairs.apply("reinstall", 0s, 1m)
+  _ = policy.remedies.pop()
+  repairs = Ladder.restore(policy, repairs.save())
+  expect repairs.refusal("a", "reinstall", 2m) == :unknown_remedy
+  repairs.apply("reseat", 2m, 3m)
+  expect repairs.next_order(8m).remedy == "restart"
+}
+
+test "an outage that came and went unnoticed rules out waiting, and spoils no later order" {
+  var repairs = down(three_remedies(wait: 6m))
+  repairs.join_group("a", "rack", at(0s))
+  repairs.declare_outage("rack", at(1m))
+  repairs.end_outage("rack", at(2m))
+  repairs.apply("reseat", 7m, 8m)
+  expect repairs.next_order(13m).remedy == "restart"
+  expect repairs.tally("down", "reseat") == Tally { failures: 1 }
+}
+
+test "a request doesn't end an outage that has gone under its threshold" {
+  var repairs = down(Policy { ..three_remedies(), grace: 0s })
+  for subject in ["a", "b"] { repairs.join_group(subject, "rack", at(0s)) }
+  repairs.set_threshold("rack", 2)
+  repairs.report_symptom("b", "down", at(1m))
+  repairs.report_recovery("b", at(2m))
+  expect repairs.refusal("a", "reseat", 3m) == :paused(group: "rack", until: none)
+  _ = repairs.next("b", at(3m))
+  expect repairs.order_by_hand("a", "reseat", at(3m)).remedy == "reseat"
+}
+
+// In this save, a's restart finished at 0:01, and b's is in progress.
+const older_save: [u8] = embed "without_groups.save"
+
+test "an older save takes orders by hand" {
+  var repairs = Ladder.restore(three_remedies(), older_save)
+  expect repairs.refusal("b", "reseat", 2m) == :still_in_progress
+  repairs.apply("reseat", 2m, 3m)
+  expect repairs.next_order(8m).remedy == "restart"
+}
+
 expect "{Refusal.paused("rack", none)}" == "the subject is paused by rack"
 expect "{Refusal.held(:at_capacity)}" == "that remedy is held until another one finishes"
