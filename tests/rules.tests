@@ -1,7 +1,9 @@
 // Drives a ladder with generated calls for several subjects at once, while an auditor checks each
 // answer against the rules. The auditor knows only the calls, their answers, and what `plan` shows.
 
-import ladder { Advice, BadThreshold, Hold, Ladder, Order, Policy, RateLimit, Remedy, Tally }
+import ladder {
+  Advice, BadThreshold, Hold, Ladder, Order, Policy, RateLimit, Refusal, Remedy, Tally,
+}
 import random
 
 import ./outage_model { Model }
@@ -106,6 +108,8 @@ data Auditor {
   model: Model = Model {},
   // The trials that ended with neither a cure nor a failure.
   spoiled: Int = 0,
+  watches_cut_short: Int = 0,
+  refusals: List<Refusal> = [],
 }
 
 fn Auditor.ill(self) -> List<Text> {
@@ -281,23 +285,7 @@ fn proposed_remedy(advice: Advice) -> Text? {
 
 fn Auditor.check_proposal(edit self, subject: Str, case: Case, advice: Advice, now: Moment) {
   match advice {
-    :start(order) => {
-      expect not case.ruled_out.has(order.remedy) and @hold(order.remedy, now) is none
-      expect order == Order {
-        ..order,
-        subject,
-        symptom: case.symptom,
-        watch: @remedy(order.remedy).watch,
-        started_at: now,
-      }
-
-      expect @orders.all(earlier => earlier.id != order.id)
-      @orders.push(order)
-      @cases[subject].running = order
-      @cases[subject].watch = order.watch
-      @cases[subject].ordered_at = now
-      @cases[subject].put_on_trial(order.remedy, @version)
-    }
+    :start(order) => @check_order(subject, case, order, now)
     :held(remedy, hold) => expect not case.ruled_out.has(remedy) and @hold(remedy, now) == hold
     :exhausted => expect case.ruled_out.has("wait")
       and @policy.remedies.all(remedy => case.ruled_out.has(remedy.name))
@@ -306,7 +294,53 @@ fn Auditor.check_proposal(edit self, subject: Str, case: Case, advice: Advice, n
   }
 }
 
+fn Auditor.check_order(edit self, subject: Str, case: Case, order: Order, now: Moment) {
+  expect not case.ruled_out.has(order.remedy) and @hold(order.remedy, now) is none
+  expect order == Order {
+    ..order,
+    subject,
+    symptom: case.symptom,
+    watch: @remedy(order.remedy).watch,
+    started_at: now,
+  }
+
+  expect @orders.all(earlier => earlier.id != order.id)
+  @orders.push(order)
+  @cases[subject].running = order
+  @cases[subject].watch = order.watch
+  @cases[subject].ordered_at = now
+  @cases[subject].put_on_trial(order.remedy, @version)
+}
+
+// Returns why an order by hand can't be given, if it can't.
+fn Auditor.refusal(self, subject: Str, name: Str, now: Moment) -> Refusal? {
+  if name == "wait" { return :wait }
+  if @policy.remedies.all(remedy => remedy.name != name) { return :unknown_remedy }
+  if not @ill().has(subject) { return :not_ill }
+  if @cases[subject].running is not none { return :still_in_progress }
+  if @cases[subject].ruled_out.has(name) { return :ruled_out }
+  if @pause(subject, now) is some(:paused(group, until)) { return :paused(group, until) }
+  :held(try @hold(name, now))
+}
+
+fn Auditor.order_by_hand(edit self, edit repairs: Ladder, subject: Str, remedy: Str, now: Moment) {
+  saved = repairs.save()
+  order = repairs.order_by_hand(subject, remedy, now) catch reason {
+    expect @refusal(subject, remedy, now) == reason and repairs.save() == saved
+    @refusals.push(reason)
+    return
+  }
+
+  expect @refusal(subject, remedy, now) is none and order.remedy == remedy
+  case = copy @cases[subject]
+  if case.on_trial is not none { @watches_cut_short += 1 }
+
+  // The new trial takes the place of any other, which is neither credited nor blamed.
+  @check_order(subject, case, order, now)
+}
+
 type Subject = a | b | c
+type RemedyName = wait | reconnect | clean | restart | reinstall
 type Symptom = slow | down
 type Minutes = Int where 0 <= it <= 3
 
@@ -314,6 +348,7 @@ type Call =
   | symptom(Subject, Symptom)
   | recovery(Subject)
   | next(Subject)
+  | by_hand(Subject, RemedyName)
   | finish(Subject)
   | forget(Subject)
   | poll
@@ -372,6 +407,8 @@ fn audit(calls: [(Int, Call)]) -> Auditor {
         auditor.model.see_question(subject.name, auditor.ill(), now)
         auditor.check_advice(repairs, subject.name, advice, now)
       }
+      :by_hand(subject, remedy) =>
+        auditor.order_by_hand(edit repairs, subject.name, remedy.name, now)
       :finish(subject) => if auditor.cases.get(subject.name)?.running?.id is some(id) {
         repairs.finish(subject.name, id, now)
         auditor.see_finish(subject.name, now)
@@ -477,4 +514,41 @@ test "the rules hold over a long run in which outages come and go" {
 
   auditor = audit(calls)
   expect auditor.cures.size >= 10 and auditor.failures.size >= 10 and auditor.spoiled >= 10
+}
+
+test "the rules hold over a long run with orders by hand" {
+  var rng = random.new(each(1, 2, 3))
+  is_in_order = each(true, false)
+  calls = List.filled_by(3000, _ => {
+    subject = Subject.all[rng.below(3)]
+    group = GroupName.all[rng.below(2)]
+    call: Call = match rng.below(50) {
+      0..=5 => :symptom(subject, Symptom.all[rng.below(2)])
+      6..=9 => :recovery(subject)
+      10..=12 => :next(subject)
+      13..=24 => :by_hand(subject, RemedyName.all[rng.below(5)])
+      25..=34 => :finish(subject)
+      35..=36 => :poll
+      37 => :forget(subject)
+      38..=39 => :restore(Version.all[rng.below(4)])
+      40 => :group(group, :join(subject))
+      41..=42 => :group(group, :leave(subject))
+      43 => :group(group, :threshold(Threshold.of(rng.below(4))))
+      44 => :group(group, :declare)
+      else => :group(group, :end)
+    }
+
+    (if is_in_order { Int(rng.below(3)) } else { rng.below(9) - 3 }, call)
+  })
+
+  auditor = audit(calls)
+  expect auditor.cures.size >= 10
+    and auditor.failures.size >= 10
+    and auditor.watches_cut_short >= 10
+  for reason in [Refusal.unknown_remedy, :wait, :not_ill, :still_in_progress, :ruled_out] {
+    expect auditor.refusals.has(reason)
+  }
+
+  expect auditor.refusals.any(reason => reason is :paused(_, _))
+  expect auditor.refusals.any(reason => reason is :held(_))
 }
