@@ -1,7 +1,7 @@
 // Takes a large fleet through an outage, and plans over long lists of remedies. It prints the
 // times.
 
-import ladder { Ladder, Policy, RateLimit, Remedy }
+import ladder { Ladder, Policy, RateLimit, Remedy, Tally }
 
 const fleet_size = 100_000
 const restarts_at_once = 20_000
@@ -107,6 +107,30 @@ fn survive_new_policy() {
   if exhausted != fleet_size { panic("a covered remedy was proposed") }
 }
 
+// Every machine's restart is being watched when it's reinstalled by hand.
+fn reinstall_by_hand() {
+  remedies: List<Remedy> = [
+    Remedy { name: "restart", cost: 10.0 },
+    Remedy { name: "reinstall", cost: 100.0, covers: ["restart"] },
+  ]
+
+  var repairs = Ladder.new(Policy { wait: 0s, remedies }), now = Moment.epoch()
+  for number in 0..fleet_size { repairs.report_symptom("machine-{number}", "down", now) }
+  for (subject, advice) in repairs.poll(now) {
+    :start(restart) = advice else panic("{subject} got no order")
+    repairs.finish(subject, restart.id, now)
+    reinstall = repairs.order_by_hand(subject, "reinstall", now + 1m)
+    repairs.finish(subject, reinstall.id, now + 2m)
+    repairs.report_recovery(subject, now + 3m)
+  }
+
+  _ = repairs.poll(now + 1h)
+  if repairs.tally("down", "reinstall").cures != fleet_size { panic("some machines weren't cured") }
+  if repairs.tally("down", "restart") != Tally {} {
+    panic("a watch that was cut short was tallied")
+  }
+}
+
 fn plan_over(count: Size, is_chain: Bool) {
   remedies = List.filled_by(count, at => Remedy {
     name: "r{at}",
@@ -133,6 +157,7 @@ fn main() {
 
   timed("a group that crosses its threshold {fleet_size} times", survive_flapping)
   timed("a new policy for {fleet_size} machines", survive_new_policy)
+  timed("{fleet_size} orders by hand", reinstall_by_hand)
   for count in [4, 12, 100] {
     timed("{count} remedies in a chain", () => plan_over(count, is_chain: true))
     timed("{count} unrelated remedies", () => plan_over(count, is_chain: false))
