@@ -9,7 +9,7 @@ part rules, transitions, saving
 
 import bytes { Bytes }
 
-import ./src/catalog { Catalog, Covers, covers_as_much }
+import ./src/catalog { Catalog, Covers, covers_as_much, waiting_covers_nothing_else }
 import ./src/experience { Experience, gains_no_cures, gains_one_cure }
 import ./src/groups {
   Groups, Threshold, begins_outages, is_reviewed, keeps_statuses, sameness_chains,
@@ -135,7 +135,7 @@ pub type Ladder {
   claim every method { identical(@catalog, old @catalog) }
   claim every method { stays_within_capacity(old self, self) }
   claim every method except [finish] { keeps_orders(old self, self) }
-  claim every method except [forget] { keeps_failures(old self, self) }
+  claim every method except [forget, order_by_hand] { keeps_failures(old self, self) }
   claim every method except [report_recovery, finish] {
     new_probations_follow(none, old self, self)
   }
@@ -165,7 +165,7 @@ pub type Ladder {
   claim every pub method except [report_symptom, report_recovery, next, poll] {
     identical(@experience, old @experience)
   }
-  claim every method except [next, poll, advise_all, advise, start] {
+  claim every method except [next, poll, order_by_hand, advise_all, advise, start] {
     every at, limiter in @limiters { limiter.all_starts == (old @limiters)[at].all_starts }
   }
 
@@ -365,6 +365,28 @@ pub fn Ladder.poll(edit self, now: Moment) -> List<(Text, Advice)> {
 // any other order. A wait or a watch is cut short, and counts for nothing.
 pub fn Ladder.order_by_hand(edit self, subject: Str, remedy: Str, now: Moment) -> Order
     fails Refusal {
+  claim succeeds == (old self).allows_by_hand(subject, remedy, now)
+  claim if fails Refusal(reason) { explains(reason, subject, remedy, old self, now) }
+  claim if fails { identical(self, old self) }
+  claim leaves_others_alone(subject, old self, self)
+  claim if succeeds {
+    result.remedy == remedy
+      and is_only_order(:start(result), subject, old self, self)
+      and is_justified(:start(result), subject, self, now)
+  }
+
+  claim if succeeds { respects_failures(:start(result), subject, self) }
+  claim if succeeds { respects_pause(:start(result), subject, self, now) }
+  claim if succeeds {
+    was = (old @incidents)[subject]
+    follows_order_by_hand(was, @incidents[subject], (old self).meets_pause(subject, was, now))
+  }
+
+  claim every at, each in @catalog.remedies {
+    @limiters[at].all_starts
+      == (old @limiters)[at].all_starts + if succeeds and each.name == remedy { [now] } else { [] }
+  }
+
   at = @catalog.position(remedy) else fail :unknown_remedy
   if remedy == waiting { fail :wait }
   incident = @incidents.get(subject) else fail :not_ill
@@ -380,6 +402,12 @@ pub fn Ladder.order_by_hand(edit self, subject: Str, remedy: Str, now: Moment) -
   // An outage that's over still rules out waiting, but mustn't spoil the new order.
   @note_pauses(subject, now)
   @incidents[subject].cut_short(now)
+  proof waiting_covers_nothing_else(
+    @catalog,
+    remedy,
+    (old @incidents)[subject].failed,
+    @incidents[subject].failed,
+  )
   @start(subject, at, now)
 }
 
@@ -777,6 +805,8 @@ fn Ladder.start(edit self, subject: Str, at: Size, now: Moment) -> Order {
   claim leaves_others_alone(subject, old self, self)
   claim conserves_cures(old self, self, now)
   claim result.remedy == @catalog.remedies[at].name
+  claim not @incidents[subject].is_spoiled
+  claim @incidents[subject].is_told_to_wait == (old @incidents)[subject].is_told_to_wait
   claim every each, limiter in old @limiters {
     limiter.has_room(now) or identical(@limiters[each], limiter)
   }

@@ -316,6 +316,34 @@ spec fn is_justified(advice: Advice, subject: Str, ladder: Ladder, now: Moment) 
   }
 }
 
+// Nothing but these can stop an order by hand. In particular, the plan can't.
+spec fn Ladder.allows_by_hand(self, subject: Str, name: Str, now: Moment) -> Bool {
+  name != waiting
+    and @is_ill(subject)
+    and @in_progress(subject) is none
+    and not @catalog.is_covered(name, @incidents[subject].failed)
+    and not @is_paused(subject, now)
+    and any at, remedy in @catalog.remedies { remedy.name == name and @limiters[at].has_room(now) }
+}
+
+// The reason that's given for refusing an order by hand is true.
+spec fn explains(reason: Refusal, subject: Str, name: Str, ladder: Ladder, now: Moment) -> Bool {
+  catalog = ladder.catalog
+  match reason {
+    :unknown_remedy => every remedy in catalog.remedies { remedy.name != name }
+    :wait => name == waiting
+    :not_ill => not ladder.is_ill(subject)
+    :still_in_progress => ladder.in_progress(subject) is not none
+    :ruled_out =>
+      ladder.incidents.get(subject) is some(open) and catalog.is_covered(name, open.failed)
+    :paused(group, until) =>
+      ladder.groups.is_last_pause(subject, group, until, catalog.policy.grace, now)
+    :held(hold) => any at, remedy in catalog.remedies {
+      remedy.name == name and ladder.limiters[at].is_held_by(hold, now)
+    }
+  }
+}
+
 // The remedy that's ordered, held or waited for is the one that this subject's own incident calls
 // for.
 spec fn proposes_best_remedy(advice: Advice, subject: Str, ladder: Ladder) -> Bool {

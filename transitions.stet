@@ -108,6 +108,18 @@ spec fn follows_finish(was: Incident, open: Incident, meets_pause: Bool, now: Mo
     }
 }
 
+// An order by hand leaves nothing of a wait or a watch to be credited, blamed or ruled out later.
+// Only the new remedy is at stake.
+spec fn follows_order_by_hand(was: Incident, open: Incident, meets_pause: Bool) -> Bool {
+  open.phase is :applying(order, false)
+    and open.stakes() == [order.remedy]
+    and not open.is_told_to_wait
+    and open.failed == failures_after(was, meets_pause)
+    and open.symptom == was.symptom
+    and open.latest_report == was.latest_report
+    and open.is_exploring == was.is_exploring
+}
+
 // Without a report, a remedy or a wait fails only when its time is up, and only if no pause has
 // touched it. If `may_start`, a subject that's left idle may then have been given an order.
 spec fn follows_time(

@@ -17,6 +17,7 @@ pub type Catalog {
 }
   claim has_distinct_names(@remedies)
   claim lists_covers_of(@directly_covered, @remedies, @policy.wait)
+  claim every remedy in @remedies { remedy.name != waiting or remedy.covers.is_empty() }
 
 spec fn covers_directly(stronger: Remedy, weaker: Str, wait: Duration) -> Bool {
   stronger.covers.has(weaker) or weaker == waiting and stronger.watch >= wait
@@ -246,6 +247,45 @@ proof fn covers_as_much_within(
       }
     } by {
       covers_as_much_within(a, b, fewer, more, steps - 1, stronger.name)
+    }
+  }
+}
+
+// Ruling out waiting rules out no other remedy.
+pub proof fn waiting_covers_nothing_else(catalog: Catalog, name: Str, fewer: [Text], more: [Text]) {
+  require name != waiting, every failure in more { failure == waiting or fewer.has(failure) }
+  claim if catalog.is_covered(name, more) { catalog.is_covered(name, fewer) }
+
+  prove every steps: Size {
+    if catalog.is_covered_within(steps, name, more) {
+      catalog.is_covered_within(steps, name, fewer)
+    }
+  } by {
+    waiting_covers_nothing_else_within(catalog, name, fewer, more, steps)
+  }
+}
+
+proof fn waiting_covers_nothing_else_within(
+  catalog: Catalog,
+  name: Str,
+  fewer: [Text],
+  more: [Text],
+  steps: Int,
+) {
+  require every failure in more { failure == waiting or fewer.has(failure) }
+  claim if name != waiting and catalog.is_covered_within(steps, name, more) {
+    catalog.is_covered_within(steps, name, fewer)
+  }
+
+  decreases max(steps, 0)
+
+  if steps > 0 {
+    prove every stronger in catalog.remedies {
+      if stronger.name != waiting and catalog.is_covered_within(steps - 1, stronger.name, more) {
+        catalog.is_covered_within(steps - 1, stronger.name, fewer)
+      }
+    } by {
+      waiting_covers_nothing_else_within(catalog, stronger.name, fewer, more, steps - 1)
     }
   }
 }
