@@ -81,9 +81,9 @@ OrderError is Shown {
 
 // Why an order by hand wasn't given. If several of these apply, it's the first.
 pub type Refusal =
-  | unknown_remedy
   // Waiting isn't something that can be ordered.
   | wait
+  | unknown_remedy
   | not_ill
   // An earlier order hasn't been finished.
   | still_in_progress
@@ -96,8 +96,8 @@ pub type Refusal =
 Refusal is Shown {
   fn text(self) -> Text {
     match self {
-      :unknown_remedy => "that remedy isn't in the policy"
       :wait => "waiting can't be ordered"
+      :unknown_remedy => "that remedy isn't in the policy"
       :not_ill => "the subject isn't ill"
       :still_in_progress => "the subject has a remedy in progress"
       :ruled_out => "that remedy has failed in this incident, or is covered by one that has"
@@ -387,8 +387,8 @@ pub fn Ladder.order_by_hand(edit self, subject: Str, remedy: Str, now: Moment) -
       == (old @limiters)[at].all_starts + if succeeds and each.name == remedy { [now] } else { [] }
   }
 
-  at = @catalog.position(remedy) else fail :unknown_remedy
   if remedy == waiting { fail :wait }
+  at = @catalog.position(remedy) else fail :unknown_remedy
   incident = @incidents.get(subject) else fail :not_ill
   if not incident.is_ill() { fail :not_ill }
   if incident.order() is not none { fail :still_in_progress }
