@@ -73,3 +73,80 @@ I saw each of these. They follow from the ticket or the notes, or could be meant
 - Empty and odd names, no remedies, the largest costs and limits, durations from zero to forever and
   the first and last moments caused no panic. Nor did carrying on from the damaged saves that loaded.
   Saves that were cut short or doubled were refused.
+
+## 2027-01-08, a second review, at 862b8e5
+
+Two more bugs, both in the learning. The policy and the symptom are as above unless a case says
+otherwise. A monitor reports on each machine and then polls, once a minute, as README.md's does, and
+every order finishes at once.
+
+### Bugs
+
+**1. If a symptom changes during a wait, the ladder learns the wrong chance for waiting, and restarts
+machines that would have recovered.**
+
+- *Input.* 1,100 machines fall ill, one an hour. Ten in every 11 are "down" at minute 0, "slow" at
+  minute 1, and healthy by themselves at minute 2. The eleventh stays "down" until it's restarted.
+- *Right answer.* Waiting cures 91% of the machines that are "down", so the plan waits, and 100 are
+  restarted. That's what happens if minute 1's report is "down" too. README.md says that waiting is
+  a remedy whose chance "is learned from the subjects that were told to wait", and NOTES.md that a
+  remedy is credited or blamed under the symptom that it was chosen for.
+- *What it did.* It restarted 932, of which 832 needed nothing, and ended with no wait in the plan for
+  "down". Of the 191 that were told to wait for "down", 168 recovered. Yet waiting had no cures and
+  23 failures under "down", and all 168 cures under "slow". Exploring doesn't put it right.
+- *The other way round.* Let 10 in 11 go from "slow" to "down" at minute 2 and need a restart, while
+  the eleventh recovers then, with `downtime_cost: 10.0`. Waiting was rated 99% for "slow", where it
+  cured 9%, and all 1,100 were made to wait. If the symptom stays "slow", 56 are.
+- *The smallest case.* a is "down" at 0:00, and `next` says to wait. It's "slow" at 0:01, and `next`
+  at 0:02 orders a restart. Waiting has a failure under "slow", and none under "down".
+
+**2. Dropping a remedy from the policy makes the one that covered it look useless, so a person is
+called in its place.**
+
+- *Input.* Add a third remedy, person, which costs 1,000 and covers reinstall. Any remedy cures 10 in
+  every 11 machines, and only a person cures the eleventh. After 1,100 machines, one an hour, restart
+  has 1,000 cures, and reinstall has 39 failures, each after a failed restart. Save, and restore under
+  the same policy without restart. Then 330 such machines fall ill together.
+- *Right answer.* 330 reinstalls and 30 calls to a person. A new ladder gives that, and so does this
+  one if restart is kept at a cost of 1e9, when it rates reinstall 91%. Reinstall has only failed
+  where a restart had. README.md says that a remedy's record overrules its chance only "after those
+  same failures", and SPEC.md that a chance is "given what has already failed".
+- *What it did.* The plan was wait and then person, with no reinstall. It called a person for 315, and
+  reinstalled only the 16 that were exploring. Nothing warns of it. If the machines fall ill one an
+  hour instead, it soon relearns, and calls a person for 31.
+
+### For the owner to decide
+
+I saw each of these. They follow from the notes or the tickets, or could be meant, but could hurt.
+
+1. **A neighbor that flaps can have a machine restarted without end.** In a group with a threshold of
+   2, a needs a reinstall, and b has the symptom for one minute in every 10. In a day a was restarted
+   144 times and never reinstalled, since each restart was spoiled.
+2. **An exploring incident is held for a remedy that the plan doesn't want.** Restart was limited to 1
+   a day, reinstall cost 15 and had no limit, and the wait was 0. Of 300 machines that fell ill
+   together, the 285 that went by the plan were reinstalled. Eight others were still held a week later.
+3. **A regular pattern can stop all exploring.** It's exactly every 20th incident that explores, even
+   one that's over before a poll. Reinstall cost 12, restart would have cured every fault, and each
+   fault was followed by a 10-second blip on another machine. All 1,000 faults got a reinstall. With
+   the blip coming first, 27 did.
+4. **With slow polls, waiting looks cheaper than it is.** A failed wait counts as 2 minutes, however
+   long it was until the poll. With a poll every 15 minutes, and 3 in 11 recovering by themselves, all
+   1,100 machines were made to wait. The plan's expected cost was 24. By the times that the ladder was
+   given it was 33, and restarting at once would have cost 25.
+5. **One large outage outside any group can outweigh all that's known,** though src/policy.stet says
+   that it can't erase it. On bug 2's ladder, before the restore, 30,000 machines were down for 3
+   hours. The plan became person alone, who was called for 323 of the next 1,100, in place of 100.
+   After an outage of 3,000 it was still 100.
+6. **Plans slow down as the record grows.** With 12 unrelated remedies, 120 incidents an hour and at
+   most one remedy that cures each, a plan took about 50 ms after 14 days, where README.md says 4 ms.
+   It was still growing. The slowest poll took 0.3 s.
+
+### What else I tried, and found nothing wrong with
+
+- 800 random policies of 2 to 5 remedies, and 100 of 6 to 8, with covers and with faults whose cures
+  aren't independent. Once the ladder had learned, the incidents that didn't explore never cost over a
+  quarter more than the best sequence that a full search found.
+- 300 saves from each of five earlier versions, back to the first, each written by that version's own
+  code. All loaded, with the same tallies and expected costs, and the same advice over 60 more calls.
+- A save of 1,000,000 incidents in 25,000 groups was restored and saved again unchanged, in 3 s.
+- README.md's three examples ran as it says, from another project that added the package by `stet add`.
