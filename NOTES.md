@@ -1,13 +1,7 @@
 # Notes
 
 ## Open questions
-1. Should an order by hand be able to override rules 1, 3, 4 or 7? It can't. It's refused, each time
-   with a reason of its own, if a remedy is in progress, the one you name is ruled out or at a limit,
-   or the subject is paused. So nothing can be ordered for an exhausted subject until you `forget` it
-   and report its symptom again, and a declared outage has to end, with its grace, or the subject
-   leave the group.
-2. If an order by hand fails in an incident that's exploring, should that incident go on exploring?
-   It does, as after any other order, so it tries the cheapest remedy that's left.
+None.
 
 ## Rules that must always hold
 1. A subject never has two remedies in progress.
@@ -91,3 +85,8 @@
   stays paused until `next` or `poll` has done so, and the grace has passed.
 - A remedy that's cut short still counts toward its rate limits. If the order by hand then fails and
   covers it, it's ruled out like anything else that the order covers.
+- An order by hand can't override rules 1, 3, 4 or 7. So nothing can be ordered for an exhausted
+  subject until you `forget` it and report its symptom again, and a declared outage has to end, with
+  its grace, or the subject leave the group.
+- If an order by hand fails in an incident that's exploring, the incident goes on exploring, so it
+  tries the cheapest remedy that's left.
