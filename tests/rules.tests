@@ -68,6 +68,8 @@ data Case {
   reports: List<Moment> = [],
   healthy_since: Moment? = none,
   running: Order? = none,
+  // The symptom at each time that the advice has been to wait, since the last trial began.
+  told_to_wait: List<Text> = [],
   // The symptom and the remedy that are due to be credited or blamed.
   on_trial: (Text, Text)? = none,
   // The watch of the last order.
@@ -90,7 +92,9 @@ fn Case.pause(edit self) {
 }
 
 fn Case.put_on_trial(edit self, remedy: Str, version: Version) {
-  @on_trial = (@symptom, remedy)
+  symptom = if remedy == "wait" { @told_to_wait.first() else @symptom } else { @symptom }
+  @on_trial = (symptom, remedy)
+  @told_to_wait.clear()
   @is_spoiled = false
   @at_stake = Set()
   @at_stake.add(remedy)
@@ -289,8 +293,11 @@ fn Auditor.check_proposal(edit self, subject: Str, case: Case, advice: Advice, n
     :held(remedy, hold) => expect not case.ruled_out.has(remedy) and @hold(remedy, now) == hold
     :exhausted => expect case.ruled_out.has("wait")
       and @policy.remedies.all(remedy => case.ruled_out.has(remedy.name))
-    else => expect advice == :watch(remedy: "wait", until: case.left_at + @policy.wait)
-      and not case.ruled_out.has("wait")
+    else => {
+      expect advice == :watch(remedy: "wait", until: case.left_at + @policy.wait)
+        and not case.ruled_out.has("wait")
+      @cases[subject].told_to_wait.push(case.symptom)
+    }
   }
 }
 
