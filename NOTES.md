@@ -25,6 +25,8 @@ None.
     as it was.
 11. A wait or a watch that I cut short never adds to a tally or moves a chance.
 12. A refused request for an order by hand changes nothing.
+13. A wait that I was told to make is credited or blamed only under the symptom that I was first told
+    it for.
 
 ## Other rules
 - A remedy is in progress until the user calls `finish`, and its watch starts then. An order that's
@@ -49,6 +51,8 @@ None.
 - A symptom at the very moment that probation ends opens a new incident. Silence during probation
   counts as health.
 - A remedy is chosen for the symptom that was reported last, and is credited or blamed under that one.
+  So is a wait that the ladder didn't ask for. A wait that follows a remedy is a new one.
+- A wait in a save from before waits kept their symptom is for the symptom that the save holds.
 - A failure is tallied and rules its remedy out at once, but moves the chances only a probation later.
 - Calls take effect in the order that they're made, whatever their times. A start that's dated in the
   future takes one place under a rate limit, until a whole period after that date.

@@ -806,7 +806,7 @@ fn Ladder.start(edit self, subject: Str, at: Size, now: Moment) -> Order {
   claim conserves_cures(old self, self, now)
   claim result.remedy == @catalog.remedies[at].name
   claim not @incidents[subject].is_spoiled
-  claim @incidents[subject].is_told_to_wait == (old @incidents)[subject].is_told_to_wait
+  claim @incidents[subject].told_to_wait_for == (old @incidents)[subject].told_to_wait_for
   claim every each, limiter in old @limiters {
     limiter.has_room(now) or identical(@limiters[each], limiter)
   }

@@ -297,7 +297,7 @@ spec fn is_justified(advice: Advice, subject: Str, ladder: Ladder, now: Moment) 
     :watch(remedy, until) => match open.phase {
       :watching(order, since) => remedy == order.remedy and until == since + order.watch
       :idle(since) => remedy == waiting
-        and open.is_told_to_wait
+        and open.told_to_wait_for is not none
         and until == since + catalog.policy.wait
         and not catalog.is_covered(waiting, open.failed)
       else => false
@@ -443,7 +443,7 @@ spec fn has_started(was: Incident, open: Incident) -> Bool {
 spec fn has_been_told_to_wait(was: Incident, open: Incident) -> Bool {
   was.phase is :idle(_)
     and open.phase == was.phase
-    and open.is_told_to_wait
+    and open.told_to_wait_for == was.wait_symptom()
     and open.symptom == was.symptom
     and open.latest_report == was.latest_report
     and open.is_exploring == was.is_exploring

@@ -224,7 +224,7 @@ spec fn is_same_incident(was: Incident, open: Incident, before: Catalog, after: 
     and open.opened_at == was.opened_at
     and open.latest_report == was.latest_report
     and open.is_exploring == was.is_exploring
-    and open.is_told_to_wait == was.is_told_to_wait
+    and open.told_to_wait_for == was.told_to_wait_for
     and open.is_spoiled == was.is_spoiled
     and open.outages_seen == was.outages_seen
     and rules_out_the_same(was.failed, open.failed, before, after)

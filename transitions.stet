@@ -32,7 +32,7 @@ spec fn follows_pause(was: Incident, open: Incident, meets_pause: Bool) -> Bool 
     and open.phase == was.phase
     and open.symptom == was.symptom
     and open.latest_report == was.latest_report
-    and open.is_told_to_wait == was.is_told_to_wait
+    and open.told_to_wait_for == was.told_to_wait_for
     and open.is_exploring == was.is_exploring
     and open.opened_at == was.opened_at
 }
@@ -88,7 +88,12 @@ spec fn follows_recovery(
     :idle(_) => if catalog.is_covered(waiting, open.failed) {
       open.phase == :probation(attempt: none, since: open.latest_report)
     } else {
-      begins_probation(open, was.symptom, waiting, is_evidence: was.is_told_to_wait)
+      begins_probation(
+        open,
+        was.wait_symptom(),
+        waiting,
+        is_evidence: was.told_to_wait_for is not none,
+      )
     }
     :applying(order, _) => open.phase == :applying(order, is_healthy: true)
     :watching(order, _) => begins_probation_for(order, open)
@@ -113,7 +118,7 @@ spec fn follows_finish(was: Incident, open: Incident, meets_pause: Bool, now: Mo
 spec fn follows_order_by_hand(was: Incident, open: Incident, meets_pause: Bool) -> Bool {
   open.phase is :applying(order, false)
     and open.stakes() == [order.remedy]
-    and not open.is_told_to_wait
+    and open.told_to_wait_for is none
     and open.failed == failures_after(was, meets_pause)
     and open.symptom == was.symptom
     and open.latest_report == was.latest_report

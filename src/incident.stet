@@ -53,8 +53,8 @@ pub type Incident {
   pub readonly phase: Phase,
   // The same for the remedy that's being tried. These join `failed` if that remedy does.
   pub readonly once_covered: List<Text> = [],
-  // The advice has been to wait, since the subject was last left idle.
-  pub readonly is_told_to_wait: Bool = false,
+  // The symptom for which the advice was first to wait, since the subject was last left idle.
+  pub readonly told_to_wait_for: Text? = none,
   // The remedy that's in progress or being watched has met a pause, so its outcome shows nothing.
   pub readonly is_spoiled: Bool = false,
   // How many outages had ended when `note_pauses` was last called.
@@ -73,9 +73,43 @@ pub type Incident {
 
 pub Incident is Bytes {
   is_saved = true
+  version = 3
+
+  fn upgrade(take old: IncidentV2) -> Incident {
+    Incident {
+      opened_at: old.opened_at,
+      latest_report: old.latest_report,
+      is_exploring: old.is_exploring,
+      symptom: old.symptom,
+      failed: old.failed,
+      phase: old.phase,
+      once_covered: old.once_covered,
+      told_to_wait_for: if old.is_told_to_wait { old.symptom } else { none },
+      is_spoiled: old.is_spoiled,
+      outages_seen: old.outages_seen,
+    }
+  }
+}
+
+// An incident as it was saved before it kept the symptom that a wait was for.
+type IncidentV2 {
+  opened_at: Moment,
+  latest_report: Moment,
+  is_exploring: Bool,
+  symptom: Text,
+  failed: List<Text>,
+  phase: Phase,
+  once_covered: List<Text> = [],
+  is_told_to_wait: Bool = false,
+  is_spoiled: Bool = false,
+  outages_seen: Size = 0,
+}
+  claim if @phase is :probation(_, since) { since <= @latest_report }
+
+pub IncidentV2 is Bytes {
   version = 2
 
-  fn upgrade(take old: IncidentV1) -> Incident {
+  fn upgrade(take old: IncidentV1) -> IncidentV2 {
     // An idle incident's time may have come from `next`, but it may as well be a relapse's.
     latest_report = match old.phase {
       :idle(since) | :watching(_, since) | :probation(_, since) => max(old.opened_at, since)
@@ -84,7 +118,7 @@ pub Incident is Bytes {
 
     // Those versions could begin a probation before the first symptom.
     if old.phase is :probation(attempt, _) { old.phase = :probation(attempt, since: latest_report) }
-    Incident {
+    IncidentV2 {
       opened_at: old.opened_at,
       latest_report,
       is_exploring: old.is_exploring,
@@ -169,7 +203,12 @@ pub fn Incident.remember_covered(edit self, by_failed: [Text], by_trial: [Text])
   @once_covered.extend(by_trial)
 }
 
-pub fn Incident.tell_to_wait(edit self) { @is_told_to_wait = true }
+pub fn Incident.tell_to_wait(edit self) {
+  if @told_to_wait_for is none { @told_to_wait_for = @symptom }
+}
+
+// A wait is credited or blamed under this symptom.
+pub spec fn Incident.wait_symptom(self) -> Text { @told_to_wait_for else @symptom }
 
 // A call that's dated before the order can't show that its remedy met a pause.
 pub fn Incident.not_before_order(self, now: Moment) -> Moment {
@@ -301,7 +340,7 @@ fn Incident.end_trial(edit self, now: Moment) {
   proved require @order() is none
 
   @once_covered.clear()
-  @is_told_to_wait = false
+  @told_to_wait_for = none
   @phase = :idle(since: now)
 }
 
@@ -317,11 +356,11 @@ fn Incident.attempt_at(self, order: Order, end: Moment) -> Attempt? {
 
 fn Incident.attempt_at_waiting(self, downtime: Duration) -> Attempt {
   Attempt {
-    symptom: @symptom,
+    symptom: @told_to_wait_for else @symptom,
     remedy: waiting,
     failed_before: @failed,
     downtime,
-    is_evidence: @is_told_to_wait,
+    is_evidence: @told_to_wait_for is not none,
   }
 }
 
