@@ -231,7 +231,10 @@ pub fn Ladder.restore(policy: Policy, saved: [u8]) -> Ladder fails PolicyError |
 pub fn Ladder.report_symptom(edit self, subject: Str, symptom: Str, now: Moment) {
   spec was = (old self).open_incident(subject, now)
   spec meets_pause = was is some(earlier) and (old self).meets_pause(subject, earlier, now)
+  spec is_stale = (old self).probation_start(subject) is some(since)
+    and 0s < since - now < (old @catalog).policy.probation
 
+  claim if is_stale { identical(self, old self) } else { @probation_start(subject) is none }
   claim @incidents.get(subject) is some(open)
     and follows_symptom(was, open, symptom, meets_pause, @is_paused(subject, now), now)
   claim leaves_others_alone(subject, old self, self)

@@ -113,6 +113,7 @@ data Auditor {
   // The trials that ended with neither a cure nor a failure.
   spoiled: Int = 0,
   watches_cut_short: Int = 0,
+  stale_symptoms: Int = 0,
   refusals: List<Refusal> = [],
 }
 
@@ -163,6 +164,13 @@ fn Auditor.blame(edit self, subject: Str) {
     case.ruled_out.add_all(case.at_stake)
     @failures.push(trial)
   }
+}
+
+fn Auditor.is_stale(self, subject: Str, now: Moment) -> Bool {
+  case = @cases.get(subject) else return false
+  case.running is none
+    and case.healthy_since is some(since)
+    and since - @policy.probation < now < since
 }
 
 fn Auditor.see_symptom(edit self, subject: Str, symptom: Str, now: Moment) {
@@ -401,6 +409,12 @@ fn audit(calls: [(Int, Call)]) -> Auditor {
   for (delay, call) in calls {
     now += delay * 1m
     match call {
+      :symptom(subject, symptom) if auditor.is_stale(subject.name, now) => {
+        saved = repairs.save()
+        repairs.report_symptom(subject.name, symptom.name, now)
+        expect repairs.save() == saved
+        auditor.stale_symptoms += 1
+      }
       :symptom(subject, symptom) => {
         repairs.report_symptom(subject.name, symptom.name, now)
         auditor.see_symptom(subject.name, symptom.name, now)
@@ -492,6 +506,7 @@ test "the rules hold over a long run in which every remedy both cures and fails"
   auditor = audit(calls)
   expect Set.of(auditor.cures.map(trial => trial.1)).size == 5
   expect Set.of(auditor.failures.map(trial => trial.1)).size == 5
+  expect is_in_order or auditor.stale_symptoms >= 10
 }
 
 test "the rules hold over a long run in which outages come and go" {
