@@ -27,6 +27,7 @@ None.
 12. A refused request for an order by hand changes nothing.
 13. A wait that I was told to make is credited or blamed only under the symptom that I was first told
     it for.
+14. A stale symptom changes nothing, and any other symptom during probation ends it.
 
 ## Other rules
 - A remedy is in progress until the user calls `finish`, and its watch starts then. An order that's

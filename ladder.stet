@@ -227,7 +227,8 @@ pub fn Ladder.restore(policy: Policy, saved: [u8]) -> Ladder fails PolicyError |
 }
 
 // Says that a subject is unhealthy. It opens an incident if there's none, and is a relapse if the
-// subject is on probation. It can be repeated at every health check.
+// subject is on probation. It can be repeated at every health check. One that's dated before the
+// probation's start, by less than a probation, is stale and changes nothing.
 pub fn Ladder.report_symptom(edit self, subject: Str, symptom: Str, now: Moment) {
   spec was = (old self).open_incident(subject, now)
   spec meets_pause = was is some(earlier) and (old self).meets_pause(subject, earlier, now)
@@ -235,24 +236,30 @@ pub fn Ladder.report_symptom(edit self, subject: Str, symptom: Str, now: Moment)
     and 0s < since - now < (old @catalog).policy.probation
 
   claim if is_stale { identical(self, old self) } else { @probation_start(subject) is none }
-  claim @incidents.get(subject) is some(open)
-    and follows_symptom(was, open, symptom, meets_pause, @is_paused(subject, now), now)
+  claim is_stale
+    or @incidents.get(subject) is some(open)
+      and follows_symptom(was, open, symptom, meets_pause, @is_paused(subject, now), now)
   claim leaves_others_alone(subject, old self, self)
   claim credits_what_is_earned(subject, old self, self, now)
   claim learns_what_is_earned(subject, old self, self, now)
   claim remembers_failures(old self, self, now)
   claim credits_only_after_probation(old self, self, now)
   claim learns_nothing_if_spoiled(subject, old self, self)
-  claim begins_outages(subject, old @groups, @groups, now)
-  claim @probation_start(subject) is none and @incidents[subject].earliest_probation() >= now
+  claim is_stale or begins_outages(subject, old @groups, @groups, now)
+  claim @incidents[subject].earliest_probation() >= now
   claim if (old @incidents).get(subject) is some(open)
       and open.phase is :probation(some(attempt), since)
       and now - since < @catalog.policy.probation
+      and not is_stale
       and not @is_paused(subject, now) {
     @tally(attempt.symptom, attempt.remedy).failures
         == (old self).tally(attempt.symptom, attempt.remedy).failures + 1
       and @incidents[subject].failed.has(attempt.remedy)
       and credits_nothing(old self, self)
+  }
+
+  if @incidents.get(subject) is some(open) and open.is_stale(@catalog.policy.probation, now) {
+    return
   }
 
   @close_if_cured(subject, now)

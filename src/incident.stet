@@ -329,6 +329,12 @@ pub fn Incident.has_passed(self, probation: Duration, now: Moment) -> Bool {
   @phase is :probation(_, since) and now - since >= probation
 }
 
+// Says that a symptom with this date is from before the recovery that's on probation. There's a
+// limit to that, or a recovery that's dated far in the future would hide every symptom until then.
+pub fn Incident.is_stale(self, probation: Duration, dated: Moment) -> Bool {
+  @phase is :probation(_, since) and dated < since and since - dated < probation
+}
+
 fn Incident.fail_trial(edit self, now: Moment) {
   proved require @order() is none
 

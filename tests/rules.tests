@@ -506,7 +506,6 @@ test "the rules hold over a long run in which every remedy both cures and fails"
   auditor = audit(calls)
   expect Set.of(auditor.cures.map(trial => trial.1)).size == 5
   expect Set.of(auditor.failures.map(trial => trial.1)).size == 5
-  expect is_in_order or auditor.stale_symptoms >= 10
 }
 
 test "the rules hold over a long run in which outages come and go" {
@@ -573,4 +572,27 @@ test "the rules hold over a long run with orders by hand" {
 
   expect auditor.refusals.any(reason => reason is :paused(_, _))
   expect auditor.refusals.any(reason => reason is :held(_))
+}
+
+test "the rules hold over a long run of reports that are out of order" {
+  var rng = random.new(each(1, 2, 3))
+  calls = List.filled_by(3000, _ => {
+    subject = Subject.all[rng.below(3)]
+    call: Call = match rng.below(40) {
+      0..=11 => :symptom(subject, Symptom.all[rng.below(2)])
+      12..=23 => :recovery(subject)
+      24..=27 => :next(subject)
+      28..=33 => :finish(subject)
+      34 => :restore(Version.all[rng.below(4)])
+      35 => :group(:rack, :join(subject))
+      36 => :group(:rack, :leave(subject))
+      37 => :group(:rack, :threshold(Threshold.of(rng.below(4))))
+      else => :poll
+    }
+
+    (rng.below(12) - 5, call)
+  })
+
+  auditor = audit(calls)
+  expect auditor.stale_symptoms >= 10 and auditor.cures.size >= 10 and auditor.failures.size >= 10
 }
