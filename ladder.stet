@@ -284,6 +284,7 @@ pub fn Ladder.report_recovery(edit self, subject: Str, now: Moment) {
   claim remembers_failures(old self, self, now)
   claim credits_only_after_probation(old self, self, now)
   claim new_probations_follow(now, old self, self)
+  claim counts_downtime(subject, old self, self, now)
   claim learns_nothing_if_spoiled(subject, old self, self)
 
   @close_if_cured(subject, now)
@@ -433,6 +434,7 @@ pub fn Ladder.finish(edit self, subject: Str, order_id: Int, now: Moment) fails 
   claim leaves_others_alone(subject, old self, self)
   claim remembers_failures(old self, self, now)
   claim new_probations_follow(now, old self, self)
+  claim counts_downtime(subject, old self, self, now)
   claim succeeds == ((old self).in_progress(subject) is some(current) and current.id == order_id)
   claim if succeeds { @in_progress(subject) is none } else { identical(self, old self) }
 

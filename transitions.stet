@@ -101,6 +101,22 @@ spec fn follows_recovery(
   }
 }
 
+// A report that begins a probation fixes the downtime that its cure or relapse will teach. That runs
+// until the recovery, but never past the end of the watch or the wait. If the recovery came during
+// the remedy, it runs until the finish.
+spec fn counts_downtime(subject: Str, before: Ladder, after: Ladder, now: Moment) -> Bool {
+  was = before.incidents.get(subject) else return true
+  open = after.incidents.get(subject) else return true
+  :probation(some(attempt), _) = open.phase else return true
+  match was.phase {
+    :idle(since) => attempt.downtime == max(min(now - since, before.catalog.policy.wait), 0s)
+    :applying(order, _) => attempt.downtime == max(now - order.started_at, 0s)
+    :watching(order, since) =>
+      attempt.downtime == max(min(now, since + order.watch) - order.started_at, 0s)
+    :probation(_, _) => open.phase == was.phase
+  }
+}
+
 spec fn follows_finish(was: Incident, open: Incident, meets_pause: Bool, now: Moment) -> Bool {
   :applying(order, is_healthy) = was.phase else return false
   open.symptom == was.symptom

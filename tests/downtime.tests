@@ -1,6 +1,6 @@
 // What the date of a recovery teaches about downtime.
 
-import ladder { Ladder, Tally }
+import ladder { Ladder, Policy, Remedy, Tally }
 
 import ./fleet { Fault, at, fall_ill_in_turn, restarted, usual_policy }
 
@@ -40,4 +40,39 @@ fn waited(recovery: Duration) -> Ladder {
 test "a recovery that's hours ahead counts as coming at the end of its wait" {
   expect waited(8h).tally("down", "wait") == Tally { cures: 1 }
   expect waited(8h).plan("down") == waited(2m).plan("down")
+}
+
+type Minutes = Int where 1 <= it <= 60
+
+// A wait or a restart, and whether the recovery that follows it lasts.
+data Trial { is_wait: Bool, length: Minutes, restart_takes: Minutes, is_cure: Bool }
+
+// Returns the plan's cost once the subject has recovered this long after the trial's time ran out.
+fn Trial.expected_cost(self, lateness: Duration) -> F64 {
+  restart = Remedy { name: "restart", cost: 1000.0, watch: @length * 1m }
+  var repairs = Ladder.new(Policy { wait: @length * 1m, remedies: [restart] })
+  repairs.report_symptom("a", "down", at(0s))
+  if not @is_wait {
+    order = repairs.order_by_hand("a", "restart", at(0s))
+    repairs.finish("a", order.id, at(@restart_takes * 1m))
+  }
+
+  :watch(_, until) = repairs.next("a", at(0s)) else panic("nothing is being tried")
+  recovered = until + lateness
+  repairs.report_recovery("a", recovered)
+  if not @is_cure {
+    repairs.report_symptom("a", "down", recovered)
+    repairs.forget("a")
+  }
+
+  _ = repairs.poll(recovered + 1h)
+  repairs.plan("down").expected_cost
+}
+
+test "a recovery's date is believed until its watch or wait ends, and no later" (
+  trial: Trial,
+  seconds_late: u32,
+) {
+  expect trial.expected_cost(Int(seconds_late) * 1s) == trial.expected_cost(0s)
+  expect trial.expected_cost(-1s) < trial.expected_cost(0s)
 }
