@@ -28,6 +28,7 @@ None.
 13. A wait that I was told to make is credited or blamed only under the symptom that I was first told
     it for.
 14. A stale symptom changes nothing, and any other symptom during probation ends it.
+15. No recovery's date teaches a downtime that runs past the end of its watch or wait.
 
 ## Other rules
 - A remedy is in progress until the user calls `finish`, and its watch starts then. An order that's

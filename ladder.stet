@@ -290,7 +290,8 @@ pub fn Ladder.report_recovery(edit self, subject: Str, now: Moment) {
   @close_if_cured(subject, now)
   @note_pauses(subject, now)
   edit incident = @incidents.get(subject) else return
-  incident.report_recovery(may_wait(@catalog, incident), now)
+  wait: Duration? = if may_wait(@catalog, incident) { @catalog.policy.wait } else { none }
+  incident.report_recovery(wait, now)
   @groups.note_not_ill(subject)
 }
 

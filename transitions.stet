@@ -101,9 +101,9 @@ spec fn follows_recovery(
   }
 }
 
-// A report that begins a probation fixes the downtime that its cure or relapse will teach. That runs
-// until the recovery, but never past the end of the watch or the wait. If the recovery came during
-// the remedy, it runs until the finish.
+// A report that begins a probation fixes the downtime that its cure or relapse will teach. That
+// runs until the recovery, but never past the end of the watch or the wait. If the recovery came
+// during the remedy, it runs until the finish.
 spec fn counts_downtime(subject: Str, before: Ladder, after: Ladder, now: Moment) -> Bool {
   was = before.incidents.get(subject) else return true
   open = after.incidents.get(subject) else return true

@@ -277,17 +277,20 @@ pub fn Incident.report_symptom(
   none
 }
 
-// `may_wait` says that waiting hasn't been ruled out.
-pub fn Incident.report_recovery(edit self, may_wait: Bool, now: Moment) {
+// `wait` is how long a wait lasts, or none if waiting is ruled out. The downtime stops at the end
+// of the wait or the watch, or one wrong date could make a good remedy look too slow to try.
+pub fn Incident.report_recovery(edit self, wait: Duration?, now: Moment) {
   @latest_report = max(@latest_report, now)
   match @phase {
     :idle(since) => {
-      attempt: Attempt? = if may_wait { @attempt_at_waiting(elapsed(since, now)) } else { none }
+      attempt = wait.map(length => @attempt_at_waiting(min(elapsed(since, now), length)))
       @phase = :probation(attempt, since: @latest_report)
     }
     :applying(order, _) => @phase = :applying(order, is_healthy: true)
-    :watching(order, _) =>
-      @phase = :probation(attempt: @attempt_at(order, now), since: @latest_report)
+    :watching(order, since) => {
+      attempt = @attempt_at(order, min(now, since + order.watch))
+      @phase = :probation(attempt, since: @latest_report)
+    }
     :probation(_, _) => {}
   }
 }

@@ -31,8 +31,8 @@ test "the watch starts when the remedy finishes, and the remedy fails when the w
 test "probation runs from the first report of a recovery" {
   var incident = restarting()
   incident.finish(at(1m))
-  incident.report_recovery(true, at(2m))
-  incident.report_recovery(true, at(9m))
+  incident.report_recovery(wait: 2m, at(2m))
+  incident.report_recovery(wait: 2m, at(9m))
   expect incident.phase == :probation(attempt: restart_attempt(2m), since: at(2m))
   expect not incident.has_passed(30m, at(32m - 1us)) and incident.has_passed(30m, at(32m))
 }
@@ -40,14 +40,14 @@ test "probation runs from the first report of a recovery" {
 test "a relapse fails the remedy for the symptom that it was chosen for" {
   var incident = restarting()
   incident.finish(at(1m))
-  incident.report_recovery(true, at(2m))
+  incident.report_recovery(wait: 2m, at(2m))
   expect incident.report_symptom("down", at(3m)) == restart_attempt(2m)
   expect incident.failed == ["restart"] and incident.symptom == "down"
 }
 
 test "a recovery during a remedy only starts probation once the remedy has finished" {
   var incident = restarting()
-  incident.report_recovery(true, at(1m))
+  incident.report_recovery(wait: 2m, at(1m))
   expect not incident.has_passed(30m, at(1h))
   incident.finish(at(1h))
   expect incident.phase == :probation(attempt: restart_attempt(1h), since: at(1h))
@@ -55,7 +55,7 @@ test "a recovery during a remedy only starts probation once the remedy has finis
 
 test "flapping during a remedy isn't a relapse" {
   var incident = restarting()
-  incident.report_recovery(true, at(1m))
+  incident.report_recovery(wait: 2m, at(1m))
   expect incident.report_symptom("slow", at(2m)) is none
   incident.finish(at(3m))
   expect incident.phase is :watching(_, _) and incident.failed.is_empty()
@@ -64,7 +64,7 @@ test "flapping during a remedy isn't a relapse" {
 test "a recovery with nothing done is waiting's, unless that's ruled out" {
   may_wait = each(true, false)
   var incident = Incident.new("slow", at(0s))
-  incident.report_recovery(may_wait, at(1m))
+  incident.report_recovery(wait: if may_wait { 2m } else { none }, at(1m))
   expect incident.phase is :probation(attempt, _) and (attempt?.remedy == waiting) == may_wait
 }
 
@@ -89,6 +89,6 @@ test "a wait is evidence only if it was asked for since the last remedy" {
 test "a clock that's set back doesn't make downtime negative" {
   var incident = restarting()
   incident.finish(at(1m))
-  incident.report_recovery(true, at(-1h))
+  incident.report_recovery(wait: 2m, at(-1h))
   expect incident.report_symptom("slow", at(-1h)) == restart_attempt(0s)
 }

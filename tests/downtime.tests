@@ -2,7 +2,7 @@
 
 import ladder { Ladder, Policy, Remedy, Tally }
 
-import ./fleet { Fault, at, fall_ill_in_turn, restarted, usual_policy }
+import ./fleet { Fault, at, fall_ill_in_turn, older_save, restarted, usual_policy }
 
 const year = 365 * 24h
 
@@ -40,6 +40,17 @@ fn waited(recovery: Duration) -> Ladder {
 test "a recovery that's hours ahead counts as coming at the end of its wait" {
   expect waited(8h).tally("down", "wait") == Tally { cures: 1 }
   expect waited(8h).plan("down") == waited(2m).plan("down")
+}
+
+test "a late finish is believed, and so is the downtime in an older save" {
+  var repairs = Ladder.restore(usual_policy(), older_save)
+  expect not repairs.plan("hot").steps.any(step => step.remedy == "wait")
+  repairs.report_symptom("a", "cold", at(0s))
+  order = repairs.order_by_hand("a", "restart", at(0s))
+  repairs.finish("a", order.id, at(8h))
+  repairs.report_recovery("a", at(8h))
+  _ = repairs.poll(at(9h))
+  expect not repairs.plan("cold").steps.any(step => step.remedy == "restart")
 }
 
 type Minutes = Int where 1 <= it <= 60
