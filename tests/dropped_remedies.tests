@@ -1,8 +1,8 @@
 // What's made of the outcomes that followed a remedy's failure, once that remedy has been dropped.
 
-import ladder { Ladder, Policy, Remedy }
+import ladder { Ladder, Plan, Policy, Remedy }
 
-import ./fleet { Fault, every_eleventh, fall_ill_in_turn, fall_ill_together, usual_policy }
+import ./fleet { Fault, at, every_eleventh, fall_ill_in_turn, fall_ill_together, usual_policy }
 
 fn with_person() -> Policy {
   var policy = usual_policy()
@@ -45,4 +45,52 @@ test "the outcomes count again when the remedy comes back" {
   before = experienced()
   dropped = Ladder.restore(without(with_person(), "restart"), before.save())
   expect Ladder.restore(with_person(), dropped.save()).plan("down") == before.plan("down")
+}
+
+type Name = clean | restart | reinstall | person
+
+// The remedies that are tried on a machine in turn, where they aren't ruled out, and the one that
+// cures it.
+data Treatment { tried: List<Name>, cure: Name? }
+
+// Returns the plan without `dropped`, after these treatments. With `stops_there`, nothing more is
+// tried on a machine once that remedy has failed.
+fn plan_without(dropped: Name, treatments: [Treatment], stops_there: Bool) -> Plan {
+  // Every outcome is learned at the last poll, so none fades.
+  var policy = Policy { ..with_person(), probation: 1000h }
+  policy.remedies.push(Remedy { name: "clean", cost: 5.0 })
+  var repairs = Ladder.new(policy)
+  for number, treatment in treatments {
+    machine = "{number}"
+    repairs.report_symptom(machine, "down", at(0s))
+    var is_cured = false
+    for remedy in treatment.tried {
+      order = repairs.order_by_hand(machine, remedy.name, at(0s)) catch _ { continue }
+      repairs.finish(machine, order.id, at(0s))
+      repairs.report_recovery(machine, at(1m))
+      is_cured = remedy == treatment.cure
+      if is_cured { break }
+      repairs.report_symptom(machine, "down", at(1m))
+      if stops_there and remedy == dropped { break }
+    }
+
+    if not is_cured { repairs.forget(machine) }
+  }
+
+  _ = repairs.poll(at(1001h))
+  Ladder.restore(without(policy, dropped.name), repairs.save()).plan("down")
+}
+
+test "whatever followed a dropped remedy's failure, the plan is as if nothing had" (
+  dropped: Name,
+  treatments: List<Treatment>,
+) {
+  expect plan_without(dropped, treatments, stops_there: false)
+    == plan_without(dropped, treatments, stops_there: true)
+}
+
+test "an outcome from before a dropped remedy's failure still counts" {
+  treatments = [Treatment { tried: [:restart, :clean], cure: none }]
+  expect plan_without(:clean, treatments, stops_there: false).expected_cost
+    > plan_without(:clean, [], stops_there: false).expected_cost
 }
