@@ -39,6 +39,9 @@ None.
 - If a new policy drops a remedy or its covers, what was ruled out stays ruled out for that
   incident, and a remedy that's being tried keeps all that it has covered since it was ordered. If
   the old covers were a mistake, `forget` gives the subject a fresh start.
+- An outcome that followed a dropped remedy's failure is left out of the expected downtime as well as
+  the chances, and goes on fading meanwhile. In an incident that's open when a remedy is dropped, that
+  remedy counts as having failed if one that covered it has.
 - A wait that the ladder didn't ask for, as when a subject is held or recovers before the next poll,
   is tallied but not learned from. While the plan skips waiting, only exploring checks on it.
 - The time to watch isn't learned. The user gives it for each remedy.

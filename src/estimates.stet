@@ -80,6 +80,10 @@ fn record_of(catalog: Catalog, remedy: Size, evidence: [Evidence]) -> Record {
   var trials = List<Trial>()
   for seen in evidence {
     if seen.remedy != catalog.remedies[remedy].name { continue }
+
+    // The catalog can't say what a dropped remedy's failure ruled out, and without that the outcome
+    // would be read as if it hadn't happened.
+    if seen.failed_before.any(name => catalog.position(name) is none) { continue }
     ruled_out = catalog.ruled_out_positions(seen.failed_before)
     var new_effects = copy catalog.effects[remedy]
     new_effects.remove_all(ruled_out)
