@@ -78,6 +78,8 @@ data Case {
   at_stake: Set<Text> = Set(),
   ruled_out: Set<Text> = Set(),
   ordered_at: Moment = Moment.epoch(),
+  // For each of the subject's groups, since when it has been both a member and under that order.
+  exposed_since: Map<Text, Moment> = Map(),
   // The remedy on trial is to be neither credited nor blamed.
   is_spoiled: Bool = false,
 }
@@ -112,6 +114,7 @@ data Auditor {
   model: Model = Model {},
   // The trials that ended with neither a cure nor a failure.
   spoiled: Int = 0,
+  spoiled_by_restores: Int = 0,
   watches_cut_short: Int = 0,
   stale_symptoms: Int = 0,
   refusals: List<Refusal> = [],
@@ -235,6 +238,14 @@ fn Auditor.see_restore(edit self, version: Version) {
   for _, edit case in @cases {
     add_covered(edit case.ruled_out, version)
     add_covered(edit case.at_stake, version)
+    was_in_pause = case.exposed_since.any((name, since) => {
+      @model.groups[name].last_end is some(end) and since < end + @policy.grace
+    })
+
+    if was_in_pause and case.has_remedy_under_way() and not case.is_spoiled {
+      case.pause()
+      @spoiled_by_restores += 1
+    }
   }
 }
 
@@ -324,6 +335,8 @@ fn Auditor.check_order(edit self, subject: Str, case: Case, order: Order, now: M
   @cases[subject].running = order
   @cases[subject].watch = order.watch
   @cases[subject].ordered_at = now
+  groups = @model.groups.keys().filter(name => @model.groups[name].members.has(subject))
+  @cases[subject].exposed_since = Map.of(groups, name => (name, now))
   @cases[subject].put_on_trial(order.remedy, @version)
 }
 
@@ -378,13 +391,18 @@ fn Auditor.call_group(edit self, edit repairs: Ladder, name: Str, call: GroupCal
   match call {
     :join(subject) => {
       repairs.join_group(subject.name, name, now)
-      @model.group(name).members.add(subject.name)
+      is_new = @model.group(name).members.add(subject.name)
+      if is_new and edit @cases.get(subject.name) is some(case) {
+        case.exposed_since[name] = max(now, case.ordered_at)
+      }
+
       @see_time(subject.name, now)
     }
     :leave(subject) => {
       repairs.leave_group(subject.name, name, now)
       @see_time(subject.name, now)
       @model.group(name).members.swap_remove(subject.name)
+      if edit @cases.get(subject.name) is some(case) { case.exposed_since.swap_remove(name) }
     }
     :threshold(some(1)) => expect repairs.set_threshold(name, 1) fails BadThreshold {}
     :threshold(threshold) => {
@@ -443,7 +461,9 @@ fn audit(calls: [(Int, Call)]) -> Auditor {
         expect repairs.forget(subject.name) fails :still_in_progress
       }
       :restore(version) => {
-        repairs = Ladder.restore(version.policy(), repairs.save())
+        saved = repairs.save()
+        repairs = Ladder.restore(version.policy(), saved)
+        if version == auditor.version { expect repairs.save() == saved }
         auditor.see_restore(version)
       }
       :poll => {
@@ -595,4 +615,29 @@ test "the rules hold over a long run of reports that are out of order" {
 
   auditor = audit(calls)
   expect auditor.stale_symptoms >= 10 and auditor.cures.size >= 10 and auditor.failures.size >= 10
+}
+
+test "the rules hold over a long run of short outages and changing graces" {
+  var rng = random.new(each(1, 2, 3))
+  is_in_order = each(true, false)
+  calls = List.filled_by(3000, _ => {
+    subject = Subject.all[rng.below(3)]
+    group = GroupName.all[rng.below(2)]
+    steps: List<Call> = match rng.below(30) {
+      0..=3 => [:symptom(subject, :down)]
+      4..=5 => [:recovery(subject)]
+      6..=11 => [:next(subject)]
+      12..=15 => [:finish(subject)]
+      16 => [:forget(subject)]
+      17..=22 => [:restore(Version.all[rng.below(4)])]
+      23..=25 => [:group(group, :join(subject))]
+      26..=27 => [:group(group, :leave(subject))]
+      else => [:group(group, :declare), :group(group, :end)]
+    }
+
+    steps.map(call => (if is_in_order { Int(rng.below(2)) } else { rng.below(6) - 2 }, call))
+  })
+
+  auditor = audit(calls.flat_map(steps => steps))
+  expect auditor.spoiled_by_restores >= 5 and auditor.failures.size >= 10
 }
