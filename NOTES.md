@@ -1,7 +1,10 @@
 # Notes
 
 ## Open questions
-None.
+1. Should a pause that a longer grace brings back also rule out waiting, for a subject that was ill in
+   it with no remedy under way? The ticket speaks only of remedies that are in progress or being
+   watched, so it doesn't unless a call is dated inside that pause. The wait can get a cure or a
+   failure, but no remedy is ruled out by it.
 
 ## Rules that must always hold
 1. A subject never has two remedies in progress.
@@ -71,6 +74,12 @@ None.
 - A new policy's probation, wait and grace apply to those that are under way. An order keeps its
   watch. The grace also applies to an outage that has already ended, so a longer one can bring back a
   pause that was over.
+- Such a pause spoils a remedy that's in progress or being watched at the restore, if the subject is
+  still in that group, and both its order and its joining came before the pause's new end. That also
+  rules out waiting if the subject is ill. A probation that has begun is left as it is.
+- A save from before joins kept their times doesn't say when a subject joined a group. It counts as a
+  member since its order, for an outage that had ended by then, and as having joined too late for any
+  other.
 - A save from the package's first version doesn't say what covered what, so it's restored under its
   own policy first. No version can read a later one's saves.
 - Only a member's symptom begins an outage by threshold, and a repeated one will do. Joining a group

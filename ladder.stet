@@ -194,7 +194,8 @@ pub fn Ladder.save(self) -> List<u8> {
 }
 
 // Carries on from a saved ladder, under the same policy or a new one. Orders that were in progress
-// still are, and count toward the new limits. What an incident had ruled out stays ruled out.
+// still are, and count toward the new limits. What an incident had ruled out stays ruled out. If a
+// longer grace brings back a pause, it spoils the remedies that were in it and are still under way.
 pub fn Ladder.restore(policy: Policy, saved: [u8]) -> Ladder fails PolicyError | UnreadableSave {
   claim if succeeds { result.follows(policy) }
   claim every state: Saved {
@@ -472,7 +473,9 @@ pub fn Ladder.join_group(edit self, subject: Str, group: Str, now: Moment) {
 
   // The group's past outages mustn't count, but a pause that it's in now does.
   @note_pauses(subject, now)
-  @groups.join(subject, group, is_ill: @incidents.get(subject) is some(open) and open.is_ill())
+  is_ill = @incidents.get(subject) is some(open) and open.is_ill()
+  is_new = @groups.join(subject, group, is_ill)
+  if is_new and edit @incidents.get(subject) is some(incident) { incident.note_join(group, now) }
   @note_pauses(subject, now)
 }
 

@@ -97,6 +97,7 @@ fn Ladder.resume(take catalog: Catalog, take state: Saved) -> Ladder {
     if (old state).describes(before) { carries_on(before, result) }
   }
 
+  apply_grace(edit state.incidents, state.groups, catalog.policy.grace)
   carry_over_all(edit state.incidents, state.covers, catalog)
   prove every before: Ladder {
     every subject, was in before.incidents {
@@ -118,6 +119,18 @@ fn Ladder.resume(take catalog: Catalog, take state: Saved) -> Ladder {
   dropped_logs = state.start_logs_outside(catalog)
   Saved { incidents, groups, experience, orders_given, .. } = take state
   Ladder { catalog, limiters, dropped_logs, incidents, groups, experience, orders_given }
+}
+
+// A longer grace can bring back a pause that no later call will be dated in, so `note_pauses` would
+// never find it.
+fn apply_grace(edit incidents: Map<Text, Incident>, groups: Groups, grace: Duration) {
+  for subject, edit incident in incidents {
+    :applying(order, _) | :watching(order, _) = incident.phase else continue
+    if incident.is_spoiled { continue }
+    seen = incident.outages_seen
+    has_paused = groups.was_in_grace(subject, seen, grace, order.started_at, incident.joins)
+    incident.note_pauses(has_paused, seen)
+  }
 }
 
 fn carry_over_all(edit incidents: Map<Text, Incident>, earlier: Covers, catalog: Catalog) {

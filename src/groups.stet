@@ -109,7 +109,8 @@ pub Groups is Bytes
 
 pub fn Groups.new() -> Groups { Groups {} }
 
-pub fn Groups.join(edit self, subject: Str, name: Str, is_ill: Bool) {
+// Returns false if the subject was a member already.
+pub fn Groups.join(edit self, subject: Str, name: Str, is_ill: Bool) -> Bool {
   claim every other: Text {
     every group: Text {
       @is_member(other, group)
@@ -117,8 +118,9 @@ pub fn Groups.join(edit self, subject: Str, name: Str, is_ill: Bool) {
     }
   }
 
-  @memberships.get_or_insert(subject, Set()).add(name)
+  is_new = @memberships.get_or_insert(subject, Set()).add(name)
   if is_ill { @by_name.get_or_insert(name, Group {}).ill.add(subject) }
+  is_new
 }
 
 pub fn Groups.leave(edit self, subject: Str, name: Str) {
@@ -262,6 +264,25 @@ pub fn Groups.has_paused(self, subject: Str, seen: Size, grace: Duration, now: M
   names.any(name => {
     group = @by_name.get(name) else return false
     group.pauses(grace, now) or group.status is :ended(_, number) and number > seen
+  })
+}
+
+// Says whether a subject was in the grace after one of the first `seen` outages, either at `time`
+// or as it joined that group later on. An outage that ended after that moment would have been
+// noticed already, unless the subject joined later still and an older save doesn't say so.
+pub fn Groups.was_in_grace(
+  self,
+  subject: Str,
+  seen: Size,
+  grace: Duration,
+  time: Moment,
+  joins: [(Text, Moment)],
+) -> Bool {
+  names = @memberships.get(subject) else return false
+  names.any(name => {
+    group = @by_name.get(name) else return false
+    since = joins.first_where(join => join.0 == name)?.1 else time
+    group.status is :ended(at, number) and number <= seen and 0s <= since - at < grace
   })
 }
 

@@ -59,6 +59,8 @@ pub type Incident {
   pub readonly is_spoiled: Bool = false,
   // How many outages had ended when `note_pauses` was last called.
   pub readonly outages_seen: Size = 0,
+  // Each group that the subject has joined since its last order, and when it last did.
+  pub readonly joins: List<(Text, Moment)> = [],
 }
   claim if @phase is :probation(_, since) { since <= @latest_report }
   // No failure is forgotten.
@@ -223,6 +225,13 @@ pub fn Incident.note_pauses(edit self, has_paused: Bool, outages_ended: Size) {
   if @is_ill() { @failed.push_unique(waiting) }
 }
 
+// A restore may bring back one of the group's pauses, which mustn't count if it was over by now.
+pub fn Incident.note_join(edit self, group: Str, now: Moment) {
+  if not @has_remedy_under_way() { return }
+  @joins.retain(join => join.0 != group)
+  @joins.push((group, @not_before_order(now)))
+}
+
 // Ends a wait or a watch with no outcome, even if its time is up.
 pub fn Incident.cut_short(edit self, now: Moment) {
   proved require @phase is :idle(_) | :watching(_, _)
@@ -235,6 +244,7 @@ pub fn Incident.start(edit self, take order: Order) {
 
   @phase = :applying(order, is_healthy: false)
   @is_spoiled = false
+  @joins.clear()
 }
 
 // Probation can't begin any sooner than this, since a remedy that's still running could be hiding

@@ -2,7 +2,7 @@
 
 import ladder { Ladder, Policy, Tally }
 
-import ./fleet { at, usual_policy }
+import ./fleet { at, older_save, usual_policy }
 
 // Subject a is down from 0:00, when g has an outage that ends at 0:01.
 fn after_outage() -> Ladder {
@@ -52,4 +52,38 @@ test "an outcome from before the restore stands" {
   expect (repairs.next("a", at(37m)) == :healthy) == is_cure
   expect repairs.tally("down", "restart")
     == Tally { cures: Int(is_cure), failures: Int(not is_cure) }
+}
+
+// Subject b is down at 0:06, and is restarted by hand.
+fn Ladder.restart_b(edit self) {
+  @report_symptom("b", "slow", at(6m))
+  order = @order_by_hand("b", "restart", at(6m))
+  @finish("b", order.id, at(6m))
+}
+
+test "it's the first joining of the group that has to be inside the pause" {
+  var repairs = after_outage()
+  repairs.restart_b()
+  (joined, failures) = each((10m - 1us, 0), (10m, 1))
+  for time in [joined, 11m] { repairs.join_group("b", "g", at(time)) }
+  repairs = repairs.with_grace(9m)
+  _ = repairs.poll(at(11m))
+  expect repairs.tally("slow", "restart") == Tally { failures }
+}
+
+test "the pause rules out waiting too, and neither a shorter grace nor leaving undoes it" {
+  var repairs = after_outage()
+  repairs.join_group("b", "g", at(0s))
+  repairs.restart_b()
+  repairs = repairs.with_grace(9m).with_grace(5m)
+  repairs.leave_group("b", "g", at(11m))
+  expect repairs.treat("b", 11m) == "restart"
+  expect repairs.tally("slow", each("wait", "restart")) == Tally {}
+}
+
+test "an older save's subject counts as a member since its order, if the outage was over by then" {
+  (grace, members_remedy) = each((5m, "reinstall"), (9m, "restart"))
+  var repairs = Ladder.restore(Policy { ..usual_policy(), grace }, older_save)
+  expect repairs.treat("member", 13m) == members_remedy
+  expect repairs.treat("newcomer", 13m) == "reinstall"
 }
