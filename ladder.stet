@@ -475,8 +475,8 @@ pub fn Ladder.join_group(edit self, subject: Str, group: Str, now: Moment) {
   @note_pauses(subject, now)
   is_ill = @incidents.get(subject) is some(open) and open.is_ill()
   is_new = @groups.join(subject, group, is_ill)
-  if is_new and edit @incidents.get(subject) is some(incident) { incident.note_join(group, now) }
   @note_pauses(subject, now)
+  if is_new and edit @incidents.get(subject) is some(incident) { incident.note_join(group, now) }
 }
 
 pub fn Ladder.leave_group(edit self, subject: Str, group: Str, now: Moment) {
@@ -553,6 +553,10 @@ fn Ladder.add_symptom(edit self, subject: Str, symptom: Str, is_paused: Bool, no
   claim leaves_others_alone(subject, old self, self)
   claim @incidents.get(subject) is some(open)
     and follows_symptom(was, open, symptom, meets_pause: false, is_paused, now)
+  claim if was is some(open) {
+    @incidents[subject].earliest_probation() >= open.earliest_probation()
+  }
+
   claim every other: Text {
     identical(@experience.evidence(other), (old @experience).evidence(other))
   }

@@ -98,17 +98,30 @@ fn Ladder.resume(take catalog: Catalog, take state: Saved) -> Ladder {
   }
 
   apply_grace(edit state.incidents, state.groups, catalog.policy.grace)
+  spec graced = state.incidents
+
   carry_over_all(edit state.incidents, state.covers, catalog)
   prove every before: Ladder {
     every subject, was in before.incidents {
       if (old state).describes(before) {
         state.incidents.get(subject) is some(open)
-          and is_same_incident(was, open, before.catalog, catalog)
+          and is_restored(subject, was, open, before.catalog, catalog, state.groups)
       }
     }
   } by {
     prove (old state).incidents.get(subject) == was
-    prove is_carried_over(was, state.incidents[subject], state.covers, catalog)
+    prove follows_grace(subject, was, graced[subject], state.groups, catalog.policy.grace)
+    prove is_carried_over(graced[subject], state.incidents[subject], state.covers, catalog)
+    grace_then_covers(
+      subject,
+      was,
+      graced[subject],
+      state.incidents[subject],
+      state.covers,
+      before.catalog,
+      catalog,
+      state.groups,
+    )
   }
 
   limiters = catalog.remedies.map(remedy => {
@@ -124,6 +137,11 @@ fn Ladder.resume(take catalog: Catalog, take state: Saved) -> Ladder {
 // A longer grace can bring back a pause that no later call will be dated in, so `note_pauses` would
 // never find it.
 fn apply_grace(edit incidents: Map<Text, Incident>, groups: Groups, grace: Duration) {
+  claim every subject: Text { incidents.has(subject) == (old incidents).has(subject) }
+  claim every subject, was in old incidents {
+    follows_grace(subject, was, incidents[subject], groups, grace)
+  }
+
   for subject, edit incident in incidents {
     :applying(order, _) | :watching(order, _) = incident.phase else continue
     if incident.is_spoiled { continue }
@@ -170,7 +188,12 @@ pub proof fn restoring_carries_on(ladder: Ladder, policy: Policy) {
 pub proof fn restoring_keeps_spoiled(before: Ladder, after: Ladder) {
   require carries_on(before, after), before.hears_of_outages()
   claim after.hears_of_outages()
-  claim every subject: Text { after.is_spoiled(subject) == before.is_spoiled(subject) }
+  claim every subject: Text {
+    after.is_spoiled(subject)
+      == (before.is_spoiled(subject)
+        or before.incidents.get(subject) is some(was)
+          and is_spoiled_by_grace(subject, was, after.groups, after.catalog.policy.grace))
+  }
 }
 
 pub proof fn restoring_counts_the_ill(before: Ladder, after: Ladder) {
@@ -212,8 +235,41 @@ spec fn carries_on(before: Ladder, after: Ladder) -> Bool {
     })
     and every subject, was in before.incidents {
       after.incidents.get(subject) is some(open)
-        and is_same_incident(was, open, before.catalog, after.catalog)
+        and is_restored(subject, was, open, before.catalog, after.catalog, after.groups)
     }
+}
+
+// A restore does no more to an incident than a pause that it brings back can.
+spec fn is_restored(
+  subject: Str,
+  was: Incident,
+  open: Incident,
+  before: Catalog,
+  after: Catalog,
+  groups: Groups,
+) -> Bool {
+  any graced: Incident {
+    follows_grace(subject, was, graced, groups, after.policy.grace)
+      and is_same_incident(graced, open, before, after)
+  }
+}
+
+spec fn follows_grace(
+  subject: Str,
+  was: Incident,
+  open: Incident,
+  groups: Groups,
+  grace: Duration,
+) -> Bool {
+  follows_pause(was, open, is_spoiled_by_grace(subject, was, groups, grace))
+    and open.outages_seen == was.outages_seen
+    and open.joins == was.joins
+}
+
+spec fn is_spoiled_by_grace(subject: Str, was: Incident, groups: Groups, grace: Duration) -> Bool {
+  was.phase is :applying(order, _) | :watching(order, _)
+    and not was.is_spoiled
+    and groups.was_in_grace(subject, was.outages_seen, grace, order.started_at, was.joins)
 }
 
 // This also finds the starts of a remedy that the policy lacks.
@@ -240,6 +296,7 @@ spec fn is_same_incident(was: Incident, open: Incident, before: Catalog, after: 
     and open.told_to_wait_for == was.told_to_wait_for
     and open.is_spoiled == was.is_spoiled
     and open.outages_seen == was.outages_seen
+    and open.joins == was.joins
     and rules_out_the_same(was.failed, open.failed, before, after)
     and rules_out_the_same(was.stakes(), open.stakes(), before, after)
     and if was.stakes().is_empty() { open.once_covered == was.once_covered } else { true }
@@ -272,6 +329,21 @@ spec fn is_carried_over(was: Incident, open: Incident, earlier: Covers, after: C
   every before: Catalog {
     if before.directly_covered == earlier { is_same_incident(was, open, before, after) }
   }
+}
+
+proof fn grace_then_covers(
+  subject: Text,
+  was: Incident,
+  graced: Incident,
+  open: Incident,
+  earlier: Covers,
+  before: Catalog,
+  after: Catalog,
+  groups: Groups,
+) {
+  require follows_grace(subject, was, graced, groups, after.policy.grace)
+  require is_carried_over(graced, open, earlier, after), before.directly_covered == earlier
+  claim is_restored(subject, was, open, before, after, groups)
 }
 
 proof fn nothing_to_carry_over(open: Incident, earlier: Covers, after: Catalog) {

@@ -227,6 +227,8 @@ pub fn Incident.note_pauses(edit self, has_paused: Bool, outages_ended: Size) {
 
 // A restore may bring back one of the group's pauses, which mustn't count if it was over by now.
 pub fn Incident.note_join(edit self, group: Str, now: Moment) {
+  claim identical(self, Incident { ..old self, joins: @joins })
+
   if not @has_remedy_under_way() { return }
   @joins.retain(join => join.0 != group)
   @joins.push((group, @not_before_order(now)))
