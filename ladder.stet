@@ -246,6 +246,7 @@ pub fn Ladder.report_symptom(edit self, subject: Str, symptom: Str, now: Moment)
   claim remembers_failures(old self, self, now)
   claim credits_only_after_probation(old self, self, now)
   claim learns_nothing_if_spoiled(subject, old self, self)
+  claim blames_only_relapse(subject, old self, self)
   claim is_stale or begins_outages(subject, old @groups, @groups, now)
   claim @incidents[subject].earliest_probation() >= now
   claim if (old @incidents).get(subject) is some(open)
@@ -287,6 +288,7 @@ pub fn Ladder.report_recovery(edit self, subject: Str, now: Moment) {
   claim new_probations_follow(now, old self, self)
   claim counts_downtime(subject, old self, self, now)
   claim learns_nothing_if_spoiled(subject, old self, self)
+  claim blames_no_remedy(old self, self)
 
   @close_if_cured(subject, now)
   @note_pauses(subject, now)
@@ -316,6 +318,7 @@ pub fn Ladder.next(edit self, subject: Str, now: Moment) -> Advice {
     identical(@experience.tallies, old @experience.tallies)
   }
 
+  claim if (old self).hears_of_outages() { blames_only_its_trial(subject, old self, self) }
   claim is_only_order(result, subject, old self, self)
   claim every at, remedy in @catalog.remedies {
     @limiters[at].all_starts
@@ -553,6 +556,7 @@ fn Ladder.add_symptom(edit self, subject: Str, symptom: Str, is_paused: Bool, no
   claim leaves_others_alone(subject, old self, self)
   claim @incidents.get(subject) is some(open)
     and follows_symptom(was, open, symptom, meets_pause: false, is_paused, now)
+  claim blames_only_relapse(subject, old self, self)
   claim if was is some(open) {
     @incidents[subject].earliest_probation() >= open.earliest_probation()
   }
@@ -620,14 +624,7 @@ fn Ladder.settle_all(edit self, subjects: [Text], now: Moment) {
 fn Ladder.settle(edit self, subject: Str, now: Moment) {
   claim follows_time(subject, old self, self, now, may_start: false)
   claim learns_nothing_if_spoiled(subject, old self, self)
-  claim every symptom: Text {
-    every remedy: Text {
-      @tally(symptom, remedy).failures == (old self).tally(symptom, remedy).failures
-        or remedy == waiting
-        or (old self).is_fairly_watched(subject, symptom, remedy)
-    }
-  }
-
+  claim blames_only_its_trial(subject, old self, self)
   claim @is_up_to_date(subject, now)
   claim leaves_others_alone(subject, old self, self)
   claim credits_what_is_earned(subject, old self, self, now)
@@ -669,6 +666,7 @@ fn Ladder.note_pauses(edit self, subject: Str, now: Moment) {
 }
 
 fn Ladder.close_if_cured(edit self, subject: Str, now: Moment) {
+  claim blames_no_remedy(old self, self)
   claim identical(@groups, old @groups)
   claim leaves_others_alone(subject, old self, self)
   claim credits_what_is_earned(subject, old self, self, now)

@@ -245,23 +245,55 @@ spec fn learns_nothing_if_spoiled(subject: Str, before: Ladder, after: Ladder) -
   if before.is_spoiled(subject) { after.experience.has_same_outcomes(before.experience) }
 }
 
-// Without a report, a failure is tallied only for waiting, or for a watch that isn't spoiled.
+// Without a report, a failure is tallied only for a wait, or for a watch that isn't spoiled.
 spec fn blames_nothing_spoiled(before: Ladder, after: Ladder) -> Bool {
   every symptom: Text {
     every remedy: Text {
       after.tally(symptom, remedy).failures == before.tally(symptom, remedy).failures
-        or remedy == waiting
-        or any subject: Text { before.is_fairly_watched(subject, symptom, remedy) }
+        or any subject: Text { before.is_fairly_tried(subject, symptom, remedy) }
     }
   }
 }
 
-spec fn Ladder.is_fairly_watched(self, subject: Str, symptom: Str, remedy: Str) -> Bool {
-  @incidents.get(subject) is some(open)
-    and open.phase is :watching(order, _)
-    and order.symptom == symptom
-    and order.remedy == remedy
-    and not @is_spoiled(subject)
+// The same, for a call about one subject.
+spec fn blames_only_its_trial(subject: Str, before: Ladder, after: Ladder) -> Bool {
+  every symptom: Text {
+    every remedy: Text {
+      after.tally(symptom, remedy).failures == before.tally(symptom, remedy).failures
+        or before.is_fairly_tried(subject, symptom, remedy)
+    }
+  }
+}
+
+spec fn Ladder.is_fairly_tried(self, subject: Str, symptom: Str, remedy: Str) -> Bool {
+  open = @incidents.get(subject) else return false
+  match open.phase {
+    :idle(_) => remedy == waiting and symptom == open.wait_symptom()
+    :watching(order, _) =>
+      order.symptom == symptom and order.remedy == remedy and not @is_spoiled(subject)
+    else => false
+  }
+}
+
+// A symptom tallies a failure only for the attempt that was on probation.
+spec fn blames_only_relapse(subject: Str, before: Ladder, after: Ladder) -> Bool {
+  every symptom: Text {
+    every remedy: Text {
+      after.tally(symptom, remedy).failures == before.tally(symptom, remedy).failures
+        or before.incidents.get(subject) is some(open)
+          and open.phase is :probation(some(attempt), _)
+          and attempt.symptom == symptom
+          and attempt.remedy == remedy
+    }
+  }
+}
+
+spec fn blames_no_remedy(before: Ladder, after: Ladder) -> Bool {
+  every symptom: Text {
+    every remedy: Text {
+      after.tally(symptom, remedy).failures == before.tally(symptom, remedy).failures
+    }
+  }
 }
 
 // The ill members that a group counts are just those that are.

@@ -60,6 +60,9 @@ spec fn follows_symptom(
       and open.latest_report == now
       and (if is_paused { open.failed == [waiting] } else { open.failed.is_empty() })
       and open.once_covered.is_empty()
+      and open.told_to_wait_for is none
+  told_to_wait_for = if was.phase is :probation(_, _) { none } else { was.told_to_wait_for }
+  if open.told_to_wait_for != told_to_wait_for { return false }
   failed = failures_after(was, is_paused or meets_pause and was.is_ill())
   keeps_trial = open.failed == failed
     and open.once_covered == was.once_covered
@@ -165,6 +168,7 @@ spec fn has_aged(
 ) -> Bool {
   has_order = may_start and open.phase is :applying(_, false)
   failed = failures_after(was, meets_pause)
+  if not keeps_wait_symptom(was, open, may_start) { return false }
   open.symptom == was.symptom and open.latest_report == was.latest_report and match was.phase {
     :watching(order, since) if now - since >= order.watch => (has_order
         or open.phase == :idle(since: now))
@@ -184,6 +188,15 @@ spec fn has_aged(
           }
     else => follows_pause(was, open, meets_pause)
   }
+}
+
+// Once a subject has been told to wait, that wait keeps its symptom. Until then, and after a watch,
+// it goes by the latest.
+spec fn keeps_wait_symptom(was: Incident, open: Incident, may_be_told: Bool) -> Bool {
+  if open.phase is not :idle(_) { return true }
+  told_for = if was.phase is :idle(_) { was.told_to_wait_for } else { none }
+  open.told_to_wait_for == told_for
+    or may_be_told and told_for is none and open.told_to_wait_for == was.symptom
 }
 
 spec fn notes_report(was: Incident, open: Incident, now: Moment) -> Bool {
