@@ -107,6 +107,28 @@ fn survive_new_policy() {
   if exhausted != fleet_size { panic("a covered remedy was proposed") }
 }
 
+// Every machine's restart is being watched when a longer grace brings back a pause. Half of them
+// join the group too late to have been in it.
+fn survive_longer_grace() {
+  policy = Policy { wait: 0s, remedies: [Remedy { name: "restart", cost: 10.0 }] }
+  var repairs = Ladder.new(policy), now = Moment.epoch()
+  repairs.declare_outage("fleet", now)
+  repairs.end_outage("fleet", now + 1m)
+  for number in 0..fleet_size {
+    machine = "machine-{number}"
+    repairs.report_symptom(machine, "down", now + 6m)
+    order = repairs.order_by_hand(machine, "restart", now + 6m)
+    repairs.finish(machine, order.id, now + 6m)
+    repairs.join_group(machine, "fleet", now + if number % 2 == 0 { 7m } else { 10m })
+  }
+
+  repairs = Ladder.restore(Policy { ..policy, grace: 9m }, repairs.save())
+  _ = repairs.poll(now + 11m)
+  if repairs.tally("down", "restart").failures != fleet_size / 2 {
+    panic("the wrong restarts were spoiled")
+  }
+}
+
 // Every machine's restart is being watched when it's reinstalled by hand.
 fn reinstall_by_hand() {
   remedies: List<Remedy> = [
@@ -157,6 +179,7 @@ fn main() {
 
   timed("a group that crosses its threshold {fleet_size} times", survive_flapping)
   timed("a new policy for {fleet_size} machines", survive_new_policy)
+  timed("a longer grace for {fleet_size} machines", survive_longer_grace)
   timed("{fleet_size} orders by hand", reinstall_by_hand)
   for count in [4, 12, 100] {
     timed("{count} remedies in a chain", () => plan_over(count, is_chain: true))
