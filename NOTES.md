@@ -38,7 +38,8 @@
   never finished keeps its subject, and its place under the limit, for good.
 - If the best remedy is at its limit, the subject is held until there's room. It isn't given another
   remedy, since a limit on restarts would then turn an outage into a wave of reinstalls.
-- A different symptom during probation is a relapse, since an incident belongs to a subject.
+- A different symptom during probation is a relapse unless it's stale, since an incident belongs to a
+  subject.
 - If a new policy drops a remedy or its covers, what was ruled out stays ruled out for that
   incident, and a remedy that's being tried keeps all that it has covered since it was ordered. If
   the old covers were a mistake, `forget` gives the subject a fresh start.
@@ -59,7 +60,8 @@
 - A symptom at the very moment that probation ends opens a new incident. Silence during probation
   counts as health.
 - A remedy is chosen for the symptom that was reported last, and is credited or blamed under that one.
-  So is a wait that the ladder didn't ask for. A wait that follows a remedy is a new one.
+  A wait that the ladder didn't ask for goes by the latest symptom too. A wait that follows a remedy
+  is a new one.
 - A wait in a save from before waits kept their symptom is for the symptom that the save holds.
 - A failure is tallied and rules its remedy out at once, but moves the chances only a probation later.
 - Calls take effect in the order that they're made, whatever their times. A start that's dated in the
