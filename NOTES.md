@@ -1,11 +1,5 @@
 # Notes
 
-## Open questions
-1. Should a pause that a longer grace brings back also rule out waiting, for a subject that was ill in
-   it with no remedy under way? The ticket speaks only of remedies that are in progress or being
-   watched, so it doesn't unless a call is dated inside that pause. The wait can get a cure or a
-   failure, but no remedy is ruled out by it.
-
 ## Rules that must always hold
 1. A subject never has two remedies in progress.
 2. A remedy gets credit for a cure only once the subject has stayed healthy for the whole probation.
@@ -79,6 +73,8 @@
 - Such a pause spoils a remedy that's in progress or being watched at the restore, if the subject is
   still in that group, and both its order and its joining came before the pause's new end. That also
   rules out waiting if the subject is ill. A probation that has begun is left as it is.
+- For a subject that was ill in such a pause with no remedy under way, waiting is ruled out only if a
+  call is dated inside the pause. Otherwise the wait can get a cure or a failure.
 - A save from before joins kept their times doesn't say when a subject joined a group. It counts as a
   member since its order, for an outage that had ended by then, and as having joined too late for any
   other.
