@@ -1,22 +1,4 @@
-fn at(offset: Duration) -> Moment { Moment.epoch() + offset }
-
-// With no time to wait, a new incident goes straight to a remedy.
-fn machines(wait: Duration = 0s) -> Policy {
-  Policy {
-    wait,
-    probation: 30m,
-    remedies: [
-      Remedy { name: "restart", cost: 10.0, watch: 5m, max_at_once: 1 },
-      Remedy {
-        name: "reinstall",
-        cost: 100.0,
-        covers: ["restart"],
-        watch: 20m,
-        rate_limits: [RateLimit { starts: 1, per: 24h }],
-      },
-    ],
-  }
-}
+import ./tests/helpers { at, limited_policy, one_remedy, per_hour }
 
 fn Ladder.expect_start(edit self, subject: Str, now: Moment) -> Order {
   advice = @next(subject, now)
@@ -33,7 +15,7 @@ fn Ladder.treat(edit self, subject: Str, now: Moment, symptom: Str = "slow") -> 
 }
 
 test "an incident climbs from waiting to the last remedy, and then has nothing left" {
-  var ladder = Ladder.new(machines(wait: 2m))
+  var ladder = Ladder.new(limited_policy(wait: 2m))
   expect ladder.next("a", at(0s)) == :healthy
   ladder.report_symptom("a", "slow", at(0s))
   expect ladder.next("a", at(1m)) == :watch(remedy: "wait", until: at(2m))
@@ -45,7 +27,7 @@ test "an incident climbs from waiting to the last remedy, and then has nothing l
 }
 
 test "a remedy stays in progress until it's finished, whatever is reported" {
-  var ladder = Ladder.new(machines())
+  var ladder = Ladder.new(limited_policy())
   ladder.report_symptom("a", "slow", at(0s))
   order = ladder.expect_start("a", at(0s))
   expect order.remedy == "restart" and order.watch == 5m
@@ -58,7 +40,7 @@ test "a remedy stays in progress until it's finished, whatever is reported" {
 }
 
 test "a repeated finish doesn't end a later order" {
-  var ladder = Ladder.new(machines())
+  var ladder = Ladder.new(limited_policy())
   expect ladder.finish("a", 1, at(0s)) fails :not_in_progress
   ladder.report_symptom("a", "slow", at(0s))
   first = ladder.expect_start("a", at(0s))
@@ -70,7 +52,7 @@ test "a repeated finish doesn't end a later order" {
 }
 
 test "a cure is credited when its probation passes, and the next incident starts afresh" {
-  var ladder = Ladder.new(machines())
+  var ladder = Ladder.new(limited_policy())
   _ = ladder.treat("a", at(0s))
   ladder.report_recovery("a", at(1m))
   expect ladder.next("a", at(31m - 1us)) == :probation(until: at(31m))
@@ -81,7 +63,7 @@ test "a cure is credited when its probation passes, and the next incident starts
 
 test "a cure moves the chances once, when its probation passes, whichever call notices" {
   call = each("symptom", "recovery", "next", "poll")
-  var ladder = Ladder.new(machines())
+  var ladder = Ladder.new(limited_policy())
   _ = ladder.treat("a", at(0s))
   ladder.report_recovery("a", at(1m))
   _ = ladder.poll(at(31m - 1us))
@@ -100,7 +82,7 @@ test "a cure moves the chances once, when its probation passes, whichever call n
 }
 
 test "any symptom during probation is a relapse, which fails the remedy" {
-  var ladder = Ladder.new(machines())
+  var ladder = Ladder.new(limited_policy())
   _ = ladder.treat("a", at(0s))
   ladder.report_recovery("a", at(1m))
   expect ladder.treat("a", at(31m - 1us), each("slow", "down")) == "reinstall"
@@ -108,7 +90,7 @@ test "any symptom during probation is a relapse, which fails the remedy" {
 }
 
 test "a subject that recovers by itself is credited to waiting" {
-  var ladder = Ladder.new(machines(wait: 2m))
+  var ladder = Ladder.new(limited_policy(wait: 2m))
   ladder.report_symptom("a", "slow", at(0s))
   ladder.report_recovery("a", at(1m))
   ladder.report_recovery("a", at(31m))
@@ -116,14 +98,14 @@ test "a subject that recovers by itself is credited to waiting" {
 }
 
 test "a wait of no length is learned to be useless, though it's never asked for" {
-  var ladder = Ladder.new(machines())
+  var ladder = Ladder.new(limited_policy())
   _ = ladder.treat("a", at(0s))
   _ = ladder.poll(at(30m))
   expect ladder.plan("slow").steps[0] is Step { remedy: "wait", chance, .. } and chance < 0.4
 }
 
 test "a subject is held at a limit, and isn't given something costlier" {
-  var ladder = Ladder.new(machines())
+  var ladder = Ladder.new(limited_policy())
   for subject in ["a", "b"] { ladder.report_symptom(subject, "slow", at(0s)) }
   order = ladder.expect_start("a", at(0s))
   expect ladder.next("b", at(1h)) == :held(remedy: "restart", hold: :at_capacity)
@@ -134,7 +116,7 @@ test "a subject is held at a limit, and isn't given something costlier" {
 }
 
 test "a recovery after everything has failed is credited to nothing" {
-  var ladder = Ladder.new(machines())
+  var ladder = Ladder.new(limited_policy())
   _ = ladder.treat("a", at(0s))
   _ = ladder.treat("a", at(5m))
   expect ladder.next("a", at(25m)) == :exhausted
@@ -144,7 +126,7 @@ test "a recovery after everything has failed is credited to nothing" {
 }
 
 test "a forgotten incident is neither credited nor continued" {
-  var ladder = Ladder.new(machines())
+  var ladder = Ladder.new(limited_policy())
   _ = ladder.treat("a", at(0s))
   ladder.report_recovery("a", at(1m))
   ladder.forget("a")
@@ -153,7 +135,7 @@ test "a forgotten incident is neither credited nor continued" {
 
 // For "slow", every restart has ended in a relapse.
 fn ladder_that_skips_restarts() -> Ladder {
-  var ladder = Ladder.new(machines())
+  var ladder = Ladder.new(limited_policy())
   for day in 0..20 {
     now = at(day * 48h)
     if ladder.treat("a", now) == "restart" {
@@ -204,7 +186,7 @@ test "every so often, an incident tries a remedy that the plan leaves out" {
 }
 
 test "a poll gives room to the oldest incident" {
-  var ladder = Ladder.new(machines())
+  var ladder = Ladder.new(limited_policy())
   for minute, subject in ["d", "c", "b", "a"] {
     ladder.report_symptom(subject, "slow", at(minute * 1m))
   }
@@ -215,7 +197,7 @@ test "a poll gives room to the oldest incident" {
 }
 
 test "a poll credits a cure, and mentions the subject one last time" {
-  var ladder = Ladder.new(machines())
+  var ladder = Ladder.new(limited_policy())
   _ = ladder.treat("a", at(0s))
   ladder.report_recovery("a", at(1m))
   expect ladder.poll(at(31m)) is [("a", :healthy)]
@@ -227,11 +209,11 @@ test "advice can be logged" {
   expect "{held}" == "restart is held until 1970-01-01T01:00:00.000Z"
 }
 
-expect Ladder.new(machines()).plan("slow", ["typo"]) fails :unknown_remedy("typo")
+expect Ladder.new(limited_policy()).plan("slow", ["typo"]) fails :unknown_remedy("typo")
 
 // "a" is being reinstalled and "b" restarted, and "c" is on probation.
 fn busy_ladder() -> Ladder {
-  var ladder = Ladder.new(machines())
+  var ladder = Ladder.new(limited_policy())
   _ = ladder.treat("a", at(0s))
   _ = ladder.treat("c", at(1h))
   ladder.report_recovery("c", at(1h))
@@ -242,13 +224,13 @@ fn busy_ladder() -> Ladder {
 
 test "a restored ladder carries on as the original would" {
   var original = busy_ladder()
-  var restored = Ladder.restore(machines(), original.save())
+  var restored = Ladder.restore(limited_policy(), original.save())
   expect restored.poll(at(2h)) == original.poll(at(2h))
   expect restored.plan("slow") == original.plan("slow") and restored.save() == original.save()
 }
 
 test "a new policy's limits count what was started under the old one" {
-  var reordered = machines()
+  var reordered = limited_policy()
   reordered.remedies.reverse()
   reordered.remedies[0].rate_limits[0].per = 48h
   var ladder = Ladder.restore(reordered, busy_ladder().save())
@@ -319,38 +301,29 @@ test "a remedy that's ordered after a restore goes by the new policy's covers al
   expect ladder.treat("a", at(0s)) == "strong" and ladder.treat("a", at(5m)) == "weak"
 }
 
-fn restarts_per_hour(starts: Int?) -> Policy {
-  var restart = Remedy { name: "restart", cost: 1.0 }
-  if starts is some(most) {
-    restart.rate_limits.push(RateLimit { starts: most, per: 1h })
-  }
-
-  Policy { wait: 0s, remedies: [restart] }
-}
-
 test "a remedy that's dropped and brought back still counts its earlier starts" {
-  var ladder = Ladder.new(restarts_per_hour(1))
+  var ladder = Ladder.new(one_remedy("restart", [per_hour(1)]))
   expect ladder.treat("a", at(0s)) == "restart"
   for _ in 0..each(1, 2) {
     ladder = Ladder.restore(Policy { remedies: [] }, ladder.save())
   }
 
-  ladder = Ladder.restore(restarts_per_hour(1), ladder.save())
+  ladder = Ladder.restore(one_remedy("restart", [per_hour(1)]), ladder.save())
   ladder.report_symptom("b", "slow", at(5s))
   expect ladder.next("b", at(5s)) == :held(remedy: "restart", hold: :rate_limited(until: at(1h)))
 }
 
 test "a rate limit that's lifted and brought back counts the starts in between" {
-  var ladder = Ladder.new(restarts_per_hour(3))
-  ladder = Ladder.restore(restarts_per_hour(none), ladder.save())
+  var ladder = Ladder.new(one_remedy("restart", [per_hour(3)]))
+  ladder = Ladder.restore(one_remedy("restart"), ladder.save())
   for minute, subject in ["a", "b", "c", "d"] { _ = ladder.treat(subject, at(minute * 1m)) }
-  ladder = Ladder.restore(restarts_per_hour(3), ladder.save())
+  ladder = Ladder.restore(one_remedy("restart", [per_hour(3)]), ladder.save())
   ladder.report_symptom("e", "slow", at(4m))
   expect ladder.next("e", at(4m)) == :held(remedy: "restart", hold: :rate_limited(until: at(61m)))
 }
 
 test "a start that's dated in the future takes one place under a rate limit, and no more" {
-  var ladder = Ladder.new(restarts_per_hour(2))
+  var ladder = Ladder.new(one_remedy("restart", [per_hour(2)]))
   expect ladder.treat("early", at(1000h)) == "restart"
   for day in 1..=3 { expect ladder.treat("{day}", at(day * 24h)) == "restart" }
   ladder.report_symptom("a", "slow", at(72h))
@@ -364,13 +337,13 @@ test "a save from the first version can still be restored" {
   // That version kept no starts of a remedy that had no rate limit.
   var expected = busy_ladder().snapshot()
   expected.recent_starts["restart"].clear()
-  expect Ladder.restore(machines(), first_version_save).save() == bytes.encode(expected)
+  expect Ladder.restore(limited_policy(), first_version_save).save() == bytes.encode(expected)
 }
 
 test "an older save goes by the starts that it holds, and remembers more from then on" {
-  var ladder = Ladder.restore(restarts_per_hour(none), first_version_save)
+  var ladder = Ladder.restore(one_remedy("restart"), first_version_save)
   expect ladder.treat("d", at(1h)) == "restart"
-  ladder = Ladder.restore(restarts_per_hour(2), ladder.save())
+  ladder = Ladder.restore(one_remedy("restart", [per_hour(2)]), ladder.save())
   expect ladder.treat("e", at(61m)) == "restart"
   ladder.report_symptom("f", "slow", at(61m))
   expect ladder.next("f", at(61m)) == :held(remedy: "restart", hold: :rate_limited(until: at(2h)))
@@ -379,13 +352,13 @@ test "an older save goes by the starts that it holds, and remembers more from th
 test "a save that's cut short is refused" {
   saved = busy_ladder().save()
   for size in 0..saved.size {
-    expect Ladder.restore(machines(), saved[..size]) fails UnreadableSave {}
+    expect Ladder.restore(limited_policy(), saved[..size]) fails UnreadableSave {}
   }
 }
 
 test "a damaged save causes no panic" (position: u16, byte: u8) {
   var saved = busy_ladder().save()
   saved[Int(position) % saved.size] = byte
-  var ladder = Ladder.restore(machines(), saved) catch UnreadableSave(_) { return }
+  var ladder = Ladder.restore(limited_policy(), saved) catch UnreadableSave(_) { return }
   expect ladder.poll(at(2h)).size == 3
 }

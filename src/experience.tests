@@ -1,6 +1,6 @@
-const forgetful = Policy { remedies: [], probation: 30m, half_life: 1 }
+import ../tests/helpers { at }
 
-fn at(offset: Duration) -> Moment { Moment.epoch() + offset }
+const forgetful = Policy { remedies: [], probation: 30m, half_life: 1 }
 
 fn attempt(remedy: Str, take failed_before: List<Text> = []) -> Attempt {
   Attempt { symptom: "slow", remedy, failed_before, downtime: 4m }

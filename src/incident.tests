@@ -1,4 +1,4 @@
-fn at(offset: Duration) -> Moment { Moment.epoch() + offset }
+import ../tests/helpers { at }
 
 fn restarting() -> Incident {
   var incident = Incident.new("slow", at(0s))

@@ -1,4 +1,4 @@
-fn at(offset: Duration) -> Moment { Moment.epoch() + offset }
+import ../tests/helpers { at }
 
 fn limited(take rate_limits: List<RateLimit>, max_at_once: Int? = none) -> Limiter {
   Limiter.new(Remedy { name: "restart", cost: 1.0, max_at_once, rate_limits })

@@ -1,31 +1,18 @@
 // Orders that the user gives by hand, and the requests that are refused.
 
-import ladder { Advice, Ladder, Order, Policy, RateLimit, Refusal, Remedy, Tally }
+import ladder { Advice, Ladder, Order, Policy, Refusal, Tally }
 
-fn at(offset: Duration) -> Moment { Moment.epoch() + offset }
-
-fn three_remedies(wait: Duration = 0s) -> Policy {
-  Policy {
-    wait,
-    probation: 30m,
-    explore_every: none,
-    remedies: [
-      Remedy { name: "restart", cost: 10.0, watch: 5m },
-      Remedy { name: "reseat", cost: 300.0, watch: 5m },
-      Remedy { name: "reinstall", cost: 1000.0, covers: ["restart"], watch: 10m },
-    ],
-  }
-}
+import ./helpers { at, per_hour, with_reseat }
 
 // Subject a is down at 0:00.
-fn down(policy: Policy = three_remedies()) -> Ladder {
+fn down(policy: Policy = with_reseat()) -> Ladder {
   var repairs = Ladder.new(policy)
   repairs.report_symptom("a", "down", at(0s))
   repairs
 }
 
 // It also gets a restart then, which finishes at 0:01.
-fn watching_restart(policy: Policy = three_remedies()) -> Ladder {
+fn watching_restart(policy: Policy = with_reseat()) -> Ladder {
   var repairs = down(policy)
   restart = repairs.next_order(0s)
   expect restart.remedy == "restart"
@@ -67,7 +54,7 @@ fn Ladder.chance(self, remedy: Str) -> F64 {
 }
 
 test "an order by hand cuts a wait short, and earns its cure" {
-  var repairs = down(three_remedies(wait: 2m))
+  var repairs = down(with_reseat(wait: 2m))
   expect repairs.advice(0s) == :watch(remedy: "wait", until: at(2m))
   order = repairs.order_by_hand("a", "reinstall", at(1m))
   expect order == Order {
@@ -85,7 +72,7 @@ test "an order by hand cuts a wait short, and earns its cure" {
   expect repairs.advice(51m) == :probation(until: at(52m))
   expect repairs.advice(52m) == :healthy
   expect repairs.tally("down", "reinstall") == Tally { cures: 1 }
-  expect repairs.chance("reinstall") > Ladder.new(three_remedies(wait: 2m)).chance("reinstall")
+  expect repairs.chance("reinstall") > Ladder.new(with_reseat(wait: 2m)).chance("reinstall")
   expect repairs.tally("down", "wait") == Tally {}
 }
 
@@ -117,7 +104,7 @@ test "an order by hand is for the latest symptom, and is blamed under it after a
   repairs.report_symptom("a", "slow", at(1m))
   order = repairs.order_by_hand("a", "reinstall", at(2m))
   expect order.symptom == "slow"
-  repairs = Ladder.restore(three_remedies(), repairs.save())
+  repairs = Ladder.restore(with_reseat(), repairs.save())
   repairs.finish("a", order.id, at(20m))
   repairs.report_recovery("a", at(21m))
   repairs.report_symptom("a", "slow", at(30m))
@@ -160,7 +147,7 @@ test "a subject with a remedy in progress is refused another" {
 }
 
 test "a remedy that has failed, or is covered by one that has, is refused under any policy" {
-  var repairs = down(), policy = three_remedies()
+  var repairs = down(), policy = with_reseat()
   repairs.apply("reinstall", 0s, 0s)
   expect repairs.next_order(10m).remedy == "reseat"
   repairs.finish("a", (repairs.in_progress("a") else panic("no order")).id, at(10m))
@@ -172,9 +159,9 @@ test "a remedy that has failed, or is covered by one that has, is refused under 
 }
 
 test "orders by hand and by the plan share a remedy's limits" {
-  var policy = three_remedies()
+  var policy = with_reseat()
   policy.remedies[0].max_at_once = 1
-  policy.remedies[0].rate_limits = [RateLimit { starts: 2, per: 1h }]
+  policy.remedies[0].rate_limits = [per_hour(2)]
   var repairs = down(policy)
   for subject in ["b", "c"] { repairs.report_symptom(subject, "down", at(0s)) }
   order = repairs.order_by_hand("b", "restart", at(0s))
@@ -202,7 +189,7 @@ test "a paused subject is refused until the grace has passed" {
 }
 
 test "a wait that was cut short is tried again in full" {
-  var repairs = down(three_remedies(wait: 6m))
+  var repairs = down(with_reseat(wait: 6m))
   expect repairs.advice(0s) == :watch(remedy: "wait", until: at(6m))
 
   // The reseat's watch is too short to cover waiting.
@@ -212,7 +199,7 @@ test "a wait that was cut short is tried again in full" {
 }
 
 test "the ladder learns just what it would have without the waits and watches that were cut short" {
-  policy = three_remedies(wait: 2m)
+  policy = with_reseat(wait: 2m)
   var plain = down(policy), repairs = down(policy)
   expect repairs.advice(0s) is :watch(_, _)
   repairs.apply("restart", each(1m, 3m), 4m)
@@ -239,7 +226,7 @@ fn Ladder.try_reseat(edit self, start: Duration, is_cured: Bool) {
 }
 
 test "a watch that was cut short doesn't rule out what its remedy used to cover" {
-  var repairs = down(), policy = three_remedies()
+  var repairs = down(), policy = with_reseat()
   repairs.apply("reinstall", 0s, 1m)
   _ = policy.remedies.pop()
   repairs = Ladder.restore(policy, repairs.save())
@@ -249,7 +236,7 @@ test "a watch that was cut short doesn't rule out what its remedy used to cover"
 }
 
 test "an outage that came and went unnoticed rules out waiting, and spoils no later order" {
-  var repairs = down(three_remedies(wait: 6m))
+  var repairs = down(with_reseat(wait: 6m))
   repairs.join_group("a", "rack", at(0s))
   repairs.declare_outage("rack", at(1m))
   repairs.end_outage("rack", at(2m))
@@ -259,7 +246,7 @@ test "an outage that came and went unnoticed rules out waiting, and spoils no la
 }
 
 test "a request doesn't end an outage that has gone under its threshold" {
-  var repairs = down(Policy { ..three_remedies(), grace: 0s })
+  var repairs = down(Policy { ..with_reseat(), grace: 0s })
   for subject in ["a", "b"] { repairs.join_group(subject, "rack", at(0s)) }
   repairs.set_threshold("rack", 2)
   repairs.report_symptom("b", "down", at(1m))
@@ -273,7 +260,7 @@ test "a request doesn't end an outage that has gone under its threshold" {
 const older_save: [u8] = embed "without_groups.save"
 
 test "an older save takes orders by hand" {
-  var repairs = Ladder.restore(three_remedies(), older_save)
+  var repairs = Ladder.restore(with_reseat(), older_save)
   expect repairs.refusal("b", "reseat", 2m) == :still_in_progress
   repairs.apply("reseat", 2m, 3m)
   expect repairs.next_order(8m).remedy == "restart"

@@ -2,7 +2,8 @@
 
 import ladder { Ladder, Plan, Policy, Remedy }
 
-import ./fleet { Fault, at, every_eleventh, fall_ill_in_turn, fall_ill_together, usual_policy }
+import ./fleet { Fault, every_eleventh, fall_ill_in_turn, fall_ill_together }
+import ./helpers { at, usual_policy }
 
 fn with_person() -> Policy {
   var policy = usual_policy()

@@ -1,18 +1,8 @@
-// A usual policy, and a monitor that takes made-up machines through their faults.
+// A monitor that takes made-up machines through their faults.
 
-import ladder { Ladder, Policy, Remedy }
+import ladder { Ladder }
 
-pub fn at(offset: Duration) -> Moment { Moment.epoch() + offset }
-
-// Probation is 30 minutes, the wait is 2, each watch is 5 and the grace is 5.
-pub fn usual_policy() -> Policy {
-  Policy {
-    remedies: [
-      Remedy { name: "restart", cost: 10.0 },
-      Remedy { name: "reinstall", cost: 100.0, covers: ["restart"] },
-    ],
-  }
-}
+import ./helpers { at, usual_policy }
 
 // Subject a is down at 0:00, and gets a restart at 0:02, which finishes at 0:03.
 pub fn restarted() -> Ladder {

@@ -1,17 +1,12 @@
 // Reports that arrive out of order don't shorten a probation.
 
-import ladder { Ladder, Policy, Remedy, Tally }
+import ladder { Ladder, Tally }
 
-fn at(offset: Duration) -> Moment { Moment.epoch() + offset }
-
-fn reinstalls(wait: Duration = 0s) -> Policy {
-  reinstall = Remedy { name: "reinstall", cost: 100.0, watch: 10m }
-  Policy { remedies: [reinstall], probation: 30m, wait, explore_every: none }
-}
+import ./helpers { at, one_remedy }
 
 // "a" fell ill at 0:00, and was given order 1.
 fn reinstalling() -> Ladder {
-  var repairs = Ladder.new(reinstalls())
+  var repairs = Ladder.new(one_remedy("reinstall"))
   repairs.report_symptom("a", "down", at(0s))
   expect repairs.next("a", at(0s)) is :start(_)
   repairs
@@ -31,7 +26,7 @@ test "a recovery from before the finish is on probation from the finish, in eith
 }
 
 test "a recovery from before the first symptom is on probation from that symptom" {
-  var repairs = Ladder.new(reinstalls(wait: 2m))
+  var repairs = Ladder.new(one_remedy("reinstall", wait: 2m))
   repairs.report_symptom("a", "down", at(1h))
   repairs.report_recovery("a", at(0s))
   expect repairs.next("a", at(61m)) == :probation(until: at(90m))
@@ -43,7 +38,7 @@ test "the time of a repeated symptom counts, even after a restore" {
   var repairs = reinstalling()
   repairs.finish("a", 1, at(2m))
   repairs.report_symptom("a", "down", at(10m))
-  repairs = Ladder.restore(reinstalls(), repairs.save())
+  repairs = Ladder.restore(one_remedy("reinstall"), repairs.save())
   repairs.report_recovery("a", at(4m))
   expect repairs.next("a", at(35m)) == :probation(until: at(40m))
 }
@@ -66,7 +61,8 @@ test "neither asking for advice nor repeating a recovery moves a probation" {
   expect repairs.tally("down", "reinstall") == Tally { cures: 1 }
 }
 
-// The version before `latest_report` saved this, under `reinstalls()`, after these calls:
+// The version before `latest_report` saved this, under `one_remedy("reinstall")`, after these
+// calls:
 //   idle       a symptom at 1:00
 //   backdated  a symptom at 1:00, and a recovery dated 0:00
 //   applying   a symptom at 0:10, and order 4 at 0:48
@@ -86,14 +82,14 @@ test "an older save's probations run from the latest report that it holds" {
     ("relapsed", 50m),
   )
 
-  var repairs = Ladder.restore(reinstalls(), older_save)
+  var repairs = Ladder.restore(one_remedy("reinstall"), older_save)
   if subject == "applying" { repairs.finish(subject, 4, at(1m)) }
   repairs.report_recovery(subject, at(1m))
   expect repairs.next(subject, at(1m)) == :probation(until: at(until))
 }
 
 test "a report that's dated in the future holds up just its own subject, until it's forgotten" {
-  var repairs = Ladder.new(reinstalls(wait: 2m))
+  var repairs = Ladder.new(one_remedy("reinstall", wait: 2m))
   repairs.report_symptom("a", "down", at(1000h))
   for subject in ["a", "b"] {
     repairs.report_symptom(subject, "down", at(0s))
@@ -118,7 +114,7 @@ test "no cure comes within a probation of its incident's symptoms or finish" (
   may_wait: Bool,
   calls: List<(Minute, Call)>,
 ) {
-  policy = reinstalls(wait: if may_wait { 2m } else { 0s })
+  policy = one_remedy("reinstall", wait: if may_wait { 2m } else { 0s })
   var repairs = Ladder.new(policy), unwell_at = List<Moment>()
   for (minute, call) in calls {
     now = at(minute * 1m)

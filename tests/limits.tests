@@ -1,13 +1,8 @@
 // A new or changed rate limit counts the starts from before it was set.
 
-import ladder { Advice, Ladder, Policy, RateLimit, Remedy }
+import ladder { Advice, Ladder, Policy, RateLimit }
 
-fn at(offset: Duration) -> Moment { Moment.epoch() + offset }
-
-fn reinstalls(take rate_limits: List<RateLimit>) -> Policy {
-  reinstall = Remedy { name: "reinstall", cost: 100.0, watch: 10m, rate_limits }
-  Policy { remedies: [reinstall], probation: 30m, wait: 0s, explore_every: none }
-}
+import ./helpers { at, one_remedy, per_hour }
 
 fn Ladder.fall_ill(edit self, subject: Str, now: Moment) -> Advice {
   @report_symptom(subject, "down", now)
@@ -29,18 +24,19 @@ fn save_after_wave(policy: Policy, machines: Size, gap: Duration) -> List<u8> {
 }
 
 test "a second, longer limit counts the starts that the first one allowed" {
-  hourly = RateLimit { starts: 10, per: 1h }
-  saved = save_after_wave(reinstalls([hourly]), machines: 30, gap: 6m)
-  var repairs = Ladder.restore(reinstalls([hourly, RateLimit { starts: 20, per: 24h }]), saved)
+  hourly = per_hour(10)
+  saved = save_after_wave(one_remedy("reinstall", [hourly]), machines: 30, gap: 6m)
+  var repairs =
+    Ladder.restore(one_remedy("reinstall", [hourly, RateLimit { starts: 20, per: 24h }]), saved)
   expect repairs.fall_ill("a", at(3h)) == held_until(25h)
   expect repairs.next("a", at(25h - 1us)) == held_until(25h)
   expect repairs.next("a", at(25h)) is :start(_)
 }
 
 test "a remedy's first limit counts its earlier starts, even if it was dropped in between" {
-  saved = save_after_wave(reinstalls([]), machines: 300, gap: 1s)
-  var repairs = Ladder.restore(Policy { ..reinstalls([]), remedies: [] }, saved)
-  repairs = Ladder.restore(reinstalls([RateLimit { starts: 50, per: 1h }]), repairs.save())
+  saved = save_after_wave(one_remedy("reinstall"), machines: 300, gap: 1s)
+  var repairs = Ladder.restore(Policy { ..one_remedy("reinstall"), remedies: [] }, saved)
+  repairs = Ladder.restore(one_remedy("reinstall", [per_hour(50)]), repairs.save())
   for subject in ["a", "b"] {
     expect repairs.fall_ill(subject, at(600s)) == held_until(3850s)
   }
@@ -50,11 +46,12 @@ test "a remedy's first limit counts its earlier starts, even if it was dropped i
 }
 
 test "a new limit counts just the latest 1,000 starts" {
-  saved = save_after_wave(reinstalls([]), machines: 1200, gap: 1s)
-  var repairs = Ladder.restore(reinstalls([RateLimit { starts: 1000, per: 24h }]), saved)
+  saved = save_after_wave(one_remedy("reinstall"), machines: 1200, gap: 1s)
+  var repairs =
+    Ladder.restore(one_remedy("reinstall", [RateLimit { starts: 1000, per: 24h }]), saved)
   expect repairs.fall_ill("a", at(1200s)) == held_until(86_600s)
 
-  repairs = Ladder.restore(reinstalls([RateLimit { starts: 1100, per: 24h }]), saved)
+  repairs = Ladder.restore(one_remedy("reinstall", [RateLimit { starts: 1100, per: 24h }]), saved)
   for number in 0..100 { expect repairs.fall_ill("a{number}", at(1200s)) is :start(_) }
   for number in 0..50 {
     expect repairs.fall_ill("b{number}", at(1200s)) == held_until(86_600s)
@@ -62,18 +59,19 @@ test "a new limit counts just the latest 1,000 starts" {
 }
 
 test "a limit of more than 1,000 is remembered in full, even while it's lifted" {
-  large = reinstalls([RateLimit { starts: 1200, per: 24h }])
-  var repairs = Ladder.restore(reinstalls([]), save_after_wave(large, machines: 1100, gap: 1s))
+  large = one_remedy("reinstall", [RateLimit { starts: 1200, per: 24h }])
+  var repairs =
+    Ladder.restore(one_remedy("reinstall"), save_after_wave(large, machines: 1100, gap: 1s))
   for number in 0..200 { expect repairs.fall_ill("a{number}", at(1h)) is :start(_) }
   repairs = Ladder.restore(large, repairs.save())
   expect repairs.fall_ill("b", at(1h)) == held_until(24h + 100s)
 }
 
 test "raising a limit by the starts that are dated in the future gives back its room" {
-  var repairs = Ladder.new(reinstalls([RateLimit { starts: 2, per: 1h }]))
+  var repairs = Ladder.new(one_remedy("reinstall", [per_hour(2)]))
   for subject in ["a", "b"] { expect repairs.fall_ill(subject, at(1000h)) is :start(_) }
   expect repairs.fall_ill("c", at(0s)) == held_until(1001h)
-  repairs = Ladder.restore(reinstalls([RateLimit { starts: 4, per: 1h }]), repairs.save())
+  repairs = Ladder.restore(one_remedy("reinstall", [per_hour(4)]), repairs.save())
   for subject in ["c", "d"] { expect repairs.fall_ill(subject, at(0s)) is :start(_) }
   expect repairs.fall_ill("e", at(0s)) == held_until(1h)
 }
@@ -89,7 +87,7 @@ test "under any changes of policy, a wave gets just the room that the latest sta
   steps: [Step; 8],
 ) {
   unit = if unit_is_large { 250 } else { 1 }
-  var policy = reinstalls([])
+  var policy = one_remedy("reinstall")
   var repairs = Ladder.new(policy), starts = List<Moment>(), memory = 1000
   for step in steps {
     match step {
@@ -118,7 +116,7 @@ test "under any changes of policy, a wave gets just the room that the latest sta
         policy.remedies[0].rate_limits.push(limit)
         memory = max(memory, limit.starts)
       }
-      :lift => policy = reinstalls([])
+      :lift => policy = one_remedy("reinstall")
       :drop => repairs = Ladder.restore(Policy { remedies: [] }, repairs.save())
     }
 

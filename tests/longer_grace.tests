@@ -2,7 +2,8 @@
 
 import ladder { Ladder, Policy, Tally }
 
-import ./fleet { at, older_save, usual_policy }
+import ./fleet { older_save }
+import ./helpers { at, usual_policy }
 
 // Subject a is down from 0:00, when g has an outage that ends at 0:01.
 fn after_outage() -> Ladder {

@@ -1,24 +1,10 @@
 // Groups, their outages, and what a pause does to advice and to learning.
 
-import ladder {
-  Advice, BadThreshold, Ladder, Outage, Policy, RateLimit, Remedy, Tally, UnreadableSave,
-}
+import ladder { Advice, BadThreshold, Ladder, Outage, Policy, Tally, UnreadableSave }
 
-fn at(offset: Duration) -> Moment { Moment.epoch() + offset }
+import ./helpers { at, one_remedy, per_hour, prompt_policy }
 
-fn two_remedies(wait: Duration = 0s) -> Policy {
-  Policy {
-    wait,
-    probation: 30m,
-    explore_every: none,
-    remedies: [
-      Remedy { name: "restart", cost: 10.0, watch: 5m },
-      Remedy { name: "reinstall", cost: 1000.0, covers: ["restart"], watch: 10m },
-    ],
-  }
-}
-
-fn rack(policy: Policy = two_remedies(), threshold: Int? = none) -> Ladder {
+fn rack(policy: Policy = prompt_policy(), threshold: Int? = none) -> Ladder {
   var repairs = Ladder.new(policy)
   repairs.set_threshold("rack", threshold)
   for subject in ["a", "b", "c"] { repairs.join_group(subject, "rack", at(0s)) }
@@ -75,7 +61,7 @@ test "the advice names the group whose pause ends last" {
 }
 
 test "pauses that end together go to the first by name" {
-  var repairs = Ladder.new(two_remedies())
+  var repairs = Ladder.new(prompt_policy())
   for group in each(["rack", "web"], ["web", "rack"]) {
     repairs.join_group("a", group, at(0s))
     repairs.outage(group, 0s, 1m)
@@ -119,7 +105,7 @@ test "a pause survives a restore, and lasts for the new policy's grace" {
   repairs.outage("rack", 0s, 10m)
   repairs.fall_ill("a", 10m)
   grace = each(1m, 5m, 1h)
-  repairs = Ladder.restore(Policy { ..two_remedies(), grace }, repairs.save())
+  repairs = Ladder.restore(Policy { ..prompt_policy(), grace }, repairs.save())
   expect repairs.advice(10m + grace - 1us) == [paused("rack", until: 10m + grace)]
   expect repairs.orders(10m + grace) == ["restart"]
 }
@@ -134,7 +120,7 @@ test "an outage that was ended in the future is put right by another" {
 }
 
 test "waiting is neither credited nor blamed for a subject that's ill during a pause" {
-  var repairs = rack(two_remedies(wait: 2m))
+  var repairs = rack(prompt_policy(wait: 2m))
   repairs.declare_outage("rack", at(0s))
   repairs.fall_ill("a b z", 1m)
   expect repairs.advice(10m) is [a, b, :start(order)]
@@ -151,10 +137,8 @@ test "waiting is neither credited nor blamed for a subject that's ill during a p
 
 test "a spoiled remedy gets its watch, rules nothing out and counts toward its limits" {
   is_limited = each(false, true)
-  var policy = two_remedies()
-  if is_limited {
-    policy.remedies[1].rate_limits = [RateLimit { starts: 1, per: 1h }]
-  }
+  var policy = prompt_policy()
+  if is_limited { policy.remedies[1].rate_limits = [per_hour(1)] }
 
   var repairs = rack(policy)
   repairs.fall_ill("a", 0s)
@@ -194,7 +178,7 @@ test "an earlier probation goes on, and a symptom fails it only outside the paus
 }
 
 // "a" is being restarted, since 0:00.
-fn restarting(policy: Policy = two_remedies()) -> Ladder {
+fn restarting(policy: Policy = prompt_policy()) -> Ladder {
   var repairs = rack(policy)
   repairs.fall_ill("a", 0s)
   expect repairs.orders(0s) == ["restart"]
@@ -202,7 +186,7 @@ fn restarting(policy: Policy = two_remedies()) -> Ladder {
 }
 
 test "a pause spoils a remedy even if no call about its subject falls inside it" {
-  var repairs = restarting(Policy { ..two_remedies(), grace: 0s })
+  var repairs = restarting(Policy { ..prompt_policy(), grace: 0s })
   is_watched = each(false, true)
   if is_watched { repairs.finish_orders("a", 1m) }
   match each("declared", "left", "joined", "restored") {
@@ -218,7 +202,7 @@ test "a pause spoils a remedy even if no call about its subject falls inside it"
     }
     else => {
       repairs.outage("rack", 2m, 2m)
-      repairs = Ladder.restore(two_remedies(), repairs.save())
+      repairs = Ladder.restore(prompt_policy(), repairs.save())
     }
   }
 
@@ -260,7 +244,7 @@ test "a remedy that's ordered again after a pause counts" {
 }
 
 test "a paused subject that has nothing left is still exhausted" {
-  var repairs = restarting(Policy { ..two_remedies(), remedies: [two_remedies().remedies[0]] })
+  var repairs = restarting(one_remedy("restart"))
   repairs.finish_orders("a", 0s)
   expect repairs.advice(5m) == [:exhausted]
   repairs.declare_outage("rack", at(6m))
@@ -308,7 +292,7 @@ test "a declaration makes an outage last, even after a restore" {
   expect repairs.orders(0s) == ["restart"]
   repairs.fall_ill("b", 1m)
   repairs.declare_outage("rack", at(2m))
-  repairs = Ladder.restore(two_remedies(), repairs.save())
+  repairs = Ladder.restore(prompt_policy(), repairs.save())
   repairs.recover("b", 3m)
   repairs.finish_orders("a", 4m)
   repairs.recover("a", 5m)
@@ -318,7 +302,7 @@ test "a declaration makes an outage last, even after a restore" {
 }
 
 test "a switch that takes 300 machines down causes no order, and teaches nothing" {
-  policy = two_remedies(wait: 2m)
+  policy = prompt_policy(wait: 2m)
   var repairs = Ladder.new(policy)
   machines = List.filled_by(300, number => "machine-{number}")
   for machine in machines { repairs.join_group(machine, "switch", at(0s)) }
@@ -397,18 +381,18 @@ test "a damaged save of groups causes no panic" (position: u16, byte: u8) {
   repairs.fall_ill("b", 2m)
   var saved = repairs.save()
   saved[Int(position) % saved.size] = byte
-  repairs = Ladder.restore(two_remedies(), saved) catch UnreadableSave(_) { return }
+  repairs = Ladder.restore(prompt_policy(), saved) catch UnreadableSave(_) { return }
   repairs.recover("a b", 3m)
   repairs.leave_group("a", "web", at(3m))
   expect repairs.advice(4m).size == 2
 }
 
-// The version before groups saved this, under `two_remedies()`. Both a and b fell ill and got
+// The version before groups saved this, under `prompt_policy()`. Both a and b fell ill and got
 // restarts at 0:00, and a's finished at 0:01.
 const older_save: [u8] = embed "without_groups.save"
 
 test "an older save loads with no groups" {
-  var repairs = Ladder.restore(two_remedies(), older_save)
+  var repairs = Ladder.restore(prompt_policy(), older_save)
   repairs.declare_outage("rack", at(2m))
   expect repairs.advice(6m) is [:start(order), :in_progress(_)] and order.remedy == "reinstall"
 }

@@ -2,7 +2,8 @@
 
 import ladder { Tally }
 
-import ./fleet { at, restarted }
+import ./fleet { restarted }
+import ./helpers { at }
 
 test "a stale symptom changes nothing" {
   var repairs = restarted()

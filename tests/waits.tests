@@ -2,7 +2,8 @@
 
 import ladder { Ladder, Step, Tally }
 
-import ./fleet { at, every_eleventh, fall_ill_in_turn, older_save, usual_policy }
+import ./fleet { every_eleventh, fall_ill_in_turn, older_save }
+import ./helpers { at, usual_policy }
 
 // Subject a is told to wait while it's down, and then it's slow.
 fn slow_while_waiting() -> Ladder {
