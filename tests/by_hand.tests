@@ -1,8 +1,8 @@
 // Orders that the user gives by hand, and the requests that are refused.
 
-import ladder { Advice, Ladder, Order, Policy, Refusal, Tally }
+import ladder { Ladder, Order, Policy, Refusal, Tally }
 
-import ./helpers { at, per_hour, with_reseat }
+import ./helpers { at, finish_orders, next_order, per_hour, poll_advice, poll_orders, with_reseat }
 
 // Subject a is down at 0:00.
 fn down(policy: Policy = with_reseat()) -> Ladder {
@@ -14,21 +14,9 @@ fn down(policy: Policy = with_reseat()) -> Ladder {
 // It also gets a restart then, which finishes at 0:01.
 fn watching_restart(policy: Policy = with_reseat()) -> Ladder {
   var repairs = down(policy)
-  restart = repairs.next_order(0s)
-  expect restart.remedy == "restart"
-  repairs.finish("a", restart.id, at(1m))
+  expect poll_orders(edit repairs, 0s) == ["restart"]
+  finish_orders(edit repairs, "a", 1m)
   repairs
-}
-
-// Polls, and returns the advice for a.
-fn Ladder.advice(edit self, time: Duration) -> Advice {
-  @poll(at(time)).first_where(each => each.0 == "a")?.1 else panic("a has no incident")
-}
-
-fn Ladder.next_order(edit self, time: Duration) -> Order {
-  advice = @advice(time)
-  :start(order) = advice else panic("expected an order, but got {advice}")
-  order
 }
 
 // Orders a remedy for a by hand, and finishes it.
@@ -55,7 +43,7 @@ fn Ladder.chance(self, remedy: Str) -> F64 {
 
 test "an order by hand cuts a wait short, and earns its cure" {
   var repairs = down(with_reseat(wait: 2m))
-  expect repairs.advice(0s) == :watch(remedy: "wait", until: at(2m))
+  expect poll_advice(edit repairs, 0s) == [:watch(remedy: "wait", until: at(2m))]
   order = repairs.order_by_hand("a", "reinstall", at(1m))
   expect order == Order {
     id: order.id,
@@ -66,11 +54,11 @@ test "an order by hand cuts a wait short, and earns its cure" {
     started_at: at(1m),
   }
 
-  expect repairs.advice(2m) == :in_progress(order)
+  expect poll_advice(edit repairs, 2m) == [:in_progress(order)]
   repairs.finish("a", order.id, at(20m))
   repairs.report_recovery("a", at(22m))
-  expect repairs.advice(51m) == :probation(until: at(52m))
-  expect repairs.advice(52m) == :healthy
+  expect poll_advice(edit repairs, 51m) == [:probation(until: at(52m))]
+  expect poll_advice(edit repairs, 52m) == [:healthy]
   expect repairs.tally("down", "reinstall") == Tally { cures: 1 }
   expect repairs.chance("reinstall") > Ladder.new(with_reseat(wait: 2m)).chance("reinstall")
   expect repairs.tally("down", "wait") == Tally {}
@@ -78,14 +66,14 @@ test "an order by hand cuts a wait short, and earns its cure" {
 
 test "a remedy whose watch was cut short is tried again when the order by hand fails" {
   var repairs = down()
-  restart = repairs.next_order(0s)
-  expect restart.remedy == "restart"
-  repairs.finish("a", restart.id, at(1m))
+  expect poll_orders(edit repairs, 0s) == ["restart"]
+  restart_id = repairs.in_progress("a")?.id
+  finish_orders(edit repairs, "a", 1m)
   reseat = repairs.order_by_hand("a", "reseat", at(3m))
-  expect reseat.id != restart.id
+  expect reseat.id != restart_id
   repairs.finish("a", reseat.id, at(4m))
-  expect repairs.advice(8m) == :watch(remedy: "reseat", until: at(9m))
-  expect repairs.next_order(9m).remedy == "restart"
+  expect poll_advice(edit repairs, 8m) == [:watch(remedy: "reseat", until: at(9m))]
+  expect poll_orders(edit repairs, 9m) == ["restart"]
   expect repairs.tally("down", "reseat") == Tally { failures: 1 }
   expect repairs.tally("down", "restart") == Tally {}
 }
@@ -94,7 +82,7 @@ test "a watch that ran out with no poll to notice is cut short too" {
   var repairs = watching_restart()
   repairs.apply("reseat", 7m, 8m)
   repairs.report_recovery("a", at(9m))
-  expect repairs.advice(39m) == :healthy
+  expect poll_advice(edit repairs, 39m) == [:healthy]
   expect repairs.tally("down", "reseat") == Tally { cures: 1 }
   expect repairs.tally("down", "restart") == Tally {}
 }
@@ -108,7 +96,7 @@ test "an order by hand is for the latest symptom, and is blamed under it after a
   repairs.finish("a", order.id, at(20m))
   repairs.report_recovery("a", at(21m))
   repairs.report_symptom("a", "slow", at(30m))
-  expect repairs.next_order(30m).remedy == "reseat"
+  expect poll_orders(edit repairs, 30m) == ["reseat"]
   expect repairs.tally("slow", "reinstall") == Tally { failures: 1 }
   expect repairs.tally("down", "reinstall") == Tally {}
 }
@@ -118,10 +106,10 @@ test "an unknown remedy, waiting and a subject that isn't ill are refused" {
   expect repairs.refusal("a", "reboot", 2m) == :unknown_remedy
   expect repairs.refusal("a", "wait", 2m) == :wait
   expect repairs.refusal("b", "restart", 2m) == :not_ill
-  expect repairs.advice(3m) == :watch(remedy: "restart", until: at(6m))
+  expect poll_advice(edit repairs, 3m) == [:watch(remedy: "restart", until: at(6m))]
   repairs.report_recovery("a", at(4m))
   expect repairs.refusal("a", "reinstall", 5m) == :not_ill
-  expect repairs.advice(34m) == :healthy
+  expect poll_advice(edit repairs, 34m) == [:healthy]
   expect repairs.tally("down", "restart") == Tally { cures: 1 }
 }
 
@@ -134,7 +122,7 @@ test "a refusal doesn't even close a probation that has passed" {
 test "a subject with a remedy in progress is refused another" {
   var repairs = down()
   order = if each(true, false) {
-    repairs.next_order(0s)
+    next_order(edit repairs, "a", 0s)
   } else {
     repairs.order_by_hand("a", "restart", at(0s))
   }
@@ -149,12 +137,12 @@ test "a subject with a remedy in progress is refused another" {
 test "a remedy that has failed, or is covered by one that has, is refused under any policy" {
   var repairs = down(), policy = with_reseat()
   repairs.apply("reinstall", 0s, 0s)
-  expect repairs.next_order(10m).remedy == "reseat"
-  repairs.finish("a", (repairs.in_progress("a") else panic("no order")).id, at(10m))
+  expect poll_orders(edit repairs, 10m) == ["reseat"]
+  finish_orders(edit repairs, "a", 10m)
   if each(false, true) { policy.remedies[2].covers = [] }
   repairs = Ladder.restore(policy, repairs.save())
   expect repairs.refusal("a", each("reinstall", "restart"), 11m) == :ruled_out
-  expect repairs.advice(15m) == :exhausted
+  expect poll_advice(edit repairs, 15m) == [:exhausted]
   expect repairs.refusal("a", "reseat", 15m) == :ruled_out
 }
 
@@ -165,10 +153,11 @@ test "orders by hand and by the plan share a remedy's limits" {
   var repairs = down(policy)
   for subject in ["b", "c"] { repairs.report_symptom(subject, "down", at(0s)) }
   order = repairs.order_by_hand("b", "restart", at(0s))
-  expect repairs.advice(0s) == :held(remedy: "restart", hold: :at_capacity)
+  expect poll_advice(edit repairs, 0s)[0] == :held(remedy: "restart", hold: :at_capacity)
   expect repairs.refusal("c", "restart", 0s) == :held(:at_capacity)
   repairs.finish("b", order.id, at(1m))
-  repairs.finish("a", repairs.next_order(1m).id, at(2m))
+  expect poll_orders(edit repairs, 1m) == ["restart"]
+  finish_orders(edit repairs, "a", 2m)
   expect repairs.refusal(each("a", "c"), "restart", 1h - 1us) == :held(:rate_limited(until: at(1h)))
   expect repairs.order_by_hand("c", "restart", at(1h)).subject == "c"
 }
@@ -184,24 +173,24 @@ test "a paused subject is refused until the grace has passed" {
   // The restart was spoiled, but the new order isn't.
   repairs.apply("reseat", 9m, 10m)
   repairs.report_recovery("a", at(11m))
-  expect repairs.advice(41m) == :healthy
+  expect poll_advice(edit repairs, 41m) == [:healthy]
   expect repairs.tally("down", "reseat") == Tally { cures: 1 }
 }
 
 test "a wait that was cut short is tried again in full" {
   var repairs = down(with_reseat(wait: 6m))
-  expect repairs.advice(0s) == :watch(remedy: "wait", until: at(6m))
+  expect poll_advice(edit repairs, 0s) == [:watch(remedy: "wait", until: at(6m))]
 
   // The reseat's watch is too short to cover waiting.
   repairs.apply("reseat", each(1m, 7m), 10m)
-  expect repairs.advice(15m) == :watch(remedy: "wait", until: at(21m))
+  expect poll_advice(edit repairs, 15m) == [:watch(remedy: "wait", until: at(21m))]
   expect repairs.tally("down", "wait") == Tally {}
 }
 
 test "the ladder learns just what it would have without the waits and watches that were cut short" {
   policy = with_reseat(wait: 2m)
   var plain = down(policy), repairs = down(policy)
-  expect repairs.advice(0s) is :watch(_, _)
+  expect poll_advice(edit repairs, 0s) is [:watch(_, _)]
   repairs.apply("restart", each(1m, 3m), 4m)
   repairs.apply("reinstall", each(5m, 10m), 11m)
   start = each(12m, 30m)
@@ -232,7 +221,7 @@ test "a watch that was cut short doesn't rule out what its remedy used to cover"
   repairs = Ladder.restore(policy, repairs.save())
   expect repairs.refusal("a", "reinstall", 2m) == :unknown_remedy
   repairs.apply("reseat", 2m, 3m)
-  expect repairs.next_order(8m).remedy == "restart"
+  expect poll_orders(edit repairs, 8m) == ["restart"]
 }
 
 test "an outage that came and went unnoticed rules out waiting, and spoils no later order" {
@@ -241,7 +230,7 @@ test "an outage that came and went unnoticed rules out waiting, and spoils no la
   repairs.declare_outage("rack", at(1m))
   repairs.end_outage("rack", at(2m))
   repairs.apply("reseat", 7m, 8m)
-  expect repairs.next_order(13m).remedy == "restart"
+  expect poll_orders(edit repairs, 13m) == ["restart"]
   expect repairs.tally("down", "reseat") == Tally { failures: 1 }
 }
 
@@ -263,7 +252,7 @@ test "an older save takes orders by hand" {
   var repairs = Ladder.restore(with_reseat(), older_save)
   expect repairs.refusal("b", "reseat", 2m) == :still_in_progress
   repairs.apply("reseat", 2m, 3m)
-  expect repairs.next_order(8m).remedy == "restart"
+  expect poll_orders(edit repairs, 8m) == ["restart"]
 }
 
 expect "{Refusal.paused("rack", none)}" == "the subject is paused by rack"

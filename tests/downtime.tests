@@ -2,8 +2,8 @@
 
 import ladder { Ladder, Policy, Remedy, Tally }
 
-import ./fleet { Fault, fall_ill_in_turn, older_save, restarted }
-import ./helpers { at, usual_policy }
+import ./fleet { Fault, fall_ill_in_turn, older_save }
+import ./helpers { at, restarted, usual_policy }
 
 const year = 365 * 24h
 

@@ -2,16 +2,7 @@
 
 import ladder { Ladder }
 
-import ./helpers { at, usual_policy }
-
-// Subject a is down at 0:00, and gets a restart at 0:02, which finishes at 0:03.
-pub fn restarted() -> Ladder {
-  var repairs = Ladder.new(usual_policy())
-  repairs.report_symptom("a", "down", at(0s))
-  expect repairs.next("a", at(2m)) is :start(order) and order.remedy == "restart"
-  repairs.finish("a", 1, at(3m))
-  repairs
-}
+import ./helpers { at }
 
 pub type Fault =
   // The machine has one of these symptoms each minute, and then recovers by itself.

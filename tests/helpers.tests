@@ -1,6 +1,6 @@
-// The times and policies that the tests share.
+// The policies and steps that the tests share. A time that's a Duration counts from the epoch.
 
-import ladder { Policy, RateLimit, Remedy }
+import ladder { Advice, Ladder, Order, Policy, RateLimit, Remedy }
 
 pub fn at(offset: Duration) -> Moment { Moment.epoch() + offset }
 
@@ -45,3 +45,63 @@ pub fn limited_policy(wait: Duration = 0s) -> Policy {
 }
 
 pub fn per_hour(starts: Int) -> RateLimit { RateLimit { starts, per: 1h } }
+
+// Reports each of these subjects as down. They're separated by spaces, here and in the next two.
+pub fn fall_ill(edit repairs: Ladder, subjects: Str, time: Duration) {
+  for subject in subjects.words() { repairs.report_symptom(subject, "down", at(time)) }
+}
+
+pub fn recover(edit repairs: Ladder, subjects: Str, time: Duration) {
+  for subject in subjects.words() { repairs.report_recovery(subject, at(time)) }
+}
+
+pub fn finish_orders(edit repairs: Ladder, subjects: Str, time: Duration) {
+  for subject in subjects.words() {
+    order = repairs.in_progress(subject) else panic("{subject} has no order")
+    repairs.finish(subject, order.id, at(time))
+  }
+}
+
+// Asks about a subject that has to be given an order.
+pub fn next_order(edit repairs: Ladder, subject: Str, time: Duration) -> Order {
+  advice = repairs.next(subject, at(time))
+  :start(order) = advice else panic("expected an order for {subject}, but got {advice}")
+  order
+}
+
+// Applies a subject's next remedy, which finishes at once, and returns its name.
+pub fn treat(edit repairs: Ladder, subject: Str, time: Duration) -> Text {
+  order = next_order(edit repairs, subject, time)
+  repairs.finish(subject, order.id, at(time))
+  order.remedy
+}
+
+pub fn report_and_treat(edit repairs: Ladder, subject: Str, symptom: Str, time: Duration) -> Text {
+  repairs.report_symptom(subject, symptom, at(time))
+  treat(edit repairs, subject, time)
+}
+
+// Returns a poll's advice, in the order of the subjects' names.
+pub fn poll_advice(edit repairs: Ladder, time: Duration) -> List<Advice> {
+  repairs.poll(at(time)).sorted_by(each => each.0[..]).map(each => each.1)
+}
+
+// Returns the remedies that a poll orders, in the order of the subjects' names.
+pub fn poll_orders(edit repairs: Ladder, time: Duration) -> List<Text> {
+  poll_advice(edit repairs, time)
+    .filter_map(advice => if advice is :start(order) { some(order.remedy) } else { none })
+}
+
+pub fn have_outage(edit repairs: Ladder, group: Str, start: Duration, end: Duration) {
+  repairs.declare_outage(group, at(start))
+  repairs.end_outage(group, at(end))
+}
+
+// Subject a is down at 0:00, and gets a restart at 0:02, which finishes at 0:03.
+pub fn restarted() -> Ladder {
+  var repairs = Ladder.new(usual_policy())
+  repairs.report_symptom("a", "down", at(0s))
+  expect repairs.next("a", at(2m)) is :start(order) and order.remedy == "restart"
+  repairs.finish("a", 1, at(3m))
+  repairs
+}

@@ -2,11 +2,12 @@
 
 import ladder { Advice, Ladder, Policy, RateLimit }
 
-import ./helpers { at, one_remedy, per_hour }
+import ./helpers { at, fall_ill, one_remedy, per_hour }
 
-fn Ladder.fall_ill(edit self, subject: Str, now: Moment) -> Advice {
-  @report_symptom(subject, "down", now)
-  @next(subject, now)
+// Returns the advice for a subject as it falls ill.
+fn Ladder.first_advice(edit self, subject: Str, time: Duration) -> Advice {
+  fall_ill(edit self, subject, time)
+  @next(subject, at(time))
 }
 
 fn held_until(offset: Duration) -> Advice {
@@ -17,7 +18,7 @@ fn held_until(offset: Duration) -> Advice {
 fn save_after_wave(policy: Policy, machines: Size, gap: Duration) -> List<u8> {
   var repairs = Ladder.new(policy)
   for number in 0..machines {
-    expect repairs.fall_ill("{number}", at(number * gap)) is :start(_)
+    expect repairs.first_advice("{number}", number * gap) is :start(_)
   }
 
   repairs.save()
@@ -28,7 +29,7 @@ test "a second, longer limit counts the starts that the first one allowed" {
   saved = save_after_wave(one_remedy("reinstall", [hourly]), machines: 30, gap: 6m)
   var repairs =
     Ladder.restore(one_remedy("reinstall", [hourly, RateLimit { starts: 20, per: 24h }]), saved)
-  expect repairs.fall_ill("a", at(3h)) == held_until(25h)
+  expect repairs.first_advice("a", 3h) == held_until(25h)
   expect repairs.next("a", at(25h - 1us)) == held_until(25h)
   expect repairs.next("a", at(25h)) is :start(_)
 }
@@ -38,7 +39,7 @@ test "a remedy's first limit counts its earlier starts, even if it was dropped i
   var repairs = Ladder.restore(Policy { ..one_remedy("reinstall"), remedies: [] }, saved)
   repairs = Ladder.restore(one_remedy("reinstall", [per_hour(50)]), repairs.save())
   for subject in ["a", "b"] {
-    expect repairs.fall_ill(subject, at(600s)) == held_until(3850s)
+    expect repairs.first_advice(subject, 600s) == held_until(3850s)
   }
 
   expect repairs.next("a", at(3850s)) is :start(_)
@@ -49,12 +50,12 @@ test "a new limit counts just the latest 1,000 starts" {
   saved = save_after_wave(one_remedy("reinstall"), machines: 1200, gap: 1s)
   var repairs =
     Ladder.restore(one_remedy("reinstall", [RateLimit { starts: 1000, per: 24h }]), saved)
-  expect repairs.fall_ill("a", at(1200s)) == held_until(86_600s)
+  expect repairs.first_advice("a", 1200s) == held_until(86_600s)
 
   repairs = Ladder.restore(one_remedy("reinstall", [RateLimit { starts: 1100, per: 24h }]), saved)
-  for number in 0..100 { expect repairs.fall_ill("a{number}", at(1200s)) is :start(_) }
+  for number in 0..100 { expect repairs.first_advice("a{number}", 1200s) is :start(_) }
   for number in 0..50 {
-    expect repairs.fall_ill("b{number}", at(1200s)) == held_until(86_600s)
+    expect repairs.first_advice("b{number}", 1200s) == held_until(86_600s)
   }
 }
 
@@ -62,18 +63,18 @@ test "a limit of more than 1,000 is remembered in full, even while it's lifted" 
   large = one_remedy("reinstall", [RateLimit { starts: 1200, per: 24h }])
   var repairs =
     Ladder.restore(one_remedy("reinstall"), save_after_wave(large, machines: 1100, gap: 1s))
-  for number in 0..200 { expect repairs.fall_ill("a{number}", at(1h)) is :start(_) }
+  for number in 0..200 { expect repairs.first_advice("a{number}", 1h) is :start(_) }
   repairs = Ladder.restore(large, repairs.save())
-  expect repairs.fall_ill("b", at(1h)) == held_until(24h + 100s)
+  expect repairs.first_advice("b", 1h) == held_until(24h + 100s)
 }
 
 test "raising a limit by the starts that are dated in the future gives back its room" {
   var repairs = Ladder.new(one_remedy("reinstall", [per_hour(2)]))
-  for subject in ["a", "b"] { expect repairs.fall_ill(subject, at(1000h)) is :start(_) }
-  expect repairs.fall_ill("c", at(0s)) == held_until(1001h)
+  for subject in ["a", "b"] { expect repairs.first_advice(subject, 1000h) is :start(_) }
+  expect repairs.first_advice("c", 0s) == held_until(1001h)
   repairs = Ladder.restore(one_remedy("reinstall", [per_hour(4)]), repairs.save())
-  for subject in ["c", "d"] { expect repairs.fall_ill(subject, at(0s)) is :start(_) }
-  expect repairs.fall_ill("e", at(0s)) == held_until(1h)
+  for subject in ["c", "d"] { expect repairs.first_advice(subject, 0s) is :start(_) }
+  expect repairs.first_advice("e", 0s) == held_until(1h)
 }
 
 // Each unit stands for many starts, so that a few steps reach past what a ladder remembers.
@@ -99,7 +100,7 @@ test "under any changes of policy, a wave gets just the room that the latest sta
         }
 
         for number in 0..machines * unit {
-          advice = repairs.fall_ill("a", now)
+          advice = repairs.first_advice("a", hours * 1h)
           expect (advice is :start(_)) == (number < room)
           if advice is :start(order) {
             repairs.finish("a", order.id, now)

@@ -3,24 +3,15 @@
 import ladder { Ladder, Policy, Tally }
 
 import ./fleet { older_save }
-import ./helpers { at, usual_policy }
+import ./helpers { at, have_outage, treat, usual_policy }
 
 // Subject a is down from 0:00, when g has an outage that ends at 0:01.
 fn after_outage() -> Ladder {
   var repairs = Ladder.new(usual_policy())
   repairs.report_symptom("a", "down", at(0s))
   repairs.join_group("a", "g", at(0s))
-  repairs.declare_outage("g", at(0s))
-  repairs.end_outage("g", at(1m))
+  have_outage(edit repairs, "g", 0s, 1m)
   repairs
-}
-
-// Returns the remedy that's ordered, which finishes at once.
-fn Ladder.treat(edit self, subject: Str, time: Duration) -> Text {
-  advice = @next(subject, at(time))
-  :start(order) = advice else panic("expected an order, but got {advice}")
-  @finish(subject, order.id, at(time))
-  order.remedy
 }
 
 fn Ladder.with_grace(self, grace: Duration) -> Ladder {
@@ -29,23 +20,23 @@ fn Ladder.with_grace(self, grace: Duration) -> Ladder {
 
 test "a pause that's brought back spoils a remedy, whether or not a call falls inside it" {
   var repairs = after_outage()
-  expect repairs.treat("a", 6m) == "restart"
+  expect treat(edit repairs, "a", 6m) == "restart"
   repairs = repairs.with_grace(9m)
   if each(true, false) { _ = repairs.poll(at(8m)) }
-  expect repairs.treat("a", 11m) == "restart" and repairs.tally("down", "restart") == Tally {}
+  expect treat(edit repairs, "a", 11m) == "restart" and repairs.tally("down", "restart") == Tally {}
 }
 
 test "a remedy that was ordered as that pause ended is blamed" {
   var repairs = after_outage()
-  expect repairs.treat("a", 10m) == "restart"
+  expect treat(edit repairs, "a", 10m) == "restart"
   repairs = repairs.with_grace(9m)
-  expect repairs.treat("a", 15m) == "reinstall"
+  expect treat(edit repairs, "a", 15m) == "reinstall"
   expect repairs.tally("down", "restart") == Tally { failures: 1 }
 }
 
 test "an outcome from before the restore stands" {
   var repairs = after_outage()
-  expect repairs.treat("a", 6m) == "restart"
+  expect treat(edit repairs, "a", 6m) == "restart"
   is_cure = each(true, false)
   repairs.report_recovery("a", at(7m))
   if not is_cure { repairs.report_symptom("a", "down", at(8m)) }
@@ -78,13 +69,13 @@ test "the pause rules out waiting too, and neither a shorter grace nor leaving u
   repairs.restart_b()
   repairs = repairs.with_grace(9m).with_grace(5m)
   repairs.leave_group("b", "g", at(11m))
-  expect repairs.treat("b", 11m) == "restart"
+  expect treat(edit repairs, "b", 11m) == "restart"
   expect repairs.tally("slow", each("wait", "restart")) == Tally {}
 }
 
 test "an older save's subject counts as a member since its order, if the outage was over by then" {
   (grace, members_remedy) = each((5m, "reinstall"), (9m, "restart"))
   var repairs = Ladder.restore(Policy { ..usual_policy(), grace }, older_save)
-  expect repairs.treat("member", 13m) == members_remedy
-  expect repairs.treat("newcomer", 13m) == "reinstall"
+  expect treat(edit repairs, "member", 13m) == members_remedy
+  expect treat(edit repairs, "newcomer", 13m) == "reinstall"
 }

@@ -2,8 +2,7 @@
 
 import ladder { Tally }
 
-import ./fleet { restarted }
-import ./helpers { at }
+import ./helpers { at, restarted }
 
 test "a stale symptom changes nothing" {
   var repairs = restarted()
