@@ -1,4 +1,6 @@
-import ./tests/helpers { at, limited_policy, next_order, one_remedy, per_hour, report_and_treat }
+import ./tests/helpers {
+  at, busy_ladder, limited_policy, next_order, one_remedy, per_hour, report_and_treat,
+}
 
 test "an incident climbs from waiting to the last remedy, and then has nothing left" {
   var repairs = Ladder.new(limited_policy(wait: 2m))
@@ -199,24 +201,6 @@ test "advice can be logged" {
 
 expect Ladder.new(limited_policy()).plan("slow", ["typo"]) fails :unknown_remedy("typo")
 
-// "a" is being reinstalled and "b" restarted, and "c" is on probation.
-fn busy_ladder() -> Ladder {
-  var repairs = Ladder.new(limited_policy())
-  _ = report_and_treat(edit repairs, "a", "slow", 0s)
-  _ = report_and_treat(edit repairs, "c", "slow", 1h)
-  repairs.report_recovery("c", at(1h))
-  repairs.report_symptom("b", "slow", at(1h))
-  expect repairs.poll(at(1h)).count(((_, advice)) => advice is :start(_)) == 2
-  repairs
-}
-
-test "a restored ladder carries on as the original would" {
-  var original = busy_ladder()
-  var restored = Ladder.restore(limited_policy(), original.save())
-  expect restored.poll(at(2h)) == original.poll(at(2h))
-  expect restored.plan("slow") == original.plan("slow") and restored.save() == original.save()
-}
-
 test "a new policy's limits count what was started under the old one" {
   var reordered = limited_policy()
   reordered.remedies.reverse()
@@ -325,37 +309,4 @@ test "a start that's dated in the future takes one place under a rate limit, and
 
   repairs.report_symptom("a", "slow", at(72h))
   expect repairs.next("a", at(72h)) == :held(remedy: "restart", hold: :rate_limited(until: at(73h)))
-}
-
-// The first version of the package saved this from `busy_ladder`.
-const first_version_save: [u8] = embed "tests/first_version.save"
-
-test "a save from the first version can still be restored" {
-  // That version kept no starts of a remedy that had no rate limit.
-  var expected = busy_ladder().snapshot()
-  expected.recent_starts["restart"].clear()
-  expect Ladder.restore(limited_policy(), first_version_save).save() == bytes.encode(expected)
-}
-
-test "an older save goes by the starts that it holds, and remembers more from then on" {
-  var repairs = Ladder.restore(one_remedy("restart"), first_version_save)
-  expect report_and_treat(edit repairs, "d", "slow", 1h) == "restart"
-  repairs = Ladder.restore(one_remedy("restart", [per_hour(2)]), repairs.save())
-  expect report_and_treat(edit repairs, "e", "slow", 61m) == "restart"
-  repairs.report_symptom("f", "slow", at(61m))
-  expect repairs.next("f", at(61m)) == :held(remedy: "restart", hold: :rate_limited(until: at(2h)))
-}
-
-test "a save that's cut short is refused" {
-  saved = busy_ladder().save()
-  for size in 0..saved.size {
-    expect Ladder.restore(limited_policy(), saved[..size]) fails UnreadableSave {}
-  }
-}
-
-test "a damaged save causes no panic" (position: u16, byte: u8) {
-  var saved = busy_ladder().save()
-  saved[Int(position) % saved.size] = byte
-  var repairs = Ladder.restore(limited_policy(), saved) catch UnreadableSave(_) { return }
-  expect repairs.poll(at(2h)).size == 3
 }

@@ -2,7 +2,10 @@
 
 import ladder { Ladder, Order, Policy, Refusal, Tally }
 
-import ./helpers { at, finish_orders, next_order, per_hour, poll_advice, poll_orders, with_reseat }
+import ./helpers {
+  apply_by_hand, at, finish_orders, next_order, per_hour, poll_advice, poll_orders, refusal,
+  with_reseat,
+}
 
 // Subject a is down at 0:00.
 fn down(policy: Policy = with_reseat()) -> Ladder {
@@ -17,23 +20,6 @@ fn watching_restart(policy: Policy = with_reseat()) -> Ladder {
   expect poll_orders(edit repairs, 0s) == ["restart"]
   finish_orders(edit repairs, "a", 1m)
   repairs
-}
-
-// Orders a remedy for a by hand, and finishes it.
-fn Ladder.apply(edit self, remedy: Str, start: Duration, end: Duration) {
-  order = @order_by_hand("a", remedy, at(start))
-  @finish("a", order.id, at(end))
-}
-
-// Makes a request that has to be refused and change nothing, and returns the reason.
-fn Ladder.refusal(edit self, subject: Str, remedy: Str, time: Duration) -> Refusal {
-  saved = @save()
-  order = @order_by_hand(subject, remedy, at(time)) catch reason {
-    expect @save() == saved
-    return reason
-  }
-
-  panic("{order.remedy} was ordered")
 }
 
 fn Ladder.chance(self, remedy: Str) -> F64 {
@@ -80,7 +66,7 @@ test "a remedy whose watch was cut short is tried again when the order by hand f
 
 test "a watch that ran out with no poll to notice is cut short too" {
   var repairs = watching_restart()
-  repairs.apply("reseat", 7m, 8m)
+  apply_by_hand(edit repairs, "a", "reseat", 7m, 8m)
   repairs.report_recovery("a", at(9m))
   expect poll_advice(edit repairs, 39m) == [:healthy]
   expect repairs.tally("down", "reseat") == Tally { cures: 1 }
@@ -103,12 +89,12 @@ test "an order by hand is for the latest symptom, and is blamed under it after a
 
 test "an unknown remedy, waiting and a subject that isn't ill are refused" {
   var repairs = watching_restart()
-  expect repairs.refusal("a", "reboot", 2m) == :unknown_remedy
-  expect repairs.refusal("a", "wait", 2m) == :wait
-  expect repairs.refusal("b", "restart", 2m) == :not_ill
+  expect refusal(edit repairs, "a", "reboot", 2m) == :unknown_remedy
+  expect refusal(edit repairs, "a", "wait", 2m) == :wait
+  expect refusal(edit repairs, "b", "restart", 2m) == :not_ill
   expect poll_advice(edit repairs, 3m) == [:watch(remedy: "restart", until: at(6m))]
   repairs.report_recovery("a", at(4m))
-  expect repairs.refusal("a", "reinstall", 5m) == :not_ill
+  expect refusal(edit repairs, "a", "reinstall", 5m) == :not_ill
   expect poll_advice(edit repairs, 34m) == [:healthy]
   expect repairs.tally("down", "restart") == Tally { cures: 1 }
 }
@@ -116,7 +102,7 @@ test "an unknown remedy, waiting and a subject that isn't ill are refused" {
 test "a refusal doesn't even close a probation that has passed" {
   var repairs = watching_restart()
   repairs.report_recovery("a", at(2m))
-  expect repairs.refusal("a", "reseat", 1h) == :not_ill
+  expect refusal(edit repairs, "a", "reseat", 1h) == :not_ill
 }
 
 test "a subject with a remedy in progress is refused another" {
@@ -128,22 +114,22 @@ test "a subject with a remedy in progress is refused another" {
   }
 
   remedy = each("restart", "reseat")
-  expect repairs.refusal("a", remedy, 1h) == :still_in_progress
+  expect refusal(edit repairs, "a", remedy, 1h) == :still_in_progress
   repairs.report_recovery("a", at(1h))
-  expect repairs.refusal("a", remedy, 1h) == :not_ill
+  expect refusal(edit repairs, "a", remedy, 1h) == :not_ill
   expect repairs.in_progress("a") == order
 }
 
 test "a remedy that has failed, or is covered by one that has, is refused under any policy" {
   var repairs = down(), policy = with_reseat()
-  repairs.apply("reinstall", 0s, 0s)
+  apply_by_hand(edit repairs, "a", "reinstall", 0s, 0s)
   expect poll_orders(edit repairs, 10m) == ["reseat"]
   finish_orders(edit repairs, "a", 10m)
   if each(false, true) { policy.remedies[2].covers = [] }
   repairs = Ladder.restore(policy, repairs.save())
-  expect repairs.refusal("a", each("reinstall", "restart"), 11m) == :ruled_out
+  expect refusal(edit repairs, "a", each("reinstall", "restart"), 11m) == :ruled_out
   expect poll_advice(edit repairs, 15m) == [:exhausted]
-  expect repairs.refusal("a", "reseat", 15m) == :ruled_out
+  expect refusal(edit repairs, "a", "reseat", 15m) == :ruled_out
 }
 
 test "orders by hand and by the plan share a remedy's limits" {
@@ -154,11 +140,12 @@ test "orders by hand and by the plan share a remedy's limits" {
   for subject in ["b", "c"] { repairs.report_symptom(subject, "down", at(0s)) }
   order = repairs.order_by_hand("b", "restart", at(0s))
   expect poll_advice(edit repairs, 0s)[0] == :held(remedy: "restart", hold: :at_capacity)
-  expect repairs.refusal("c", "restart", 0s) == :held(:at_capacity)
+  expect refusal(edit repairs, "c", "restart", 0s) == :held(:at_capacity)
   repairs.finish("b", order.id, at(1m))
   expect poll_orders(edit repairs, 1m) == ["restart"]
   finish_orders(edit repairs, "a", 2m)
-  expect repairs.refusal(each("a", "c"), "restart", 1h - 1us) == :held(:rate_limited(until: at(1h)))
+  expect refusal(edit repairs, each("a", "c"), "restart", 1h - 1us)
+    == :held(:rate_limited(until: at(1h)))
   expect repairs.order_by_hand("c", "restart", at(1h)).subject == "c"
 }
 
@@ -166,12 +153,12 @@ test "a paused subject is refused until the grace has passed" {
   var repairs = watching_restart()
   repairs.join_group("a", "rack", at(1m))
   repairs.declare_outage("rack", at(2m))
-  expect repairs.refusal("a", "reseat", 3m) == :paused(group: "rack", until: none)
+  expect refusal(edit repairs, "a", "reseat", 3m) == :paused(group: "rack", until: none)
   repairs.end_outage("rack", at(4m))
-  expect repairs.refusal("a", "reseat", 9m - 1us) == :paused(group: "rack", until: at(9m))
+  expect refusal(edit repairs, "a", "reseat", 9m - 1us) == :paused(group: "rack", until: at(9m))
 
   // The restart was spoiled, but the new order isn't.
-  repairs.apply("reseat", 9m, 10m)
+  apply_by_hand(edit repairs, "a", "reseat", 9m, 10m)
   repairs.report_recovery("a", at(11m))
   expect poll_advice(edit repairs, 41m) == [:healthy]
   expect repairs.tally("down", "reseat") == Tally { cures: 1 }
@@ -182,7 +169,7 @@ test "a wait that was cut short is tried again in full" {
   expect poll_advice(edit repairs, 0s) == [:watch(remedy: "wait", until: at(6m))]
 
   // The reseat's watch is too short to cover waiting.
-  repairs.apply("reseat", each(1m, 7m), 10m)
+  apply_by_hand(edit repairs, "a", "reseat", each(1m, 7m), 10m)
   expect poll_advice(edit repairs, 15m) == [:watch(remedy: "wait", until: at(21m))]
   expect repairs.tally("down", "wait") == Tally {}
 }
@@ -191,8 +178,8 @@ test "the ladder learns just what it would have without the waits and watches th
   policy = with_reseat(wait: 2m)
   var plain = down(policy), repairs = down(policy)
   expect poll_advice(edit repairs, 0s) is [:watch(_, _)]
-  repairs.apply("restart", each(1m, 3m), 4m)
-  repairs.apply("reinstall", each(5m, 10m), 11m)
+  apply_by_hand(edit repairs, "a", "restart", each(1m, 3m), 4m)
+  apply_by_hand(edit repairs, "a", "reinstall", each(5m, 10m), 11m)
   start = each(12m, 30m)
   is_cured = each(true, false)
   plain.try_reseat(start, is_cured)
@@ -209,18 +196,18 @@ test "the ladder learns just what it would have without the waits and watches th
 
 // The second poll lets a failure into the evidence.
 fn Ladder.try_reseat(edit self, start: Duration, is_cured: Bool) {
-  @apply("reseat", start, start)
+  apply_by_hand(edit self, "a", "reseat", start, start)
   if is_cured { @report_recovery("a", at(start + 1m)) }
   for time in [2h, 3h] { _ = @poll(at(time)) }
 }
 
 test "a watch that was cut short doesn't rule out what its remedy used to cover" {
   var repairs = down(), policy = with_reseat()
-  repairs.apply("reinstall", 0s, 1m)
+  apply_by_hand(edit repairs, "a", "reinstall", 0s, 1m)
   _ = policy.remedies.pop()
   repairs = Ladder.restore(policy, repairs.save())
-  expect repairs.refusal("a", "reinstall", 2m) == :unknown_remedy
-  repairs.apply("reseat", 2m, 3m)
+  expect refusal(edit repairs, "a", "reinstall", 2m) == :unknown_remedy
+  apply_by_hand(edit repairs, "a", "reseat", 2m, 3m)
   expect poll_orders(edit repairs, 8m) == ["restart"]
 }
 
@@ -229,7 +216,7 @@ test "an outage that came and went unnoticed rules out waiting, and spoils no la
   repairs.join_group("a", "rack", at(0s))
   repairs.declare_outage("rack", at(1m))
   repairs.end_outage("rack", at(2m))
-  repairs.apply("reseat", 7m, 8m)
+  apply_by_hand(edit repairs, "a", "reseat", 7m, 8m)
   expect poll_orders(edit repairs, 13m) == ["restart"]
   expect repairs.tally("down", "reseat") == Tally { failures: 1 }
 }
@@ -240,19 +227,9 @@ test "a request doesn't end an outage that has gone under its threshold" {
   repairs.set_threshold("rack", 2)
   repairs.report_symptom("b", "down", at(1m))
   repairs.report_recovery("b", at(2m))
-  expect repairs.refusal("a", "reseat", 3m) == :paused(group: "rack", until: none)
+  expect refusal(edit repairs, "a", "reseat", 3m) == :paused(group: "rack", until: none)
   _ = repairs.next("b", at(3m))
   expect repairs.order_by_hand("a", "reseat", at(3m)).remedy == "reseat"
-}
-
-// In this save, a's restart finished at 0:01, and b's is in progress.
-const older_save: [u8] = embed "without_groups.save"
-
-test "an older save takes orders by hand" {
-  var repairs = Ladder.restore(with_reseat(), older_save)
-  expect repairs.refusal("b", "reseat", 2m) == :still_in_progress
-  repairs.apply("reseat", 2m, 3m)
-  expect poll_orders(edit repairs, 8m) == ["restart"]
 }
 
 expect "{Refusal.paused("rack", none)}" == "the subject is paused by rack"

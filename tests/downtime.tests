@@ -2,8 +2,8 @@
 
 import ladder { Ladder, Policy, Remedy, Tally }
 
-import ./fleet { Fault, fall_ill_in_turn, older_save }
-import ./helpers { at, restarted, usual_policy }
+import ./fleet { Fault, fall_ill_in_turn }
+import ./helpers { apply_by_hand, at, restarted, usual_policy }
 
 const year = 365 * 24h
 
@@ -43,12 +43,10 @@ test "a recovery that's hours ahead counts as coming at the end of its wait" {
   expect waited(8h).plan("down") == waited(2m).plan("down")
 }
 
-test "a late finish is believed, and so is the downtime in an older save" {
-  var repairs = Ladder.restore(usual_policy(), older_save)
-  expect not repairs.plan("hot").steps.any(step => step.remedy == "wait")
+test "a late finish is believed" {
+  var repairs = Ladder.new(usual_policy())
   repairs.report_symptom("a", "cold", at(0s))
-  order = repairs.order_by_hand("a", "restart", at(0s))
-  repairs.finish("a", order.id, at(8h))
+  apply_by_hand(edit repairs, "a", "restart", 0s, 8h)
   repairs.report_recovery("a", at(8h))
   _ = repairs.poll(at(9h))
   expect not repairs.plan("cold").steps.any(step => step.remedy == "restart")

@@ -58,14 +58,3 @@ pub fn fall_ill_in_turn(edit repairs: Ladder, faults: [Fault], start: Duration) 
 pub fn every_eleventh(count: Size, rare: Fault, others: Fault) -> List<Fault> {
   List.filled_by(count, number => if number % 11 == 10 { rare } else { others })
 }
-
-// The version before waits kept their symptom saved this, under `usual_policy()`, after these
-// calls:
-//   told      "down" and told to wait at 0:00, and "slow" at 0:01
-//   unasked   the same, but never asked about
-//   skewed    "hot" and told to wait at 0:00, a recovery dated 8:00, and healthy at 9:00
-// Group g had an outage from 0:00 to 0:01. These two were "stuck", and their orders finished at
-// once:
-//   member    in g all along, and restarted at 0:06
-//   newcomer  restarted at 0:00, and joined g at 0:12
-pub const older_save: [u8] = embed "without_wait_symptoms.save"

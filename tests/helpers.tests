@@ -1,6 +1,6 @@
 // The policies and steps that the tests share. A time that's a Duration counts from the epoch.
 
-import ladder { Advice, Ladder, Order, Policy, RateLimit, Remedy }
+import ladder { Advice, Ladder, Order, Policy, RateLimit, Refusal, Remedy }
 
 pub fn at(offset: Duration) -> Moment { Moment.epoch() + offset }
 
@@ -81,6 +81,29 @@ pub fn report_and_treat(edit repairs: Ladder, subject: Str, symptom: Str, time: 
   treat(edit repairs, subject, time)
 }
 
+// Orders a remedy by hand, and finishes it.
+pub fn apply_by_hand(
+  edit repairs: Ladder,
+  subject: Str,
+  remedy: Str,
+  start: Duration,
+  end: Duration,
+) {
+  order = repairs.order_by_hand(subject, remedy, at(start))
+  repairs.finish(subject, order.id, at(end))
+}
+
+// Makes a request by hand that has to be refused and change nothing, and returns the reason.
+pub fn refusal(edit repairs: Ladder, subject: Str, remedy: Str, time: Duration) -> Refusal {
+  saved = repairs.save()
+  order = repairs.order_by_hand(subject, remedy, at(time)) catch reason {
+    expect repairs.save() == saved
+    return reason
+  }
+
+  panic("{order.remedy} was ordered")
+}
+
 // Returns a poll's advice, in the order of the subjects' names.
 pub fn poll_advice(edit repairs: Ladder, time: Duration) -> List<Advice> {
   repairs.poll(at(time)).sorted_by(each => each.0[..]).map(each => each.1)
@@ -103,5 +126,32 @@ pub fn restarted() -> Ladder {
   repairs.report_symptom("a", "down", at(0s))
   expect repairs.next("a", at(2m)) is :start(order) and order.remedy == "restart"
   repairs.finish("a", 1, at(3m))
+  repairs
+}
+
+// Under the limited policy, a is being reinstalled and b restarted, and c is on probation.
+pub fn busy_ladder() -> Ladder {
+  var repairs = Ladder.new(limited_policy())
+  _ = report_and_treat(edit repairs, "a", "slow", 0s)
+  _ = report_and_treat(edit repairs, "c", "slow", 1h)
+  repairs.report_recovery("c", at(1h))
+  repairs.report_symptom("b", "slow", at(1h))
+  expect repairs.poll(at(1h)).count(((_, advice)) => advice is :start(_)) == 2
+  repairs
+}
+
+// Subjects a, b and c are in the group "rack".
+pub fn rack(policy: Policy = prompt_policy(), threshold: Int? = none) -> Ladder {
+  var repairs = Ladder.new(policy)
+  repairs.set_threshold("rack", threshold)
+  for subject in ["a", "b", "c"] { repairs.join_group(subject, "rack", at(0s)) }
+  repairs
+}
+
+// In that rack, a has been down and being restarted since 0:00.
+pub fn restarting_in_rack(policy: Policy = prompt_policy()) -> Ladder {
+  var repairs = rack(policy)
+  fall_ill(edit repairs, "a", 0s)
+  expect poll_orders(edit repairs, 0s) == ["restart"]
   repairs
 }

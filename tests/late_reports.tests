@@ -61,33 +61,6 @@ test "neither asking for advice nor repeating a recovery moves a probation" {
   expect repairs.tally("down", "reinstall") == Tally { cures: 1 }
 }
 
-// The version before `latest_report` saved this, under `one_remedy("reinstall")`, after these
-// calls:
-//   idle       a symptom at 1:00
-//   backdated  a symptom at 1:00, and a recovery dated 0:00
-//   applying   a symptom at 0:10, and order 4 at 0:48
-// The rest each had a symptom and an order at 0:00, and then:
-//   watching   the finish at 0:40
-//   probation  the finish at 0:02, and a recovery at 0:45
-//   relapsed   the finish at 0:02, a recovery at 0:03, and a symptom at 0:20
-const older_save: [u8] = embed "without_report_times.save"
-
-test "an older save's probations run from the latest report that it holds" {
-  (subject, until) = each(
-    ("idle", 90m),
-    ("backdated", 90m),
-    ("applying", 40m),
-    ("watching", 70m),
-    ("probation", 75m),
-    ("relapsed", 50m),
-  )
-
-  var repairs = Ladder.restore(one_remedy("reinstall"), older_save)
-  if subject == "applying" { repairs.finish(subject, 4, at(1m)) }
-  repairs.report_recovery(subject, at(1m))
-  expect repairs.next(subject, at(1m)) == :probation(until: at(until))
-}
-
 test "a report that's dated in the future holds up just its own subject, until it's forgotten" {
   var repairs = Ladder.new(one_remedy("reinstall", wait: 2m))
   repairs.report_symptom("a", "down", at(1000h))

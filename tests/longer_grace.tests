@@ -2,8 +2,7 @@
 
 import ladder { Ladder, Policy, Tally }
 
-import ./fleet { older_save }
-import ./helpers { at, have_outage, treat, usual_policy }
+import ./helpers { apply_by_hand, at, have_outage, treat, usual_policy }
 
 // Subject a is down from 0:00, when g has an outage that ends at 0:01.
 fn after_outage() -> Ladder {
@@ -49,8 +48,7 @@ test "an outcome from before the restore stands" {
 // Subject b is down at 0:06, and is restarted by hand.
 fn Ladder.restart_b(edit self) {
   @report_symptom("b", "slow", at(6m))
-  order = @order_by_hand("b", "restart", at(6m))
-  @finish("b", order.id, at(6m))
+  apply_by_hand(edit self, "b", "restart", 6m, 6m)
 }
 
 test "it's the first joining of the group that has to be inside the pause" {
@@ -71,11 +69,4 @@ test "the pause rules out waiting too, and neither a shorter grace nor leaving u
   repairs.leave_group("b", "g", at(11m))
   expect treat(edit repairs, "b", 11m) == "restart"
   expect repairs.tally("slow", each("wait", "restart")) == Tally {}
-}
-
-test "an older save's subject counts as a member since its order, if the outage was over by then" {
-  (grace, members_remedy) = each((5m, "reinstall"), (9m, "restart"))
-  var repairs = Ladder.restore(Policy { ..usual_policy(), grace }, older_save)
-  expect treat(edit repairs, "member", 13m) == members_remedy
-  expect treat(edit repairs, "newcomer", 13m) == "reinstall"
 }

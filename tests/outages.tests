@@ -1,17 +1,10 @@
 // Groups, their outages, and what a pause does to advice and to learning.
 
-import ladder { Advice, BadThreshold, Ladder, Outage, Policy, Tally, UnreadableSave }
+import ladder { Advice, BadThreshold, Ladder, Outage, Policy, Tally }
 
 import ./helpers {
   at, fall_ill, finish_orders, have_outage, one_remedy, per_hour, poll_advice, poll_orders,
-  prompt_policy, recover,
-}
-
-fn rack(policy: Policy = prompt_policy(), threshold: Int? = none) -> Ladder {
-  var repairs = Ladder.new(policy)
-  repairs.set_threshold("rack", threshold)
-  for subject in ["a", "b", "c"] { repairs.join_group(subject, "rack", at(0s)) }
-  repairs
+  prompt_policy, rack, recover, restarting_in_rack,
 }
 
 fn paused(group: Str, until: Duration? = none) -> Advice {
@@ -151,16 +144,8 @@ test "an earlier probation goes on, and a symptom fails it only outside the paus
   expect repairs.tally("down", "restart") == Tally { cures: 1, failures: 1 }
 }
 
-// "a" is being restarted, since 0:00.
-fn restarting(policy: Policy = prompt_policy()) -> Ladder {
-  var repairs = rack(policy)
-  fall_ill(edit repairs, "a", 0s)
-  expect poll_orders(edit repairs, 0s) == ["restart"]
-  repairs
-}
-
 test "a pause spoils a remedy even if no call about its subject falls inside it" {
-  var repairs = restarting(Policy { ..prompt_policy(), grace: 0s })
+  var repairs = restarting_in_rack(Policy { ..prompt_policy(), grace: 0s })
   is_watched = each(false, true)
   if is_watched { finish_orders(edit repairs, "a", 1m) }
   match each("declared", "left", "joined", "restored") {
@@ -195,7 +180,7 @@ test "a pause spoils a remedy even if no call about its subject falls inside it"
 }
 
 test "an outage from before a subject joined, or before its order, spoils nothing" {
-  var repairs = restarting()
+  var repairs = restarting_in_rack()
   have_outage(edit repairs, "web", 1m, 2m)
   repairs.join_group("a", "web", at(7m))
   repairs.join_group("z", "web", at(7m))
@@ -209,7 +194,7 @@ test "an outage from before a subject joined, or before its order, spoils nothin
 }
 
 test "a remedy that's ordered again after a pause counts" {
-  var repairs = restarting()
+  var repairs = restarting_in_rack()
   have_outage(edit repairs, "rack", 1m, 2m)
   finish_orders(edit repairs, "a", 2m)
   expect poll_orders(edit repairs, 7m) == ["restart"]
@@ -219,7 +204,7 @@ test "a remedy that's ordered again after a pause counts" {
 }
 
 test "a paused subject that has nothing left is still exhausted" {
-  var repairs = restarting(one_remedy("restart"))
+  var repairs = restarting_in_rack(one_remedy("restart"))
   finish_orders(edit repairs, "a", 0s)
   expect poll_advice(edit repairs, 5m) == [:exhausted]
   repairs.declare_outage("rack", at(6m))
@@ -341,37 +326,12 @@ test "only a member's symptom begins an outage, and outages are listed by name" 
 }
 
 test "the relapse that begins an outage is inside the pause" {
-  var repairs = restarting()
+  var repairs = restarting_in_rack()
   repairs.set_threshold("rack", 2)
   finish_orders(edit repairs, "a", 1m)
   recover(edit repairs, "a", 2m)
   fall_ill(edit repairs, "b a", 3m)
   expect repairs.tally("down", "restart") == Tally {}
-}
-
-test "a damaged save of groups causes no panic" (position: u16, byte: u8) {
-  var repairs = restarting()
-  repairs.set_threshold("rack", 2)
-  repairs.join_group("a", "web", at(0s))
-  have_outage(edit repairs, "web", 0s, 1m)
-  fall_ill(edit repairs, "b", 2m)
-  var saved = repairs.save()
-  saved[Int(position) % saved.size] = byte
-  repairs = Ladder.restore(prompt_policy(), saved) catch UnreadableSave(_) { return }
-  recover(edit repairs, "a b", 3m)
-  repairs.leave_group("a", "web", at(3m))
-  expect poll_advice(edit repairs, 4m).size == 2
-}
-
-// The version before groups saved this, under `prompt_policy()`. Both a and b fell ill and got
-// restarts at 0:00, and a's finished at 0:01.
-const older_save: [u8] = embed "without_groups.save"
-
-test "an older save loads with no groups" {
-  var repairs = Ladder.restore(prompt_policy(), older_save)
-  repairs.declare_outage("rack", at(2m))
-  expect poll_advice(edit repairs, 6m) is [:start(order), :in_progress(_)]
-    and order.remedy == "reinstall"
 }
 
 expect "{paused("rack")}" == "paused by rack"

@@ -2,7 +2,7 @@
 
 import ladder { Ladder, Step, Tally }
 
-import ./fleet { every_eleventh, fall_ill_in_turn, older_save }
+import ./fleet { every_eleventh, fall_ill_in_turn }
 import ./helpers { at, usual_policy }
 
 // Subject a is told to wait while it's down, and then it's slow.
@@ -55,14 +55,4 @@ test "machines that get better by way of another symptom are left to" {
   expect ordered.size == 100 and not ordered.has("reinstall")
   expect repairs.tally("down", "wait") == Tally { cures: 1000, failures: 100 }
   expect repairs.knows_nothing_of_slow()
-}
-
-test "an older save's wait is for the symptom that it holds, if it was asked for" {
-  var repairs = Ladder.restore(usual_policy(), older_save)
-  (subject, blamed_under) = each(("told", "slow"), ("unasked", "cold"))
-  repairs.report_symptom(subject, "cold", at(90s))
-  expect repairs.next(subject, at(2m)) is :start(_)
-  for symptom in ["down", "slow", "cold"] {
-    expect repairs.tally(symptom, "wait").failures == Int(symptom == blamed_under)
-  }
 }
