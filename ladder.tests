@@ -1,6 +1,4 @@
-import ./tests/helpers {
-  at, busy_ladder, limited_policy, next_order, one_remedy, per_hour, report_and_treat,
-}
+import ./tests/helpers { at, limited_policy, next_order, report_and_treat }
 
 test "an incident climbs from waiting to the last remedy, and then has nothing left" {
   var repairs = Ladder.new(limited_policy(wait: 2m))
@@ -92,18 +90,6 @@ test "a wait of no length is learned to be useless, though it's never asked for"
   expect repairs.plan("slow").steps[0] is Step { remedy: "wait", chance, .. } and chance < 0.4
 }
 
-test "a subject is held at a limit, and isn't given something costlier" {
-  var repairs = Ladder.new(limited_policy())
-  for subject in ["a", "b"] { repairs.report_symptom(subject, "slow", at(0s)) }
-  order = next_order(edit repairs, "a", 0s)
-  expect repairs.next("b", at(1h)) == :held(remedy: "restart", hold: :at_capacity)
-  repairs.finish("a", order.id, at(1h))
-  expect report_and_treat(edit repairs, "b", "slow", 1h) == "restart"
-  expect report_and_treat(edit repairs, "a", "slow", 2h) == "reinstall"
-  expect repairs.next("b", at(2h))
-    == :held(remedy: "reinstall", hold: :rate_limited(until: at(26h)))
-}
-
 test "a recovery after everything has failed is credited to nothing" {
   var repairs = Ladder.new(limited_policy())
   _ = report_and_treat(edit repairs, "a", "slow", 0s)
@@ -175,17 +161,6 @@ test "every so often, an incident tries a remedy that the plan leaves out" {
   expect started == ["restart", "restart", "reconnect", "restart", "restart", "reconnect"]
 }
 
-test "a poll gives room to the oldest incident" {
-  var repairs = Ladder.new(limited_policy())
-  for minute, subject in ["d", "c", "b", "a"] {
-    repairs.report_symptom(subject, "slow", at(minute * 1m))
-  }
-
-  repairs.forget("d")
-  expect repairs.poll(at(1h)) is [("c", :start(_)), ("b", :held(_, _)), ("a", :held(_, _))]
-  expect repairs.poll(at(1h)) is [("c", :in_progress(_)), ("b", :held(_, _)), ("a", :held(_, _))]
-}
-
 test "a poll credits a cure, and mentions the subject one last time" {
   var repairs = Ladder.new(limited_policy())
   _ = report_and_treat(edit repairs, "a", "slow", 0s)
@@ -200,113 +175,3 @@ test "advice can be logged" {
 }
 
 expect Ladder.new(limited_policy()).plan("slow", ["typo"]) fails :unknown_remedy("typo")
-
-test "a new policy's limits count what was started under the old one" {
-  var reordered = limited_policy()
-  reordered.remedies.reverse()
-  reordered.remedies[0].rate_limits[0].per = 48h
-  var repairs = Ladder.restore(reordered, busy_ladder().save())
-  repairs.report_symptom("d", "down", at(2h))
-  expect repairs.next("d", at(2h)) == :held(remedy: "restart", hold: :at_capacity)
-  repairs.finish("b", 4, at(2h))
-  expect repairs.next("b", at(3h))
-    == :held(remedy: "reinstall", hold: :rate_limited(until: at(49h)))
-}
-
-test "a remedy that's dropped from the policy stays in progress until it's finished" {
-  replaced = Policy { wait: 0s, remedies: [Remedy { name: "replace", cost: 1.0 }] }
-  var repairs = Ladder.restore(replaced, busy_ladder().save())
-  expect repairs.next("a", at(2h)) is :in_progress(_)
-  repairs.finish("a", 3, at(2h))
-  expect report_and_treat(edit repairs, "a", "slow", 3h) == "replace"
-}
-
-// "strong" is tried first, and covers "weak".
-fn strong_and_weak() -> Policy {
-  Policy {
-    wait: 0s,
-    remedies: [
-      Remedy { name: "strong", cost: 1.0, covers: ["weak"] },
-      Remedy { name: "weak", cost: 100.0 },
-    ],
-  }
-}
-
-// "strong" has been dropped, or no longer covers "weak".
-fn without_cover(is_dropped: Bool) -> Policy {
-  var changed = strong_and_weak()
-  changed.remedies[0].covers.clear()
-  if is_dropped { changed.remedies.remove(0) }
-  changed
-}
-
-test "what a failure ruled out stays ruled out under later policies, in that incident only" {
-  var repairs = Ladder.new(strong_and_weak())
-  expect report_and_treat(edit repairs, "a", "slow", 0s) == "strong"
-    and repairs.next("a", at(5m)) == :exhausted
-  for is_dropped in [each(true, false), true] {
-    repairs = Ladder.restore(without_cover(is_dropped), repairs.save())
-    expect repairs.next("a", at(6m)) == :exhausted
-  }
-
-  expect repairs.tally("slow", "weak") == Tally {}
-  repairs.report_recovery("a", at(7m))
-  expect report_and_treat(edit repairs, "a", "slow", 37m) == "weak"
-}
-
-test "a remedy that fails after a restore rules out what it covered when it was ordered" {
-  changed = without_cover(is_dropped: each(true, false))
-  restored_at = each("applying", "watching", "probation")
-  var repairs = Ladder.new(strong_and_weak())
-  repairs.report_symptom("a", "slow", at(0s))
-  order = next_order(edit repairs, "a", 0s)
-  if restored_at == "applying" { repairs = Ladder.restore(changed, repairs.save()) }
-  repairs.finish("a", order.id, at(0s))
-  if restored_at == "probation" { repairs.report_recovery("a", at(1m)) }
-  repairs = Ladder.restore(changed, repairs.save())
-  repairs.report_symptom("a", "slow", at(2m))
-  expect repairs.next("a", at(5m)) == :exhausted
-}
-
-test "a remedy that's ordered after a restore goes by the new policy's covers alone" {
-  var repairs = Ladder.new(strong_and_weak())
-  repairs.report_symptom("a", "slow", at(0s))
-  repairs = Ladder.restore(without_cover(is_dropped: false), repairs.save())
-  expect report_and_treat(edit repairs, "a", "slow", 0s) == "strong"
-    and report_and_treat(edit repairs, "a", "slow", 5m) == "weak"
-}
-
-test "a remedy that's dropped and brought back still counts its earlier starts" {
-  var repairs = Ladder.new(one_remedy("restart", [per_hour(1)]))
-  expect report_and_treat(edit repairs, "a", "slow", 0s) == "restart"
-  for _ in 0..each(1, 2) {
-    repairs = Ladder.restore(Policy { remedies: [] }, repairs.save())
-  }
-
-  repairs = Ladder.restore(one_remedy("restart", [per_hour(1)]), repairs.save())
-  repairs.report_symptom("b", "slow", at(5s))
-  expect repairs.next("b", at(5s)) == :held(remedy: "restart", hold: :rate_limited(until: at(1h)))
-}
-
-test "a rate limit that's lifted and brought back counts the starts in between" {
-  var repairs = Ladder.new(one_remedy("restart", [per_hour(3)]))
-  repairs = Ladder.restore(one_remedy("restart"), repairs.save())
-  for minute, subject in ["a", "b", "c", "d"] {
-    _ = report_and_treat(edit repairs, subject, "slow", minute * 1m)
-  }
-
-  repairs = Ladder.restore(one_remedy("restart", [per_hour(3)]), repairs.save())
-  repairs.report_symptom("e", "slow", at(4m))
-  expect repairs.next("e", at(4m)) == :held(remedy: "restart", hold: :rate_limited(until: at(61m)))
-}
-
-test "a start that's dated in the future takes one place under a rate limit, and no more" {
-  var repairs = Ladder.new(one_remedy("restart", [per_hour(2)]))
-  expect report_and_treat(edit repairs, "early", "slow", 1000h) == "restart"
-  for day in 1..=3 {
-    expect report_and_treat(edit repairs, "{day}", "slow", day * 24h) == "restart"
-  }
-
-  repairs.report_symptom("a", "slow", at(72h))
-  expect repairs.next("a", at(72h)) == :held(remedy: "restart", hold: :rate_limited(until: at(73h)))
-}

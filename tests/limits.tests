@@ -1,8 +1,10 @@
-// A new or changed rate limit counts the starts from before it was set.
+// Fleet-wide limits, and how they count the starts from before a policy changed.
 
 import ladder { Advice, Ladder, Policy, RateLimit }
 
-import ./helpers { at, fall_ill, one_remedy, per_hour }
+import ./helpers {
+  at, busy_ladder, fall_ill, limited_policy, next_order, one_remedy, per_hour, report_and_treat,
+}
 
 // Returns the advice for a subject as it falls ill.
 fn Ladder.first_advice(edit self, subject: Str, time: Duration) -> Advice {
@@ -22,6 +24,76 @@ fn save_after_wave(policy: Policy, machines: Size, gap: Duration) -> List<u8> {
   }
 
   repairs.save()
+}
+
+test "a subject is held at a limit, and isn't given something costlier" {
+  var repairs = Ladder.new(limited_policy())
+  for subject in ["a", "b"] { repairs.report_symptom(subject, "slow", at(0s)) }
+  order = next_order(edit repairs, "a", 0s)
+  expect repairs.next("b", at(1h)) == :held(remedy: "restart", hold: :at_capacity)
+  repairs.finish("a", order.id, at(1h))
+  expect report_and_treat(edit repairs, "b", "slow", 1h) == "restart"
+  expect report_and_treat(edit repairs, "a", "slow", 2h) == "reinstall"
+  expect repairs.next("b", at(2h))
+    == :held(remedy: "reinstall", hold: :rate_limited(until: at(26h)))
+}
+
+test "a poll gives room to the oldest incident" {
+  var repairs = Ladder.new(limited_policy())
+  for minute, subject in ["d", "c", "b", "a"] {
+    repairs.report_symptom(subject, "slow", at(minute * 1m))
+  }
+
+  repairs.forget("d")
+  expect repairs.poll(at(1h)) is [("c", :start(_)), ("b", :held(_, _)), ("a", :held(_, _))]
+  expect repairs.poll(at(1h)) is [("c", :in_progress(_)), ("b", :held(_, _)), ("a", :held(_, _))]
+}
+
+test "a start that's dated in the future takes one place under a rate limit, and no more" {
+  var repairs = Ladder.new(one_remedy("restart", [per_hour(2)]))
+  expect report_and_treat(edit repairs, "early", "slow", 1000h) == "restart"
+  for day in 1..=3 {
+    expect report_and_treat(edit repairs, "{day}", "slow", day * 24h) == "restart"
+  }
+
+  repairs.report_symptom("a", "slow", at(72h))
+  expect repairs.next("a", at(72h)) == :held(remedy: "restart", hold: :rate_limited(until: at(73h)))
+}
+
+test "a new policy's limits count what was started under the old one" {
+  var reordered = limited_policy()
+  reordered.remedies.reverse()
+  reordered.remedies[0].rate_limits[0].per = 48h
+  var repairs = Ladder.restore(reordered, busy_ladder().save())
+  repairs.report_symptom("d", "down", at(2h))
+  expect repairs.next("d", at(2h)) == :held(remedy: "restart", hold: :at_capacity)
+  repairs.finish("b", 4, at(2h))
+  expect repairs.next("b", at(3h))
+    == :held(remedy: "reinstall", hold: :rate_limited(until: at(49h)))
+}
+
+test "a remedy that's dropped and brought back still counts its earlier starts" {
+  var repairs = Ladder.new(one_remedy("restart", [per_hour(1)]))
+  expect report_and_treat(edit repairs, "a", "slow", 0s) == "restart"
+  for _ in 0..each(1, 2) {
+    repairs = Ladder.restore(Policy { remedies: [] }, repairs.save())
+  }
+
+  repairs = Ladder.restore(one_remedy("restart", [per_hour(1)]), repairs.save())
+  repairs.report_symptom("b", "slow", at(5s))
+  expect repairs.next("b", at(5s)) == :held(remedy: "restart", hold: :rate_limited(until: at(1h)))
+}
+
+test "a rate limit that's lifted and brought back counts the starts in between" {
+  var repairs = Ladder.new(one_remedy("restart", [per_hour(3)]))
+  repairs = Ladder.restore(one_remedy("restart"), repairs.save())
+  for minute, subject in ["a", "b", "c", "d"] {
+    _ = report_and_treat(edit repairs, subject, "slow", minute * 1m)
+  }
+
+  repairs = Ladder.restore(one_remedy("restart", [per_hour(3)]), repairs.save())
+  repairs.report_symptom("e", "slow", at(4m))
+  expect repairs.next("e", at(4m)) == :held(remedy: "restart", hold: :rate_limited(until: at(61m)))
 }
 
 test "a second, longer limit counts the starts that the first one allowed" {

@@ -1,9 +1,72 @@
-// What's made of the outcomes that followed a remedy's failure, once that remedy has been dropped.
+// What a policy that drops a remedy or a cover does to open incidents, and to what's been learned.
 
-import ladder { Ladder, Plan, Policy, Remedy }
+import ladder { Ladder, Plan, Policy, Remedy, Tally }
 
 import ./fleet { Fault, every_eleventh, fall_ill_in_turn, fall_ill_together }
-import ./helpers { at, usual_policy }
+import ./helpers { at, busy_ladder, next_order, report_and_treat, usual_policy }
+
+test "a remedy that's dropped from the policy stays in progress until it's finished" {
+  replaced = Policy { wait: 0s, remedies: [Remedy { name: "replace", cost: 1.0 }] }
+  var repairs = Ladder.restore(replaced, busy_ladder().save())
+  expect repairs.next("a", at(2h)) is :in_progress(_)
+  repairs.finish("a", 3, at(2h))
+  expect report_and_treat(edit repairs, "a", "slow", 3h) == "replace"
+}
+
+// "strong" is tried first, and covers "weak".
+fn strong_and_weak() -> Policy {
+  Policy {
+    wait: 0s,
+    remedies: [
+      Remedy { name: "strong", cost: 1.0, covers: ["weak"] },
+      Remedy { name: "weak", cost: 100.0 },
+    ],
+  }
+}
+
+// "strong" has been dropped, or no longer covers "weak".
+fn without_cover(is_dropped: Bool) -> Policy {
+  var changed = strong_and_weak()
+  changed.remedies[0].covers.clear()
+  if is_dropped { changed.remedies.remove(0) }
+  changed
+}
+
+test "what a failure ruled out stays ruled out under later policies, in that incident only" {
+  var repairs = Ladder.new(strong_and_weak())
+  expect report_and_treat(edit repairs, "a", "slow", 0s) == "strong"
+    and repairs.next("a", at(5m)) == :exhausted
+  for is_dropped in [each(true, false), true] {
+    repairs = Ladder.restore(without_cover(is_dropped), repairs.save())
+    expect repairs.next("a", at(6m)) == :exhausted
+  }
+
+  expect repairs.tally("slow", "weak") == Tally {}
+  repairs.report_recovery("a", at(7m))
+  expect report_and_treat(edit repairs, "a", "slow", 37m) == "weak"
+}
+
+test "a remedy that fails after a restore rules out what it covered when it was ordered" {
+  changed = without_cover(is_dropped: each(true, false))
+  restored_at = each("applying", "watching", "probation")
+  var repairs = Ladder.new(strong_and_weak())
+  repairs.report_symptom("a", "slow", at(0s))
+  order = next_order(edit repairs, "a", 0s)
+  if restored_at == "applying" { repairs = Ladder.restore(changed, repairs.save()) }
+  repairs.finish("a", order.id, at(0s))
+  if restored_at == "probation" { repairs.report_recovery("a", at(1m)) }
+  repairs = Ladder.restore(changed, repairs.save())
+  repairs.report_symptom("a", "slow", at(2m))
+  expect repairs.next("a", at(5m)) == :exhausted
+}
+
+test "a remedy that's ordered after a restore goes by the new policy's covers alone" {
+  var repairs = Ladder.new(strong_and_weak())
+  repairs.report_symptom("a", "slow", at(0s))
+  repairs = Ladder.restore(without_cover(is_dropped: false), repairs.save())
+  expect report_and_treat(edit repairs, "a", "slow", 0s) == "strong"
+    and report_and_treat(edit repairs, "a", "slow", 5m) == "weak"
+}
 
 fn with_person() -> Policy {
   var policy = usual_policy()
