@@ -1,9 +1,24 @@
-// Which symptom a wait is credited or blamed under.
+// When a wait is credited or blamed, and under which symptom.
 
-import ladder { Ladder, Step, Tally }
+import ladder { Ladder, Step, Tally, waiting }
 
 import ./fleet { every_eleventh, fall_ill_in_turn }
-import ./helpers { at, usual_policy }
+import ./helpers { at, limited_policy, report_and_treat, usual_policy }
+
+test "a subject that recovers by itself is credited to waiting" {
+  var repairs = Ladder.new(limited_policy(wait: 2m))
+  repairs.report_symptom("a", "slow", at(0s))
+  repairs.report_recovery("a", at(1m))
+  repairs.report_recovery("a", at(31m))
+  expect repairs.tally("slow", waiting) == Tally { cures: 1 }
+}
+
+test "a wait of no length is learned to be useless, though it's never asked for" {
+  var repairs = Ladder.new(limited_policy())
+  _ = report_and_treat(edit repairs, "a", "slow", 0s)
+  _ = repairs.poll(at(30m))
+  expect repairs.plan("slow").steps[0] is Step { remedy: "wait", chance, .. } and chance < 0.4
+}
 
 // Subject a is told to wait while it's down, and then it's slow.
 fn slow_while_waiting() -> Ladder {

@@ -1,8 +1,94 @@
-// Reports that arrive out of order don't shorten a probation.
+// Cures, relapses and stale symptoms, and when a probation starts if reports arrive out of order.
 
 import ladder { Ladder, Tally }
 
-import ./helpers { at, one_remedy }
+import ./helpers { at, limited_policy, one_remedy, report_and_treat, restarted }
+
+test "a cure is credited when its probation passes, and the next incident starts afresh" {
+  var repairs = Ladder.new(limited_policy())
+  _ = report_and_treat(edit repairs, "a", "slow", 0s)
+  repairs.report_recovery("a", at(1m))
+  expect repairs.next("a", at(31m - 1us)) == :probation(until: at(31m))
+  expect repairs.tally("slow", "restart") == Tally {}
+  expect report_and_treat(edit repairs, "a", "slow", 31m) == "restart"
+  expect repairs.tally("slow", "restart") == Tally { cures: 1 }
+}
+
+test "a cure moves the chances once, when its probation passes, whichever call notices" {
+  call = each("symptom", "recovery", "next", "poll")
+  var repairs = Ladder.new(limited_policy())
+  _ = report_and_treat(edit repairs, "a", "slow", 0s)
+  repairs.report_recovery("a", at(1m))
+  _ = repairs.poll(at(31m - 1us))
+  expect repairs.plan("slow", ["wait"]).steps[0].chance == 0.5
+  for _ in 0..2 {
+    match call {
+      "symptom" => repairs.report_symptom("a", "down", at(31m))
+      "recovery" => repairs.report_recovery("a", at(31m))
+      "next" => _ = repairs.next("a", at(31m))
+      else => _ = repairs.poll(at(31m))
+    }
+
+    // An effect starts with one cure and one failure.
+    expect (repairs.plan("slow", ["wait"]).steps[0].chance - 2.0 / 3.0).abs() < 0.001
+  }
+}
+
+test "the same symptom or another, just before probation ends, is a relapse" {
+  var repairs = Ladder.new(limited_policy())
+  _ = report_and_treat(edit repairs, "a", "slow", 0s)
+  repairs.report_recovery("a", at(1m))
+  expect report_and_treat(edit repairs, "a", each("slow", "down"), 31m - 1us) == "reinstall"
+  expect repairs.tally("slow", "restart") == Tally { failures: 1 }
+}
+
+test "a recovery after everything has failed is credited to nothing" {
+  var repairs = Ladder.new(limited_policy())
+  _ = report_and_treat(edit repairs, "a", "slow", 0s)
+  _ = report_and_treat(edit repairs, "a", "slow", 5m)
+  expect repairs.next("a", at(25m)) == :exhausted
+  repairs.report_recovery("a", at(1h))
+  expect repairs.next("a", at(2h)) == :healthy
+  expect repairs.tally("slow", each("wait", "restart", "reinstall")).cures == 0
+}
+
+test "a stale symptom changes nothing" {
+  var repairs = restarted()
+  repairs.report_recovery("a", at(4m))
+  saved = repairs.save()
+  repairs.report_symptom("a", "down", at(1m))
+  repairs.report_symptom("a", "slow", at(4m - 1s))
+  expect repairs.next("a", at(5m)) == :probation(until: at(34m)) and repairs.save() == saved
+  expect repairs.next("a", at(34m)) == :healthy
+  expect repairs.tally("down", "restart") == Tally { cures: 1 }
+}
+
+test "a stale symptom begins no outage" {
+  var repairs = restarted()
+  repairs.set_threshold("rack", 2)
+  for subject in ["a", "b"] { repairs.join_group(subject, "rack", at(3m)) }
+  repairs.report_recovery("a", at(4m))
+  repairs.report_symptom("b", "down", at(4m))
+  repairs.report_symptom("a", "down", at(1m))
+  repairs.report_symptom("a", "slow", at(4m - 1s))
+  expect repairs.outages().is_empty()
+}
+
+test "a symptom is stale until it's a whole probation old" {
+  var repairs = restarted()
+  repairs.report_recovery("a", at(35m))
+  repairs.report_symptom("a", "down", at(5m + 1us))
+  expect repairs.next("a", at(11m)) == :probation(until: at(65m))
+}
+
+test "any other symptom during probation is a relapse" {
+  var repairs = restarted()
+  (first, repeated, symptom_at) = each((4m, 4m, 4m), (4m, 10m, 7m), (35m, 35m, 5m))
+  for time in Set.of([first, repeated]) { repairs.report_recovery("a", at(time)) }
+  repairs.report_symptom("a", "down", at(symptom_at))
+  expect repairs.next("a", at(11m)) is :start(order) and order.remedy == "reinstall"
+  expect repairs.tally("down", "restart") == Tally { failures: 1 }
+}
 
 // "a" fell ill at 0:00, and was given order 1.
 fn reinstalling() -> Ladder {
