@@ -120,6 +120,10 @@ pub fn have_outage(edit repairs: Ladder, group: Str, start: Duration, end: Durat
   repairs.end_outage(group, at(end))
 }
 
+pub fn paused(group: Str, until: Duration? = none) -> Advice {
+  :paused(group, until: until.map(time => at(time)))
+}
+
 // Subject a is down at 0:00, and gets a restart at 0:02, which finishes at 0:03.
 pub fn restarted() -> Ladder {
   var repairs = Ladder.new(usual_policy())

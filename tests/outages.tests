@@ -1,14 +1,10 @@
-// Groups, their outages, and what a pause does to advice and to learning.
+// Groups, when their outages begin and end, and how long those pause their members.
 
 import ladder { Advice, BadThreshold, Ladder, Outage, Policy, Tally }
 
 import ./helpers {
-  at, fall_ill, finish_orders, have_outage, one_remedy, per_hour, poll_advice, poll_orders,
-  prompt_policy, rack, recover, restarting_in_rack,
-}
-
-fn paused(group: Str, until: Duration? = none) -> Advice {
-  :paused(group, until: until.map(time => at(time)))
+  at, fall_ill, finish_orders, have_outage, paused, poll_advice, poll_orders, prompt_policy, rack,
+  recover,
 }
 
 test "the advice names the group whose pause ends last" {
@@ -85,132 +81,6 @@ test "an outage that was ended in the future is put right by another" {
   expect poll_orders(edit repairs, 65m) == ["restart"]
 }
 
-test "waiting is neither credited nor blamed for a subject that's ill during a pause" {
-  var repairs = rack(prompt_policy(wait: 2m))
-  repairs.declare_outage("rack", at(0s))
-  fall_ill(edit repairs, "a b z", 1m)
-  expect poll_advice(edit repairs, 10m) is [a, b, :start(order)]
-    and order.remedy == "restart"
-    and a == paused("rack")
-    and b == paused("rack")
-  repairs.end_outage("rack", at(3h))
-  recover(edit repairs, "a", 3h + 2m)
-  expect poll_advice(edit repairs, 3h + 4m)[1] == paused("rack", until: 3h + 5m)
-  expect poll_advice(edit repairs, 3h + 5m)[1] is :start(order) and order.remedy == "restart"
-  expect poll_advice(edit repairs, 3h + 32m)[0] == :healthy
-  expect repairs.tally("down", "wait") == Tally { failures: 1 }
-}
-
-test "a spoiled remedy gets its watch, rules nothing out and counts toward its limits" {
-  is_limited = each(false, true)
-  var policy = prompt_policy()
-  if is_limited { policy.remedies[1].rate_limits = [per_hour(1)] }
-
-  var repairs = rack(policy)
-  fall_ill(edit repairs, "a", 0s)
-  expect poll_orders(edit repairs, 0s) == ["restart"]
-  finish_orders(edit repairs, "a", 0s)
-  expect poll_orders(edit repairs, 5m) == ["reinstall"]
-  repairs.declare_outage("rack", at(10m))
-  expect poll_advice(edit repairs, 12m) is [:in_progress(order)] and order.remedy == "reinstall"
-  repairs.end_outage("rack", at(15m))
-  finish_orders(edit repairs, "a", 40m)
-  expect poll_advice(edit repairs, 45m) == [:watch(remedy: "reinstall", until: at(50m))]
-  if is_limited {
-    expect poll_advice(edit repairs, 50m)
-      == [:held(remedy: "reinstall", hold: :rate_limited(until: at(65m)))]
-  } else {
-    expect poll_orders(edit repairs, 50m) == ["reinstall"]
-  }
-
-  expect repairs.tally("down", "restart") == Tally { failures: 1 }
-  expect repairs.tally("down", "reinstall") == Tally {}
-}
-
-test "an earlier probation goes on, and a symptom fails it only outside the pause" {
-  var repairs = rack()
-  fall_ill(edit repairs, "a b c", 0s)
-  expect poll_orders(edit repairs, 0s) == ["restart", "restart", "restart"]
-  finish_orders(edit repairs, "a b c", 1m)
-  recover(edit repairs, "a b c", 2m)
-  have_outage(edit repairs, "rack", 10m, 15m)
-  fall_ill(edit repairs, "a", 19m)
-  fall_ill(edit repairs, "b", 20m)
-  expect poll_advice(edit repairs, 20m) is [:start(a), :start(b), :probation(until)]
-    and a.remedy == "restart"
-    and b.remedy == "reinstall"
-    and until == at(32m)
-  expect poll_advice(edit repairs, 32m)[2] == :healthy
-  expect repairs.tally("down", "restart") == Tally { cures: 1, failures: 1 }
-}
-
-test "a pause spoils a remedy even if no call about its subject falls inside it" {
-  var repairs = restarting_in_rack(Policy { ..prompt_policy(), grace: 0s })
-  is_watched = each(false, true)
-  if is_watched { finish_orders(edit repairs, "a", 1m) }
-  match each("declared", "left", "joined", "restored") {
-    "declared" => have_outage(edit repairs, "rack", 2m, 2m)
-    "left" => {
-      have_outage(edit repairs, "rack", 2m, 2m)
-      repairs.leave_group("a", "rack", at(3m))
-    }
-    "joined" => {
-      repairs.declare_outage("web", at(0s))
-      repairs.join_group("a", "web", at(2m))
-      repairs.leave_group("a", "web", at(2m))
-    }
-    else => {
-      have_outage(edit repairs, "rack", 2m, 2m)
-      repairs = Ladder.restore(prompt_policy(), repairs.save())
-    }
-  }
-
-  if not is_watched { finish_orders(edit repairs, "a", 10m) }
-  outcome = each("cure", "relapse", "no change")
-  if outcome != "no change" { recover(edit repairs, "a", 11m) }
-  if outcome == "relapse" { fall_ill(edit repairs, "a", 12m) }
-  if outcome == "cure" {
-    expect poll_advice(edit repairs, 40m) == [:probation(until: at(41m))]
-      and poll_advice(edit repairs, 41m) == [:healthy]
-  } else {
-    expect poll_orders(edit repairs, 41m) == ["restart"]
-  }
-
-  expect repairs.tally("down", "restart") == Tally {}
-}
-
-test "an outage from before a subject joined, or before its order, spoils nothing" {
-  var repairs = restarting_in_rack()
-  have_outage(edit repairs, "web", 1m, 2m)
-  repairs.join_group("a", "web", at(7m))
-  repairs.join_group("z", "web", at(7m))
-  fall_ill(edit repairs, "z", 6m)
-  expect poll_orders(edit repairs, 7m) == ["restart"]
-  finish_orders(edit repairs, "a z", 8m)
-
-  // This one arrives late, and is dated inside the pause.
-  fall_ill(edit repairs, "z", 3m)
-  expect poll_orders(edit repairs, 13m) == ["reinstall", "reinstall"]
-}
-
-test "a remedy that's ordered again after a pause counts" {
-  var repairs = restarting_in_rack()
-  have_outage(edit repairs, "rack", 1m, 2m)
-  finish_orders(edit repairs, "a", 2m)
-  expect poll_orders(edit repairs, 7m) == ["restart"]
-  finish_orders(edit repairs, "a", 7m)
-  expect poll_orders(edit repairs, 12m) == ["reinstall"]
-  expect repairs.tally("down", "restart") == Tally { failures: 1 }
-}
-
-test "a paused subject that has nothing left is still exhausted" {
-  var repairs = restarting_in_rack(one_remedy("restart"))
-  finish_orders(edit repairs, "a", 0s)
-  expect poll_advice(edit repairs, 5m) == [:exhausted]
-  repairs.declare_outage("rack", at(6m))
-  expect poll_advice(edit repairs, 6m) == [:exhausted]
-}
-
 fn rack_outage(since: Duration, ill: Size) -> Outage {
   Outage { group: "rack", since: at(since), ill }
 }
@@ -262,26 +132,6 @@ test "a declaration makes an outage last, even after a restore" {
   expect repairs.outages() == [rack_outage(since: 1m, ill: 0)]
 }
 
-test "a switch that takes 300 machines down causes no order, and teaches nothing" {
-  policy = prompt_policy(wait: 2m)
-  var repairs = Ladder.new(policy)
-  machines = List.filled_by(300, number => "machine-{number}")
-  for machine in machines { repairs.join_group(machine, "switch", at(0s)) }
-  repairs.set_threshold("switch", 10)
-  for minute in 0..=240 {
-    if minute == 0 { fall_ill(edit repairs, machines.join(" "), 0s) }
-    if minute == 180 { recover(edit repairs, machines.join(" "), 3h) }
-    expect poll_orders(edit repairs, minute * 1m).is_empty()
-  }
-
-  expect machines.all(machine => repairs.next(machine, at(4h)) == :healthy)
-  for remedy in ["wait", "restart", "reinstall"] {
-    expect repairs.tally("down", remedy) == Tally {}
-  }
-
-  expect repairs.plan("down") == Ladder.new(policy).plan("down")
-}
-
 // Leaves "rack" under its threshold of 2, or without one, while "a" stays ill.
 fn Ladder.go_under(edit self, how: Str, time: Duration) {
   match how {
@@ -323,15 +173,6 @@ test "only a member's symptom begins an outage, and outages are listed by name" 
   expect repairs.outages().map(outage => outage.group) == ["dns", "web"]
   fall_ill(edit repairs, "a", 2m)
   expect repairs.outages() is [_, outage, _] and outage == rack_outage(since: 2m, ill: 2)
-}
-
-test "the relapse that begins an outage is inside the pause" {
-  var repairs = restarting_in_rack()
-  repairs.set_threshold("rack", 2)
-  finish_orders(edit repairs, "a", 1m)
-  recover(edit repairs, "a", 2m)
-  fall_ill(edit repairs, "b a", 3m)
-  expect repairs.tally("down", "restart") == Tally {}
 }
 
 expect "{paused("rack")}" == "paused by rack"
