@@ -1,6 +1,6 @@
 // An incident's way through the calls. Other topics are in tests/, and saves in saving.tests.
 
-import ./tests/helpers { at, limited_policy, next_order, report_and_treat }
+import ./tests/helpers { at, finish_orders, limited_policy, next_order, report_and_treat }
 
 test "an incident climbs from waiting to the last remedy, and then has nothing left" {
   var repairs = Ladder.new(limited_policy(wait: 2m))
@@ -59,4 +59,17 @@ test "a poll credits a cure, and mentions the subject one last time" {
 test "advice can be logged" {
   held: Advice = :held(remedy: "restart", hold: :rate_limited(until: at(1h)))
   expect "{held}" == "restart is held until 1970-01-01T01:00:00.000Z"
+}
+
+test "the advice reads as plain text at each step of an incident" {
+  var repairs = Ladder.new(Policy { remedies: [Remedy { name: "restart", cost: 10.0 }] })
+  repairs.report_symptom("a", "down", at(0s))
+  expect "{repairs.next("a", at(0s))}" == "watching wait until 1970-01-01T00:02:00.000Z"
+  expect "{repairs.next("a", at(2m))}" == "start restart"
+  expect "{repairs.next("a", at(2m))}" == "restart is in progress"
+  finish_orders(edit repairs, "a", 3m)
+  expect "{repairs.next("a", at(8m))}" == "nothing is left to try"
+  repairs.report_recovery("a", at(9m))
+  expect "{repairs.next("a", at(9m))}" == "on probation until 1970-01-01T00:39:00.000Z"
+  expect "{repairs.next("a", at(39m))}" == "healthy"
 }

@@ -2,7 +2,7 @@
 
 import ladder { Ladder, Policy, Remedy }
 
-import ./helpers { at, limited_policy, report_and_treat }
+import ./helpers { apply_by_hand, at, limited_policy, report_and_treat, treat }
 
 // For "slow", every restart has ended in a relapse.
 fn ladder_that_skips_restarts() -> Ladder {
@@ -54,6 +54,31 @@ test "every so often, an incident tries a remedy that the plan leaves out" {
   started = repairs.poll(at(1m))
     .filter_map(((_, advice)) => if advice is :start(order) { some(order.remedy) } else { none })
   expect started == ["restart", "restart", "reconnect", "restart", "restart", "reconnect"]
+}
+
+test "an incident goes on exploring after an order by hand fails" {
+  (explore_every, remedy) = each((some(1), "soak"), (none, "reseat"))
+  var repairs = Ladder.new(Policy {
+    explore_every,
+    remedies: [
+      Remedy { name: "soak", cost: 10.0, watch: 10h },
+      Remedy { name: "reseat", cost: 11.0 },
+      Remedy { name: "new disk", cost: 500.0 },
+    ],
+  })
+
+  repairs.report_symptom("a", "down", at(0s))
+  apply_by_hand(edit repairs, "a", "new disk", 0s, 0s)
+  expect treat(edit repairs, "a", 5m) == remedy
+}
+
+test "a tie goes to the remedy that's listed first" {
+  (first, second) = each(("x", "y"), ("y", "x"))
+  remedies = [first, second].map(name => Remedy { name, cost: 10.0 })
+  var repairs = Ladder.new(Policy { remedies })
+  expect repairs.plan("down").steps.map(step => step.remedy) == ["wait", first, second]
+  repairs.report_symptom("a", "down", at(0s))
+  expect treat(edit repairs, "a", 2m) == first
 }
 
 expect Ladder.new(limited_policy()).plan("slow", ["typo"]) fails :unknown_remedy("typo")

@@ -125,8 +125,9 @@ pub fn paused(group: Str, until: Duration? = none) -> Advice {
 }
 
 // Subject a is down at 0:00, and gets a restart at 0:02, which finishes at 0:03.
-pub fn restarted() -> Ladder {
+pub fn restarted(group: Str? = none) -> Ladder {
   var repairs = Ladder.new(usual_policy())
+  if group is some(name) { repairs.join_group("a", name, at(0s)) }
   repairs.report_symptom("a", "down", at(0s))
   expect repairs.next("a", at(2m)) is :start(order) and order.remedy == "restart"
   repairs.finish("a", 1, at(3m))

@@ -162,10 +162,10 @@ test "a switch that takes 300 machines down causes no order, and teaches nothing
   expect repairs.plan("down") == Ladder.new(policy).plan("down")
 }
 
-// Subject a is down from 0:00, when g has an outage that ends at 0:01.
-fn after_outage() -> Ladder {
+// Subject a is in g, which has an outage from 0:00 to 0:01. If it's down, that's from 0:00.
+fn after_outage(is_down: Bool = true) -> Ladder {
   var repairs = Ladder.new(usual_policy())
-  repairs.report_symptom("a", "down", at(0s))
+  if is_down { fall_ill(edit repairs, "a", 0s) }
   repairs.join_group("a", "g", at(0s))
   have_outage(edit repairs, "g", 0s, 1m)
   repairs
@@ -227,4 +227,28 @@ test "the pause rules out waiting too, and neither a shorter grace nor leaving u
   repairs.leave_group("b", "g", at(11m))
   expect treat(edit repairs, "b", 11m) == "restart"
   expect repairs.tally("slow", each("wait", "restart")) == Tally {}
+}
+
+test "a pause that's brought back rules out a wait only if a call falls inside it" {
+  is_polled = each(false, true)
+  var repairs = after_outage(is_down: false)
+  fall_ill(edit repairs, "a", 7m)
+  expect repairs.next("a", at(7m)) == :watch(remedy: "wait", until: at(9m))
+  repairs = repairs.with_grace(9m)
+  if is_polled {
+    expect poll_advice(edit repairs, 8m) == [paused("g", until: 10m)]
+  }
+
+  expect treat(edit repairs, "a", 11m) == "restart"
+  expect repairs.tally("down", "wait") == Tally { failures: Int(not is_polled) }
+}
+
+test "a pause that's brought back doesn't reach a subject that has left the group" {
+  var repairs = after_outage(is_down: false)
+  fall_ill(edit repairs, "a", 2m)
+  expect treat(edit repairs, "a", 6m) == "restart"
+  repairs.leave_group("a", "g", at(7m))
+  repairs = repairs.with_grace(9m)
+  expect treat(edit repairs, "a", 11m) == "reinstall"
+  expect repairs.tally("down", "restart") == Tally { failures: 1 }
 }

@@ -1,6 +1,6 @@
 // Cures, relapses and stale symptoms, and when a probation starts if reports arrive out of order.
 
-import ladder { Ladder, Tally }
+import ladder { Ladder, Outage, Tally }
 
 import ./helpers { at, limited_policy, one_remedy, report_and_treat, restarted }
 
@@ -72,6 +72,16 @@ test "a stale symptom begins no outage" {
   repairs.report_symptom("a", "down", at(1m))
   repairs.report_symptom("a", "slow", at(4m - 1s))
   expect repairs.outages().is_empty()
+}
+
+test "a stale symptom during an outage leaves its subject well, and on its way to a cure" {
+  var repairs = restarted(group: "g")
+  repairs.report_recovery("a", at(4m))
+  repairs.declare_outage("g", at(5m))
+  repairs.report_symptom("a", "down", at(1m))
+  expect repairs.outages() == [Outage { group: "g", since: at(5m), ill: 0 }]
+  expect repairs.next("a", at(34m)) == :healthy
+  expect repairs.tally("down", "restart") == Tally { cures: 1 }
 }
 
 test "a symptom is stale until it's a whole probation old" {

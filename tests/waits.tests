@@ -1,9 +1,9 @@
 // When a wait is credited or blamed, and under which symptom.
 
-import ladder { Ladder, Step, Tally, waiting }
+import ladder { Ladder, Policy, Step, Tally, waiting }
 
 import ./fleet { every_eleventh, fall_ill_in_turn }
-import ./helpers { at, limited_policy, report_and_treat, usual_policy }
+import ./helpers { apply_by_hand, at, limited_policy, report_and_treat, treat, usual_policy }
 
 test "a subject that recovers by itself is credited to waiting" {
   var repairs = Ladder.new(limited_policy(wait: 2m))
@@ -61,6 +61,19 @@ test "a wait that wasn't asked for goes by the latest symptom" {
   expect repairs.next("a", at(2m)) is :start(_)
   expect repairs.tally("slow", "wait") == Tally { failures: 1 }
   expect repairs.tally("down", "wait") == Tally {}
+}
+
+test "a wait that follows a remedy is a new one, for the latest symptom" {
+  var repairs = Ladder.new(Policy { ..usual_policy(), wait: 6m })
+  repairs.report_symptom("a", "down", at(0s))
+  expect repairs.next("a", at(0s)) == :watch(remedy: "wait", until: at(6m))
+  apply_by_hand(edit repairs, "a", "restart", 1m, 1m)
+  repairs.report_symptom("a", "slow", at(2m))
+  expect repairs.next("a", at(6m)) == :watch(remedy: "wait", until: at(12m))
+  expect treat(edit repairs, "a", 12m) == "reinstall"
+  expect repairs.tally("slow", "wait") == Tally { failures: 1 }
+  expect repairs.tally("down", "wait") == Tally {}
+  expect repairs.tally("down", "restart") == Tally { failures: 1 }
 }
 
 test "machines that get better by way of another symptom are left to" {
