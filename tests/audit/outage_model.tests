@@ -1,5 +1,5 @@
-// A slow, plain account of groups and outages, for the auditor in rules.tests. It's given the
-// subjects that are ill, and counts them afresh each time.
+// A slow, plain account of groups and outages, for the auditor. It's given the subjects that are
+// ill, and counts them afresh each time.
 
 import ladder { Advice, Outage }
 
