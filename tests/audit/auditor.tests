@@ -1,7 +1,7 @@
 // Checks each of a ladder's answers against the rules. It knows only the calls, their answers, and
 // what `plan` shows. It shares no code with the ladder, so that one slip can't change both.
 
-import ladder { Advice, Hold, Ladder, Order, Policy, Refusal, Remedy }
+import ladder { Advice, Hold, Ladder, Order, Policy, Refusal, Remedy, Tally }
 
 import ./outage_model { Model }
 import ./policies { Version, add_covered }
@@ -67,8 +67,17 @@ pub data Auditor {
   refusals: List<Refusal> = [],
 }
 
-pub fn Auditor.ill(self) -> List<Text> {
+fn Auditor.ill(self) -> List<Text> {
   @cases.keys().filter(subject => @cases[subject].healthy_since is none)
+}
+
+pub fn Auditor.running(self, subject: Str) -> Order? { (try @cases.get(subject)).running }
+
+pub fn Auditor.tally(self, symptom: Str, remedy: Str) -> Tally {
+  Tally {
+    cures: @cures.count(trial => trial.0 == symptom and trial.1 == remedy),
+    failures: @failures.count(trial => trial.0 == symptom and trial.1 == remedy),
+  }
 }
 
 fn Auditor.pause(self, subject: Str, now: Moment) -> Advice? {
@@ -76,7 +85,7 @@ fn Auditor.pause(self, subject: Str, now: Moment) -> Advice? {
 }
 
 // Runs for each call about a subject.
-pub fn Auditor.see_time(edit self, subject: Str, now: Moment) {
+fn Auditor.see_time(edit self, subject: Str, now: Moment) {
   case = @cases.get(subject) else return
   if @pause(subject, now) is none { return }
   if case.has_remedy_under_way() and @pause(subject, case.ordered_at) is none { return }
@@ -166,6 +175,38 @@ pub fn Auditor.see_finish(edit self, subject: Str, now: Moment) {
   if case.healthy_since is not none { case.healthy_since = case.reports.max() }
 }
 
+pub fn Auditor.see_stale_symptom(edit self) { @stale_symptoms += 1 }
+
+pub fn Auditor.see_forget(edit self, subject: Str) { @cases.swap_remove(subject) }
+
+pub fn Auditor.see_join(edit self, subject: Str, group: Str, now: Moment) {
+  is_new = @model.group(group).members.add(subject)
+  if is_new and edit @cases.get(subject) is some(case) {
+    case.exposed_since[group] = max(now, case.ordered_at)
+  }
+
+  @see_time(subject, now)
+}
+
+pub fn Auditor.see_leave(edit self, subject: Str, group: Str, now: Moment) {
+  @see_time(subject, now)
+  @model.group(group).members.swap_remove(subject)
+  if edit @cases.get(subject) is some(case) { case.exposed_since.swap_remove(group) }
+}
+
+pub fn Auditor.see_threshold(edit self, group: Str, threshold: Int?) {
+  @model.group(group).threshold = threshold
+}
+
+pub fn Auditor.see_declaration(edit self, group: Str, now: Moment) {
+  @model.group(group).declare(now)
+}
+
+pub fn Auditor.see_end_of_outage(edit self, group: Str, now: Moment) {
+  ill = @ill()
+  @model.group(group).end(ill, now)
+}
+
 fn Auditor.blame_if_overdue(edit self, subject: Str, now: Moment) {
   edit case = @cases.get(subject) else return
   if case.running is not none or case.healthy_since is not none { return }
@@ -222,7 +263,18 @@ fn Auditor.best_remedy(self, case: Case, repairs: Ladder) -> Text? {
   repairs.plan(case.symptom, by_cost.filter(name => case.ruled_out.has(name))).steps.first()?.remedy
 }
 
-pub fn Auditor.check_advice(edit self, repairs: Ladder, subject: Str, advice: Advice, now: Moment) {
+pub fn Auditor.check_next(edit self, repairs: Ladder, subject: Str, advice: Advice, now: Moment) {
+  @model.see_question(subject, @ill(), now)
+  @check_advice(repairs, subject, advice, now)
+}
+
+pub fn Auditor.check_poll(edit self, repairs: Ladder, advice: [(Text, Advice)], now: Moment) {
+  expect advice.map(each => each.0).sorted() == @cases.keys().sorted()
+  @model.see_question(none, @ill(), now)
+  for (subject, each) in advice { @check_advice(repairs, subject, each, now) }
+}
+
+fn Auditor.check_advice(edit self, repairs: Ladder, subject: Str, advice: Advice, now: Moment) {
   @close_if_cured(subject, now)
   @see_time(subject, now)
   @blame_if_overdue(subject, now)
@@ -298,20 +350,18 @@ fn Auditor.refusal(self, subject: Str, name: Str, now: Moment) -> Refusal? {
   :held(try @hold(name, now))
 }
 
-pub fn Auditor.order_by_hand(
+pub fn Auditor.check_refusal(edit self, subject: Str, remedy: Str, reason: Refusal, now: Moment) {
+  expect @refusal(subject, remedy, now) == reason
+  @refusals.push(reason)
+}
+
+pub fn Auditor.check_order_by_hand(
   edit self,
-  edit repairs: Ladder,
   subject: Str,
   remedy: Str,
+  order: Order,
   now: Moment,
 ) {
-  saved = repairs.save()
-  order = repairs.order_by_hand(subject, remedy, now) catch reason {
-    expect @refusal(subject, remedy, now) == reason and repairs.save() == saved
-    @refusals.push(reason)
-    return
-  }
-
   expect @refusal(subject, remedy, now) is none and order.remedy == remedy
   case = copy @cases[subject]
   if case.on_trial is not none { @watches_cut_short += 1 }
