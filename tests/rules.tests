@@ -1,9 +1,9 @@
 // Audits generated calls for several subjects at once. The auditor is in audit/.
 
 import ladder { Refusal }
-import random
 
-import ./audit/driver { Call, GroupName, RemedyName, Subject, Symptom, Threshold, audit }
+import ./audit/driver { Call, audit }
+import ./audit/mix { Mix }
 import ./audit/policies { Version }
 
 type Minutes = Int where 0 <= it <= 3
@@ -18,90 +18,79 @@ test "every answer follows the rules, with times in any order" (calls: List<(Jum
   _ = audit(calls.map(((jump, call)) => (Int(jump), call)))
 }
 
-// Generated lists are seldom long enough for the ladder to learn anything.
+// The delays of a run, in minutes.
+const in_order = (0, 2)
+const out_of_order = (-3, 5)
+
+// Generated lists are seldom long enough for the ladder to learn anything, so the rest are long
+// runs. Each also checks that it reached the cases that it's for.
 test "the rules hold over a long run in which every remedy both cures and fails" {
-  var rng = random.new(each(1, 2, 3))
   is_changing = each(false, true)
-  is_in_order = each(true, false)
-  calls = List.filled_by(3000, _ => {
-    subject = Subject.all[rng.below(3)]
-    call: Call = match rng.below(10) {
-      0 => :symptom(subject, Symptom.all[rng.below(2)])
-      1 => :recovery(subject)
-      2..=3 => :next(subject)
-      4..=6 => :finish(subject)
-      7..=8 => :poll
-      _ if not is_changing => :restore(:original)
-      else => if rng.below(10) == 0 {
-        :forget(subject)
-      } else {
-        :restore(Version.all[rng.below(4)])
-      }
-    }
+  mix = Mix {
+    weights: [
+      (:symptom, 1),
+      (:recovery, 1),
+      (:next, 2),
+      (:finish, 3),
+      (:poll, 2),
+      (if is_changing { :mostly_restore } else { :restore }, 1),
+    ],
+    delays: each(in_order, out_of_order),
+    groups: [:rack],
+    versions: if is_changing { Version.all } else { [:original] },
+  }
 
-    (if is_in_order { Int(rng.below(3)) } else { rng.below(9) - 3 }, call)
-  })
-
-  auditor = audit(calls)
+  auditor = audit(mix.draw(seed: each(1, 2, 3)))
   expect Set.of(auditor.cures.map(trial => trial.1)).size == 5
   expect Set.of(auditor.failures.map(trial => trial.1)).size == 5
 }
 
 test "the rules hold over a long run in which outages come and go" {
-  var rng = random.new(each(1, 2, 3))
   is_changing = each(false, true)
-  is_in_order = each(true, false)
-  calls = List.filled_by(3000, _ => {
-    subject = Subject.all[rng.below(3)]
-    group = GroupName.all[rng.below(2)]
-    call: Call = match rng.below(40) {
-      0..=4 => :symptom(subject, Symptom.all[rng.below(2)])
-      5..=9 => :recovery(subject)
-      10..=14 => :next(subject)
-      15..=21 => :finish(subject)
-      22..=24 => :poll
-      25 => :forget(subject)
-      26 => :restore(if is_changing { Version.all[rng.below(4)] } else { :original })
-      27..=29 => :group(group, :join(subject))
-      30..=31 => :group(group, :leave(subject))
-      32..=33 => :group(group, :threshold(Threshold.of(rng.below(4))))
-      34 => :group(group, :declare)
-      else => :group(group, :end)
-    }
+  mix = Mix {
+    weights: [
+      (:symptom, 5),
+      (:recovery, 5),
+      (:next, 5),
+      (:finish, 7),
+      (:poll, 3),
+      (:forget, 1),
+      (:restore, 1),
+      (:join, 3),
+      (:leave, 2),
+      (:threshold, 2),
+      (:declare, 1),
+      (:end, 5),
+    ],
+    delays: each(in_order, out_of_order),
+    versions: if is_changing { Version.all } else { [:original] },
+  }
 
-    (if is_in_order { Int(rng.below(3)) } else { rng.below(9) - 3 }, call)
-  })
-
-  auditor = audit(calls)
+  auditor = audit(mix.draw(seed: each(1, 2, 3)))
   expect auditor.cures.size >= 10 and auditor.failures.size >= 10 and auditor.spoiled >= 10
 }
 
 test "the rules hold over a long run with orders by hand" {
-  var rng = random.new(each(1, 2, 3))
-  is_in_order = each(true, false)
-  calls = List.filled_by(3000, _ => {
-    subject = Subject.all[rng.below(3)]
-    group = GroupName.all[rng.below(2)]
-    call: Call = match rng.below(50) {
-      0..=5 => :symptom(subject, Symptom.all[rng.below(2)])
-      6..=9 => :recovery(subject)
-      10..=12 => :next(subject)
-      13..=24 => :by_hand(subject, RemedyName.all[rng.below(5)])
-      25..=34 => :finish(subject)
-      35..=36 => :poll
-      37 => :forget(subject)
-      38..=39 => :restore(Version.all[rng.below(4)])
-      40 => :group(group, :join(subject))
-      41..=42 => :group(group, :leave(subject))
-      43 => :group(group, :threshold(Threshold.of(rng.below(4))))
-      44 => :group(group, :declare)
-      else => :group(group, :end)
-    }
+  mix = Mix {
+    weights: [
+      (:symptom, 6),
+      (:recovery, 4),
+      (:next, 3),
+      (:by_hand, 12),
+      (:finish, 10),
+      (:poll, 2),
+      (:forget, 1),
+      (:restore, 2),
+      (:join, 1),
+      (:leave, 2),
+      (:threshold, 1),
+      (:declare, 1),
+      (:end, 5),
+    ],
+    delays: each(in_order, out_of_order),
+  }
 
-    (if is_in_order { Int(rng.below(3)) } else { rng.below(9) - 3 }, call)
-  })
-
-  auditor = audit(calls)
+  auditor = audit(mix.draw(seed: each(1, 2, 3)))
   expect auditor.cures.size >= 10
     and auditor.failures.size >= 10
     and auditor.watches_cut_short >= 10
@@ -114,49 +103,43 @@ test "the rules hold over a long run with orders by hand" {
 }
 
 test "the rules hold over a long run of reports that are out of order" {
-  var rng = random.new(each(1, 2, 3))
-  calls = List.filled_by(3000, _ => {
-    subject = Subject.all[rng.below(3)]
-    call: Call = match rng.below(40) {
-      0..=11 => :symptom(subject, Symptom.all[rng.below(2)])
-      12..=23 => :recovery(subject)
-      24..=27 => :next(subject)
-      28..=33 => :finish(subject)
-      34 => :restore(Version.all[rng.below(4)])
-      35 => :group(:rack, :join(subject))
-      36 => :group(:rack, :leave(subject))
-      37 => :group(:rack, :threshold(Threshold.of(rng.below(4))))
-      else => :poll
-    }
+  mix = Mix {
+    weights: [
+      (:symptom, 12),
+      (:recovery, 12),
+      (:next, 4),
+      (:finish, 6),
+      (:restore, 1),
+      (:join, 1),
+      (:leave, 1),
+      (:threshold, 1),
+      (:poll, 2),
+    ],
+    delays: (-5, 6),
+    groups: [:rack],
+  }
 
-    (rng.below(12) - 5, call)
-  })
-
-  auditor = audit(calls)
+  auditor = audit(mix.draw(seed: each(1, 2, 3)))
   expect auditor.stale_symptoms >= 10 and auditor.cures.size >= 10 and auditor.failures.size >= 10
 }
 
 test "the rules hold over a long run of short outages and changing graces" {
-  var rng = random.new(each(1, 2, 3))
-  is_in_order = each(true, false)
-  calls = List.filled_by(3000, _ => {
-    subject = Subject.all[rng.below(3)]
-    group = GroupName.all[rng.below(2)]
-    steps: List<Call> = match rng.below(30) {
-      0..=3 => [:symptom(subject, :down)]
-      4..=5 => [:recovery(subject)]
-      6..=11 => [:next(subject)]
-      12..=15 => [:finish(subject)]
-      16 => [:forget(subject)]
-      17..=22 => [:restore(Version.all[rng.below(4)])]
-      23..=25 => [:group(group, :join(subject))]
-      26..=27 => [:group(group, :leave(subject))]
-      else => [:group(group, :declare), :group(group, :end)]
-    }
+  mix = Mix {
+    weights: [
+      (:symptom, 4),
+      (:recovery, 2),
+      (:next, 6),
+      (:finish, 4),
+      (:forget, 1),
+      (:restore, 6),
+      (:join, 3),
+      (:leave, 2),
+      (:short_outage, 2),
+    ],
+    delays: each((0, 1), (-2, 3)),
+    symptoms: [:down],
+  }
 
-    steps.map(call => (if is_in_order { Int(rng.below(2)) } else { rng.below(6) - 2 }, call))
-  })
-
-  auditor = audit(calls.flat_map(steps => steps))
+  auditor = audit(mix.draw(seed: each(1, 2, 3)))
   expect auditor.spoiled_by_restores >= 5 and auditor.failures.size >= 10
 }
