@@ -5,7 +5,10 @@
 
 pub module
 
-part rules, transitions, saving
+part saving
+
+// The terms that the claims use.
+part rules/orders, rules/cures, rules/failures, rules/pauses, rules/advice, rules/transitions
 
 import bytes { Bytes }
 

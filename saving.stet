@@ -254,24 +254,6 @@ spec fn is_restored(
   }
 }
 
-spec fn follows_grace(
-  subject: Str,
-  was: Incident,
-  open: Incident,
-  groups: Groups,
-  grace: Duration,
-) -> Bool {
-  follows_pause(was, open, is_spoiled_by_grace(subject, was, groups, grace))
-    and open.outages_seen == was.outages_seen
-    and open.joins == was.joins
-}
-
-spec fn is_spoiled_by_grace(subject: Str, was: Incident, groups: Groups, grace: Duration) -> Bool {
-  was.phase is :applying(order, _) | :watching(order, _)
-    and not was.is_spoiled
-    and groups.was_in_grace(subject, was.outages_seen, grace, order.started_at, was.joins)
-}
-
 // This also finds the starts of a remedy that the policy lacks.
 spec fn Ladder.start_log(self, remedy: Str) -> StartLog {
   if @catalog.position(remedy) is some(at) {

@@ -1,47 +1,17 @@
-// What each call does to its subject's incident. The rules in rules.stet speak of an incident's
-// failures and its probation, and these tie both to what the caller reported. None of this is
-// compiled.
+// What each call does to its subject's incident. The other rules speak of an incident's failures
+// and its probation, and these tie both to what the caller reported. None of this is compiled.
 
 part of ladder
+
+spec fn leaves_others_alone(subject: Str, before: Ladder, after: Ladder) -> Bool {
+  every other: Text {
+    other == subject or after.incidents.get(other) == before.incidents.get(other)
+  }
+}
 
 // An incident that has passed its probation is over, whether or not a call has noticed.
 spec fn Ladder.open_incident(self, subject: Str, now: Moment) -> Incident? {
   if @has_passed(subject, now) { none } else { @incidents.get(subject) }
-}
-
-// The subject has been paused at some point since the last call about it, or is now.
-spec fn Ladder.meets_pause(self, subject: Str, was: Incident, now: Moment) -> Bool {
-  @groups.has_had_outage(subject, was.outages_seen)
-    or @is_paused(subject, was.not_before_order(now))
-}
-
-// Waiting is ruled out for a subject that's ill during a pause.
-spec fn failures_after(was: Incident, is_ill_in_pause: Bool) -> [Text] {
-  if is_ill_in_pause and not was.failed.has(waiting) { was.failed + [waiting] } else { was.failed }
-}
-
-// A pause changes nothing in an incident but this.
-spec fn feels_only_pause(was: Incident, open: Incident, meets_pause: Bool) -> Bool {
-  open.failed == failures_after(was, meets_pause and was.is_ill())
-    and open.once_covered == was.once_covered
-    and open.is_spoiled == (was.is_spoiled or meets_pause and was.has_remedy_under_way())
-}
-
-spec fn follows_pause(was: Incident, open: Incident, meets_pause: Bool) -> Bool {
-  feels_only_pause(was, open, meets_pause)
-    and open.phase == was.phase
-    and open.symptom == was.symptom
-    and open.latest_report == was.latest_report
-    and open.told_to_wait_for == was.told_to_wait_for
-    and open.is_exploring == was.is_exploring
-    and open.opened_at == was.opened_at
-}
-
-// Joining or leaving a group does no more to an incident than a pause can.
-spec fn follows_move(subject: Str, before: Ladder, after: Ladder) -> Bool {
-  was = before.incidents.get(subject) else return not after.incidents.has(subject)
-  open = after.incidents.get(subject) else return false
-  follows_pause(was, open, meets_pause: true) or follows_pause(was, open, meets_pause: false)
 }
 
 // A symptom opens an incident, cancels a recovery during a remedy, or ends a probation. Outside a
@@ -100,22 +70,6 @@ spec fn follows_recovery(
     }
     :applying(order, _) => open.phase == :applying(order, is_healthy: true)
     :watching(order, _) => begins_probation_for(order, open)
-    :probation(_, _) => open.phase == was.phase
-  }
-}
-
-// A report that begins a probation fixes the downtime that its cure or relapse will teach. That
-// runs until the recovery, but never past the end of the watch or the wait. If the recovery came
-// during the remedy, it runs until the finish.
-spec fn counts_downtime(subject: Str, before: Ladder, after: Ladder, now: Moment) -> Bool {
-  was = before.incidents.get(subject) else return true
-  open = after.incidents.get(subject) else return true
-  :probation(some(attempt), _) = open.phase else return true
-  match was.phase {
-    :idle(since) => attempt.downtime == max(min(now - since, before.catalog.policy.wait), 0s)
-    :applying(order, _) => attempt.downtime == max(now - order.started_at, 0s)
-    :watching(order, since) =>
-      attempt.downtime == max(min(now, since + order.watch) - order.started_at, 0s)
     :probation(_, _) => open.phase == was.phase
   }
 }
@@ -201,32 +155,6 @@ spec fn keeps_wait_symptom(was: Incident, open: Incident, may_be_told: Bool) -> 
 
 spec fn notes_report(was: Incident, open: Incident, now: Moment) -> Bool {
   open.latest_report == max(was.latest_report, now)
-}
-
-spec fn begins_probation(open: Incident, symptom: Str, remedy: Str, is_evidence: Bool) -> Bool {
-  open.phase is :probation(some(attempt), since)
-    and since == open.latest_report
-    and attempt.symptom == symptom
-    and attempt.remedy == remedy
-    and attempt.failed_before == open.failed
-    and attempt.is_evidence == is_evidence
-}
-
-// A spoiled remedy leaves nothing to credit or blame, but its subject is still on probation.
-spec fn begins_probation_for(order: Order, open: Incident) -> Bool {
-  if open.is_spoiled {
-    open.phase == :probation(attempt: none, since: open.latest_report)
-  } else {
-    begins_probation(open, order.symptom, order.remedy, is_evidence: true)
-  }
-}
-
-spec fn blames(remedy: Text, was: Incident, open: Incident) -> Bool {
-  open.failed == was.failed + [remedy] + was.once_covered and open.once_covered.is_empty()
-}
-
-spec fn blames_nothing(was: Incident, open: Incident) -> Bool {
-  open.failed == was.failed and open.once_covered == was.once_covered
 }
 
 // A call applies the pauses and then the time, which is the same as doing both at once.

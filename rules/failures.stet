@@ -1,0 +1,104 @@
+// The terms in which claims speak of failures. A failure rules remedies out in its incident. To
+// blame a remedy is to add a failure to its tally. None of this is compiled.
+
+part of ladder
+
+spec fn blames(remedy: Text, was: Incident, open: Incident) -> Bool {
+  open.failed == was.failed + [remedy] + was.once_covered and open.once_covered.is_empty()
+}
+
+spec fn blames_nothing(was: Incident, open: Incident) -> Bool {
+  open.failed == was.failed and open.once_covered == was.once_covered
+}
+
+// An incident stays open and keeps its failures until it has passed probation. Its cure is never
+// brought forward, and a watch ends only in a recovery or a failure, unless it may be spoiled.
+spec fn remembers_failures(before: Ladder, after: Ladder, now: Moment) -> Bool {
+  every subject: Text {
+    if before.incidents.get(subject) is some(was)
+        and not was.has_passed(before.catalog.policy.probation, now) {
+      after.incidents.get(subject) is some(open)
+        and continues(was, open, is_grouped: before.groups.memberships.has(subject))
+    }
+  }
+}
+
+// This is the part of `remembers_failures` that needs no time, so any later method has to keep it.
+spec fn keeps_failures(before: Ladder, after: Ladder) -> Bool {
+  every subject: Text {
+    if before.incidents.get(subject) is some(was) and was.phase is not :probation(_, _) {
+      after.incidents.get(subject) is some(open)
+        and continues(was, open, is_grouped: before.groups.memberships.has(subject))
+    }
+  }
+}
+
+spec fn continues(was: Incident, open: Incident, is_grouped: Bool) -> Bool {
+  (every remedy in was.failed { open.failed.has(remedy) })
+    and open.earliest_probation() >= was.earliest_probation()
+    and if was.phase is :watching(order, _) and not was.is_spoiled and not is_grouped {
+      open.phase == was.phase or open.phase is :probation(_, _) or open.failed.has(order.remedy)
+    }
+}
+
+// No remedy is proposed that has failed or is covered by one that has.
+spec fn respects_failures(advice: Advice, subject: Str, ladder: Ladder) -> Bool {
+  open = ladder.incidents.get(subject) else return advice is :healthy
+  match advice {
+    :start(order) => not ladder.catalog.is_covered(order.remedy, open.failed)
+    :held(remedy, _) => not ladder.catalog.is_covered(remedy, open.failed)
+    :healthy => false
+    else => true
+  }
+}
+
+spec fn blames_no_remedy(before: Ladder, after: Ladder) -> Bool {
+  every symptom: Text {
+    every remedy: Text {
+      after.tally(symptom, remedy).failures == before.tally(symptom, remedy).failures
+    }
+  }
+}
+
+// A symptom tallies a failure only for the attempt that was on probation.
+spec fn blames_only_relapse(subject: Str, before: Ladder, after: Ladder) -> Bool {
+  every symptom: Text {
+    every remedy: Text {
+      after.tally(symptom, remedy).failures == before.tally(symptom, remedy).failures
+        or before.incidents.get(subject) is some(open)
+          and open.phase is :probation(some(attempt), _)
+          and attempt.symptom == symptom
+          and attempt.remedy == remedy
+    }
+  }
+}
+
+// The same, for a call about one subject.
+spec fn blames_only_its_trial(subject: Str, before: Ladder, after: Ladder) -> Bool {
+  every symptom: Text {
+    every remedy: Text {
+      after.tally(symptom, remedy).failures == before.tally(symptom, remedy).failures
+        or before.is_fairly_tried(subject, symptom, remedy)
+    }
+  }
+}
+
+// Without a report, a failure is tallied only for a wait, or for a watch that isn't spoiled.
+spec fn blames_nothing_spoiled(before: Ladder, after: Ladder) -> Bool {
+  every symptom: Text {
+    every remedy: Text {
+      after.tally(symptom, remedy).failures == before.tally(symptom, remedy).failures
+        or any subject: Text { before.is_fairly_tried(subject, symptom, remedy) }
+    }
+  }
+}
+
+spec fn Ladder.is_fairly_tried(self, subject: Str, symptom: Str, remedy: Str) -> Bool {
+  open = @incidents.get(subject) else return false
+  match open.phase {
+    :idle(_) => remedy == waiting and symptom == open.wait_symptom()
+    :watching(order, _) =>
+      order.symptom == symptom and order.remedy == remedy and not @is_spoiled(subject)
+    else => false
+  }
+}
