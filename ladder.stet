@@ -138,7 +138,7 @@ pub type Ladder {
   claim every method { identical(@catalog, old @catalog) }
   claim every method { stays_within_capacity(old self, self) }
   claim every method except [finish] { keeps_orders(old self, self) }
-  claim every method except [forget, order_by_hand] { keeps_failures(old self, self) }
+  claim every method except [forget, order_by_hand] { keeps_failures(old self, self, time: none) }
   claim every method except [report_recovery, finish] {
     new_probations_follow(none, old self, self)
   }
@@ -246,8 +246,7 @@ pub fn Ladder.report_symptom(edit self, subject: Str, symptom: Str, now: Moment)
   claim leaves_others_alone(subject, old self, self)
   claim credits_what_is_earned(subject, old self, self, now)
   claim learns_what_is_earned(subject, old self, self, now)
-  claim remembers_failures(old self, self, now)
-  claim credits_only_after_probation(old self, self, now)
+  claim keeps_failures(old self, self, now)
   claim learns_nothing_if_spoiled(subject, old self, self)
   claim blames_only_relapse(subject, old self, self)
   claim is_stale or begins_outages(subject, old @groups, @groups, now)
@@ -286,8 +285,7 @@ pub fn Ladder.report_recovery(edit self, subject: Str, now: Moment) {
   claim leaves_others_alone(subject, old self, self)
   claim credits_what_is_earned(subject, old self, self, now)
   claim learns_what_is_earned(subject, old self, self, now)
-  claim remembers_failures(old self, self, now)
-  claim credits_only_after_probation(old self, self, now)
+  claim keeps_failures(old self, self, now)
   claim new_probations_follow(now, old self, self)
   claim counts_downtime(subject, old self, self, now)
   claim learns_nothing_if_spoiled(subject, old self, self)
@@ -315,8 +313,7 @@ pub fn Ladder.next(edit self, subject: Str, now: Moment) -> Advice {
   claim respects_pause(result, subject, self, now)
   claim is_justified(result, subject, self, now)
   claim @is_up_to_date(subject, now)
-  claim remembers_failures(old self, self, now)
-  claim credits_only_after_probation(old self, self, now)
+  claim keeps_failures(old self, self, now)
   claim if (old self).hears_of_outages() and (old self).is_spoiled(subject) {
     identical(@experience.tallies, old @experience.tallies)
   }
@@ -355,7 +352,7 @@ pub fn Ladder.poll(edit self, now: Moment) -> List<(Text, Advice)> {
   claim every (subject, given) in result { is_justified(given, subject, self, now) }
   claim every (subject, given) in result { respects_failures(given, subject, self) }
   claim every (subject, given) in result { respects_pause(given, subject, self, now) }
-  claim remembers_failures(old self, self, now)
+  claim keeps_failures(old self, self, now)
   claim credits_only_after_probation(old self, self, now)
   claim every (subject, given) in result { is_only_order(given, subject, old self, self) }
   claim every at in 0..result.size {
@@ -440,7 +437,7 @@ pub fn Ladder.finish(edit self, subject: Str, order_id: Int, now: Moment) fails 
   }
 
   claim leaves_others_alone(subject, old self, self)
-  claim remembers_failures(old self, self, now)
+  claim keeps_failures(old self, self, now)
   claim new_probations_follow(now, old self, self)
   claim counts_downtime(subject, old self, self, now)
   claim succeeds == ((old self).in_progress(subject) is some(current) and current.id == order_id)
@@ -596,7 +593,7 @@ fn Ladder.settle_all(edit self, subjects: [Text], now: Moment) {
   claim every subject: Text { @in_progress(subject) == (old self).in_progress(subject) }
   claim blames_nothing_spoiled(old self, self)
   claim every subject in subjects { @is_up_to_date(subject, now) }
-  claim remembers_failures(old self, self, now)
+  claim keeps_failures(old self, self, now)
   claim credits_only_after_probation(old self, self, now)
 
   for done, subject in subjects {
@@ -608,7 +605,7 @@ fn Ladder.settle_all(edit self, subjects: [Text], now: Moment) {
       }
     }
 
-    invariant remembers_failures(old self, self, now)
+    invariant keeps_failures(old self, self, now)
     invariant every later in subjects[done..] {
       @incidents.get(later) == (old @incidents).get(later)
     }
@@ -633,7 +630,7 @@ fn Ladder.settle(edit self, subject: Str, now: Moment) {
   claim credits_what_is_earned(subject, old self, self, now)
   claim learns_what_is_earned(subject, old self, self, now)
   claim conserves_cures(old self, self, now)
-  claim remembers_failures(old self, self, now)
+  claim keeps_failures(old self, self, now)
 
   @close_if_cured(subject, now)
   spec before = @incidents.get(subject)
@@ -675,7 +672,6 @@ fn Ladder.close_if_cured(edit self, subject: Str, now: Moment) {
   claim credits_what_is_earned(subject, old self, self, now)
   claim learns_what_is_earned(subject, old self, self, now)
   claim conserves_cures(old self, self, now)
-  claim credits_only_after_probation(old self, self, now)
   claim if (old self).probation_start(subject) is some(since)
       and now - since >= @catalog.policy.probation {
     not @incidents.has(subject)

@@ -99,17 +99,15 @@ spec fn credits_what_is_earned(subject: Str, before: Ladder, after: Ladder, now:
     }
 }
 
-// A remedy's cures go up only if a subject that it treated has been on probation for long enough.
+// A remedy's cures go up only if some subject has earned it one. This is for a poll, since
+// `credits_what_is_earned` says more of a call about one subject.
 spec fn credits_only_after_probation(before: Ladder, after: Ladder, now: Moment) -> Bool {
   every symptom: Text {
     every remedy: Text {
       after.tally(symptom, remedy).cures == before.tally(symptom, remedy).cures
         or any subject: Text {
           before.incidents.get(subject) is some(open)
-            and open.phase is :probation(some(attempt), since)
-            and attempt.symptom == symptom
-            and attempt.remedy == remedy
-            and now - since >= before.catalog.policy.probation
+            and has_earned_cure(open, symptom, remedy, before.catalog.policy.probation, now)
         }
     }
   }

@@ -11,28 +11,24 @@ spec fn blames_nothing(was: Incident, open: Incident) -> Bool {
   open.failed == was.failed and open.once_covered == was.once_covered
 }
 
-// An incident stays open and keeps its failures until it has passed probation. Its cure is never
-// brought forward, and a watch ends only in a recovery or a failure, unless it may be spoiled.
-spec fn remembers_failures(before: Ladder, after: Ladder, now: Moment) -> Bool {
+// An incident stays open and keeps its failures, unless it has passed probation. A claim that gives
+// no time says nothing of an incident that's on probation.
+spec fn keeps_failures(before: Ladder, after: Ladder, time: Moment?) -> Bool {
   every subject: Text {
     if before.incidents.get(subject) is some(was)
-        and not was.has_passed(before.catalog.policy.probation, now) {
+        and not may_have_passed(was, before.catalog.policy.probation, time) {
       after.incidents.get(subject) is some(open)
         and continues(was, open, is_grouped: before.groups.memberships.has(subject))
     }
   }
 }
 
-// This is the part of `remembers_failures` that needs no time, so any later method has to keep it.
-spec fn keeps_failures(before: Ladder, after: Ladder) -> Bool {
-  every subject: Text {
-    if before.incidents.get(subject) is some(was) and was.phase is not :probation(_, _) {
-      after.incidents.get(subject) is some(open)
-        and continues(was, open, is_grouped: before.groups.memberships.has(subject))
-    }
-  }
+spec fn may_have_passed(open: Incident, probation: Duration, time: Moment?) -> Bool {
+  if time is some(now) { open.has_passed(probation, now) } else { open.phase is :probation(_, _) }
 }
 
+// No failure is lost and the cure is never brought forward. A watch ends only in a recovery or a
+// failure, unless it may be spoiled.
 spec fn continues(was: Incident, open: Incident, is_grouped: Bool) -> Bool {
   (every remedy in was.failed { open.failed.has(remedy) })
     and open.earliest_probation() >= was.earliest_probation()

@@ -52,11 +52,16 @@ spec fn failures_after(was: Incident, is_ill_in_pause: Bool) -> [Text] {
   if is_ill_in_pause and not was.failed.has(waiting) { was.failed + [waiting] } else { was.failed }
 }
 
+// The remedy that's being tried covers what it did, and is spoiled if it's under way in a pause.
+spec fn keeps_trial(was: Incident, open: Incident, meets_pause: Bool) -> Bool {
+  open.once_covered == was.once_covered
+    and open.is_spoiled == (was.is_spoiled or meets_pause and was.has_remedy_under_way())
+}
+
 // A pause changes nothing in an incident but this.
 spec fn feels_only_pause(was: Incident, open: Incident, meets_pause: Bool) -> Bool {
   open.failed == failures_after(was, meets_pause and was.is_ill())
-    and open.once_covered == was.once_covered
-    and open.is_spoiled == (was.is_spoiled or meets_pause and was.has_remedy_under_way())
+    and keeps_trial(was, open, meets_pause)
 }
 
 spec fn follows_pause(was: Incident, open: Incident, meets_pause: Bool) -> Bool {

@@ -34,12 +34,10 @@ spec fn follows_symptom(
   told_to_wait_for = if was.phase is :probation(_, _) { none } else { was.told_to_wait_for }
   if open.told_to_wait_for != told_to_wait_for { return false }
   failed = failures_after(was, is_paused or meets_pause and was.is_ill())
-  keeps_trial = open.failed == failed
-    and open.once_covered == was.once_covered
-    and open.is_spoiled == (was.is_spoiled or meets_pause and was.has_remedy_under_way())
+  goes_on = open.failed == failed and keeps_trial(was, open, meets_pause)
   notes_report(was, open, now) and match was.phase {
-    :idle(_) | :watching(_, _) => open.phase == was.phase and keeps_trial
-    :applying(order, _) => open.phase == :applying(order, is_healthy: false) and keeps_trial
+    :idle(_) | :watching(_, _) => open.phase == was.phase and goes_on
+    :applying(order, _) => open.phase == :applying(order, is_healthy: false) and goes_on
     :probation(some(attempt), _) if not is_paused =>
       open.phase == :idle(since: now) and blames(attempt.remedy, was, open)
     :probation(_, _) =>
