@@ -289,7 +289,7 @@ pub fn Ladder.report_recovery(edit self, subject: Str, now: Moment) {
   claim new_probations_follow(now, old self, self)
   claim counts_downtime(subject, old self, self, now)
   claim learns_nothing_if_spoiled(subject, old self, self)
-  claim blames_no_remedy(old self, self)
+  claim blames_nothing(old self, self)
 
   @close_if_cured(subject, now)
   @note_pauses(subject, now)
@@ -666,7 +666,7 @@ fn Ladder.note_pauses(edit self, subject: Str, now: Moment) {
 }
 
 fn Ladder.close_if_cured(edit self, subject: Str, now: Moment) {
-  claim blames_no_remedy(old self, self)
+  claim blames_nothing(old self, self)
   claim identical(@groups, old @groups)
   claim leaves_others_alone(subject, old self, self)
   claim credits_what_is_earned(subject, old self, self, now)
@@ -729,7 +729,7 @@ fn Ladder.advise_all(edit self, subjects: [Text], now: Moment) -> List<(Text, Ad
   proved require are_distinct(subjects)
   claim every (subject, given) in result { proposes_best_remedy(given, subject, self) }
   claim result.size == subjects.size and every at, subject in subjects { result[at].0 == subject }
-  claim only_starts_remedies(old self, self)
+  claim only_orders_or_tells_to_wait(old self, self)
   claim conserves_cures(old self, self, now)
   claim every (subject, given) in result { respects_failures(given, subject, self) }
   claim every (subject, given) in result { respects_pause(given, subject, self, now) }
@@ -747,7 +747,7 @@ fn Ladder.advise_all(edit self, subjects: [Text], now: Moment) -> List<(Text, Ad
     invariant are_fresh(rankings, @catalog, @experience)
     invariant advice.size == done and every at in 0..done { advice[at].0 == subjects[at] }
     invariant every (earlier, given) in advice { proposes_best_remedy(given, earlier, self) }
-    invariant only_starts_remedies(old self, self)
+    invariant only_orders_or_tells_to_wait(old self, self)
     invariant every later in subjects[done..] {
       @incidents.get(later) == (old @incidents).get(later)
     }
@@ -767,7 +767,7 @@ fn Ladder.advise(edit self, subject: Str, now: Moment, edit rankings: Rankings) 
   proved require are_fresh(rankings, @catalog, @experience)
   claim are_fresh(rankings, @catalog, @experience)
   claim proposes_best_remedy(result, subject, self)
-  claim only_starts_remedies(old self, self)
+  claim only_orders_or_tells_to_wait(old self, self)
   claim respects_pause(result, subject, self, now)
   claim is_justified(result, subject, self, now)
   claim every at, limiter in old @limiters {
@@ -816,7 +816,7 @@ fn Ladder.advise(edit self, subject: Str, now: Moment, edit rankings: Rankings) 
 fn Ladder.start(edit self, subject: Str, at: Size, now: Moment) -> Order {
   proved require @incidents.get(subject) is some(open) and open.phase is :idle(_)
   proved require @limiters.get(at) is some(limiter) and limiter.has_room(now)
-  claim only_starts_remedies(old self, self)
+  claim only_orders_or_tells_to_wait(old self, self)
   claim is_justified(:start(result), subject, self, now)
   claim is_only_order(:start(result), subject, old self, self)
   claim leaves_others_alone(subject, old self, self)

@@ -98,36 +98,26 @@ spec fn are_fresh(rankings: Rankings, catalog: Catalog, experience: Experience) 
 
 // Nothing is learned, and the only change to an incident is that an idle one may get an order, or
 // be told to wait.
-spec fn only_starts_remedies(before: Ladder, after: Ladder) -> Bool {
+spec fn only_orders_or_tells_to_wait(before: Ladder, after: Ladder) -> Bool {
   if not identical(after.groups, before.groups) { return false }
   identical(after.experience, before.experience) and every subject: Text {
     if before.incidents.get(subject) is some(was) {
-      after.incidents.get(subject) is some(open)
-        and (open == was or has_started(was, open) or has_been_told_to_wait(was, open))
+      after.incidents.get(subject) is some(open) and (open == was or has_order_or_wait(was, open))
     } else {
       not after.incidents.has(subject)
     }
   }
 }
 
-spec fn has_started(was: Incident, open: Incident) -> Bool {
+spec fn has_order_or_wait(was: Incident, open: Incident) -> Bool {
+  is_told_to_wait = open.phase == was.phase and open.told_to_wait_for == was.wait_symptom()
   was.phase is :idle(_)
-    and open.phase is :applying(_, false)
+    and (open.phase is :applying(_, false) or is_told_to_wait)
     and open.symptom == was.symptom
     and open.latest_report == was.latest_report
     and open.is_exploring == was.is_exploring
     and open.failed == was.failed
     and open.once_covered == was.once_covered
-}
-
-spec fn has_been_told_to_wait(was: Incident, open: Incident) -> Bool {
-  was.phase is :idle(_)
-    and open.phase == was.phase
-    and open.told_to_wait_for == was.wait_symptom()
-    and open.symptom == was.symptom
-    and open.latest_report == was.latest_report
-    and open.is_exploring == was.is_exploring
-    and blames_nothing(was, open)
 }
 
 spec fn are_distinct(subjects: [Text]) -> Bool {

@@ -3,12 +3,9 @@
 
 part of ladder
 
-spec fn blames(remedy: Text, was: Incident, open: Incident) -> Bool {
+// The remedy joins the incident's failures, with all that it has covered since it was ordered.
+spec fn rules_out(remedy: Text, was: Incident, open: Incident) -> Bool {
   open.failed == was.failed + [remedy] + was.once_covered and open.once_covered.is_empty()
-}
-
-spec fn blames_nothing(was: Incident, open: Incident) -> Bool {
-  open.failed == was.failed and open.once_covered == was.once_covered
 }
 
 // An incident stays open and keeps its failures, unless it has passed probation. A claim that gives
@@ -48,7 +45,7 @@ spec fn respects_failures(advice: Advice, subject: Str, ladder: Ladder) -> Bool 
   }
 }
 
-spec fn blames_no_remedy(before: Ladder, after: Ladder) -> Bool {
+spec fn blames_nothing(before: Ladder, after: Ladder) -> Bool {
   every symptom: Text {
     every remedy: Text {
       after.tally(symptom, remedy).failures == before.tally(symptom, remedy).failures

@@ -39,7 +39,7 @@ spec fn follows_symptom(
     :idle(_) | :watching(_, _) => open.phase == was.phase and goes_on
     :applying(order, _) => open.phase == :applying(order, is_healthy: false) and goes_on
     :probation(some(attempt), _) if not is_paused =>
-      open.phase == :idle(since: now) and blames(attempt.remedy, was, open)
+      open.phase == :idle(since: now) and rules_out(attempt.remedy, was, open)
     :probation(_, _) =>
       open.phase == :idle(since: now) and open.failed == failed and open.once_covered.is_empty()
   }
@@ -127,7 +127,7 @@ spec fn has_aged(
       and if was.is_spoiled or meets_pause {
         open.failed == failed and open.once_covered.is_empty()
       } else {
-        blames(order.remedy, was, open)
+        rules_out(order.remedy, was, open)
       }
     :idle(since) => (has_order or open.phase == was.phase)
       and open.once_covered == was.once_covered
