@@ -5,7 +5,8 @@
 
 pub module
 
-part saving
+// The private steps behind the calls in this file.
+part steps/settling, steps/advising, steps/pausing, saving
 
 // The terms that the claims use.
 part rules/orders, rules/cures, rules/failures, rules/pauses, rules/advice, rules/transitions
@@ -548,304 +549,3 @@ pub fn Ladder.plan(self, symptom: Str, failed: [Text] = []) -> Plan fails Policy
 
 // Returns how often a remedy has cured a symptom, and how often it has failed to.
 pub fn Ladder.tally(self, symptom: Str, remedy: Str) -> Tally { @experience.tally(symptom, remedy) }
-
-fn Ladder.add_symptom(edit self, subject: Str, symptom: Str, is_paused: Bool, now: Moment) {
-  spec was = (old @incidents).get(subject)
-
-  claim identical(@groups, old @groups)
-  claim leaves_others_alone(subject, old self, self)
-  claim @incidents.get(subject) is some(open)
-    and follows_symptom(was, open, symptom, meets_pause: false, is_paused, now)
-  claim blames_only_relapse(subject, old self, self)
-  claim if was is some(open) {
-    @incidents[subject].earliest_probation() >= open.earliest_probation()
-  }
-
-  claim every other: Text {
-    identical(@experience.evidence(other), (old @experience).evidence(other))
-  }
-
-  claim if was is some(open) and open.phase is :probation(some(attempt), _) and not is_paused {
-    @tally(attempt.symptom, attempt.remedy).failures
-      == (old self).tally(attempt.symptom, attempt.remedy).failures + 1
-  } else {
-    @experience.has_same_outcomes(old @experience)
-  }
-
-  if not @incidents.has(subject) {
-    is_exploring = @experience.add_incident(symptom, @catalog.policy)
-    @incidents[subject] = Incident.new(symptom, now, is_exploring, @groups.outages_ended)
-  }
-
-  if @incidents[subject].report_symptom(symptom, now, is_paused) is some(relapsed) {
-    @experience.add_failure(relapsed, now)
-  }
-}
-
-fn Ladder.settle_all(edit self, subjects: [Text], now: Moment) {
-  proved require are_distinct(subjects)
-  claim every subject in subjects { follows_time(subject, old self, self, now, may_start: false) }
-  claim conserves_cures(old self, self, now)
-  claim every subject: Text {
-    if @incidents.has(subject) { (old @incidents).has(subject) }
-  }
-
-  claim every subject: Text { @in_progress(subject) == (old self).in_progress(subject) }
-  claim blames_nothing_spoiled(old self, self)
-  claim every subject in subjects { @is_up_to_date(subject, now) }
-  claim keeps_failures(old self, self, now)
-  claim credits_only_after_probation(old self, self, now)
-
-  for done, subject in subjects {
-    // The second invariant lets each cure be traced to a probation from before this call.
-    invariant credits_only_after_probation(old self, self, now)
-    invariant every other: Text {
-      if @probation_start(other) is not none {
-        @incidents.get(other)?.phase == (old @incidents).get(other)?.phase
-      }
-    }
-
-    invariant keeps_failures(old self, self, now)
-    invariant every later in subjects[done..] {
-      @incidents.get(later) == (old @incidents).get(later)
-    }
-
-    invariant every earlier in subjects[..done] {
-      follows_time(earlier, old self, self, now, may_start: false)
-    }
-
-    invariant every earlier in subjects[..done] { @is_up_to_date(earlier, now) }
-
-    @settle(subject, now)
-  }
-}
-
-// Ends a subject's probation, watch or wait if its time is up.
-fn Ladder.settle(edit self, subject: Str, now: Moment) {
-  claim follows_time(subject, old self, self, now, may_start: false)
-  claim learns_nothing_if_spoiled(subject, old self, self)
-  claim blames_only_its_trial(subject, old self, self)
-  claim @is_up_to_date(subject, now)
-  claim leaves_others_alone(subject, old self, self)
-  claim credits_what_is_earned(subject, old self, self, now)
-  claim learns_what_is_earned(subject, old self, self, now)
-  claim conserves_cures(old self, self, now)
-  claim keeps_failures(old self, self, now)
-
-  @close_if_cured(subject, now)
-  spec before = @incidents.get(subject)
-
-  @note_pauses(subject, now)
-  spec paused = @incidents.get(subject)
-
-  @expire(subject, now)
-  proof if before is some(was) and paused is some(noted) {
-    pause_then_time(was, noted, @incidents[subject], @catalog, @meets_pause(subject, was, now), now)
-  }
-}
-
-// An outage doesn't visit its group's members, which would be slow in a large group that keeps
-// crossing its threshold. Instead, this comes before each change to an incident's phase or to its
-// subject's groups, and applies the pauses that there have been since the last.
-fn Ladder.note_pauses(edit self, subject: Str, now: Moment) {
-  claim identical(self, Ladder { ..old self, incidents: @incidents })
-  claim leaves_others_alone(subject, old self, self)
-  claim conserves_cures(old self, self, now)
-  claim if (old @incidents).get(subject) is some(was) {
-    @incidents.get(subject) is some(open)
-      and follows_pause(was, open, @meets_pause(subject, was, now))
-      and open.outages_seen == @groups.outages_ended
-  } else {
-    not @incidents.has(subject)
-  }
-
-  edit incident = @incidents.get(subject) else return
-  time = incident.not_before_order(now)
-  has_paused = @groups.has_paused(subject, incident.outages_seen, @catalog.policy.grace, time)
-  incident.note_pauses(has_paused, @groups.outages_ended)
-}
-
-fn Ladder.close_if_cured(edit self, subject: Str, now: Moment) {
-  claim blames_nothing(old self, self)
-  claim identical(@groups, old @groups)
-  claim leaves_others_alone(subject, old self, self)
-  claim credits_what_is_earned(subject, old self, self, now)
-  claim learns_what_is_earned(subject, old self, self, now)
-  claim conserves_cures(old self, self, now)
-  claim if (old self).probation_start(subject) is some(since)
-      and now - since >= @catalog.policy.probation {
-    not @incidents.has(subject)
-  } else {
-    identical(self, old self)
-  }
-
-  incident = @incidents.get(subject) else return
-  if not incident.has_passed(@catalog.policy.probation, now) { return }
-  if incident.phase is :probation(some(cure), _) {
-    @experience.add_cure(cure, @catalog.policy, now)
-  }
-
-  @incidents.swap_remove(subject)
-}
-
-// Reports don't call this, so a recovery that the caller notices a little late still counts.
-fn Ladder.expire(edit self, subject: Str, now: Moment) {
-  claim if (old @incidents).get(subject) is some(was) {
-    @incidents.get(subject) is some(open)
-      and has_aged(was, open, @catalog, meets_pause: false, now, may_start: false)
-  } else {
-    not @incidents.has(subject)
-  }
-
-  claim identical(@groups, old @groups)
-  claim leaves_others_alone(subject, old self, self)
-  claim conserves_cures(old self, self, now)
-
-  edit incident = @incidents.get(subject) else return
-  if incident.phase is :watching(_, _) {
-    if incident.expire_watch(now) is some(failure) { @experience.add_failure(failure, now) }
-  } else if may_wait(@catalog, incident)
-      and incident.expire_wait(@catalog.policy.wait, now) is some(failure) {
-    @experience.add_failure(failure, now)
-  }
-}
-
-fn may_wait(catalog: Catalog, incident: Incident) -> Bool {
-  not catalog.ruled_out(incident.failed).has(waiting)
-}
-
-// All that a ranking depends on in an incident.
-data Situation { symptom: Text, failed: List<Text>, is_exploring: Bool }
-
-// These go stale once anything is learned, so they're kept for just one call.
-type Rankings = Map<Situation, planner.Ranking>
-
-fn rank(catalog: Catalog, experience: Experience, situation: Situation) -> planner.Ranking {
-  if situation.is_exploring { return planner.rank_to_explore(catalog) }
-  planner.rank(catalog, experience.evidence(situation.symptom), situation.failed)
-}
-
-fn Ladder.advise_all(edit self, subjects: [Text], now: Moment) -> List<(Text, Advice)> {
-  proved require are_distinct(subjects)
-  claim every (subject, given) in result { proposes_best_remedy(given, subject, self) }
-  claim result.size == subjects.size and every at, subject in subjects { result[at].0 == subject }
-  claim only_orders_or_tells_to_wait(old self, self)
-  claim conserves_cures(old self, self, now)
-  claim every (subject, given) in result { respects_failures(given, subject, self) }
-  claim every (subject, given) in result { respects_pause(given, subject, self, now) }
-  claim every (subject, given) in result { is_justified(given, subject, self, now) }
-  claim every (subject, given) in result { is_only_order(given, subject, old self, self) }
-  claim every at, remedy in @catalog.remedies {
-    @limiters[at].all_starts
-      == (old @limiters)[at].all_starts
-        + result.filter(each => each.1.starts(remedy.name)).map(_ => now)
-  }
-
-  var rankings = Rankings(), advice = List<(Text, Advice)>()
-  for done, subject in subjects {
-    // The shared rankings stay right, since giving advice teaches the ladder nothing.
-    invariant are_fresh(rankings, @catalog, @experience)
-    invariant advice.size == done and every at in 0..done { advice[at].0 == subjects[at] }
-    invariant every (earlier, given) in advice { proposes_best_remedy(given, earlier, self) }
-    invariant only_orders_or_tells_to_wait(old self, self)
-    invariant every later in subjects[done..] {
-      @incidents.get(later) == (old @incidents).get(later)
-    }
-
-    invariant every (earlier, given) in advice { respects_failures(given, earlier, self) }
-    invariant every (earlier, given) in advice { respects_pause(given, earlier, self, now) }
-    invariant every (earlier, given) in advice { is_justified(given, earlier, self, now) }
-    invariant every (earlier, given) in advice { is_only_order(given, earlier, old self, self) }
-
-    advice.push((subject, @advise(subject, now, edit rankings)))
-  }
-
-  advice
-}
-
-fn Ladder.advise(edit self, subject: Str, now: Moment, edit rankings: Rankings) -> Advice {
-  proved require are_fresh(rankings, @catalog, @experience)
-  claim are_fresh(rankings, @catalog, @experience)
-  claim proposes_best_remedy(result, subject, self)
-  claim only_orders_or_tells_to_wait(old self, self)
-  claim respects_pause(result, subject, self, now)
-  claim is_justified(result, subject, self, now)
-  claim every at, limiter in old @limiters {
-    limiter.has_room(now) or identical(@limiters[at], limiter)
-  }
-
-  claim leaves_others_alone(subject, old self, self)
-  claim conserves_cures(old self, self, now)
-  claim respects_failures(result, subject, self)
-  claim is_only_order(result, subject, old self, self)
-  claim every at, remedy in @catalog.remedies {
-    @limiters[at].all_starts
-      == (old @limiters)[at].all_starts + if result.starts(remedy.name) { [now] } else { [] }
-  }
-
-  incident = @incidents.get(subject) else return :healthy
-  match incident.phase {
-    :applying(order, _) => :in_progress(order)
-    :watching(order, since) => :watch(remedy: order.remedy, until: since + order.watch)
-    :probation(_, since) => :probation(until: since + @catalog.policy.probation)
-    :idle(since) => {
-      situation = Situation {
-        symptom: incident.symptom,
-        failed: incident.failed,
-        is_exploring: incident.is_exploring,
-      }
-
-      ranking = rankings.get_or_insert_by(situation, () => rank(@catalog, @experience, situation))
-      at = ranking.first_step(@catalog, @catalog.ruled_out(incident.failed)) else return :exhausted
-      if @groups.pause(subject, @catalog.policy.grace, now) is some(pause) {
-        return :paused(group: pause.group, until: pause.until)
-      }
-
-      remedy = @catalog.remedies[at].name
-      if remedy == waiting {
-        @incidents[subject].tell_to_wait()
-        return :watch(remedy: waiting, until: since + @catalog.policy.wait)
-      }
-
-      if @limiters[at].hold(now) is some(hold) { return :held(remedy, hold) }
-      :start(@start(subject, at, now))
-    }
-  }
-}
-
-fn Ladder.start(edit self, subject: Str, at: Size, now: Moment) -> Order {
-  proved require @incidents.get(subject) is some(open) and open.phase is :idle(_)
-  proved require @limiters.get(at) is some(limiter) and limiter.has_room(now)
-  claim only_orders_or_tells_to_wait(old self, self)
-  claim is_justified(:start(result), subject, self, now)
-  claim is_only_order(:start(result), subject, old self, self)
-  claim leaves_others_alone(subject, old self, self)
-  claim conserves_cures(old self, self, now)
-  claim result.remedy == @catalog.remedies[at].name
-  claim not @incidents[subject].is_spoiled
-  claim @incidents[subject].told_to_wait_for == (old @incidents)[subject].told_to_wait_for
-  claim every each, limiter in old @limiters {
-    limiter.has_room(now) or identical(@limiters[each], limiter)
-  }
-
-  claim every each, remedy in @catalog.remedies {
-    @limiters[each].all_starts
-      == (old @limiters)[each].all_starts + if result.remedy == remedy.name { [now] } else { [] }
-  }
-
-  remedy = @catalog.remedies[at]
-  @limiters[at].start(now)
-  @orders_given += 1
-  edit incident = @incidents[subject]
-  order = Order {
-    subject,
-    id: @orders_given,
-    symptom: incident.symptom,
-    remedy: remedy.name,
-    watch: remedy.watch,
-    started_at: now,
-  }
-
-  incident.start(order)
-  order
-}

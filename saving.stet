@@ -134,23 +134,6 @@ fn Ladder.resume(take catalog: Catalog, take state: Saved) -> Ladder {
   Ladder { catalog, limiters, dropped_logs, incidents, groups, experience, orders_given }
 }
 
-// A longer grace can bring back a pause that no later call will be dated in, so `note_pauses` would
-// never find it.
-fn apply_grace(edit incidents: Map<Text, Incident>, groups: Groups, grace: Duration) {
-  claim every subject: Text { incidents.has(subject) == (old incidents).has(subject) }
-  claim every subject, was in old incidents {
-    follows_grace(subject, was, incidents[subject], groups, grace)
-  }
-
-  for subject, edit incident in incidents {
-    :applying(order, _) | :watching(order, _) = incident.phase else continue
-    if incident.is_spoiled { continue }
-    seen = incident.outages_seen
-    has_paused = groups.was_in_grace(subject, seen, grace, order.started_at, incident.joins)
-    incident.note_pauses(has_paused, seen)
-  }
-}
-
 fn carry_over_all(edit incidents: Map<Text, Incident>, earlier: Covers, catalog: Catalog) {
   claim every subject: Text { incidents.has(subject) == (old incidents).has(subject) }
   claim every subject, was in old incidents {
