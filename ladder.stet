@@ -169,7 +169,7 @@ pub type Ladder {
   claim every pub method except [report_symptom, report_recovery, next, poll] {
     identical(@experience, old @experience)
   }
-  claim every method except [next, poll, order_by_hand, advise_all, advise, start] {
+  claim every method except [next, poll, order_by_hand, advise_all, advise, propose, start] {
     every at, limiter in @limiters { limiter.all_starts == (old @limiters)[at].all_starts }
   }
 

@@ -51,6 +51,7 @@ fn Ladder.advise_all(edit self, subjects: [Text], now: Moment) -> List<(Text, Ad
   advice
 }
 
+// Says where a subject's incident stands, or if it's idle, proposes its next remedy.
 fn Ladder.advise(edit self, subject: Str, now: Moment, edit rankings: Rankings) -> Advice {
   proved require are_fresh(rankings, @catalog, @experience)
   claim are_fresh(rankings, @catalog, @experience)
@@ -77,28 +78,40 @@ fn Ladder.advise(edit self, subject: Str, now: Moment, edit rankings: Rankings) 
     :watching(order, since) => :watch(remedy: order.remedy, until: since + order.watch)
     :probation(_, since) => :probation(until: since + @catalog.policy.probation)
     :idle(since) => {
-      situation = Situation {
-        symptom: incident.symptom,
-        failed: incident.failed,
-        is_exploring: incident.is_exploring,
-      }
-
-      ranking = rankings.get_or_insert_by(situation, () => rank(@catalog, @experience, situation))
-      at = ranking.first_step(@catalog, @catalog.ruled_out(incident.failed)) else return :exhausted
-      if @groups.pause(subject, @catalog.policy.grace, now) is some(pause) {
-        return :paused(group: pause.group, until: pause.until)
-      }
-
-      remedy = @catalog.remedies[at].name
-      if remedy == waiting {
-        @incidents[subject].tell_to_wait()
-        return :watch(remedy: waiting, until: since + @catalog.policy.wait)
-      }
-
-      if @limiters[at].hold(now) is some(hold) { return :held(remedy, hold) }
-      :start(@start(subject, at, now))
+      at = @choose(incident, edit rankings) else return :exhausted
+      @propose(subject, at, since, now)
     }
   }
+}
+
+// Returns the position in the catalog of an incident's best remedy, unless all are ruled out.
+fn Ladder.choose(self, incident: Incident, edit rankings: Rankings) -> Size? {
+  situation = Situation {
+    symptom: incident.symptom,
+    failed: incident.failed,
+    is_exploring: incident.is_exploring,
+  }
+
+  ranking = rankings.get_or_insert_by(situation, () => rank(@catalog, @experience, situation))
+  ranking.first_step(@catalog, @catalog.ruled_out(incident.failed))
+}
+
+// Gives an idle subject the remedy that was chosen for it, unless a pause or a limit is in the way.
+fn Ladder.propose(edit self, subject: Str, at: Size, idle_since: Moment, now: Moment) -> Advice {
+  proved require @incidents.get(subject) is some(open) and open.phase is :idle(_)
+
+  if @groups.pause(subject, @catalog.policy.grace, now) is some(pause) {
+    return :paused(group: pause.group, until: pause.until)
+  }
+
+  remedy = @catalog.remedies[at].name
+  if remedy == waiting {
+    @incidents[subject].tell_to_wait()
+    return :watch(remedy: waiting, until: idle_since + @catalog.policy.wait)
+  }
+
+  if @limiters[at].hold(now) is some(hold) { return :held(remedy, hold) }
+  :start(@start(subject, at, now))
 }
 
 fn Ladder.start(edit self, subject: Str, at: Size, now: Moment) -> Order {
