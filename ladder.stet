@@ -268,7 +268,7 @@ pub fn Ladder.report_symptom(edit self, subject: Str, symptom: Str, now: Moment)
   }
 
   @close_if_cured(subject, now)
-  @note_pauses(subject, now)
+  @apply_pauses(subject, now)
   @groups.note_symptom(subject, now)
   is_paused = @groups.pause(subject, @catalog.policy.grace, now) is not none
   @add_symptom(subject, symptom, is_paused, now)
@@ -293,7 +293,7 @@ pub fn Ladder.report_recovery(edit self, subject: Str, now: Moment) {
   claim blames_nothing(old self, self)
 
   @close_if_cured(subject, now)
-  @note_pauses(subject, now)
+  @apply_pauses(subject, now)
   edit incident = @incidents.get(subject) else return
   wait: Duration? = if may_wait(@catalog, incident) { @catalog.policy.wait } else { none }
   incident.report_recovery(wait, now)
@@ -417,7 +417,7 @@ pub fn Ladder.order_by_hand(edit self, subject: Str, remedy: Str, now: Moment) -
   if @limiters[at].hold(now) is some(hold) { fail :held(hold) }
 
   // An outage that's over still rules out waiting, but mustn't spoil the new order.
-  @note_pauses(subject, now)
+  @apply_pauses(subject, now)
   @incidents[subject].cut_short(now)
   proof waiting_covers_nothing_else(
     @catalog,
@@ -446,7 +446,7 @@ pub fn Ladder.finish(edit self, subject: Str, order_id: Int, now: Moment) fails 
 
   order = @in_progress(subject) else fail :not_in_progress
   if order.id != order_id { fail :not_in_progress }
-  @note_pauses(subject, now)
+  @apply_pauses(subject, now)
   @incidents[subject].finish(now)
   if @catalog.position(order.remedy) is some(at) { @limiters[at].finish() }
 }
@@ -476,10 +476,10 @@ pub fn Ladder.join_group(edit self, subject: Str, group: Str, now: Moment) {
   }
 
   // The group's past outages mustn't count, but a pause that it's in now does.
-  @note_pauses(subject, now)
+  @apply_pauses(subject, now)
   is_ill = @incidents.get(subject) is some(open) and open.is_ill()
   is_new = @groups.join(subject, group, is_ill)
-  @note_pauses(subject, now)
+  @apply_pauses(subject, now)
   if is_new and edit @incidents.get(subject) is some(incident) { incident.note_join(group, now) }
 }
 
@@ -488,7 +488,7 @@ pub fn Ladder.leave_group(edit self, subject: Str, group: Str, now: Moment) {
   claim leaves_others_alone(subject, old self, self)
   claim follows_move(subject, old self, self)
 
-  @note_pauses(subject, now)
+  @apply_pauses(subject, now)
   @groups.leave(subject, group)
 }
 

@@ -97,7 +97,7 @@ fn Ladder.resume(take catalog: Catalog, take state: Saved) -> Ladder {
     if (old state).describes(before) { carries_on(before, result) }
   }
 
-  apply_grace(edit state.incidents, state.groups, catalog.policy.grace)
+  apply_new_grace(edit state.incidents, state.groups, catalog.policy.grace)
   spec graced = state.incidents
 
   carry_over_all(edit state.incidents, state.covers, catalog)

@@ -1,5 +1,5 @@
-// The terms in which claims speak of pauses and the remedies that they spoil. None of this is
-// compiled.
+// The terms in which claims speak of pauses and the remedies that they spoil. steps/pausing.stet
+// says how a pause reaches an incident. None of this is compiled.
 
 part of ladder
 
@@ -96,7 +96,7 @@ spec fn follows_grace(
 spec fn is_spoiled_by_grace(subject: Str, was: Incident, groups: Groups, grace: Duration) -> Bool {
   was.phase is :applying(order, _) | :watching(order, _)
     and not was.is_spoiled
-    and groups.was_in_grace(subject, was.outages_seen, grace, order.started_at, was.joins)
+    and was_in_grace(subject, was, order.started_at, groups, grace)
 }
 
 // The subject's remedy has met a pause, whether or not its incident has heard yet. A probation with

@@ -257,7 +257,13 @@ pub fn Groups.outages(self) -> List<Outage> {
 }
 
 // Says whether a subject is paused, or has been through an outage since `outages_ended` was `seen`.
-pub fn Groups.has_paused(self, subject: Str, seen: Size, grace: Duration, now: Moment) -> Bool {
+pub fn Groups.has_paused_since(
+  self,
+  subject: Str,
+  seen: Size,
+  grace: Duration,
+  now: Moment,
+) -> Bool {
   claim result == (@has_had_outage(subject, seen) or @is_paused(subject, grace, now))
 
   names = @memberships.get(subject) else return false
@@ -267,23 +273,10 @@ pub fn Groups.has_paused(self, subject: Str, seen: Size, grace: Duration, now: M
   })
 }
 
-// Says whether a subject was in the grace after one of the first `seen` outages, either at `time`
-// or as it joined that group later on. An outage that ended after that moment would have been
-// noticed already, unless the subject joined later still and an older save doesn't say so.
-pub fn Groups.was_in_grace(
-  self,
-  subject: Str,
-  seen: Size,
-  grace: Duration,
-  time: Moment,
-  joins: [(Text, Moment)],
-) -> Bool {
-  names = @memberships.get(subject) else return false
-  names.any(name => {
-    group = @by_name.get(name) else return false
-    since = joins.first_where(join => join.0 == name)?.1 else time
-    group.status is :ended(at, number) and number <= seen and 0s <= since - at < grace
-  })
+// Returns when a group's last outage ended, if that was one of the first `seen` to end.
+pub fn Groups.seen_end(self, name: Str, seen: Size) -> Moment? {
+  group = try @by_name.get(name)
+  if group.status is :ended(at, number) and number <= seen { at } else { none }
 }
 
 // Returns the subject's pause that ends last, if it's paused.

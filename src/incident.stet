@@ -53,13 +53,15 @@ pub type Incident {
   // waiting if a pause has ruled that out.
   pub readonly failed: List<Text>,
   pub readonly phase: Phase,
-  // The same for the remedy that's being tried. These join `failed` if that remedy does.
+  // What the remedy that's being tried covered under an earlier policy, if a later one stopped
+  // saying so. These join `failed` if that remedy does.
   pub readonly once_covered: List<Text> = [],
   // The symptom for which the advice was first to wait, since the subject was last left idle.
   pub readonly told_to_wait_for: Text? = none,
-  // The remedy that's in progress or being watched has met a pause, so its outcome shows nothing.
+  // The last order's remedy met a pause while it was under way, so its outcome shows nothing. This
+  // stays set until the next order, but has no effect once that remedy is no longer under way.
   pub readonly is_spoiled: Bool = false,
-  // How many outages had ended when `note_pauses` was last called.
+  // How many outages, of any group, had ended when this incident opened or last looked for pauses.
   pub readonly outages_seen: Size = 0,
   // Each group that the subject has joined since its last order, and when it last did.
   pub readonly joins: List<(Text, Moment)> = [],
@@ -146,13 +148,13 @@ pub fn Incident.not_before_order(self, now: Moment) -> Moment {
   if @phase is :applying(order, _) | :watching(order, _) { max(now, order.started_at) } else { now }
 }
 
-// `has_paused` says that the subject has been paused at some point in its present phase.
-pub fn Incident.note_pauses(edit self, has_paused: Bool, outages_ended: Size) {
-  @outages_seen = outages_ended
-  if not has_paused { return }
+// The subject has been paused at some point in its present phase.
+pub fn Incident.feel_pause(edit self) {
   if @has_remedy_under_way() { @is_spoiled = true }
   if @is_ill() { @failed.push_unique(waiting) }
 }
+
+pub fn Incident.note_outages_seen(edit self, outages_ended: Size) { @outages_seen = outages_ended }
 
 // A restore may bring back one of the group's pauses, which mustn't count if it was over by now.
 pub fn Incident.note_join(edit self, group: Str, now: Moment) {

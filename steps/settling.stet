@@ -89,7 +89,7 @@ fn Ladder.settle(edit self, subject: Str, now: Moment) {
   @close_if_cured(subject, now)
   spec before = @incidents.get(subject)
 
-  @note_pauses(subject, now)
+  @apply_pauses(subject, now)
   spec paused = @incidents.get(subject)
 
   @expire(subject, now)
