@@ -5,6 +5,7 @@ part incident_versions
 
 import bytes { Bytes }
 
+import ./join_times { JoinTimes }
 import ./policy { waiting }
 
 // Tells the caller to apply a remedy, and then to report that it has finished.
@@ -63,8 +64,10 @@ pub type Incident {
   pub readonly is_spoiled: Bool = false,
   // How many outages, of any group, had ended when this incident opened or last looked for pauses.
   pub readonly outages_seen: Size = 0,
-  // Each group that the subject has joined since its last order, and when it last did.
-  pub readonly joins: List<(Text, Moment)> = [],
+  // The groups that the subject joined while its last order's remedy was under way, even those that
+  // it has left since. Each has the time that it last became a member, or the order's if that's
+  // later.
+  pub readonly joins: JoinTimes = JoinTimes([]),
 }
   claim if @phase is :probation(_, since) { since <= @latest_report }
   // No failure is forgotten.
@@ -160,9 +163,7 @@ pub fn Incident.note_outages_seen(edit self, outages_ended: Size) { @outages_see
 pub fn Incident.note_join(edit self, group: Str, now: Moment) {
   claim identical(self, Incident { ..old self, joins: @joins })
 
-  if not @has_remedy_under_way() { return }
-  @joins.retain(join => join.0 != group)
-  @joins.push((group, @not_before_order(now)))
+  if @has_remedy_under_way() { @joins.set(group, @not_before_order(now)) }
 }
 
 // Ends a wait or a watch with no outcome, even if its time is up.

@@ -68,7 +68,7 @@ fn was_in_grace(
   names = groups.memberships.get(subject) else return false
   names.any(name => {
     end = groups.seen_end(name, incident.outages_seen) else return false
-    since = incident.joins.first_where(join => join.0 == name)?.1 else ordered_at
+    since = incident.joins.get(name) else ordered_at
     0s <= since - end < grace
   })
 }
