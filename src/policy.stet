@@ -15,7 +15,8 @@ pub data Policy {
   // What each minute that a subject is unhealthy costs, in the same unit as the remedies' costs.
   downtime_cost: F64 = 1.0,
   // The number of outcomes for a symptom after which an earlier one counts half as much. At most
-  // one outcome per probation counts toward this, so that one outage can't erase all that's known.
+  // one outcome per probation counts toward this, so a burst of outcomes fades the earlier ones
+  // only a little. Each still counts in full, so a very large outage can outweigh all that's known.
   half_life: Int = 200,
   // One in this many of a symptom's incidents ignores the plan, and tries the remedies from
   // cheapest to costliest. With none, a good remedy that the plan leaves out may never be found.

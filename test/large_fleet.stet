@@ -50,7 +50,7 @@ fn survive_outage(is_grouped: Bool) {
   if repairs.tally("down", "restart").cures != fleet_size { panic("some machines weren't cured") }
 }
 
-// A monitor checks on each machine in turn, and they all come back by themselves.
+// A monitor checks on each machine every five minutes, and they all come back by themselves.
 fn sit_out_outage(group_size: Size) {
   var repairs = Ladder.new(Policy { remedies: [Remedy { name: "restart", cost: 10.0 }] })
   machines = List.filled_by(fleet_size, number => "machine-{number}")
@@ -60,10 +60,10 @@ fn sit_out_outage(group_size: Size) {
     repairs.set_threshold("group-{number / group_size}", 10)
   }
 
-  for minute in 0..20 {
+  for round in 0..20 {
     now += 5m
     for machine in machines {
-      if minute < 10 {
+      if round < 10 {
         repairs.report_symptom(machine, "down", now)
       } else {
         repairs.report_recovery(machine, now)
