@@ -479,6 +479,7 @@ pub fn Ladder.join_group(edit self, subject: Str, group: Str, now: Moment) {
   @apply_pauses(subject, now)
   is_ill = @incidents.get(subject) is some(open) and open.is_ill()
   is_new = @groups.join(subject, group, is_ill)
+  prove if (old self).counts_the_ill() { @counts_the_ill() }
   @apply_pauses(subject, now)
   if is_new and edit @incidents.get(subject) is some(incident) { incident.note_join(group, now) }
 }

@@ -118,6 +118,13 @@ pub fn Groups.join(edit self, subject: Str, name: Str, is_ill: Bool) -> Bool {
     }
   }
 
+  claim every other: Text {
+    every group: Text {
+      @counts_as_ill(other, group)
+        == (is_ill and other == subject and group == name or (old self).counts_as_ill(other, group))
+    }
+  }
+
   is_new = @memberships.get_or_insert(subject, Set()).add(name)
   if is_ill { @by_name.get_or_insert(name, Group {}).ill.add(subject) }
   is_new
