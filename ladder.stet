@@ -295,8 +295,21 @@ pub fn Ladder.report_recovery(edit self, subject: Str, now: Moment) {
   @close_if_cured(subject, now)
   @apply_pauses(subject, now)
   edit incident = @incidents.get(subject) else return
+  spec paused = incident
+
   wait: Duration? = if may_wait(@catalog, incident) { @catalog.policy.wait } else { none }
   incident.report_recovery(wait, now)
+  proof if (old self).open_incident(subject, now) is some(was) {
+    pause_then_recovery(
+      was,
+      paused,
+      incident,
+      @catalog,
+      (old self).meets_pause(subject, was, now),
+      now,
+    )
+  }
+
   @groups.note_not_ill(subject)
 }
 

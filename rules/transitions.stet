@@ -168,3 +168,17 @@ proof fn pause_then_time(
   require has_aged(paused, open, catalog, meets_pause: false, now, may_start: false)
   claim has_aged(was, open, catalog, meets_pause, now, may_start: false)
 }
+
+// The same goes for the pauses and then a recovery.
+proof fn pause_then_recovery(
+  was: Incident,
+  paused: Incident,
+  open: Incident,
+  catalog: Catalog,
+  meets_pause: Bool,
+  now: Moment,
+) {
+  require follows_pause(was, paused, meets_pause)
+  require follows_recovery(paused, open, catalog, meets_pause: false, now)
+  claim follows_recovery(was, open, catalog, meets_pause, now)
+}
