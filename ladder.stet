@@ -381,10 +381,6 @@ pub fn Ladder.poll(edit self, now: Moment) -> List<(Text, Advice)> {
 
   subjects = @incidents.keys().sorted_by(subject => @incidents[subject].opened_at)
   @groups.review_all(now)
-  prove every subject: Text {
-    if (old self).hears_of_outages() and (old self).is_spoiled(subject) { @is_spoiled(subject) }
-  }
-
   @settle_all(subjects, now)
   @experience.catch_up(@catalog.policy, now)
   prove every subject: Text { follows_time(subject, old self, self, now, may_start: false) }
